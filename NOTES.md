@@ -1,0 +1,18 @@
+# Notes
+
+## Open questions
+SPEC.md is a brief, so these were decided here. The owner may want them otherwise.
+
+- **What is a reading?** Each manuscript's text of the whole stanza. Manuscripts that agree throughout share one. A researcher can ask for mixtures of their variants too, and those name no manuscript.
+- **What is an equal fit?** The same number of breaches. No rule weighs more than another, and the number of manuscripts behind a reading doesn't count.
+- **Who sees what?** Any member can read and apply any scholar's rule set. A stanza and its verdict are seen only by the researcher who submitted it.
+- **How much metrics?** Only what SPEC.md lists: syllable counts, stress, alliteration and internal rhyme, in pairs of lines. Vowel length, resolution and elision aren't modelled, so a meter allows for them with a range of syllables and positions counted from the line's end.
+
+## What must always hold
+1. My spelling comes back exactly as I submitted it.
+2. Every finding points to the letters involved.
+3. No reading has a word that no manuscript has in that place, and no manuscript is credited with another's word.
+4. Readings that fit equally well stay tied, a better fit always ranks higher, and no reading is dropped.
+5. A reading is said to break a rule exactly when it breaks that rule as the scholar stored it.
+6. A verdict names the scholar's rule set that produced it, and neither the verdict nor that revision of the rules changes afterward.
+7. Nobody else can change my rule sets, or see or change my verdicts.
