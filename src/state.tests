@@ -1,0 +1,48 @@
+// These tests break each rule in `State.rules` on purpose. The routes never do, so nothing else
+// would notice if a rule were weakened or removed.
+import ./rules { Sounds }
+
+// Returns whether the rules let `user_id` make this edit, starting from a State in which Ann has
+// one row in each table.
+fn is_allowed(user_id: Str, make_edit: fn(edit State)) -> Bool {
+  var before = State {}
+  before.revisions.put(("a", 1), revision_by("ann"))
+  var after = copy before, tx = saved_state.fake_tx(user_id, Moment.epoch())
+  make_edit(edit after)
+  saved_state.run_rules(before, after, edit tx)
+  tx.broken_rule is none
+}
+
+fn revision_by(owner: Str) -> Revision {
+  rules = Rules { title: "Court meter", sounds: Sounds { vowels: ["a"] } }
+  Revision { owner, scholar: owner, published_at: Moment.epoch(), rules }
+}
+
+test "a scholar can add and remove only their own revisions" {
+  expect is_allowed("ann", state => state.revisions.remove(("a", 1)))
+  expect is_allowed("bo", state => state.revisions.put(("b", 1), revision_by("bo")))
+  expect not is_allowed("bo", state => state.revisions.remove(("a", 1)))
+  expect not is_allowed("bo", state => state.revisions.put(("b", 1), revision_by("ann")))
+}
+
+test "a published revision is never edited" {
+  expect not is_allowed("ann", state => {
+    _ = state.revisions.update(("a", 1), revision => revision.rules.title = "Another")
+  })
+}
+
+fn add_rule_sets(edit state: State, count: Int) {
+  for i in 0..count { state.revisions.put(("{i}", 1), revision_by("ann")) }
+}
+
+test "a scholar has at most 1,000 revisions" {
+  expect is_allowed("ann", state => add_rule_sets(edit state, 999))
+  expect not is_allowed("ann", state => add_rule_sets(edit state, 1_000))
+}
+
+test "a removed member's rows are deleted, and nobody else's are" {
+  var state = State {}, tx = saved_state.fake_tx("ann", Moment.epoch())
+  for owner in ["ann", "bo"] { state.revisions.put((owner, 1), revision_by(owner)) }
+  state.remove_member(edit tx, "ann")
+  expect state.revisions.all().keys() == [("bo", 1)]
+}
