@@ -16,3 +16,6 @@ SPEC.md is a brief, so these were decided here. The owner may want them otherwis
 5. A reading is said to break a rule exactly when it breaks that rule as the scholar stored it.
 6. A verdict names the scholar's rule set that produced it, and neither the verdict nor that revision of the rules changes afterward.
 7. Nobody else can change my rule sets, or see or change my verdicts.
+
+## Other rules
+- Withdrawing a rule set, or closing its scholar's account, removes all of its revisions.

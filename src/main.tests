@@ -1,7 +1,8 @@
 // These tests run the real server on a simulated network, disk and clock.
+import tasks
 import server/access_test { Customer }
 import server/request_search
-import server/scenarios { anonymous, day, wait }
+import server/scenarios { anonymous, day, kill, start, wait }
 import ./scenes { log_in, rules_titled, sign_up }
 
 fn with_server(scenario: fn()) { scenarios.run(main, scenario) }
@@ -16,15 +17,78 @@ test "a rule set is published under its scholar's name" with scenarios {
   })
 }
 
+test "every revision stays readable by any member, even after a crash" with scenarios {
+  with_server(() => {
+    (ann, bo) = (sign_up("ann"), sign_up("bo"))
+    id = ann.post("/rule-sets", rules_titled("First")).text_at("id")
+    expect ann.put("/rule-sets/{id}", rules_titled("Second")).int_at("revision") == 2
+
+    kill()
+    start([])
+    expect bo.get("/rule-sets/{id}").text_at("rules.title") == "Second"
+    expect bo.get("/rule-sets/{id}?revision=1").text_at("rules.title") == "First"
+    for number in [-1, 0, 3] {
+      expect bo.get("/rule-sets/{id}?revision={number}").status() == 404
+    }
+  })
+}
+
+test "only its scholar can revise or withdraw a rule set" with scenarios {
+  with_server(() => {
+    (ann, bo) = (sign_up("ann"), sign_up("bo"))
+    id = ann.post("/rule-sets", rules_titled("First")).text_at("id")
+    expect bo.put("/rule-sets/{id}", rules_titled("Forged")).status() == 403
+    expect bo.delete("/rule-sets/{id}").status() == 403
+    expect ann.put("/rule-sets/{id}", rules_titled("Second")).status() == 200
+    expect ann.delete("/rule-sets/{id}").status() == 204
+    expect ann.get("/rule-sets/{id}?revision=1").status() == 404
+    expect ann.put("/rule-sets/{id}", rules_titled("Third")).status() == 404
+  })
+}
+
+test "the list has each rule set once, at its latest revision" with scenarios {
+  with_server(() => {
+    (ann, anna) = (sign_up("ann"), sign_up("anna"))
+    id = ann.post("/rule-sets", rules_titled("First")).text_at("id")
+    expect ann.put("/rule-sets/{id}", rules_titled("Second")).status() == 200
+    expect anna.post("/rule-sets", rules_titled("Other")).status() == 201
+
+    by_ann = anna.get("/rule-sets?scholar=ann")
+    expect by_ann.int_at("items.size") == 1 and by_ann.text_at("items.0.title") == "Second"
+    next = ann.get("/rule-sets?limit=1").text_at("next")
+    rest = ann.get("/rule-sets?from={next}")
+    expect rest.int_at("items.size") == 1 and rest.text_at("items.0.scholar") == "anna"
+  })
+}
+
+test "revisions that are sent at once each get their own number" with scenarios {
+  with_server(() => {
+    ann = sign_up("ann")
+    path = "/rule-sets/{ann.post("/rule-sets", rules_titled("First")).text_at("id")}"
+    numbers = simulate(only: [], () => {
+      tasks.map_index(3, i => ann.put(path, rules_titled("Draft {i}")).int_at("revision"))
+    })
+
+    expect numbers.sorted() == [2, 3, 4]
+    for i, number in numbers {
+      expect ann.get("{path}?revision={number}").text_at("rules.title") == "Draft {i}"
+    }
+  })
+}
+
 fn set_up_customer(name: Str) -> Customer {
   (owner, spare) = (sign_up(name), log_in(name))
   expect owner.post("/rule-sets", rules_titled("Court meter")).status() == 201
   Customer { people: [owner], leavers: [(spare, spare.new_request("POST", "/logout", ""))] }
 }
 
+// Rule sets are published, so any member may read them.
 test "each route keeps members apart" with scenarios {
   set_time_limit(5m)
-  access_test.run(with_server, set_up_customer)
+  access_test.run(with_server, set_up_customer, [
+    :shared("GET /rule-sets"),
+    :shared("GET /rule-sets/:id"),
+  ])
 }
 
 // This sends thousands of generated requests, and fails if one breaks a rule in state.stet, causes

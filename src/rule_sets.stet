@@ -1,12 +1,19 @@
-// The routes for scholars' rule sets.
+// The routes for scholars' rule sets. Any member may read one, and only its scholar may change it.
 import error
 import json { Json }
 import server/http { Created, Reply, Request, Response, SignedIn }
 import server/verbs { Verbs }
+import ./paging { Page, PageSize }
 import ./rules { Rules }
-import ./state { database, Revision }
+import ./state { database, Revision, State }
 
-pub fn add_routes(edit router: http.Router<Text>) { router.write("POST /rule-sets", publish) }
+pub fn add_routes(edit router: http.Router<Text>) {
+  router.read("GET /rule-sets", list)
+  router.read("GET /rule-sets/:id", show)
+  router.write("POST /rule-sets", publish)
+  router.write("PUT /rule-sets/:id", revise)
+  router.write("DELETE /rule-sets/:id", withdraw)
+}
 
 data RevisionResponse is Json {
   id: Text,
@@ -26,6 +33,29 @@ fn response_for(id: Str, number: Int, revision: Revision) -> RevisionResponse {
   }
 }
 
+data Summary is Json { id: Text, revision: Int, scholar: Text, title: Text }
+data Search is http.Query { scholar: Text? = none, from: Text = "", limit: PageSize = 50 }
+
+fn list(_: SignedIn<Text>, request: Request, search: Search) -> Page<Summary> {
+  database.read(request, state => {
+    var rows = state.revisions.all_by(it => it.first)
+    if search.scholar is some(name) { rows = rows.under(name) }
+    page = rows.page(search.from, search.limit, ((id, _), _) => {
+      (number, latest) = try state.revision(id)
+      Summary { id, revision: number, scholar: latest.scholar, title: latest.rules.title }
+    })
+
+    Page { items: page.items, next: page.next }
+  })
+}
+
+data Wanted is http.Query { revision: Int? = none }
+
+fn show(_: SignedIn<Text>, id: Str, wanted: Wanted) -> RevisionResponse {
+  (number, revision) = error.found(database.state().revision(id, wanted.revision))
+  response_for(id, number, revision)
+}
+
 fn name_of(caller: SignedIn<Text>) -> Text {
   member = database.members().get(caller.id) else fail error.forbidden("the account is closed")
   member.name
@@ -38,5 +68,32 @@ fn publish(caller: SignedIn<Text>, request: Request, rules: Rules) -> Response {
     revision = Revision { owner: tx.user_id, scholar, published_at: tx.now, rules }
     state.revisions.insert((id, 1), revision)
     Created(response_for(id, 1, revision)).respond()
+  })
+}
+
+// Returns the latest revision of a rule set that this member may change.
+fn latest_own(state: State, member_id: Str, id: Str) -> (Int, Revision) {
+  (number, latest) = error.found(state.revision(id))
+  if latest.owner != member_id {
+    fail error.forbidden("only its scholar can change a rule set")
+  }
+
+  (number, latest)
+}
+
+fn revise(caller: SignedIn<Text>, request: Request, id: Str, rules: Rules) -> Response {
+  database.write(request, caller, (state, tx) => {
+    (number, latest) = latest_own(state, tx.user_id, id)
+    revision = Revision { ..latest, published_at: tx.now, rules }
+    state.revisions.insert((id, number + 1), revision)
+    http.json_of(200, response_for(id, number + 1, revision))
+  })
+}
+
+fn withdraw(caller: SignedIn<Text>, request: Request, id: Str) -> Response {
+  database.write(request, caller, (state, tx) => {
+    _ = latest_own(state, tx.user_id, id)
+    _ = state.revisions.remove_range(:under(id))
+    http.empty(204)
   })
 }

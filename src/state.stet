@@ -9,10 +9,14 @@ const max_revisions = 1_000
 // One published state of a rule set. `owner` is the scholar's member id, and `scholar` their name.
 pub data Revision { owner: Text, scholar: Text, published_at: Moment, rules: Rules }
 
-pub data RevisionIndexes { owner: store.Index<Text> }
+// `first` has each rule set once, by its scholar's name and its id.
+pub data RevisionIndexes { owner: store.Index<Text>, first: store.Index<(Text, Text)> }
 
 pub RevisionIndexes is store.Indexes<(Text, Int), Revision> {
-  fn add_keys(edit self, _key: (Text, Int), revision: Revision) { @owner.add(revision.owner) }
+  fn add_keys(edit self, key: (Text, Int), revision: Revision) {
+    @owner.add(revision.owner)
+    if key.1 == 1 { @first.add((revision.scholar, key.0)) }
+  }
 }
 
 pub type State {
@@ -24,6 +28,12 @@ pub type State {
 pub State is store.Tables
 
 pub const database = saved_state.Database<State>.new()
+
+// Returns a rule set's revision and its number. Without a number, that's the latest one.
+pub fn State.revision(self, id: Str, number: Int? = none) -> (Int, Revision)? {
+  wanted = number else @revisions.count_under(id)
+  (wanted, try @revisions.get((id, wanted)))
+}
 
 // Deletes a removed member's rows. The library calls it as that member.
 pub fn State.remove_member(edit self, edit tx: Tx, _member_id: Str) {
@@ -45,6 +55,20 @@ pub State is saved_state.Stored {
     revisions_are_fixed =
       revisions.all_changes(before.revisions, (_, was, now) => was is none or now is none)
     tx.guard_rule("a published revision is never edited", revisions_are_fixed)
+
+    // Together with the rule above, this keeps a number from being used for other rules later.
+    revisions_are_in_order = revisions.all_changes(before.revisions, ((id, number), _, now) => {
+      if now is some(added) {
+        number == 1 or (revisions.get((id, number - 1)) is some(last) and last.owner == added.owner)
+      } else {
+        revisions.count_under(id) == 0
+      }
+    })
+
+    tx.guard_rule(
+      "a rule set grows by its owner's next revision, and is removed whole",
+      revisions_are_in_order,
+    )
 
     revision_count = revisions.count_by(it => it.owner, tx.user_id)
     tx.guard_rule(

@@ -31,6 +31,16 @@ test "a published revision is never edited" {
   })
 }
 
+test "a rule set grows by its owner's next revision, and is removed whole" {
+  expect is_allowed("ann", state => state.revisions.put(("a", 2), revision_by("ann")))
+  expect not is_allowed("ann", state => state.revisions.put(("a", 3), revision_by("ann")))
+  expect not is_allowed("bo", state => state.revisions.put(("a", 2), revision_by("bo")))
+  expect not is_allowed("ann", state => {
+    state.revisions.put(("a", 2), revision_by("ann"))
+    state.revisions.remove(("a", 1))
+  })
+}
+
 fn add_rule_sets(edit state: State, count: Int) {
   for i in 0..count { state.revisions.put(("{i}", 1), revision_by("ann")) }
 }
