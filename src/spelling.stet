@@ -1,0 +1,86 @@
+// Finds the words and letters of a line, and points back into it. Nothing here rewrites the line.
+import json { Json }
+import unicode
+
+// A letter with its accents. `start` and `end` are its byte offsets in the line, and `key` is the
+// same for either case and for every way of encoding the accents.
+pub data Letter { start: Size, end: Size, key: Text }
+
+type Role = letter | word_break | silent
+
+fn role_of(first: Char) -> Role {
+  match unicode.category(first) {
+    // Transcriptions keep many medieval letters in Unicode's private use area.
+    :uppercase_letter | :lowercase_letter | :titlecase_letter | :other_letter | :private_use =>
+      :letter
+    :space_separator | :line_separator | :paragraph_separator | :control | :dash_punctuation =>
+      :word_break
+    // An editor's brackets and apostrophes may stand inside a word, as in "st[á]li".
+    else => if first is ',' | ';' | ':' | '.' | '!' | '?' | '/' | '·' {
+      :word_break
+    } else {
+      :silent
+    }
+  }
+}
+
+// Returns the letters of each word. No word is empty.
+pub fn words(line: Str) -> List<List<Letter>> {
+  var found = List<List<Letter>>(), word = List<Letter>(), start = 0
+  for grapheme in unicode.graphemes(line) {
+    end = start + grapheme.size
+    (first, _) = grapheme.bytes.decode_char(0) else panic("a grapheme is never empty")
+    match role_of(first) {
+      :letter => word.push(Letter { start, end, key: key_of(grapheme) })
+      :word_break => if not word.is_empty() { found.push(replace(edit word, [])) }
+      :silent => {}
+    }
+
+    start = end
+  }
+
+  if not word.is_empty() { found.push(word) }
+  found
+}
+
+fn key_of(grapheme: Str) -> Text {
+  if grapheme.size == 1 { return grapheme.lower_ascii() }
+
+  // A joiner or a variation selector only changes how the letter is drawn.
+  var visible = ""
+  for c in unicode.nfd(grapheme).chars {
+    if not unicode.is_default_ignorable(c) { visible.push_char(c) }
+  }
+
+  unicode.nfc(unicode.fold_simple(visible))
+}
+
+// Returns the letters of a text that is exactly one word.
+pub fn one_word(text: Str) -> List<Letter>? {
+  [word] = words(text) else return none
+  word
+}
+
+// Returns the same text for any two spellings that have the same letters.
+pub fn key(letters: [Letter]) -> Text { letters.map(letter => letter.key).join("") }
+
+// Some letters of a line, as they were submitted. `line` counts from 1. `start` and `end` count
+// code points from 0, and `end` is just past the last one.
+pub type Span {
+  pub readonly line: Int,
+  pub readonly start: Int,
+  pub readonly end: Int,
+  pub readonly letters: Text,
+}
+
+pub Span is Json
+
+// A line of a reading, and its number in the stanza.
+pub data Line { number: Int, text: Text }
+
+// Points to the text between two byte offsets.
+pub fn Line.span(self, from: Size, to: Size) -> Span {
+  letters = @text[from..to]
+  start = @text[..from].char_count()
+  Span { line: @number, start, end: start + letters.char_count(), letters }
+}
