@@ -17,6 +17,18 @@ test "a rule set is published under its scholar's name" with scenarios {
   })
 }
 
+test "unusable definitions are refused, with the field that's wrong" with scenarios {
+  with_server(() => {
+    ann = sign_up("ann")
+    id = ann.post("/rule-sets", rules_titled("First")).text_at("id")
+    unusable = rules_titled("Second").replace(`"i"`, `"?"`)
+    for reply in [ann.post("/rule-sets", unusable), ann.put("/rule-sets/{id}", unusable)] {
+      expect reply.status() == 400 and reply.text_at("field") == "sounds.vowels[1]"
+      expect reply.text_at("message").contains("must be the letters of one word")
+    }
+  })
+}
+
 test "every revision stays readable by any member, even after a crash" with scenarios {
   with_server(() => {
     (ann, bo) = (sign_up("ann"), sign_up("bo"))

@@ -1,0 +1,129 @@
+// Hears a line as a scholar's definitions say to: as sounds, syllables and stresses.
+import ./invalid
+import ./rules { Sounds }
+import ./spelling { Letter }
+
+// One sound of a line, between two byte offsets. Equivalent spellings have the same `name`.
+pub data Sound { name: Text, is_vowel: Bool, start: Size, end: Size }
+
+// By the custom of Old Norse metrics, a syllable keeps all of the consonants after its vowel, as in
+// stál-i. So only the first one in a word has an onset.
+pub data Syllable { onset: List<Sound>, vowel: Sound, coda: List<Sound> = [], is_stressed: Bool }
+
+pub fn Syllable.start(self) -> Size { @onset.first()?.start else @vowel.start }
+pub fn Syllable.end(self) -> Size { @coda.last()?.end else @vowel.end }
+
+// A scholar's definitions, checked and ready to look up. Spellings are held by `spelling.key`, and
+// runs of sounds by `names`.
+pub type Phonology {
+  vowels: Set<Text> = Set(),
+  equivalents: Map<Text, Text> = Map(),  // From a spelling to the first one in its group.
+  longest_spelling: Int = 1,
+  clusters: Set<Text> = Set(),
+  unstressed_words: Set<Text> = Set(),
+}
+
+// Fails if a definition is ambiguous or could never match.
+pub fn Phonology.new(given: Sounds) -> Phonology {
+  if given.vowels.is_empty() {
+    fail invalid.field("sounds.vowels", "needs at least one vowel")
+  }
+
+  var made = Phonology {}
+  for i, vowel in given.vowels { made.vowels.add(made.learn(vowel, "sounds.vowels[{i}]")) }
+  for i, group in given.equivalents { made.add_equivalents(group, "sounds.equivalents[{i}]") }
+
+  for i, cluster in given.clusters {
+    path = "sounds.clusters[{i}]"
+    sounds = made.sounds_of(letters_of(cluster, path))
+    if sounds.any(sound => sound.is_vowel) { fail invalid.field(path, "can't have a vowel") }
+    made.clusters.add(names(sounds))
+  }
+
+  for i, word in given.unstressed_words {
+    sounds = made.sounds_of(letters_of(word, "sounds.unstressed_words[{i}]"))
+    made.unstressed_words.add(names(sounds))
+  }
+
+  made
+}
+
+fn letters_of(text: Str, path: Str) -> List<Letter> {
+  spelling.one_word(text) else fail invalid.field(path, "must be the letters of one word")
+}
+
+// Makes room for a spelling of one sound, and returns its key.
+fn Phonology.learn(edit self, text: Str, path: Str) -> Text {
+  letters = letters_of(text, path)
+  @longest_spelling = max(@longest_spelling, letters.size)
+  spelling.key(letters)
+}
+
+fn Phonology.add_equivalents(edit self, group: [Text], path: Str) {
+  if group.size < 2 { fail invalid.field(path, "needs at least two spellings") }
+  first = @learn(group[0], "{path}[0]")
+  for i, text in group {
+    key = @learn(text, "{path}[{i}]")
+    if @vowels.has(key) != @vowels.has(first) {
+      fail invalid.field(path, "must be all listed vowels or all consonants")
+    }
+
+    if @equivalents.get_or_insert(key, first) != first {
+      fail invalid.field("{path}[{i}]", "is already in another group")
+    }
+  }
+}
+
+fn names(sounds: [Sound]) -> Text { sounds.map(sound => sound.name).join(" ") }
+
+// The longest listed spelling wins, so that "ei" is one vowel and not two.
+fn Phonology.sounds_of(self, letters: [Letter]) -> List<Sound> {
+  var sounds = List<Sound>(), at = 0
+  while at < letters.size {
+    var size = 1, run = ""
+    for i, letter in letters[at..].first_items(@longest_spelling) {
+      run.add(letter.key)
+      if @vowels.has(run) or @equivalents.has(run) { size = i + 1 }
+    }
+
+    key = spelling.key(letters[at..at + size])
+    sounds.push(Sound {
+      name: @equivalents.get(key) else key,
+      is_vowel: @vowels.has(key),
+      start: letters[at].start,
+      end: letters[at + size - 1].end,
+    })
+
+    at += size
+  }
+
+  sounds
+}
+
+// A word is stressed on its first syllable, unless the scholar lists it as unstressed.
+pub fn Phonology.syllables(self, line: Str) -> List<Syllable> {
+  spelling.words(line).flat_map(letters => {
+    sounds = @sounds_of(letters)
+    divide(sounds, not @unstressed_words.has(names(sounds)))
+  })
+}
+
+// Divides a word into one syllable for each vowel.
+fn divide(sounds: [Sound], is_stressed: Bool) -> List<Syllable> {
+  var syllables = List<Syllable>(), onset = List<Sound>()
+  for sound in sounds {
+    if sound.is_vowel {
+      syllables.push(Syllable {
+        onset: replace(edit onset, []),
+        vowel: sound,
+        is_stressed: is_stressed and syllables.is_empty(),
+      })
+    } else if syllables.is_empty() {
+      onset.push(sound)
+    } else {
+      syllables[syllables.size - 1].coda.push(sound)
+    }
+  }
+
+  syllables
+}

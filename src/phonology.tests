@@ -1,0 +1,63 @@
+import error
+import ./samples { norse }
+
+// Writes each syllable as it's spelled, with a ' before a stressed one.
+fn divided(line: Str) -> Text {
+  Phonology(norse())
+    .syllables(line)
+    .map(it => "{if it.is_stressed { "'" } else { "" }}{line[it.start()..it.end()]}")
+    .join(" ")
+}
+
+test "a syllable keeps the consonants after its vowel" {
+  expect divided("Þél høggr stórt fyr stáli") == "'Þél 'høggr 'stórt fyr 'stál i"
+  expect divided("andærr jǫtunn vandar,") == "'and ærr 'jǫt unn 'vand ar"
+}
+
+test "a listed diphthong is one syllable, and other vowels in a row are two" {
+  expect divided("EIrar búinn") == "'EIr ar 'bú inn"
+}
+
+test "a hyphen gives the second part of a compound its own stress" {
+  expect divided("svalbúinn sval-búinn") == "'svalb ú inn 'sval 'bú inn"
+}
+
+test "an unstressed word is known by its sounds" {
+  expect divided("Oc ok okkr a\u{301} a") == "Oc ok 'okkr a\u{301} 'a"
+}
+
+test "a word without a vowel has no syllable" { expect divided("þat 's") == "'þat" }
+
+test "an editor's brackets stay where they were" { expect divided("st[á]l[i]") == "'st[á]l i" }
+
+test "equivalent spellings are one sound" {
+  [first, second] = Phonology(norse()).syllables("thöc þǫk") else panic("two syllables")
+  expect names(first.onset + [first.vowel] + first.coda) == "þ ǫ k"
+  expect names(second.onset + [second.vowel] + second.coda) == "þ ǫ k"
+}
+
+fn refused_field(given: Sounds) -> Text {
+  _ = Phonology(given) catch e { return error.field_of(e) }
+  "none"
+}
+
+test "definitions that are ambiguous or can't match are refused" {
+  expect refused_field(Sounds { vowels: [] }) == "sounds.vowels"
+  expect refused_field(Sounds { vowels: ["a", "?"] }) == "sounds.vowels[1]"
+  expect refused_field(Sounds { ..norse(), equivalents: [["k"]] }) == "sounds.equivalents[0]"
+  expect refused_field(Sounds { ..norse(), equivalents: [["u", "v"]] }) == "sounds.equivalents[0]"
+  expect refused_field(Sounds { ..norse(), clusters: ["sa"] }) == "sounds.clusters[0]"
+  expect refused_field(Sounds { ..norse(), unstressed_words: ["á í"] })
+    == "sounds.unstressed_words[0]"
+  expect refused_field(Sounds { ..norse(), equivalents: [["k", "c"], ["s", "C"]] })
+    == "sounds.equivalents[1][1]"
+  expect refused_field(Sounds { ..norse(), equivalents: [["k", "c"], ["K", "q"]] }) == "none"
+}
+
+type Pick = Int where 0 <= it < 8
+
+test "a word's syllables spell the word" (picks: List<Pick>) {
+  letters = ["a", "u", "E", "i", "t", "h", "o\u{328}", "s"]
+  word = "{picks.map(pick => letters[pick]).join("")}á"
+  expect divided(word).replace("'", "").replace(" ", "") == word
+}
