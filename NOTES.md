@@ -22,3 +22,5 @@ SPEC.md is a brief, so these were decided here. The owner may want them otherwis
 - Words are divided by spaces, dashes, hyphens and `, ; : . ! ? / ·`. Other marks, such as brackets and apostrophes, are kept but silent. Private-use characters are letters.
 - A word without a listed vowel has no syllable.
 - A listed unstressed word is unstressed wherever it stands, even as part of a hyphenated compound, and in any equivalent spelling.
+- A line that's too short to have a position breaks the rule about that position.
+- A meter's name is matched without regard to case or to how its accents are encoded.

@@ -21,7 +21,7 @@ test "unusable definitions are refused, with the field that's wrong" with scenar
   with_server(() => {
     ann = sign_up("ann")
     id = ann.post("/rule-sets", rules_titled("First")).text_at("id")
-    unusable = rules_titled("Second").replace(`"i"`, `"?"`)
+    unusable = rules_titled("Second").replace(`"á"`, `"?"`)
     for reply in [ann.post("/rule-sets", unusable), ann.put("/rule-sets/{id}", unusable)] {
       expect reply.status() == 400 and reply.text_at("field") == "sounds.vowels[1]"
       expect reply.text_at("message").contains("must be the letters of one word")

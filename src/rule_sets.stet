@@ -4,9 +4,9 @@ import json { Json }
 import server/http { Created, Reply, Request, Response, SignedIn }
 import server/verbs { Verbs }
 import ./paging { Page, PageSize }
-import ./phonology { Phonology }
 import ./rules { Rules }
 import ./state { database, Revision, State }
+import ./usable
 
 pub fn add_routes(edit router: http.Router<Text>) {
   router.read("GET /rule-sets", list)
@@ -62,11 +62,8 @@ fn name_of(caller: SignedIn<Text>) -> Text {
   member.name
 }
 
-// Refuses rules that no stanza could be judged by.
-fn validate(rules: Rules) { _ = Phonology(rules.sounds) }
-
 fn publish(caller: SignedIn<Text>, request: Request, rules: Rules) -> Response {
-  validate(rules)
+  usable.validate(rules)
   scholar = name_of(caller)
   database.write(request, caller, (state, tx) => {
     id = tx.new_id()
@@ -87,7 +84,7 @@ fn latest_own(state: State, member_id: Str, id: Str) -> (Int, Revision) {
 }
 
 fn revise(caller: SignedIn<Text>, request: Request, id: Str, rules: Rules) -> Response {
-  validate(rules)
+  usable.validate(rules)
   database.write(request, caller, (state, tx) => {
     (number, latest) = latest_own(state, tx.user_id, id)
     revision = Revision { ..latest, published_at: tx.now, rules }

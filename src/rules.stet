@@ -1,5 +1,6 @@
 // A scholar's rule set, as it's sent, stored and shown.
 import json { Json }
+import unicode
 
 pub type Name = Text where 1 <= it.char_count() <= 200, "must have 1 to 200 characters"
 
@@ -15,4 +16,35 @@ pub data Sounds is Json {
   all_vowels_alliterate: Bool = true,
 }
 
-pub data Rules is Json { title: Name, sounds: Sounds }
+// The most syllables in a line. Skaldic lines have from three to about ten.
+pub const max_syllables = 32
+
+pub type Count = Int where 0 <= it <= max_syllables
+pub data Range is Json { min: Count, max: Count } where min <= max, "can't have min over max"
+
+pub fn Range.has(self, count: Int) -> Bool { @min <= count <= @max }
+
+pub fn Range.in_words(self) -> Text {
+  if @min == @max { "{@min}" } else { "{@min} to {@max}" }
+}
+
+// A syllable's place in a line. 1 is the first, and -1 is the last.
+pub type Position = Int
+  where -max_syllables <= it <= max_syllables and it != 0,
+    "must be 1 to 32, or -1 to -32 to count from the end"
+
+pub data LinePattern is Json {
+  syllables: Range,
+  stressed: List<Position> = [],
+  unstressed: List<Position> = [],
+}
+
+pub data Meter is Json { name: Name, odd_lines: LinePattern, even_lines: LinePattern }
+
+pub data Rules is Json { title: Name, sounds: Sounds, meters: List<Meter> }
+
+// Names are compared as people do, so that it doesn't matter how "dróttkvætt" was typed.
+pub fn Rules.meter(self, name: Str) -> read Meter? {
+  wanted = unicode.name_key(name)
+  @meters.first_where(meter => unicode.name_key(meter.name) == wanted)
+}

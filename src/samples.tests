@@ -1,5 +1,8 @@
-// A scholar's rules, for the tests to share.
-import ./rules { Sounds }
+// A scholar's rules and some helpers, for the tests to share.
+import ./phonology { Phonology }
+import ./rules { LinePattern, Meter, Range, Rules, Sounds }
+import ./scansion { Scansion }
+import ./spelling { Line, Span }
 
 pub fn norse() -> Sounds {
   Sounds {
@@ -11,4 +14,22 @@ pub fn norse() -> Sounds {
     clusters: ["sk", "sp", "st"],
     unstressed_words: ["á", "en", "fyr", "í", "með", "of", "ok"],
   }
+}
+
+pub fn drottkvaett() -> Meter {
+  line = LinePattern { syllables: Range { min: 6, max: 6 }, stressed: [-2], unstressed: [-1] }
+  Meter { name: "dróttkvætt", odd_lines: line, even_lines: line }
+}
+
+pub fn rules() -> Rules {
+  Rules { title: "Court meter", sounds: norse(), meters: [drottkvaett()] }
+}
+
+pub fn scan(text: Str, number: Int = 1) -> Scansion {
+  Scansion(Line { number, text }, Phonology(norse()))
+}
+
+// Writes each span as its line, its start and its letters, as in "1:4 st".
+pub fn pointed(spans: [Span]) -> Text {
+  spans.map(span => "{span.line}:{span.start} {span.letters}").join(", ")
 }

@@ -1,6 +1,9 @@
 // What the tests of the routes share. They run the real server on a simulated network, disk and
 // clock.
+import json
 import server/scenarios { TestClient, anonymous, as_user }
+import ./rules { Rules }
+import ./samples
 
 pub fn sign_up(name: Str) -> TestClient { enter("/join", name) }
 pub fn log_in(name: Str) -> TestClient { enter("/login", name) }
@@ -9,7 +12,4 @@ fn enter(path: Str, name: Str) -> TestClient {
   as_user(name).with_login(anonymous().post(path, "name={name}&password={name}+password", :form))
 }
 
-// The body of a small rule set.
-pub fn rules_titled(title: Str) -> Text {
-  `{"title":"TITLE","sounds":{"vowels":["a","i"]}}`.replace("TITLE", title)
-}
+pub fn rules_titled(title: Str) -> Text { json.encode(Rules { ..samples.rules(), title }) }

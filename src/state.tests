@@ -1,6 +1,6 @@
 // These tests break each rule in `State.rules` on purpose. The routes never do, so nothing else
 // would notice if a rule were weakened or removed.
-import ./rules { Sounds }
+import ./samples
 
 // Returns whether the rules let `user_id` make this edit, starting from a State in which Ann has
 // one row in each table.
@@ -14,8 +14,7 @@ fn is_allowed(user_id: Str, make_edit: fn(edit State)) -> Bool {
 }
 
 fn revision_by(owner: Str) -> Revision {
-  rules = Rules { title: "Court meter", sounds: Sounds { vowels: ["a"] } }
-  Revision { owner, scholar: owner, published_at: Moment.epoch(), rules }
+  Revision { owner, scholar: owner, published_at: Moment.epoch(), rules: samples.rules() }
 }
 
 test "a scholar can add and remove only their own revisions" {

@@ -1,0 +1,8 @@
+// A rule that a reading breaks.
+import json { Json }
+import ./spelling { Span }
+
+pub type Rule = syllable_count | stressed_position | unstressed_position
+
+// `line` is the line whose pattern has the rule.
+pub data Breach is Json { rule: Rule, line: Int, message: Text, spans: List<Span> }

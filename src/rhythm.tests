@@ -1,0 +1,30 @@
+import ./samples { drottkvaett, pointed, scan }
+
+fn faults(line: Str, pattern: LinePattern = drottkvaett().odd_lines) -> List<Text> {
+  breaches(scan(line), pattern).map(it => "{it.rule.name} at {pointed(it.spans)}")
+}
+
+test "a regular line breaks nothing" { expect faults("Þél høggr stórt fyr stáli").is_empty() }
+
+test "a wrong count points to the whole line" {
+  expect faults("Þél stórt fyr stáli") == ["syllable_count at 1:0 Þél stórt fyr stáli"]
+  [breach] =
+    breaches(scan("Þél høggr stóran fyr stáli"), drottkvaett().odd_lines) else panic("one breach")
+  expect breach.message == "The line has 7 syllables, and needs 6."
+}
+
+test "a wrong stress points to its syllable" {
+  expect faults("Þél høggr stóran fyr stál")
+    == ["stressed_position at 1:17 fyr", "unstressed_position at 1:21 stál"]
+}
+
+test "a position from the end follows a line of any allowed length" {
+  pattern = LinePattern { syllables: Range { min: 3, max: 4 }, stressed: [1, -2] }
+  expect faults(each("Þél stáli", "Þél fyr stáli"), pattern).is_empty()
+  expect faults("fyr stáli", pattern) == ["stressed_position at 1:0 fyr"]
+}
+
+test "a line with no words breaks every rule" {
+  expect faults("…")
+    == ["syllable_count at 1:0 …", "stressed_position at 1:0 …", "unstressed_position at 1:0 …"]
+}

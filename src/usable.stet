@@ -1,0 +1,41 @@
+// Refuses rules that no stanza could be judged by, so that a slip is found when they're published.
+import unicode
+import ./invalid
+import ./phonology { Phonology }
+import ./rules { LinePattern, Meter, Position, Rules }
+
+pub fn validate(given: Rules) {
+  _ = Phonology(given.sounds)
+  if given.meters.is_empty() { fail invalid.field("meters", "needs at least one meter") }
+
+  var names = Set<Text>()
+  for i, meter in given.meters {
+    name = unicode.name_key(meter.name)
+    if names.has(name) {
+      fail invalid.field("meters[{i}].name", "is another meter's name")
+    }
+
+    names.add(name)
+    validate_meter(meter, "meters[{i}]")
+  }
+}
+
+fn validate_meter(meter: Meter, path: Str) {
+  validate_line(meter.odd_lines, "{path}.odd_lines")
+  validate_line(meter.even_lines, "{path}.even_lines")
+}
+
+fn validate_line(pattern: LinePattern, path: Str) {
+  validate_positions(pattern.stressed, pattern, "{path}.stressed")
+  validate_positions(pattern.unstressed, pattern, "{path}.unstressed")
+  if pattern.unstressed.any(position => pattern.stressed.has(position)) {
+    fail invalid.field("{path}.unstressed", "has a position that is also stressed")
+  }
+}
+
+fn validate_positions(positions: [Position], pattern: LinePattern, path: Str) {
+  if Set.of(positions).size < positions.size { fail invalid.field(path, "repeats a position") }
+  if positions.any(position => position.abs() > pattern.syllables.max) {
+    fail invalid.field(path, "has a position beyond the line's most syllables")
+  }
+}

@@ -1,0 +1,26 @@
+import error
+import ./samples
+
+// Returns the field that's refused once the sample rules have been changed.
+fn refused_field(change: fn(edit Rules)) -> Text {
+  var changed = samples.rules()
+  change(edit changed)
+  validate(changed) catch e { return error.field_of(e) }
+  "none"
+}
+
+test "a rule set needs meters with different names" {
+  expect refused_field(_ => {}) == "none"
+  expect refused_field(it => it.meters.clear()) == "meters"
+  twin = Meter { ..samples.drottkvaett(), name: "Dro\u{301}ttkvætt" }
+  expect refused_field(it => it.meters.push(twin)) == "meters[1].name"
+}
+
+test "a position is listed once, and is inside the line" {
+  expect refused_field(it => it.meters[0].odd_lines.stressed = [6, -6]) == "none"
+  wrong: List<Position> = each([7], [-7], [1, 1])
+  expect refused_field(it => it.meters[0].odd_lines.stressed = wrong)
+    == "meters[0].odd_lines.stressed"
+  expect refused_field(it => it.meters[0].even_lines.unstressed = [-2])
+    == "meters[0].even_lines.unstressed"
+}
