@@ -7,6 +7,10 @@ pub type Name = Text where 1 <= it.char_count() <= 200, "must have 1 to 200 char
 // One or more letters, such as a vowel or a word.
 pub type Spelling = Text where 1 <= it.char_count() <= 40, "must have 1 to 40 characters"
 
+// Which of the consonants after two vowels have to agree in a rhyme: the first of them, all of the
+// shorter run, or all of both runs.
+pub type RhymeConsonants = first | shorter | all
+
 // How the scholar hears the letters.
 pub data Sounds is Json {
   vowels: List<Spelling>,  // Diphthongs are listed too. Any other letter is a consonant.
@@ -14,6 +18,8 @@ pub data Sounds is Json {
   clusters: List<Spelling> = [],  // Each of these alliterates only with itself, as "st" does.
   unstressed_words: List<Spelling> = [],
   all_vowels_alliterate: Bool = true,
+  rhyme_consonants: RhymeConsonants = :shorter,
+  rhyme_needs_stress: Bool = true,
 }
 
 // The most syllables in a line. Skaldic lines have from three to about ten.
@@ -33,10 +39,21 @@ pub type Position = Int
   where -max_syllables <= it <= max_syllables and it != 0,
     "must be 1 to 32, or -1 to -32 to count from the end"
 
+// A full rhyme (aðalhending) has the same vowel, and a half rhyme (skothending) has different ones.
+pub type RhymeKind = full | half
+
+// The line needs a rhyme of one of these kinds. An empty list of positions allows any.
+pub data RhymeRule is Json {
+  kinds: List<RhymeKind>,
+  first: List<Position> = [],
+  second: List<Position> = [],
+}
+
 pub data LinePattern is Json {
   syllables: Range,
   stressed: List<Position> = [],
   unstressed: List<Position> = [],
+  rhyme: RhymeRule? = none,
 }
 
 pub data Meter is Json { name: Name, odd_lines: LinePattern, even_lines: LinePattern }

@@ -1,6 +1,6 @@
 // A scholar's rules and some helpers, for the tests to share.
 import ./phonology { Phonology }
-import ./rules { LinePattern, Meter, Range, Rules, Sounds }
+import ./rules { LinePattern, Meter, Range, RhymeRule, Rules, Sounds }
 import ./scansion { Scansion }
 import ./spelling { Line, Span }
 
@@ -18,7 +18,11 @@ pub fn norse() -> Sounds {
 
 pub fn drottkvaett() -> Meter {
   line = LinePattern { syllables: Range { min: 6, max: 6 }, stressed: [-2], unstressed: [-1] }
-  Meter { name: "dróttkvætt", odd_lines: line, even_lines: line }
+  Meter {
+    name: "dróttkvætt",
+    odd_lines: LinePattern { ..line, rhyme: RhymeRule { kinds: [:half], second: [-2] } },
+    even_lines: LinePattern { ..line, rhyme: RhymeRule { kinds: [:full], second: [-2] } },
+  }
 }
 
 pub fn rules() -> Rules {

@@ -1,5 +1,5 @@
 // A line divided into syllables, which a meter's positions refer to.
-import ./phonology { Phonology, Sound, Syllable }
+import ./phonology { Phonology, Syllable }
 import ./rules { Position }
 import ./spelling { Line, Span }
 
@@ -16,8 +16,18 @@ pub fn Scansion.index_of(self, position: Position) -> Size? {
   if 0 <= index < @syllables.size { index } else { none }
 }
 
+// An empty list of positions allows any syllable.
+pub fn Scansion.is_at(self, index: Int, positions: [Position]) -> Bool {
+  positions.is_empty() or positions.any(position => @index_of(position) is some(at) and at == index)
+}
+
 pub fn Scansion.whole(self) -> Span { @line.span(0, @line.text.size) }
 
 pub fn Scansion.span_of(self, syllable: Syllable) -> Span {
   @line.span(syllable.start(), syllable.end())
+}
+
+// A finding that has no syllable to point to is about the whole line.
+pub fn Scansion.or_whole(self, take spans: List<Span>) -> List<Span> {
+  if spans.is_empty() { [@whole()] } else { spans }
 }

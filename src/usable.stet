@@ -31,6 +31,15 @@ fn validate_line(pattern: LinePattern, path: Str) {
   if pattern.unstressed.any(position => pattern.stressed.has(position)) {
     fail invalid.field("{path}.unstressed", "has a position that is also stressed")
   }
+
+  if pattern.rhyme is some(rhyme) {
+    if rhyme.kinds.is_empty() {
+      fail invalid.field("{path}.rhyme.kinds", "needs at least one kind")
+    }
+
+    validate_positions(rhyme.first, pattern, "{path}.rhyme.first")
+    validate_positions(rhyme.second, pattern, "{path}.rhyme.second")
+  }
 }
 
 fn validate_positions(positions: [Position], pattern: LinePattern, path: Str) {

@@ -1,4 +1,5 @@
 import error
+import ./rules { RhymeRule }
 import ./samples
 
 // Returns the field that's refused once the sample rules have been changed.
@@ -23,4 +24,15 @@ test "a position is listed once, and is inside the line" {
     == "meters[0].odd_lines.stressed"
   expect refused_field(it => it.meters[0].even_lines.unstressed = [-2])
     == "meters[0].even_lines.unstressed"
+}
+
+fn refused_rhyme(rhyme: RhymeRule) -> Text {
+  refused_field(it => it.meters[0].odd_lines.rhyme = rhyme)
+}
+
+test "a rhyme needs a kind, and positions inside the line" {
+  path = "meters[0].odd_lines.rhyme"
+  expect refused_rhyme(RhymeRule { kinds: [] }) == "{path}.kinds"
+  expect refused_rhyme(RhymeRule { kinds: [:full], first: [7] }) == "{path}.first"
+  expect refused_rhyme(RhymeRule { kinds: [:full], second: [7] }) == "{path}.second"
 }
