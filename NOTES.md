@@ -25,3 +25,4 @@ SPEC.md is a brief, so these were decided here. The owner may want them otherwis
 - A line that's too short to have a position breaks the rule about that position.
 - A meter's name is matched without regard to case or to how its accents are encoded.
 - A rhyme's consonants end with its word. A syllable with none rhymes only with another that has none.
+- Too many props break the rule of alliteration, as too few do. Further staves in the even line break nothing.

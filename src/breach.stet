@@ -2,7 +2,7 @@
 import json { Json }
 import ./spelling { Span }
 
-pub type Rule = syllable_count | stressed_position | unstressed_position | rhyme
+pub type Rule = syllable_count | stressed_position | unstressed_position | rhyme | alliteration
 
-// `line` is the line whose pattern has the rule.
+// For alliteration, which joins two lines, `line` is the second.
 pub data Breach is Json { rule: Rule, line: Int, message: Text, spans: List<Span> }

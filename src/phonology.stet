@@ -20,7 +20,9 @@ pub type Phonology {
   equivalents: Map<Text, Text> = Map(),  // From a spelling to the first one in its group.
   longest_spelling: Int = 1,
   clusters: Set<Text> = Set(),
+  longest_cluster: Int = 1,
   unstressed_words: Set<Text> = Set(),
+  all_vowels_alliterate: Bool,
 }
 
 // Fails if a definition is ambiguous or could never match.
@@ -29,7 +31,7 @@ pub fn Phonology.new(given: Sounds) -> Phonology {
     fail invalid.field("sounds.vowels", "needs at least one vowel")
   }
 
-  var made = Phonology {}
+  var made = Phonology { all_vowels_alliterate: given.all_vowels_alliterate }
   for i, vowel in given.vowels { made.vowels.add(made.learn(vowel, "sounds.vowels[{i}]")) }
   for i, group in given.equivalents { made.add_equivalents(group, "sounds.equivalents[{i}]") }
 
@@ -38,6 +40,7 @@ pub fn Phonology.new(given: Sounds) -> Phonology {
     sounds = made.sounds_of(letters_of(cluster, path))
     if sounds.any(sound => sound.is_vowel) { fail invalid.field(path, "can't have a vowel") }
     made.clusters.add(names(sounds))
+    made.longest_cluster = max(made.longest_cluster, sounds.size)
   }
 
   for i, word in given.unstressed_words {
@@ -126,4 +129,19 @@ fn divide(sounds: [Sound], is_stressed: Bool) -> List<Syllable> {
   }
 
   syllables
+}
+
+// What a syllable alliterates by. Two syllables alliterate if these are equal.
+pub type Initial = any_vowel | sounds(Text)
+
+// Returns a syllable's initial, and the byte offset where its letters end.
+pub fn Phonology.initial(self, syllable: Syllable) -> (Initial, Size) {
+  if syllable.onset.is_empty() {
+    vowel = syllable.vowel
+    return (if @all_vowels_alliterate { :any_vowel } else { :sounds(vowel.name) }, vowel.end)
+  }
+
+  var size = min(syllable.onset.size, @longest_cluster)
+  while size > 1 and not @clusters.has(names(syllable.onset[..size])) { size -= 1 }
+  (:sounds(names(syllable.onset[..size])), syllable.onset[size - 1].end)
 }

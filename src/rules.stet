@@ -56,7 +56,20 @@ pub data LinePattern is Json {
   rhyme: RhymeRule? = none,
 }
 
-pub data Meter is Json { name: Name, odd_lines: LinePattern, even_lines: LinePattern }
+// A head stave (hǫfuðstafr) in the even line needs so many props (stuðlar) in the odd line before
+// it. An empty list of positions allows any.
+pub data AlliterationRule is Json {
+  head_positions: List<Position> = [],
+  props: Range,
+  prop_positions: List<Position> = [],
+}
+
+pub data Meter is Json {
+  name: Name,
+  odd_lines: LinePattern,
+  even_lines: LinePattern,
+  alliteration: AlliterationRule? = none,
+}
 
 pub data Rules is Json { title: Name, sounds: Sounds, meters: List<Meter> }
 

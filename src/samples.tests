@@ -1,6 +1,6 @@
 // A scholar's rules and some helpers, for the tests to share.
 import ./phonology { Phonology }
-import ./rules { LinePattern, Meter, Range, RhymeRule, Rules, Sounds }
+import ./rules { AlliterationRule, LinePattern, Meter, Range, RhymeRule, Rules, Sounds }
 import ./scansion { Scansion }
 import ./spelling { Line, Span }
 
@@ -22,6 +22,7 @@ pub fn drottkvaett() -> Meter {
     name: "dróttkvætt",
     odd_lines: LinePattern { ..line, rhyme: RhymeRule { kinds: [:half], second: [-2] } },
     even_lines: LinePattern { ..line, rhyme: RhymeRule { kinds: [:full], second: [-2] } },
+    alliteration: AlliterationRule { head_positions: [1], props: Range { min: 2, max: 2 } },
   }
 }
 

@@ -1,13 +1,23 @@
 // A line divided into syllables, which a meter's positions refer to.
-import ./phonology { Phonology, Syllable }
+import ./phonology { Initial, Phonology, Syllable }
 import ./rules { Position }
 import ./spelling { Line, Span }
 
-pub data Scansion { line: Line, syllables: List<Syllable> }
+// The beginning of a stressed syllable, which is what can alliterate.
+pub data Stave { index: Size, initial: Initial, span: Span }
+
+pub data Scansion { line: Line, syllables: List<Syllable>, staves: List<Stave> }
 
 pub fn Scansion.new(take line: Line, phonology: Phonology) -> Scansion {
   syllables = phonology.syllables(line.text)
-  Scansion { line, syllables }
+  var staves = List<Stave>()
+  for index, syllable in syllables {
+    if not syllable.is_stressed { continue }
+    (initial, end) = phonology.initial(syllable)
+    staves.push(Stave { index, initial, span: line.span(syllable.start(), end) })
+  }
+
+  Scansion { line, syllables, staves }
 }
 
 // Returns the index of the syllable at a position, or none if the line is too short to have it.

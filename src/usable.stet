@@ -23,6 +23,13 @@ pub fn validate(given: Rules) {
 fn validate_meter(meter: Meter, path: Str) {
   validate_line(meter.odd_lines, "{path}.odd_lines")
   validate_line(meter.even_lines, "{path}.even_lines")
+
+  rule = meter.alliteration else return
+  validate_positions(rule.head_positions, meter.even_lines, "{path}.alliteration.head_positions")
+  validate_positions(rule.prop_positions, meter.odd_lines, "{path}.alliteration.prop_positions")
+  if rule.props.min == 0 {
+    fail invalid.field("{path}.alliteration.props.min", "must be at least 1")
+  }
 }
 
 fn validate_line(pattern: LinePattern, path: Str) {

@@ -1,5 +1,5 @@
 import error
-import ./rules { RhymeRule }
+import ./rules { AlliterationRule, Range, RhymeRule }
 import ./samples
 
 // Returns the field that's refused once the sample rules have been changed.
@@ -35,4 +35,19 @@ test "a rhyme needs a kind, and positions inside the line" {
   expect refused_rhyme(RhymeRule { kinds: [] }) == "{path}.kinds"
   expect refused_rhyme(RhymeRule { kinds: [:full], first: [7] }) == "{path}.first"
   expect refused_rhyme(RhymeRule { kinds: [:full], second: [7] }) == "{path}.second"
+}
+
+fn refused_alliteration(rule: AlliterationRule) -> Text {
+  refused_field(it => it.meters[0].alliteration = rule)
+}
+
+test "alliteration needs a prop, and positions inside the lines" {
+  path = "meters[0].alliteration"
+  props = Range { min: 1, max: 2 }
+  expect refused_alliteration(AlliterationRule { props: Range { min: 0, max: 2 } })
+    == "{path}.props.min"
+  expect refused_alliteration(AlliterationRule { props, head_positions: [7] })
+    == "{path}.head_positions"
+  expect refused_alliteration(AlliterationRule { props, prop_positions: [7] })
+    == "{path}.prop_positions"
 }

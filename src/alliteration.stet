@@ -1,0 +1,61 @@
+// Alliteration, which binds an odd line to the even line after it.
+import json { Json }
+import ./breach { Breach }
+import ./rules { AlliterationRule, Position }
+import ./scansion { Scansion, Stave }
+import ./spelling { Span }
+
+// The stressed syllables of a pair of lines that begin with one sound.
+pub data Alliteration is Json { spans: List<Span> }
+
+// Returns every initial sound that both lines have, whether or not a meter asks for it.
+pub fn find(odd: Scansion, even: Scansion) -> List<Alliteration> {
+  var found = List<Alliteration>()
+  for i, stave in odd.staves {
+    if not matching(odd.staves[..i], stave).is_empty() { continue }
+    answers = matching(even.staves, stave)
+    if not answers.is_empty() {
+      found.push(Alliteration { spans: spans_of(matching(odd.staves, stave) + answers) })
+    }
+  }
+
+  found
+}
+
+fn matching(staves: [Stave], other: Stave) -> List<Stave> {
+  staves.filter(stave => stave.initial == other.initial)
+}
+
+fn spans_of(staves: [Stave]) -> List<Span> { staves.map(stave => stave.span) }
+
+fn staves_at(scanned: Scansion, positions: [Position]) -> List<Stave> {
+  scanned.staves.filter(stave => scanned.is_at(stave.index, positions))
+}
+
+pub fn breach(odd: Scansion, even: Scansion, rule: AlliterationRule) -> Breach? {
+  heads = staves_at(even, rule.head_positions)
+  props = staves_at(odd, rule.prop_positions)
+  if heads.any(head => rule.props.has(matching(props, head).size)) { return none }
+
+  head = heads.max_by(head => matching(props, head).size) else return missing_head(even, rule)
+  found = matching(props, head)
+
+  // If nothing matches, the letters involved are all of those that could have.
+  involved = if found.is_empty() { props } else { found }
+  Breach {
+    rule: :alliteration,
+    line: even.line.number,
+    message: "The head stave has {found.size.with_noun("prop", "props")} in line {odd.line.number}, and needs {rule.props.in_words()}.",
+    spans: odd.or_whole(spans_of(involved)) + [head.span],
+  }
+}
+
+fn missing_head(even: Scansion, rule: AlliterationRule) -> Breach {
+  unstressed = rule.head_positions.filter_map(position => even.index_of(position))
+  Breach {
+    rule: :alliteration,
+    line: even.line.number,
+    message: "The line has no stressed syllable where the head stave belongs.",
+    spans: even.or_whole(unstressed.map(index => even.span_of(even.syllables[index]))),
+  }
+}
