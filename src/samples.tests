@@ -1,8 +1,10 @@
 // A scholar's rules and some helpers, for the tests to share.
+import json
 import ./phonology { Phonology }
 import ./rules { AlliterationRule, LinePattern, Meter, Range, RhymeRule, Rules, Sounds }
 import ./scansion { Scansion }
 import ./spelling { Line, Span }
+import ./stanza { Stanza }
 
 pub fn norse() -> Sounds {
   Sounds {
@@ -38,3 +40,12 @@ pub fn scan(text: Str, number: Int = 1) -> Scansion {
 pub fn pointed(spans: [Span]) -> Text {
   spans.map(span => "{span.line}:{span.start} {span.letters}").join(", ")
 }
+
+// Two lines by Egill Skallagrímsson, with invented variants. A and C fit the meter, B loses a prop,
+// and D loses that, the rhyme and a syllable.
+pub const couplet_json = `{"manuscripts":["D","A","B","C"],"lines":[`
+  + `[[{"text":"Þél","manuscripts":["A","B"]},{"text":"Thél","manuscripts":["C"]},{"text":"","manuscripts":["D"]}],"høggr",`
+  + `[{"text":"stórt","manuscripts":["A","C"]},{"text":"hart","manuscripts":["B","D"]}],"fyr stáli"],`
+  + `["stafnkvígs á veg jafnan"]]}`
+
+pub fn couplet() -> Stanza { json.decode<Stanza>(couplet_json) }

@@ -1,0 +1,91 @@
+// A stanza as a researcher submits it, with the words in which its manuscripts differ.
+import json { Json }
+import ./invalid
+import ./rules { Name }
+
+const max_manuscripts = 100
+const max_lines = 32
+const max_line_chars = 400
+
+// What some manuscripts have in one place. The text is empty if they leave the words out.
+pub data Variant { text: Text, manuscripts: List<Name> }
+
+// Part of a line: words that all of the manuscripts share, or a place where they differ.
+pub type Piece = shared(Text) | variants(List<Variant>)
+pub Piece is Json { tag = :untagged }
+
+pub data Stanza is Json { manuscripts: List<Name>, lines: List<List<Piece>> }
+
+// The texts that are attested in this place.
+pub fn Piece.texts(self) -> List<Text> {
+  match self {
+    :shared(text) => [text]
+    :variants(variants) => variants.map(variant => variant.text)
+  }
+}
+
+// Returns none if the stanza doesn't say what that manuscript has here.
+pub fn Piece.text_in(self, manuscript: Str) -> Text? {
+  match self {
+    :shared(text) => text
+    :variants(variants) =>
+      variants.first_where(variant => variant.manuscripts.has(manuscript))?.text
+  }
+}
+
+// Fails unless the stanza says what each of its manuscripts has in each place.
+pub fn Stanza.validate(self) {
+  if not 1 <= @manuscripts.size <= max_manuscripts {
+    fail invalid.field("stanza.manuscripts", "needs 1 to 100 manuscripts")
+  }
+
+  known = Set.of(@manuscripts)
+  if known.size < @manuscripts.size {
+    fail invalid.field("stanza.manuscripts", "repeats a manuscript")
+  }
+
+  if not 2 <= @lines.size <= max_lines or @lines.size % 2 != 0 {
+    fail invalid.field("stanza.lines", "needs an even number of lines, from 2 to 32")
+  }
+
+  for i, line in @lines { validate_line(line, known, "stanza.lines[{i}]") }
+}
+
+fn validate_line(line: [Piece], known: Set<Name>, path: Str) {
+  if line.is_empty() { fail invalid.field(path, "needs some words or variants") }
+  for i, piece in line {
+    if piece is :variants(variants) { validate_variants(variants, known, "{path}[{i}]") }
+  }
+
+  spaces = line.size - 1
+  longest = line.sum(piece => piece.texts().map(text => text.char_count()).max() else 0)
+  if longest + spaces > max_line_chars {
+    fail invalid.field(path, "can't have over 400 characters with its longest variants")
+  }
+}
+
+fn validate_variants(variants: [Variant], known: Set<Name>, path: Str) {
+  var seen = Set<Name>()
+  for i, variant in variants {
+    field = "{path}[{i}].manuscripts"
+    if variant.manuscripts.is_empty() {
+      fail invalid.field(field, "needs a manuscript that attests the text")
+    }
+
+    for manuscript in variant.manuscripts {
+      if not known.has(manuscript) {
+        fail invalid.field(field, "has a manuscript that the stanza doesn't list")
+      }
+
+      if seen.has(manuscript) {
+        fail invalid.field(field, "has a manuscript that is already given for this place")
+      }
+
+      seen.add(manuscript)
+    }
+  }
+
+  if seen.size < known.size {
+    fail invalid.field(path, "needs a text for every manuscript, which is empty for an omission")
+  }
+}
