@@ -1,0 +1,59 @@
+// Judges a submitted stanza by one revision of a scholar's rules.
+import error
+import json { Json }
+import ./fit { Fit, Judge }
+import ./invalid
+import ./ranking { Ranked }
+import ./readings
+import ./rules { Meter, Name, Rules, Sounds }
+import ./stanza { Stanza }
+
+// An eight-line reading takes about 7 KB of JSON.
+const max_findings_bytes = 16 << 20
+
+// Without a `revision`, the rule set's latest is used.
+pub data Submission is Json {
+  title: Name? = none,
+  rule_set: Name,
+  revision: Int? = none,
+  meter: Name,
+  stanza: Stanza,
+}
+
+pub data Citation is Json { id: Text, revision: Int, scholar: Text, title: Text }
+
+// It has a copy of the rules that it applied, so it can be checked after they've been withdrawn.
+pub data Verdict is Json {
+  rule_set: Citation,
+  ranking: List<Ranked>,
+  stanza: Stanza,
+  sounds: Sounds,
+  meter: Meter,
+}
+
+pub fn judge(submission: Submission, cited: Citation, given: Rules) -> Verdict {
+  meter = given.meter(submission.meter) else fail invalid.field("meter", "isn't in that rule set")
+  judge = Judge(given.sounds, meter)
+  var fits = List<Fit>(), size = 0
+  for reading in readings.of_manuscripts(submission.stanza) {
+    fit = judge.fit(reading)
+    size += json.encode(fit).size
+    if size > max_findings_bytes {
+      fail error.new(
+        422,
+        "the findings take over 16 MiB, so send fewer lines or variants",
+        code: "too_large",
+      )
+    }
+
+    fits.push(fit)
+  }
+
+  Verdict {
+    rule_set: cited,
+    ranking: ranking.rank(fits),
+    stanza: submission.stanza,
+    sounds: given.sounds,
+    meter,
+  }
+}
