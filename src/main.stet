@@ -8,14 +8,22 @@ import server/auth
 import server/config
 import server/http
 import server/members
+import server/private_rows
 import server/saved_state
+import ./access
 import ./accounts
 import ./rule_sets
 import ./state { database }
+import ./verdicts
+
+// A saved verdict can only be read for its owner, once they've signed in. That takes this claim and
+// the two in src/access.stet.
+claim never uses private_rows.read_as except [access.viewer_for]
 
 fn add_routes(edit router: http.Router<Text>) {
   accounts.add_routes(edit router)
   rule_sets.add_routes(edit router)
+  verdicts.add_routes(edit router)
   router.health("/healthz", () => true)
 }
 

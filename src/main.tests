@@ -3,7 +3,9 @@ import tasks
 import server/access_test { Customer }
 import server/request_search
 import server/scenarios { anonymous, day, kill, start, wait }
-import ./scenes { log_in, rules_titled, sign_up }
+import server/two_worlds
+import ./samples
+import ./scenes { log_in, publish, rules_titled, sign_up, submission }
 
 fn with_server(scenario: fn()) { scenarios.run(main, scenario) }
 
@@ -88,18 +90,75 @@ test "revisions that are sent at once each get their own number" with scenarios 
   })
 }
 
+test "a verdict ranks the readings, and names the rule set that produced it" with scenarios {
+  with_server(() => {
+    (ann, bo) = (sign_up("ann"), sign_up("bo"))
+    id = publish(ann)
+    reply = bo.post("/verdicts", submission(id))
+    expect reply.status() == 201
+    expect reply.json_at("verdict.rule_set")
+      == `{"id":"ID","revision":1,"scholar":"ann","title":"Court meter"}`.replace("ID", id)
+    expect reply.json_at("verdict.stanza") == samples.couplet_json
+    expect [0, 1, 2, 3].map(i => reply.int_at("verdict.ranking.{i}.rank")) == [1, 1, 3, 4]
+    expect reply.json_at("verdict.ranking.2.reading.breaches.0.spans.0")
+      == `{"line":1,"start":19,"end":21,"letters":"st"}`
+  })
+}
+
+test "a researcher lists their verdicts, newest first, and deletes them" with scenarios {
+  with_server(() => {
+    ann = sign_up("ann")
+    rule_set = publish(ann)
+    ids = ["Old", "New"].map(
+      title => ann.post("/verdicts", submission(rule_set, title: title)).text_at("id")
+    )
+    expect ann.get("/verdicts").text_at("items.0.title") == "New"
+    expect ann.delete("/verdicts/{ids[1]}").status() == 204
+    expect ann.get("/verdicts/{ids[1]}").status() == 404
+      and ann.delete("/verdicts/{ids[1]}").status() == 404
+    expect ann.get("/verdicts").int_at("items.size") == 1
+  })
+}
+
+test "a verdict outlasts a crash, and the rule set that it cites" with scenarios {
+  with_server(() => {
+    (ann, bo) = (sign_up("ann"), sign_up("bo"))
+    id = publish(ann)
+    first = bo.post("/verdicts", submission(id))
+    expect ann.put("/rule-sets/{id}", rules_titled("Second")).status() == 200
+    expect ann.delete("/me").status() == 204
+
+    kill()
+    start([])
+    expect bo.get("/verdicts/{first.text_at("id")}").body == first.body
+    refused = bo.post("/verdicts", submission(id))
+    expect refused.status() == 400 and refused.text_at("field") == "rule_set"
+  })
+}
+
+test "nobody else can tell that Ann has a verdict" with scenarios {
+  two_worlds.run(with_server, worlds => {
+    (ann, bo) = (set_up_customer("ann").people[0], set_up_customer("bo").people[0])
+    body = submission(publish(bo))
+    _ = worlds.secretly(owner: ann, outsiders: [bo, anonymous()], () => ann.post("/verdicts", body))
+  })
+}
+
 fn set_up_customer(name: Str) -> Customer {
   (owner, spare) = (sign_up(name), log_in(name))
-  expect owner.post("/rule-sets", rules_titled("Court meter")).status() == 201
+  id = publish(owner)
+  expect owner.put("/rule-sets/{id}", rules_titled("Revised")).status() == 200
+  expect owner.post("/verdicts", submission(id, title: "A stanza of {name}")).status() == 201
   Customer { people: [owner], leavers: [(spare, spare.new_request("POST", "/logout", ""))] }
 }
 
-// Rule sets are published, so any member may read them.
+// Rule sets are published, so any member may read and apply them.
 test "each route keeps members apart" with scenarios {
   set_time_limit(5m)
   access_test.run(with_server, set_up_customer, [
     :shared("GET /rule-sets"),
     :shared("GET /rule-sets/:id"),
+    :shared_input("POST /verdicts", "rule_set"),
   ])
 }
 

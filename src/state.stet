@@ -1,10 +1,13 @@
 // The stored data, and the rules that it follows. Rows are kept in memory, and each change is
 // synced to a log on disk before its response is sent.
+import server/private_rows { Private }
 import server/saved_state { Tx }
 import server/store
 import ./rules { Rules }
+import ./verdict { Citation }
 
 const max_revisions = 1_000
+const max_verdict_bytes = 128 << 20
 
 // One published state of a rule set. `owner` is the scholar's member id, and `scholar` their name.
 pub data Revision { owner: Text, scholar: Text, published_at: Moment, rules: Rules }
@@ -19,9 +22,24 @@ pub RevisionIndexes is store.Indexes<(Text, Int), Revision> {
   }
 }
 
+// `document` is the verdict's JSON, so that no later version of the program changes what it says.
+pub data SavedVerdict { title: Text?, created_at: Moment, rule_set: Citation, document: Text }
+
+pub data VerdictIndexes { bytes: store.Index<Text> }
+
+pub VerdictIndexes is store.Indexes<(Text, Text), Private<SavedVerdict>> {
+  fn add_keys(edit self, key: (Text, Text), stored: Private<SavedVerdict>) {
+    @bytes.add_amount(key.0, stored.read_for_index(@bytes).document.size)
+  }
+}
+
 pub type State {
   // The key is the rule set's id and the revision's number, which counts from 1.
   pub revisions: store.Table<(Text, Int), Revision, store.InMemory, RevisionIndexes> =
+    store.Table(),
+
+  // The key is the researcher's member id and the verdict's id.
+  pub verdicts: store.Table<(Text, Text), Private<SavedVerdict>, store.InMemory, VerdictIndexes> =
     store.Table(),
 }
 
@@ -37,8 +55,9 @@ pub fn State.revision(self, id: Str, number: Int? = none) -> (Int, Revision)? {
 
 // Deletes a removed member's rows. The library calls it as that member.
 pub fn State.remove_member(edit self, edit tx: Tx, _member_id: Str) {
-  State { revisions: _ } = self  // A new table won't compile until it's listed here.
+  State { revisions: _, verdicts: _ } = self  // A new table won't compile until it's listed here.
   for key in @revisions.all_with_key(it => it.owner, tx.user_id).keys() { @revisions.remove(key) }
+  _ = @verdicts.remove_range(:under(tx.user_id))
 }
 
 pub State is saved_state.Stored {
@@ -46,7 +65,7 @@ pub State is saved_state.Stored {
 
   // This runs after every change, whichever route made it. If a rule is broken, nothing is saved.
   fn rules(before: State, after: State, edit tx: Tx) {
-    State { revisions } = after  // A new table won't compile until it's listed here.
+    State { revisions, verdicts } = after  // A new table won't compile until it's listed here.
 
     only_own_revisions = revisions.all_old_rows(before.revisions, row => row.owner == tx.user_id)
       and revisions.all_new_values(before.revisions, row => row.owner, id => id == tx.user_id)
@@ -75,6 +94,22 @@ pub State is saved_state.Stored {
       "a scholar has at most 1,000 revisions",
       revision_count <= max_revisions,
       message: "You have too many revisions. Withdraw a rule set first.",
+    )
+
+    only_own_verdicts = verdicts.all_changes(
+      before.verdicts,
+      ((owner, _), _, _) => owner == tx.user_id,
+    ) and verdicts.all_new_values(before.verdicts, row => row.owner, id => id == tx.user_id)
+    tx.guard_rule("a researcher can add and remove only their own verdicts", only_own_verdicts)
+
+    verdicts_are_fixed =
+      verdicts.all_changes(before.verdicts, (_, was, now) => was is none or now is none)
+    tx.guard_rule("a verdict is never edited", verdicts_are_fixed)
+
+    tx.guard_rule(
+      "a researcher has at most 128 MiB of verdicts",
+      verdicts.sum_by(it => it.bytes, tx.user_id) <= max_verdict_bytes,
+      message: "Your verdicts take too much room. Delete some first.",
     )
   }
 }

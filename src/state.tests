@@ -7,6 +7,7 @@ import ./samples
 fn is_allowed(user_id: Str, make_edit: fn(edit State)) -> Bool {
   var before = State {}
   before.revisions.put(("a", 1), revision_by("ann"))
+  before.verdicts.put(("ann", "v"), verdict_for("ann"))
   var after = copy before, tx = saved_state.fake_tx(user_id, Moment.epoch())
   make_edit(edit after)
   saved_state.run_rules(before, after, edit tx)
@@ -15,6 +16,16 @@ fn is_allowed(user_id: Str, make_edit: fn(edit State)) -> Bool {
 
 fn revision_by(owner: Str) -> Revision {
   Revision { owner, scholar: owner, published_at: Moment.epoch(), rules: samples.rules() }
+}
+
+fn verdict_for(owner: Str, size: Size = 1) -> Private<SavedVerdict> {
+  rule_set = Citation { id: "a", revision: 1, scholar: "ann", title: "Court meter" }
+  Private(owner, SavedVerdict {
+    title: none,
+    created_at: Moment.epoch(),
+    rule_set,
+    document: "1".repeat(size),
+  })
 }
 
 test "a scholar can add and remove only their own revisions" {
@@ -49,9 +60,33 @@ test "a scholar has at most 1,000 revisions" {
   expect not is_allowed("ann", state => add_rule_sets(edit state, 1_000))
 }
 
+test "a researcher can add and remove only their own verdicts" {
+  expect is_allowed("ann", state => state.verdicts.remove(("ann", "v")))
+  expect not is_allowed("bo", state => state.verdicts.remove(("ann", "v")))
+  expect not is_allowed("bo", state => state.verdicts.put(("ann", "w"), verdict_for("bo")))
+  expect not is_allowed("bo", state => state.verdicts.put(("bo", "w"), verdict_for("ann")))
+}
+
+test "a verdict is never edited" {
+  expect not is_allowed("ann", state => state.verdicts.put(("ann", "v"), verdict_for("ann", 2)))
+}
+
+test "a researcher has at most 128 MiB of verdicts" {
+  expect is_allowed("bo", state => state.verdicts.put(("bo", "w"), verdict_for("bo", 128 << 20)))
+  expect not is_allowed(
+    "ann",
+    state => state.verdicts.put(("ann", "w"), verdict_for("ann", 128 << 20)),
+  )
+}
+
 test "a removed member's rows are deleted, and nobody else's are" {
   var state = State {}, tx = saved_state.fake_tx("ann", Moment.epoch())
-  for owner in ["ann", "bo"] { state.revisions.put((owner, 1), revision_by(owner)) }
+  for owner in ["ann", "bo"] {
+    state.revisions.put((owner, 1), revision_by(owner))
+    state.verdicts.put((owner, "v"), verdict_for(owner))
+  }
+
   state.remove_member(edit tx, "ann")
   expect state.revisions.all().keys() == [("bo", 1)]
+    and state.verdicts.all().keys() == [("bo", "v")]
 }

@@ -1,0 +1,84 @@
+// The routes for verdicts. Each is seen only by the researcher who submitted its stanza.
+import error
+import json { Json, RawJson }
+import server/http { Created, Reply, Request, Response, SignedIn }
+import server/private_rows { Private }
+import server/verbs { Verbs }
+import ./access
+import ./invalid
+import ./paging { Page, PageSize }
+import ./state { database, SavedVerdict }
+import ./verdict { Citation, Submission }
+
+pub fn add_routes(edit router: http.Router<Text>) {
+  router.read("GET /verdicts", list)
+  router.read("GET /verdicts/:id", show)
+  router.write("POST /verdicts", submit)
+  router.write("DELETE /verdicts/:id", delete)
+}
+
+data VerdictResponse is Json { id: Text, title: Text?, created_at: Moment, verdict: RawJson }
+
+fn submit(caller: SignedIn<Text>, request: Request, submission: Submission) -> Response {
+  (number, revision) = database.state().revision(submission.rule_set, submission.revision)
+    else fail invalid.field("rule_set", "isn't published, or has no such revision")
+
+  // A revision never changes, so the verdict holds even if the scholar revises or withdraws the
+  // rule set before it's saved.
+  cited = Citation {
+    id: submission.rule_set,
+    revision: number,
+    scholar: revision.scholar,
+    title: revision.rules.title,
+  }
+
+  document =
+    request.compute(() => json.encode_raw(verdict.judge(submission, cited, revision.rules)))
+
+  database.write(request, caller, (state, tx) => {
+    id = tx.new_id()
+    saved = SavedVerdict {
+      title: submission.title,
+      created_at: tx.now,
+      rule_set: cited,
+      document: document.text(),
+    }
+
+    state.verdicts.insert((tx.user_id, id), Private(tx.user_id, saved))
+    Created(VerdictResponse { id, title: submission.title, created_at: tx.now, verdict: document })
+      .respond()
+  })
+}
+
+fn show(caller: SignedIn<Text>, request: Request, id: Str) -> VerdictResponse {
+  database.read(request, state => {
+    stored = error.found(state.verdicts.get((caller.id, id)))
+    saved = access.read_verdict(access.viewer_for(caller), stored) else fail error.not_found()
+    document = RawJson.read_json(saved.document) else panic("a verdict is saved as JSON")
+    VerdictResponse { id, title: saved.title, created_at: saved.created_at, verdict: document }
+  })
+}
+
+data Summary is Json { id: Text, title: Text?, created_at: Moment, rule_set: Citation }
+data Wanted is http.Query { from: Text = "", limit: PageSize = 50 }
+
+fn list(caller: SignedIn<Text>, request: Request, wanted: Wanted) -> Page<Summary> {
+  database.read(request, state => {
+    viewer = access.viewer_for(caller)
+    rows = state.verdicts.all().under(caller.id).reversed()
+    page = rows.page(wanted.from, wanted.limit, ((_, id), stored) => {
+      saved = try access.read_verdict(viewer, stored)
+      Summary { id, title: saved.title, created_at: saved.created_at, rule_set: saved.rule_set }
+    })
+
+    Page { items: page.items, next: page.next }
+  })
+}
+
+fn delete(caller: SignedIn<Text>, request: Request, id: Str) -> Response {
+  database.write(request, caller, (state, tx) => {
+    if not state.verdicts.has((tx.user_id, id)) { fail error.not_found() }
+    state.verdicts.remove((tx.user_id, id))
+    http.empty(204)
+  })
+}
