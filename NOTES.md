@@ -26,5 +26,5 @@ SPEC.md is a brief, so these were decided here. The owner may want them otherwis
 - A meter's name is matched without regard to case or to how its accents are encoded.
 - A rhyme's consonants end with its word. A syllable with none rhymes only with another that has none.
 - Too many props break the rule of alliteration, as too few do. Further staves in the even line break nothing.
-- Tied readings are listed in the order of the stanza's manuscripts, which says nothing about their merit.
+- Tied readings are listed in the order of the stanza's manuscripts, and then mixtures, which says nothing about their merit.
 - Verdicts outlast the rule set that they cite, and keep its scholar's name and the rules that were applied. Closing an account deletes its own verdicts.

@@ -1,5 +1,8 @@
 // Puts together the readings of a stanza. Their words come from the stanza and nowhere else.
+import error
 import ./stanza { Piece, Stanza }
+
+const max_mixtures = 1_024
 
 // One text of the whole stanza, and the manuscripts that have exactly that text.
 pub data Reading { lines: List<Text>, manuscripts: List<Text> }
@@ -14,6 +17,43 @@ pub fn of_manuscripts(stanza: Stanza) -> List<Reading> {
       some(at) => found[at].manuscripts.push(manuscript)
       none => found.push(Reading { lines, manuscripts: [manuscript] })
     }
+  }
+
+  found
+}
+
+// Returns the manuscripts' readings, and then every other way of taking one attested text in each
+// place. Those have no manuscripts.
+pub fn with_mixtures(stanza: Stanza) -> List<Reading> {
+  var found = of_manuscripts(stanza), seen = Set.of(found.map(reading => reading.lines))
+  for lines in combinations(stanza.lines.map(line => mixed_lines(line))) {
+    if seen.has(lines) { continue }
+    seen.add(lines)
+    found.push(Reading { lines, manuscripts: [] })
+  }
+
+  found
+}
+
+fn mixed_lines(line: [Piece]) -> List<Text> {
+  combinations(line.map(piece => piece.texts())).map(texts => joined(texts))
+}
+
+// Returns every way to take one text from each list. If there are too many, it fails, since a
+// ranking of only some of them would mislead.
+fn combinations(options: [List<Text>]) -> List<List<Text>> {
+  var found: List<List<Text>> = [[]]
+  for texts in options {
+    choices = Set.of(texts).keys()
+    if found.size * choices.size > max_mixtures {
+      fail error.new(
+        422,
+        "the variants mix in over 1,024 ways, so send fewer lines or don't mix them",
+        code: "too_large",
+      )
+    }
+
+    found = found.flat_map(start => choices.map(text => start + [text]))
   }
 
   found

@@ -18,6 +18,7 @@ pub data Submission is Json {
   revision: Int? = none,
   meter: Name,
   stanza: Stanza,
+  mix_manuscripts: Bool = false,
 }
 
 pub data Citation is Json { id: Text, revision: Int, scholar: Text, title: Text }
@@ -34,8 +35,14 @@ pub data Verdict is Json {
 pub fn judge(submission: Submission, cited: Citation, given: Rules) -> Verdict {
   meter = given.meter(submission.meter) else fail invalid.field("meter", "isn't in that rule set")
   judge = Judge(given.sounds, meter)
+  candidates = if submission.mix_manuscripts {
+    readings.with_mixtures(submission.stanza)
+  } else {
+    readings.of_manuscripts(submission.stanza)
+  }
+
   var fits = List<Fit>(), size = 0
-  for reading in readings.of_manuscripts(submission.stanza) {
+  for reading in candidates {
     fit = judge.fit(reading)
     size += json.encode(fit).size
     if size > max_findings_bytes {
