@@ -2,7 +2,7 @@
 import tasks
 import server/access_test { Customer }
 import server/request_search
-import server/scenarios { anonymous, day, kill, start, wait }
+import server/scenarios { Reply, TestClient, anonymous, day, kill, start, wait }
 import server/two_worlds
 import ./samples
 import ./scenes { log_in, publish, rules_titled, sign_up, submission }
@@ -136,6 +136,53 @@ test "a verdict outlasts a crash, and the rule set that it cites" with scenarios
   })
 }
 
+test "a verdict uses the revision that it cites, even while the scholar revises" with scenarios {
+  with_server(() => {
+    (ann, bo) = (sign_up("ann"), sign_up("bo"))
+    id = publish(ann)
+    stricter = rules_titled("Seven syllables").replace(`"min":6,"max":6`, `"min":7,"max":7`)
+    replies = simulate(only: [], () => {
+      tasks.map_index(3, i => {
+        if i == 1 {
+          ann.put("/rule-sets/{id}", stricter)
+        } else {
+          bo.post("/verdicts", submission(id))
+        }
+      })
+    })
+
+    later = [1, 2].map(number => bo.post("/verdicts", submission(id, number)))
+    expect later.map(reply => reply.int_at("verdict.rule_set.revision")) == [1, 2]
+    expect later.map(reply => reply.int_at("verdict.ranking.0.reading.breaches.size")) == [0, 2]
+    for reply in [replies[0], replies[2]] {
+      cited = reply.int_at("verdict.rule_set.revision")
+      expect reply.json_at("verdict") == later[cited - 1].json_at("verdict")
+    }
+  })
+}
+
+fn submit_once(client: TestClient, rule_set: Str, i: Int) -> Reply {
+  client.with_header("idempotency-key", "key-{i}").post("/verdicts", submission(rule_set))
+}
+
+// Each run has a different fault inside `simulate`, such as a crash, a power loss or a full disk.
+test "whatever fails, an acknowledged verdict is kept and a retry doesn't save it twice"
+    with scenarios {
+  with_server(() => {
+    ann = sign_up("ann")
+    rule_set = publish(ann)
+    replies = simulate(() => tasks.map_index(2, i => submit_once(ann, rule_set, i)))
+    for reply in replies {
+      if reply.end is :status(201) {
+        expect ann.get("/verdicts/{reply.text_at("id")}").body == reply.body
+      }
+    }
+
+    for i in 0..2 { expect submit_once(ann, rule_set, i).status() == 201 }
+    expect ann.get("/verdicts").int_at("items.size") == 2
+  })
+}
+
 // This leaves out one write. Each saved byte brings the store's next housekeeping nearer, so after
 // hundreds of Bo's own verdicts, one has a time that's 2 ms off. The next test covers that route.
 test "nobody else can tell that Ann has a verdict" with scenarios {
@@ -167,7 +214,7 @@ fn set_up_customer(name: Str) -> Customer {
   (owner, spare) = (sign_up(name), log_in(name))
   id = publish(owner)
   expect owner.put("/rule-sets/{id}", rules_titled("Revised")).status() == 200
-  expect owner.post("/verdicts", submission(id, title: "A stanza of {name}")).status() == 201
+  expect owner.post("/verdicts", submission(id, 1, "A stanza of {name}")).status() == 201
   Customer { people: [owner], leavers: [(spare, spare.new_request("POST", "/logout", ""))] }
 }
 
