@@ -26,6 +26,7 @@ pub fn of_manuscripts(stanza: Stanza) -> List<Reading> {
 // place. Those have no manuscripts.
 pub fn with_mixtures(stanza: Stanza) -> List<Reading> {
   var found = of_manuscripts(stanza), seen = Set.of(found.map(reading => reading.lines))
+  refuse_too_many_mixtures(stanza)
   for lines in combinations(stanza.lines.map(line => mixed_lines(line))) {
     if seen.has(lines) { continue }
     seen.add(lines)
@@ -39,24 +40,31 @@ fn mixed_lines(line: [Piece]) -> List<Text> {
   combinations(line.map(piece => piece.texts())).map(texts => joined(texts))
 }
 
-// Returns every way to take one text from each list. If there are too many, it fails, since a
-// ranking of only some of them would mislead.
+// Returns every way to take one text from each list.
 fn combinations(options: [List<Text>]) -> List<List<Text>> {
   var found: List<List<Text>> = [[]]
   for texts in options {
-    choices = Set.of(texts).keys()
-    if found.size * choices.size > max_mixtures {
-      fail error.new(
-        422,
-        "the variants mix in over 1,024 ways, so send fewer lines or don't mix them",
-        code: "too_large",
-      )
-    }
-
-    found = found.flat_map(start => choices.map(text => start + [text]))
+    found = found.flat_map(start => texts.map(text => start + [text]))
   }
 
   found
+}
+
+// A ranking of only some of the mixtures would mislead, so this counts them before any is made.
+fn refuse_too_many_mixtures(stanza: Stanza) {
+  var count = 1
+  for line in stanza.lines {
+    for piece in line {
+      count *= piece.texts().size
+      if count > max_mixtures {
+        fail error.new(
+          422,
+          "the variants mix in over 1,024 ways, so send fewer lines or don't mix them",
+          code: "too_large",
+        )
+      }
+    }
+  }
 }
 
 fn lines_in(stanza: Stanza, manuscript: Str) -> List<Text> {

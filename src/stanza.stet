@@ -16,11 +16,11 @@ pub Piece is Json { tag = :untagged }
 
 pub data Stanza is Json { manuscripts: List<Name>, lines: List<List<Piece>> }
 
-// The texts that are attested in this place.
+// The different texts that are attested in this place.
 pub fn Piece.texts(self) -> List<Text> {
   match self {
     :shared(text) => [text]
-    :variants(variants) => variants.map(variant => variant.text)
+    :variants(variants) => Set.of(variants.map(variant => variant.text)).keys()
   }
 }
 

@@ -1,0 +1,34 @@
+{
+  "title": "Court meters",
+  "sounds": {
+    "vowels": ["a", "á", "e", "é", "i", "í", "o", "ó", "u", "ú", "y", "ý",
+               "æ", "œ", "ø", "ǫ", "ǫ́", "ö", "au", "ei", "ey"],
+    "equivalents": [["ǫ", "ö"], ["k", "c"]],
+    "clusters": ["sk", "sp", "st"],
+    "unstressed_words": ["á", "af", "at", "en", "er", "fyr", "í", "með", "of", "ok", "um", "við"]
+  },
+  "meters": [
+    {
+      "name": "dróttkvætt",
+      "odd_lines": {
+        "syllables": {"min": 6, "max": 6},
+        "stressed": [-2],
+        "unstressed": [-1],
+        "rhyme": {"kinds": ["half", "full"], "second": [-2]}
+      },
+      "even_lines": {
+        "syllables": {"min": 6, "max": 6},
+        "stressed": [-2],
+        "unstressed": [-1],
+        "rhyme": {"kinds": ["full"], "second": [-2]}
+      },
+      "alliteration": {"head_positions": [1], "props": {"min": 2, "max": 2}}
+    },
+    {
+      "name": "kviðuháttr",
+      "odd_lines": {"syllables": {"min": 3, "max": 3}},
+      "even_lines": {"syllables": {"min": 4, "max": 4}},
+      "alliteration": {"props": {"min": 1, "max": 2}}
+    }
+  ]
+}
