@@ -57,6 +57,7 @@ test "only its scholar can revise or withdraw a rule set" with scenarios {
     expect ann.delete("/rule-sets/{id}").status() == 204
     expect ann.get("/rule-sets/{id}?revision=1").status() == 404
     expect ann.put("/rule-sets/{id}", rules_titled("Third")).status() == 404
+    expect ann.delete("/rule-sets/{id}").status() == 404
   })
 }
 

@@ -7,6 +7,27 @@ pub data Ranked is Json { rank: Int, reading: Fit }
 // A reading's rank is one more than the number that fit better, so ranks go 1, 1, 3. Readings that
 // are tied stay in the order they came in.
 pub fn rank(take fits: List<Fit>) -> List<Ranked> {
+  // No reading is dropped, repeated or altered.
+  claim is_permutation(result.map(it => it.reading), old fits)
+  claim every it in result {
+    it.rank == 1 + (old fits).count(other => other.breaches.size < it.reading.breaches.size)
+  }
+
+  // Equal fits are tied, and a better fit has a better rank and is listed earlier.
+  claim every a in result {
+    every b in result {
+      (a.rank == b.rank) == (a.reading.breaches.size == b.reading.breaches.size)
+    }
+  }
+
+  claim every a in result {
+    every b in result {
+      (a.rank < b.rank) == (a.reading.breaches.size < b.reading.breaches.size)
+    }
+  }
+
+  claim every i in 1..result.size { result[i - 1].rank <= result[i].rank }
+
   fits.sort_by(fit => fit.breaches.size)
   counts = fits.map(fit => fit.breaches.size)
   var ranking = List<Ranked>()

@@ -1,4 +1,5 @@
 import ./breach { Breach }
+import ./rules { Name }
 
 type BreachCount = Int where 0 <= it <= 3
 
@@ -6,7 +7,7 @@ type BreachCount = Int where 0 <= it <= 3
 fn ranks(counts: [BreachCount]) -> List<Text> {
   breach = Breach { rule: :rhyme, line: 1, message: "", spans: [] }
   fits = List.filled_by(counts.size, i => Fit {
-    manuscripts: ["{i}"],
+    manuscripts: [Name("{i}")],
     breaches: List.filled(counts[i], breach),
   })
 

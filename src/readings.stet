@@ -1,14 +1,30 @@
 // Puts together the readings of a stanza. Their words come from the stanza and nowhere else.
 import error
+import ./rules { Name }
 import ./stanza { Piece, Stanza }
 
 const max_mixtures = 1_024
 
 // One text of the whole stanza, and the manuscripts that have exactly that text.
-pub data Reading { lines: List<Text>, manuscripts: List<Text> }
+pub data Reading { lines: List<Text>, manuscripts: List<Name> }
 
 // Returns each manuscript's reading, in their order. Those that agree throughout share one.
 pub fn of_manuscripts(stanza: Stanza) -> List<Reading> {
+  claim if succeeds {
+    every reading in result {
+      not reading.manuscripts.is_empty() and every manuscript in reading.manuscripts {
+        stanza.manuscripts.has(manuscript) and reading.lines == lines_in(stanza, manuscript)
+      }
+    }
+  }
+
+  // No manuscript is left out.
+  claim if succeeds {
+    every manuscript in stanza.manuscripts {
+      any reading in result { reading.manuscripts.has(manuscript) }
+    }
+  }
+
   stanza.validate()
   var found = List<Reading>()
   for manuscript in stanza.manuscripts {
@@ -25,6 +41,21 @@ pub fn of_manuscripts(stanza: Stanza) -> List<Reading> {
 // Returns the manuscripts' readings, and then every other way of taking one attested text in each
 // place. Those have no manuscripts.
 pub fn with_mixtures(stanza: Stanza) -> List<Reading> {
+  claim if succeeds {
+    every reading in result {
+      of_manuscripts(stanza).has(reading)
+        or (reading.manuscripts.is_empty()
+          and reading.lines.size == stanza.lines.size
+          and every i in 0..stanza.lines.size {
+            mixed_lines(stanza.lines[i]).has(reading.lines[i])
+          })
+    }
+  }
+
+  claim if succeeds {
+    every reading in of_manuscripts(stanza) { result.has(reading) }
+  }
+
   var found = of_manuscripts(stanza), seen = Set.of(found.map(reading => reading.lines))
   refuse_too_many_mixtures(stanza)
   for lines in combinations(stanza.lines.map(line => mixed_lines(line))) {
@@ -37,11 +68,23 @@ pub fn with_mixtures(stanza: Stanza) -> List<Reading> {
 }
 
 fn mixed_lines(line: [Piece]) -> List<Text> {
+  claim every text in result {
+    any texts in combinations(line.map(piece => piece.texts())) {
+      text == joined(texts)
+        and texts.size == line.size
+        and every i in 0..line.size { line[i].offers(texts[i]) }
+    }
+  }
+
   combinations(line.map(piece => piece.texts())).map(texts => joined(texts))
 }
 
 // Returns every way to take one text from each list.
 fn combinations(options: [List<Text>]) -> List<List<Text>> {
+  claim every picks in result {
+    picks.size == options.size and every i in 0..options.size { options[i].has(picks[i]) }
+  }
+
   var found: List<List<Text>> = [[]]
   for texts in options {
     found = found.flat_map(start => texts.map(text => start + [text]))
@@ -67,11 +110,17 @@ fn refuse_too_many_mixtures(stanza: Stanza) {
   }
 }
 
-fn lines_in(stanza: Stanza, manuscript: Str) -> List<Text> {
+fn lines_in(stanza: Stanza, manuscript: Name) -> List<Text> {
+  claim result.size == stanza.lines.size
+  claim every i in 0..result.size { result[i] == joined(texts_in(stanza.lines[i], manuscript)) }
+
   stanza.lines.map(line => joined(texts_in(line, manuscript)))
 }
 
-fn texts_in(line: [Piece], manuscript: Str) -> List<Text> {
+fn texts_in(line: [Piece], manuscript: Name) -> List<Text> {
+  claim result.size == line.size
+  claim every i in 0..line.size { line[i].attests(manuscript, result[i]) }
+
   line.map(
     piece => piece.text_in(manuscript) else panic("a valid stanza has every manuscript's text")
   )

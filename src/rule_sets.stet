@@ -5,7 +5,7 @@ import server/http { Created, Reply, Request, Response, SignedIn }
 import server/verbs { Verbs }
 import ./paging { Page, PageSize }
 import ./rules { Rules }
-import ./state { database, Revision, State }
+import ./state { database, Revision }
 import ./usable
 
 pub fn add_routes(edit router: http.Router<Text>) {
@@ -73,20 +73,17 @@ fn publish(caller: SignedIn<Text>, request: Request, rules: Rules) -> Response {
   })
 }
 
-// Returns the latest revision of a rule set that this member may change.
-fn latest_own(state: State, member_id: Str, id: Str) -> (Int, Revision) {
-  (number, latest) = error.found(state.revision(id))
-  if latest.owner != member_id {
+fn check_owner(revision: Revision, member_id: Str) {
+  if revision.owner != member_id {
     fail error.forbidden("only its scholar can change a rule set")
   }
-
-  (number, latest)
 }
 
 fn revise(caller: SignedIn<Text>, request: Request, id: Str, rules: Rules) -> Response {
   usable.validate(rules)
   database.write(request, caller, (state, tx) => {
-    (number, latest) = latest_own(state, tx.user_id, id)
+    (number, latest) = error.found(state.revision(id))
+    check_owner(latest, tx.user_id)
     revision = Revision { ..latest, published_at: tx.now, rules }
     state.revisions.insert((id, number + 1), revision)
     http.json_of(200, response_for(id, number + 1, revision))
@@ -95,8 +92,13 @@ fn revise(caller: SignedIn<Text>, request: Request, id: Str, rules: Rules) -> Re
 
 fn withdraw(caller: SignedIn<Text>, request: Request, id: Str) -> Response {
   database.write(request, caller, (state, tx) => {
-    _ = latest_own(state, tx.user_id, id)
-    _ = state.revisions.remove_range(:under(id))
+    keys = state.revisions.all().under(id).keys()
+    if keys.is_empty() { fail error.not_found() }
+    for key in keys {
+      check_owner(error.found(state.revisions.get(key)), tx.user_id)
+      state.revisions.remove(key)
+    }
+
     http.empty(204)
   })
 }

@@ -80,7 +80,17 @@ pub data Line { number: Int, text: Text }
 
 // Points to the text between two byte offsets.
 pub fn Line.span(self, from: Size, to: Size) -> Span {
+  claim result.line == @number and result.letters == @text[from..to]
+  claim 0 <= result.start <= result.end <= utf8_chars(@text).size
+  claim utf8_chars(@text)[result.start..result.end] == utf8_chars(result.letters)
+
   letters = @text[from..to]
   start = @text[..from].char_count()
+  proof utf8_chars_cut(@text, to)
+  proof utf8_chars_cut(@text[..to], from)
+  proof utf8_chars_size(@text[..from])
+  proof utf8_chars_size(letters)
+  prove utf8_chars(@text)
+    == utf8_chars(@text[..from]) + utf8_chars(letters) + utf8_chars(@text[to..])
   Span { line: @number, start, end: start + letters.char_count(), letters }
 }

@@ -16,8 +16,28 @@ pub Piece is Json { tag = :untagged }
 
 pub data Stanza is Json { manuscripts: List<Name>, lines: List<List<Piece>> }
 
+// Whether the researcher gave that text as what the manuscript has in this place.
+pub spec fn Piece.attests(self, manuscript: Name, text: Str) -> Bool {
+  match self {
+    :shared(words) => words == text
+    :variants(variants) => any variant in variants {
+      variant.text == text and variant.manuscripts.has(manuscript)
+    }
+  }
+}
+
+// Whether the researcher gave that text for this place at all.
+pub spec fn Piece.offers(self, text: Str) -> Bool {
+  match self {
+    :shared(words) => words == text
+    :variants(variants) => any variant in variants { variant.text == text }
+  }
+}
+
 // The different texts that are attested in this place.
 pub fn Piece.texts(self) -> List<Text> {
+  claim every text in result { @offers(text) }
+
   match self {
     :shared(text) => [text]
     :variants(variants) => Set.of(variants.map(variant => variant.text)).keys()
@@ -25,7 +45,9 @@ pub fn Piece.texts(self) -> List<Text> {
 }
 
 // Returns none if the stanza doesn't say what that manuscript has here.
-pub fn Piece.text_in(self, manuscript: Str) -> Text? {
+pub fn Piece.text_in(self, manuscript: Name) -> Text? {
+  claim if result is some(text) { @attests(manuscript, text) }
+
   match self {
     :shared(text) => text
     :variants(variants) =>

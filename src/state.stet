@@ -69,11 +69,15 @@ pub State is saved_state.Stored {
 
     only_own_revisions = revisions.all_old_rows(before.revisions, row => row.owner == tx.user_id)
       and revisions.all_new_values(before.revisions, row => row.owner, id => id == tx.user_id)
-    tx.guard_rule("a scholar can add and remove only their own revisions", only_own_revisions)
+    kept_only_own_revisions =
+      tx.keeps_rule("a scholar can add and remove only their own revisions", only_own_revisions)
+    proved require kept_only_own_revisions
 
     revisions_are_fixed =
       revisions.all_changes(before.revisions, (_, was, now) => was is none or now is none)
-    tx.guard_rule("a published revision is never edited", revisions_are_fixed)
+    kept_revisions_are_fixed =
+      tx.keeps_rule("a published revision is never edited", revisions_are_fixed)
+    proved require kept_revisions_are_fixed
 
     // Together with the rule above, this keeps a number from being used for other rules later.
     revisions_are_in_order = revisions.all_changes(before.revisions, ((id, number), _, now) => {
@@ -100,11 +104,14 @@ pub State is saved_state.Stored {
       before.verdicts,
       ((owner, _), _, _) => owner == tx.user_id,
     ) and verdicts.all_new_values(before.verdicts, row => row.owner, id => id == tx.user_id)
-    tx.guard_rule("a researcher can add and remove only their own verdicts", only_own_verdicts)
+    kept_only_own_verdicts =
+      tx.keeps_rule("a researcher can add and remove only their own verdicts", only_own_verdicts)
+    proved require kept_only_own_verdicts
 
     verdicts_are_fixed =
       verdicts.all_changes(before.verdicts, (_, was, now) => was is none or now is none)
-    tx.guard_rule("a verdict is never edited", verdicts_are_fixed)
+    kept_verdicts_are_fixed = tx.keeps_rule("a verdict is never edited", verdicts_are_fixed)
+    proved require kept_verdicts_are_fixed
 
     tx.guard_rule(
       "a researcher has at most 128 MiB of verdicts",

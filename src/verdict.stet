@@ -4,7 +4,7 @@ import json { Json }
 import ./fit { Fit, Judge }
 import ./invalid
 import ./ranking { Ranked }
-import ./readings
+import ./readings { Reading }
 import ./rules { Meter, Name, Rules, Sounds }
 import ./stanza { Stanza }
 
@@ -21,6 +21,10 @@ pub data Submission is Json {
   mix_manuscripts: Bool = false,
 }
 
+fn Submission.readings(self) -> List<Reading> {
+  if @mix_manuscripts { readings.with_mixtures(@stanza) } else { readings.of_manuscripts(@stanza) }
+}
+
 pub data Citation is Json { id: Text, revision: Int, scholar: Text, title: Text }
 
 // It has a copy of the rules that it applied, so it can be checked after they've been withdrawn.
@@ -33,16 +37,34 @@ pub data Verdict is Json {
 }
 
 pub fn judge(submission: Submission, cited: Citation, given: Rules) -> Verdict {
-  meter = given.meter(submission.meter) else fail invalid.field("meter", "isn't in that rule set")
-  judge = Judge(given.sounds, meter)
-  candidates = if submission.mix_manuscripts {
-    readings.with_mixtures(submission.stanza)
-  } else {
-    readings.of_manuscripts(submission.stanza)
+  claim if succeeds {
+    result.stanza == submission.stanza and result.rule_set == cited
   }
 
+  claim if succeeds {
+    result.sounds == given.sounds and given.meters.has(result.meter)
+  }
+
+  // The ranking has the stanza's readings and no others.
+  claim if succeeds {
+    every ranked in result.ranking {
+      any reading in submission.readings() { ranked.reading.is_about(reading) }
+    }
+  }
+
+  claim if succeeds {
+    every reading in submission.readings() {
+      any ranked in result.ranking { ranked.reading.is_about(reading) }
+    }
+  }
+
+  meter = given.meter(submission.meter) else fail invalid.field("meter", "isn't in that rule set")
+  judge = Judge(given.sounds, meter)
+  candidates = submission.readings()
   var fits = List<Fit>(), size = 0
-  for reading in candidates {
+  for at, reading in candidates {
+    invariant fits.size == at and every i in 0..at { fits[i].is_about(candidates[i]) }
+
     fit = judge.fit(reading)
     size += json.encode(fit).size
     if size > max_findings_bytes {

@@ -10,8 +10,9 @@ fn verdict_on(
 }
 
 fn summary(ranked: Ranked) -> Text {
+  manuscripts: List<Text> = ranked.reading.manuscripts.map(name => "{name}")
   broken: List<Text> = ranked.reading.breaches.map(breach => breach.rule.name)
-  "{ranked.rank} {(ranked.reading.manuscripts + broken).join(" ")}"
+  "{ranked.rank} {(manuscripts + broken).join(" ")}"
 }
 
 test "readings are ranked, and each names the rules that it breaks" {
