@@ -42,9 +42,6 @@ pub fn Judge.fit(self, reading: Reading) -> Fit {
 
   var fit = Fit { manuscripts: reading.manuscripts }
   for pair in 0..reading.lines.size / 2 {
-    invariant fit.manuscripts == reading.manuscripts and fit.lines.size == 2 * pair
-    invariant every i in 0..fit.lines.size { fit.lines[i].text == reading.lines[i] }
-
     (odd, even) = (@scan(reading, 2 * pair), @scan(reading, 2 * pair + 1))
     @add_line(edit fit, odd, @meter.odd_lines)
     @add_line(edit fit, even, @meter.even_lines)

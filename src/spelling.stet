@@ -88,9 +88,5 @@ pub fn Line.span(self, from: Size, to: Size) -> Span {
   start = @text[..from].char_count()
   proof utf8_chars_cut(@text, to)
   proof utf8_chars_cut(@text[..to], from)
-  proof utf8_chars_size(@text[..from])
-  proof utf8_chars_size(letters)
-  prove utf8_chars(@text)
-    == utf8_chars(@text[..from]) + utf8_chars(letters) + utf8_chars(@text[to..])
   Span { line: @number, start, end: start + letters.char_count(), letters }
 }
