@@ -58,6 +58,15 @@ pub fn judge(submission: Submission, cited: Citation, given: Rules) -> Verdict {
     }
   }
 
+  // One reading is ahead of another exactly when it has fewer breaches, so equal fits stay tied.
+  claim if succeeds {
+    every a in result.ranking {
+      every b in result.ranking {
+        (a.rank < b.rank) == (a.reading.breaches.size < b.reading.breaches.size)
+      }
+    }
+  }
+
   meter = given.meter(submission.meter) else fail invalid.field("meter", "isn't in that rule set")
   judge = Judge(given.sounds, meter)
   candidates = submission.readings()
