@@ -28,3 +28,6 @@ SPEC.md is a brief, so these were decided here. The owner may want them otherwis
 - Too many props break the rule of alliteration, as too few do. Further staves in the even line break nothing.
 - Tied readings are listed in the order of the stanza's manuscripts, and then mixtures, which says nothing about their merit.
 - Verdicts outlast the rule set that they cite, and keep its scholar's name and the rules that were applied. Closing an account deletes its own verdicts.
+- A breach that has no syllable to point to has the whole line as its span, which is empty if a manuscript omits the line.
+- Manuscripts' names are compared exactly, and so are readings. Two that differ only in spelling are ranked separately.
+- A write that repeats an `idempotency-key` header gets the first response. If that was a verdict of over 1 MiB, it gets 409 `already_done`, and the verdict is in the list.

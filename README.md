@@ -1,3 +1,86 @@
 # Skaldic Verse Meter Check
 
-An HTTP service that tests Old Norse stanzas against scholars' stored metrical rules, and ranks the readings of different manuscripts by how well they fit.
+An HTTP service that tests Old Norse stanzas against scholars' stored metrical rules. It divides each manuscript's reading into syllables, finds its alliteration and internal rhymes, names the rules that it breaks, and ranks the readings by how many they break.
+
+## Run it
+
+    stet build
+    tmp/main
+
+It listens on 127.0.0.1:8080 and keeps its data in data/. `HOST`, `PORT` and `DATA` change those. In another shell, join, publish a rule set, and submit a stanza:
+
+    field() { python3 -c "import json, sys; print(json.load(sys.stdin)['$1'])"; }
+    token=$(curl -s 127.0.0.1:8080/join --json '{"name": "ann", "password": "a long password"}' | field token)
+    api() { curl -s -H "Authorization: Bearer $token" "127.0.0.1:8080$@"; }
+    id=$(api /rule-sets --json @examples/rules.json | field id)
+    sed "s/RULE_SET/$id/" examples/stanza.json | api /verdicts --json @-
+
+Manuscripts A and C tie at rank 1. B is at rank 3, with this breach:
+
+    {"rule": "alliteration", "line": 2,
+     "message": "The head stave has 1 prop in line 1, and needs 2.",
+     "spans": [{"line": 1, "start": 19, "end": 21, "letters": "st"},
+               {"line": 2, "start": 0, "end": 2, "letters": "st"}]}
+
+## API
+
+| Route | What it does |
+|-|-|
+| `POST /join`, `POST /login` | Take a `name` and a `password`, and return the `token` that the routes below need |
+| `POST /logout`, `DELETE /me` | End the session, or close the account. Ten minutes after logging in, that needs the `password` |
+| `POST /rule-sets` | Publishes a rule set as revision 1 |
+| `PUT /rule-sets/:id` | Adds a revision to your rule set. The earlier ones stay as they were |
+| `DELETE /rule-sets/:id` | Withdraws your rule set |
+| `GET /rule-sets` | Lists everyone's rule sets, or those of `?scholar=NAME` |
+| `GET /rule-sets/:id` | Shows the latest revision, or `?revision=N` |
+| `POST /verdicts` | Judges a stanza, and saves and returns the verdict |
+| `GET /verdicts` | Lists your verdicts, newest first |
+| `GET /verdicts/:id`, `DELETE /verdicts/:id` | Show or delete your verdict |
+
+A list is `{"items", "next"}`. It takes `?limit=`, and `?from=` with the last page's `next`. An error is `{"error", "message"}`, with the `field` at fault if there is one.
+
+### A rule set
+[examples/rules.json](examples/rules.json) has a `title`, `sounds` and `meters`. Spellings match in either case, however their accents are encoded.
+
+| In `sounds` | Meaning |
+|-|-|
+| `vowels` | Every vowel and diphthong. The longest spelling wins, and any other letter is a consonant |
+| `equivalents` | Groups of spellings that are one sound, either all listed vowels or all consonants |
+| `clusters` | Initial consonants that alliterate only with themselves, such as `st` |
+| `unstressed_words` | Any other word is stressed on its first syllable. Each part of a hyphenated compound is a word |
+| `all_vowels_alliterate` | True by default |
+| `rhyme_consonants` | Which consonants after the vowels have to agree: the `first`, all of the `shorter` run (the default), or `all` |
+| `rhyme_needs_stress` | True by default. Turn it off to find rhymes inside compounds that have no hyphen |
+
+A meter has a `name`, a pattern for its `odd_lines` and one for its `even_lines`, and may have a rule of `alliteration`. A position counts syllables from 1, or from the end if it's negative.
+
+| In a meter | Requires | Its breach's `rule` |
+|-|-|-|
+| A pattern's `syllables` | From `min` to `max` syllables | `syllable_count` |
+| A pattern's `stressed` and `unstressed` | Such a syllable at each listed position | `stressed_position`, `unstressed_position` |
+| A pattern's `rhyme` | A rhyme of one of the `kinds`, from a `first` position to a later `second` one. It's `full` if the vowels are the same, and otherwise `half` | `rhyme` |
+| `alliteration` | A stressed syllable at one of the even line's `head_positions`, which alliterates with `props.min` to `props.max` stressed syllables at the odd line's `prop_positions` | `alliteration` |
+
+In a rhyme or in alliteration, positions that are left out allow any.
+
+### A stanza and its verdict
+[examples/stanza.json](examples/stanza.json) names a `rule_set` and a `meter`, and may name a `revision`. Each line is a list of pieces, which are joined by spaces. A piece is text that all of the manuscripts share, or a list of variants that gives each manuscript exactly one text, which is `""` for an omission. With `"mix_manuscripts": true`, every other combination of the variants is ranked too, with no `manuscripts`.
+
+A verdict has the `rule_set` that produced it, the `sounds` and `meter` that were applied, the `stanza` as submitted, and the `ranking`. Ranks go 1, 1, 3. Each reading has its `manuscripts`, `breaches`, `alliterations` and `lines`, with their `syllables` and `rhymes`. A syllable keeps the consonants after its vowel, as in stál-i. A span's `start` and `end` count Unicode code points from 0 in that reading's line, and `end` is just past the last.
+
+### Limits
+A request may have 64 KiB. A stanza has up to 100 manuscripts and an even number of lines up to 32, each of up to 400 characters and 32 syllables. Over 1,024 mixtures or 16 MiB of findings get 422, and never a partial ranking. A member may keep 1,000 revisions and 128 MiB of verdicts, and then gets 409.
+
+## What's checked
+**Proved**
+- In a verdict, one reading is ahead of another exactly when it has fewer breaches, so equal fits tie. Ranking drops and alters no reading.
+- Every manuscript's reading is in the verdict. It's made of the texts that the researcher gave for that manuscript, place by place. A mixture is made of texts that were given for each place, and is credited to no manuscript. Joining those texts with spaces, and finding every mixture, are only tested.
+- A verdict has the stanza as it was read from the request. A span's letters are exactly the code points from its `start` to its `end` in the line that it was taken from. That they're the right letters to point to is only tested.
+- No route edits a saved revision or verdict, or adds or removes another member's. A saved verdict can only be opened for its owner, trusting sign-in.
+
+**Checked at every write:** the quotas, and that a rule set grows only by its owner's next revision and is removed whole.
+
+**Only tested**
+- Syllables, stress, rhyme, alliteration and which rules are broken, on examples and against a plain model with 5,000 random couplets and meters.
+- That a verdict cites the revision that it applied, even during a revision, and survives crashes, disk faults and retries.
+- Reading and writing JSON, refusing bad input, and the largest requests.
