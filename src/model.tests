@@ -1,70 +1,33 @@
 // Compares the real judge with a plain model. The model is given each word's sounds, and the judge
-// only gets their spelling, so the two share no code.
-import random { Rng }
+// only gets their spelling, so the two share no code. Each finding is compared as a text that has
+// its line, its offsets and its letters.
+import random
+import ./composer { Beat, Heard, Verse, pick }
 import ./fit { Fit, Judge }
 import ./readings { Reading }
-import ./rules {
-  AlliterationRule, Count, LinePattern, Meter, Position, Range, RhymeConsonants, RhymeKind,
-  RhymeRule, Sounds,
-}
-import ./samples
+import ./rules { AlliterationRule, LinePattern, Meter, Position, RhymeKind, RhymeRule, Sounds }
+import ./spelling { Span }
 
-// Each consonant is one ASCII letter. `initial` is what it alliterates by, and empty for a vowel.
-data Beat { initial: Text = "", vowel: Text, coda: Text = "", is_stressed: Bool = false }
-data Verse { text: Text = "", beats: List<Beat> = [] }
-
-fn pick<T: Copy>(edit rng: Rng, choices: [T]) -> T { choices[rng.below(choices.size)] }
-
-fn random_verse(edit rng: Rng) -> Verse {
-  var verse = Verse {}
-  for _ in 0..rng.below(5) {
-    if rng.below(5) == 0 {
-      verse.text.add(pick(edit rng, ["ok ", "Oc, "]))
-      verse.beats.push(Beat { vowel: "o", coda: "k" })
-      continue
-    }
-
-    (onset, initial) =
-      pick(edit rng, [("", ""), ("s", "s"), ("Sv", "s"), ("sk", "sk"), ("[s]cr", "sk")])
-    (letters, vowel) = pick(edit rng, [("au", "au"), ("Ǫ", "ǫ"), ("o\u{308}", "ǫ")])
-    (consonants, coda) =
-      pick(edit rng, [("", ""), ("n", "n"), ("nd", "nd"), ("nc", "nk"), ("k", "k")])
-    verse.text.add("{onset}{letters}{consonants}")
-    verse.beats.push(Beat { initial, vowel, coda, is_stressed: true })
-    if rng.below(2) == 0 {
-      verse.text.add("in")
-      verse.beats.push(Beat { vowel: "i", coda: "n" })
-    }
-
-    verse.text.add(pick(edit rng, [" ", "-", " — "]))
-  }
-
-  verse
+fn letters(verse: Verse, start: Size, end: Size) -> Text {
+  spelled = verse.text.char_list()[start..end].map(c => "{c}").join("")
+  "<{verse.number}:{start}-{end} {spelled}>"
 }
 
-fn random_positions(edit rng: Rng) -> List<Position> {
-  all: List<Position> = [1, 2, 3, -1, -2]
-  all.filter(_ => rng.below(4) == 0)
+fn whole(verse: Verse) -> Text { letters(verse, 0, verse.text.char_count()) }
+
+fn or_whole(verse: Verse, spans: [Text]) -> Text {
+  if spans.is_empty() { whole(verse) } else { spans.join("") }
 }
 
-fn random_range(edit rng: Rng) -> Range {
-  min = 1 + rng.below(2)
-  Range { min: Count(min), max: Count(min + rng.below(3)) }
+fn spelling_of(verse: Verse, run: [Heard]) -> Text {
+  letters(verse, run[0].start, run[run.size - 1].end)
 }
 
-fn random_pattern(edit rng: Rng) -> LinePattern {
-  kinds: List<List<RhymeKind>> = [[:full], [:half], [:half, :full]]
-  LinePattern {
-    syllables: random_range(edit rng),
-    stressed: random_positions(edit rng),
-    unstressed: random_positions(edit rng),
-    rhyme: RhymeRule {
-      kinds: pick(edit rng, kinds),
-      first: random_positions(edit rng),
-      second: random_positions(edit rng),
-    },
-  }
+fn syllable(verse: Verse, beat: Beat) -> Text {
+  spelling_of(verse, beat.onset + [beat.vowel] + beat.coda)
 }
+
+fn names(run: [Heard]) -> Text { run.map(sound => sound.name).join("") }
 
 fn is_placed(verse: Verse, index: Int, positions: [Position]) -> Bool {
   positions.is_empty()
@@ -72,83 +35,172 @@ fn is_placed(verse: Verse, index: Int, positions: [Position]) -> Bool {
     or positions.has(Position(index - verse.beats.size))
 }
 
-fn has_beat(verse: Verse, position: Position, is_stressed: Bool) -> Bool {
+fn beats_at(verse: Verse, positions: [Position]) -> List<Beat> {
+  var found = List<Beat>()
   for index, beat in verse.beats {
-    if is_placed(verse, index, [position]) { return beat.is_stressed == is_stressed }
-  }
-
-  false
-}
-
-fn rhymes(a: Beat, b: Beat, sounds: Sounds) -> Bool {
-  if sounds.rhyme_needs_stress and not (a.is_stressed and b.is_stressed) { return false }
-  if a.coda == "" or b.coda == "" { return a.coda == b.coda }
-  match sounds.rhyme_consonants {
-    :first => a.coda[0] == b.coda[0]
-    :shorter => a.coda.starts_with(b.coda) or b.coda.starts_with(a.coda)
-    :all => a.coda == b.coda
-  }
-}
-
-fn has_rhyme(verse: Verse, rule: RhymeRule, sounds: Sounds) -> Bool {
-  for j, b in verse.beats {
-    for i, a in verse.beats[..j] {
-      is_wanted = rule.kinds.has(if a.vowel == b.vowel { :full } else { :half })
-      is_in_place = is_placed(verse, i, rule.first) and is_placed(verse, j, rule.second)
-      if rhymes(a, b, sounds) and is_wanted and is_in_place { return true }
-    }
-  }
-
-  false
-}
-
-fn initials(verse: Verse, positions: [Position], sounds: Sounds) -> List<Text> {
-  var found = List<Text>()
-  for index, beat in verse.beats {
-    if not beat.is_stressed or not is_placed(verse, index, positions) { continue }
-    found.push(
-      if beat.initial != "" or sounds.all_vowels_alliterate { beat.initial } else { beat.vowel }
-    )
+    if is_placed(verse, index, positions) { found.push(beat) }
   }
 
   found
 }
 
-fn line_faults(verse: Verse, number: Int, pattern: LinePattern, sounds: Sounds) -> List<Text> {
+fn stressed_at(verse: Verse, positions: [Position]) -> List<Beat> {
+  beats_at(verse, positions).filter(beat => beat.is_stressed)
+}
+
+fn rhymes(a: Beat, b: Beat, sounds: Sounds) -> Bool {
+  if sounds.rhyme_needs_stress and not (a.is_stressed and b.is_stressed) { return false }
+  (left, right) = (names(a.coda), names(b.coda))
+  if left == "" or right == "" { return left == right }
+  match sounds.rhyme_consonants {
+    :first => a.coda[0].name == b.coda[0].name
+    :shorter => left.starts_with(right) or right.starts_with(left)
+    :all => left == right
+  }
+}
+
+// The vowel of `beat`, and as many of its consonants as `other` has too.
+fn rhyming_part(beat: Beat, other: Beat) -> List<Heard> {
+  var coda = copy beat.coda
+  while not names(other.coda).starts_with(names(coda)) { _ = coda.pop() }
+  [beat.vowel] + coda
+}
+
+// The rhymes that a rule would accept.
+fn rhymes_in(verse: Verse, rule: RhymeRule, sounds: Sounds) -> List<Text> {
+  var found = List<Text>()
+  for i, a in verse.beats {
+    for j, b in verse.beats {
+      kind: RhymeKind = if a.vowel.name == b.vowel.name { :full } else { :half }
+      is_in_place = i < j and is_placed(verse, i, rule.first) and is_placed(verse, j, rule.second)
+      if is_in_place and rule.kinds.has(kind) and rhymes(a, b, sounds) {
+        spans = spelling_of(verse, rhyming_part(a, b)) + spelling_of(verse, rhyming_part(b, a))
+        found.push("{kind.name} {i + 1} {j + 1} {spans}")
+      }
+    }
+  }
+
+  found
+}
+
+// The endings of the syllables that could have carried a rhyme.
+fn missed_rhyme(verse: Verse, rule: RhymeRule, sounds: Sounds) -> Text {
+  is_anywhere = rule.first.is_empty() or rule.second.is_empty()
+  places: List<Position> = if is_anywhere { [] } else { rule.first + rule.second }
+  beats = if sounds.rhyme_needs_stress {
+    stressed_at(verse, places)
+  } else {
+    beats_at(verse, places)
+  }
+
+  or_whole(verse, beats.map(beat => spelling_of(verse, [beat.vowel] + beat.coda)))
+}
+
+// The sounds that a syllable alliterates by. The composer's only cluster is "sk".
+fn initial(beat: Beat) -> List<Heard> {
+  sounds = beat.onset + [beat.vowel]
+  sounds.first_items(if names(sounds).starts_with("sk") { 2 } else { 1 })
+}
+
+fn alliterating(beats: [Beat], other: Beat, sounds: Sounds) -> List<Beat> {
+  beats.filter(beat => {
+    names(initial(beat)) == names(initial(other))
+      or (sounds.all_vowels_alliterate and beat.onset.is_empty() and other.onset.is_empty())
+  })
+}
+
+fn staves(verse: Verse, beats: [Beat]) -> Text {
+  or_whole(verse, beats.map(beat => spelling_of(verse, initial(beat))))
+}
+
+fn alliterations(odd: Verse, even: Verse, sounds: Sounds) -> List<Text> {
+  var found = List<Text>()
+  for beat in stressed_at(odd, []) {
+    in_odd = alliterating(stressed_at(odd, []), beat, sounds)
+    in_even = alliterating(stressed_at(even, []), beat, sounds)
+    if not in_even.is_empty() {
+      _ = found.push_unique(staves(odd, in_odd) + staves(even, in_even))
+    }
+  }
+
+  found
+}
+
+// Returns the letters at fault: the first head stave that has the most props, and those props.
+fn missed_alliteration(odd: Verse, even: Verse, rule: AlliterationRule, sounds: Sounds) -> Text? {
+  in_head_position = rule.head_positions.flat_map(position => beats_at(even, [position]))
+  var at_fault = or_whole(even, in_head_position.map(beat => syllable(even, beat))), most = -1
+  candidates = stressed_at(odd, rule.prop_positions)
+  for head in stressed_at(even, rule.head_positions) {
+    props = alliterating(candidates, head, sounds)
+    if rule.props.min <= props.size <= rule.props.max { return none }
+    if props.size > most {
+      most = props.size
+      at_fault = staves(odd, if most == 0 { candidates } else { props }) + staves(even, [head])
+    }
+  }
+
+  at_fault
+}
+
+fn missed_stress(verse: Verse, position: Position, is_stressed: Bool) -> Text? {
+  [beat] = beats_at(verse, [position]) else return whole(verse)
+  if beat.is_stressed == is_stressed { none } else { syllable(verse, beat) }
+}
+
+fn line_faults(verse: Verse, pattern: LinePattern, sounds: Sounds) -> List<Text> {
   var faults = List<Text>()
   if not pattern.syllables.min <= verse.beats.size <= pattern.syllables.max {
-    faults.push("{number} syllable_count")
+    faults.push("syllable_count {whole(verse)}")
   }
 
-  for position in pattern.stressed {
-    if not has_beat(verse, position, true) { faults.push("{number} stressed_position") }
+  for spans in pattern.stressed.filter_map(position => missed_stress(verse, position, true)) {
+    faults.push("stressed_position {spans}")
   }
 
-  for position in pattern.unstressed {
-    if not has_beat(verse, position, false) { faults.push("{number} unstressed_position") }
+  for spans in pattern.unstressed.filter_map(position => missed_stress(verse, position, false)) {
+    faults.push("unstressed_position {spans}")
   }
 
-  if pattern.rhyme is some(rule) and not has_rhyme(verse, rule, sounds) {
-    faults.push("{number} rhyme")
+  if pattern.rhyme is some(rule) and rhymes_in(verse, rule, sounds).is_empty() {
+    faults.push("rhyme {missed_rhyme(verse, rule, sounds)}")
   }
 
-  faults
+  faults.map(fault => "{verse.number} {fault}")
 }
 
 fn faults_of(odd: Verse, even: Verse, meter: Meter, sounds: Sounds) -> List<Text> {
   var faults =
-    line_faults(odd, 1, meter.odd_lines, sounds) + line_faults(even, 2, meter.even_lines, sounds)
+    line_faults(odd, meter.odd_lines, sounds) + line_faults(even, meter.even_lines, sounds)
   rule = meter.alliteration else return faults
-  props = initials(odd, rule.prop_positions, sounds)
-  counts =
-    initials(even, rule.head_positions, sounds).map(head => props.count(prop => prop == head))
-  if not counts.any(count => rule.props.min <= count <= rule.props.max) {
-    faults.push("2 alliteration")
+  if missed_alliteration(odd, even, rule, sounds) is some(spans) {
+    faults.push("{even.number} alliteration {spans}")
   }
 
   faults
 }
 
+fn shown(spans: [Span]) -> Text {
+  spans.map(span => "<{span.line}:{span.start}-{span.end} {span.letters}>").join("")
+}
+
+fn expect_findings(fit: Fit, verses: [Verse], meter: Meter, sounds: Sounds) {
+  expect fit.lines.map(line => line.text) == verses.map(verse => verse.text)
+  for i, verse in verses {
+    expect fit.lines[i].syllables.map(it => (it.stressed, shown([it.span])))
+      == verse.beats.map(beat => (beat.is_stressed, syllable(verse, beat)))
+    expect fit.lines[i].rhymes.map(it => "{it.kind.name} {it.first} {it.second} {shown(it.spans)}")
+      == rhymes_in(verse, RhymeRule { kinds: [:full, :half] }, sounds)
+  }
+
+  couplets = verses.chunks(2).list()
+  expect fit.alliterations.map(it => shown(it.spans))
+    == couplets.flat_map(pair => alliterations(pair[0], pair[1], sounds))
+  expect fit.breaches.map(it => "{it.line} {it.rule.name} {shown(it.spans)}")
+    == couplets.flat_map(pair => faults_of(pair[0], pair[1], meter, sounds))
+}
+
+// This holds whatever the model says: no finding points to nothing, or misquotes its line.
 fn expect_true_spans(fit: Fit) {
   var findings = fit.breaches.map(it => it.spans) + fit.alliterations.map(it => it.spans)
   for line in fit.lines {
@@ -167,34 +219,19 @@ fn expect_true_spans(fit: Fit) {
 }
 
 test "the judge agrees with a plain model, and every finding points to its letters" {
+  set_time_limit(120s)
   var rng = random.new(1), times_broken = Map<Text, Int>()
   for _ in 0..5_000 {
-    sounds = Sounds {
-      ..samples.norse(),
-      all_vowels_alliterate: rng.below(2) == 0,
-      rhyme_consonants: pick(edit rng, [RhymeConsonants.first, :shorter, :all]),
-      rhyme_needs_stress: rng.below(2) == 0,
-    }
-
-    meter = Meter {
-      name: "random",
-      odd_lines: random_pattern(edit rng),
-      even_lines: random_pattern(edit rng),
-      alliteration: AlliterationRule {
-        head_positions: random_positions(edit rng),
-        props: random_range(edit rng),
-        prop_positions: random_positions(edit rng),
-      },
-    }
-
-    (odd, even) = (random_verse(edit rng), random_verse(edit rng))
-    fit = Judge(sounds, meter).fit(Reading { lines: [odd.text, even.text], manuscripts: [] })
-    faults = faults_of(odd, even, meter, sounds)
-    expect fit.breaches.map(it => "{it.line} {it.rule.name}") == faults
-    expect fit.lines.map(line => line.text) == [odd.text, even.text]
-    expect fit.lines.map(line => line.syllables.size) == [odd.beats.size, even.beats.size]
+    (sounds, meter) = (composer.sounds(edit rng), composer.meter(edit rng))
+    line_count = if rng.below(100) == 0 { 32 } else { pick(edit rng, [2, 4, 6, 8]) }
+    verses = List.filled_by(line_count, i => composer.verse(edit rng, i + 1))
+    reading = Reading { lines: verses.map(verse => verse.text), manuscripts: [] }
+    fit = Judge(sounds, meter).fit(reading)
+    expect_findings(fit, verses, meter, sounds)
     expect_true_spans(fit)
-    for fault in Set.of(faults) { times_broken.increment(fault) }
+
+    in_first_couplet = fit.breaches.filter(it => it.line <= 2).map(it => "{it.line} {it.rule.name}")
+    for fault in Set.of(in_first_couplet) { times_broken.increment(fault) }
   }
 
   // Each rule was often kept and often broken.
