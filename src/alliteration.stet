@@ -1,6 +1,7 @@
 // Alliteration, which binds an odd line to the even line after it.
 import json { Json }
 import ./breach { Breach }
+import ./metrics
 import ./rules { AlliterationRule, Position }
 import ./scansion { Scansion, Stave }
 import ./spelling { Span }
@@ -23,18 +24,29 @@ pub fn find(odd: Scansion, even: Scansion) -> List<Alliteration> {
 }
 
 fn matching(staves: [Stave], other: Stave) -> List<Stave> {
+  claim result.size == staves.count(stave => stave.initial == other.initial)
+
   staves.filter(stave => stave.initial == other.initial)
 }
 
 fn spans_of(staves: [Stave]) -> List<Span> { staves.map(stave => stave.span) }
 
 fn staves_at(scanned: Scansion, positions: [Position]) -> List<Stave> {
+  claim result == scanned.staves.filter(stave => metrics.is_placed(scanned, stave.index, positions))
+
   scanned.staves.filter(stave => scanned.is_at(stave.index, positions))
 }
 
 pub fn breach(odd: Scansion, even: Scansion, rule: AlliterationRule) -> Breach? {
+  claim (result is none) == metrics.has_alliteration(odd, even, rule)
+  claim if result is some(it) { it.rule == :alliteration and it.line == even.line.number }
+
   heads = staves_at(even, rule.head_positions)
   props = staves_at(odd, rule.prop_positions)
+  prove every head in heads {
+    props.count(stave => stave.initial == head.initial) == metrics.prop_count(odd, head, rule)
+  }
+
   if heads.any(head => rule.props.has(matching(props, head).size)) { return none }
 
   head = heads.max_by(head => matching(props, head).size) else return missing_head(even, rule)

@@ -1,6 +1,7 @@
 // Internal rhyme (hending), which is between two syllables of one line.
 import json { Json }
 import ./breach { Breach }
+import ./metrics
 import ./phonology { Sound, Syllable }
 import ./rules { RhymeConsonants, RhymeKind, RhymeRule, Sounds }
 import ./scansion { Scansion }
@@ -9,8 +10,23 @@ import ./spelling { Span }
 // `first` and `second` are positions, from 1. Each span is a vowel and the consonants that agree.
 pub data Rhyme is Json { kind: RhymeKind, first: Int, second: Int, spans: List<Span> }
 
+// Whether `found` has each of the line's rhymes, and nothing else.
+pub spec fn are_the_rhymes(found: [Rhyme], scanned: Scansion, sounds: Sounds) -> Bool {
+  (every it in found {
+    metrics.rhyme_between(scanned, it.first - 1, it.second - 1, sounds) == it.kind
+  })
+    and every i in 0..scanned.syllables.size {
+      every j in 0..scanned.syllables.size {
+        metrics.rhyme_between(scanned, i, j, sounds) is none
+          or any it in found { it.first == i + 1 and it.second == j + 1 }
+      }
+    }
+}
+
 // Returns every rhyme in the line, whether or not a meter asks for it.
 pub fn find(scanned: Scansion, sounds: Sounds) -> List<Rhyme> {
+  claim are_the_rhymes(result, scanned, sounds)
+
   var found = List<Rhyme>()
   for i, first in scanned.syllables {
     if not can_rhyme(first, sounds) { continue }
@@ -37,6 +53,8 @@ fn can_rhyme(syllable: Syllable, sounds: Sounds) -> Bool {
 // Returns how many consonants agree, or none if that's too few to rhyme. A syllable with no
 // consonant after its vowel rhymes only with another that has none.
 fn shared_consonants(a: [Sound], b: [Sound], wanted: RhymeConsonants) -> Size? {
+  claim (result is not none) == metrics.consonants_agree(a, b, wanted)
+
   var shared = 0
   while shared < min(a.size, b.size) and a[shared].name == b[shared].name { shared += 1 }
 
@@ -56,6 +74,10 @@ fn span_of(scanned: Scansion, syllable: Syllable, consonants: Size) -> Span {
 
 // A missing rhyme points to the syllables that could have carried it, or else to the whole line.
 pub fn breach(scanned: Scansion, found: [Rhyme], rule: RhymeRule, sounds: Sounds) -> Breach? {
+  proved require are_the_rhymes(found, scanned, sounds)
+  claim (result is none) == metrics.has_rhyme(scanned, rule, sounds)
+  claim if result is some(it) { it.rule == :rhyme and it.line == scanned.line.number }
+
   if found.any(rhyme => satisfies(scanned, rhyme, rule)) { return none }
 
   var spans = List<Span>()

@@ -1,9 +1,13 @@
 // The rules about a line's length and stresses.
 import ./breach { Breach }
+import ./metrics
 import ./rules { LinePattern, Position, Range }
 import ./scansion { Scansion }
 
 pub fn breaches(scanned: Scansion, pattern: LinePattern) -> List<Breach> {
+  claim result.map(it => it.rule) == metrics.broken_rhythm(scanned, pattern)
+  claim every it in result { it.line == scanned.line.number }
+
   var found = List<Breach>()
   if count_breach(scanned, pattern.syllables) is some(breach) { found.push(breach) }
   found.append(pattern.stressed.filter_map(position => stress_breach(scanned, position, true)))
@@ -24,6 +28,8 @@ fn count_breach(scanned: Scansion, wanted: Range) -> Breach? {
 
 // A position that the line lacks is a breach, or a reading could gain by leaving words out.
 fn stress_breach(scanned: Scansion, position: Position, needs_stress: Bool) -> Breach? {
+  claim (result is none) == metrics.has_syllable(scanned, position, needs_stress)
+
   syllable = scanned.index_of(position).map(index => scanned.syllables[index])
   if syllable?.is_stressed == needs_stress { return none }
 

@@ -1,4 +1,5 @@
 // A line divided into syllables, which a meter's positions refer to.
+import ./metrics
 import ./phonology { Initial, Phonology, Syllable }
 import ./rules { Position }
 import ./spelling { Line, Span }
@@ -9,6 +10,16 @@ pub data Stave { index: Size, initial: Initial, span: Span }
 pub data Scansion { line: Line, syllables: List<Syllable>, staves: List<Stave> }
 
 pub fn Scansion.new(take line: Line, phonology: Phonology) -> Scansion {
+  claim result.line == old line and result.syllables == phonology.syllables(result.line.text)
+
+  // Each stressed syllable has one stave, with that syllable's initial, and no other has any.
+  claim result.staves.map(stave => Int(stave.index))
+    == range_list(0, result.syllables.size).filter(i => result.syllables[i].is_stressed)
+  claim every stave in result.staves {
+    stave.index < result.syllables.size
+      and stave.initial == phonology.initial(result.syllables[stave.index]).0
+  }
+
   syllables = phonology.syllables(line.text)
   var staves = List<Stave>()
   for index, syllable in syllables {
@@ -28,6 +39,8 @@ pub fn Scansion.index_of(self, position: Position) -> Size? {
 
 // An empty list of positions allows any syllable.
 pub fn Scansion.is_at(self, index: Int, positions: [Position]) -> Bool {
+  claim result == metrics.is_placed(self, index, positions)
+
   positions.is_empty() or positions.any(position => @index_of(position) is some(at) and at == index)
 }
 
