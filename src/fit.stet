@@ -1,8 +1,9 @@
 // Tests one reading against a meter.
 import json { Json }
 import ./alliteration { Alliteration }
-import ./breach { Breach }
+import ./breach { Breach, faults_of }
 import ./invalid
+import ./metrics
 import ./phonology { Phonology }
 import ./readings { Reading }
 import ./rhyme { Rhyme }
@@ -22,17 +23,23 @@ pub data Fit is Json {
   alliterations: List<Alliteration> = [],
 }
 
+pub spec fn Fit.texts(self) -> List<Text> { @lines.map(line => line.text) }
+
 // Whether it shows exactly that reading's text and manuscripts.
 pub spec fn Fit.is_about(self, reading: Reading) -> Bool {
-  @manuscripts == reading.manuscripts
-    and @lines.size == reading.lines.size
-    and every i in 0..@lines.size { @lines[i].text == reading.lines[i] }
+  @manuscripts == reading.manuscripts and @texts() == reading.lines
 }
 
 // One of a scholar's meters, with the definitions that go with it.
 pub type Judge { sounds: Sounds, phonology: Phonology, meter: Meter }
 
 pub fn Judge.new(sounds: Sounds, meter: Meter) -> Judge {
+  claim if succeeds {
+    result.sounds == sounds
+      and result.meter == meter
+      and identical(result.phonology, Phonology(sounds))
+  }
+
   Judge { sounds, phonology: Phonology(sounds), meter }
 }
 
@@ -40,37 +47,65 @@ pub fn Judge.fit(self, reading: Reading) -> Fit {
   require reading.lines.size % 2 == 0
   claim if succeeds { result.is_about(reading) }
 
+  // It reports each rule that the reading breaks, and no other.
+  claim if succeeds {
+    faults_of(result.breaches) == metrics.faults(@scan(reading.lines), @meter, @sounds)
+  }
+
+  lines = @scan(reading.lines)
   var fit = Fit { manuscripts: reading.manuscripts }
-  for pair in 0..reading.lines.size / 2 {
-    (odd, even) = (@scan(reading, 2 * pair), @scan(reading, 2 * pair + 1))
-    @add_line(edit fit, odd, @meter.odd_lines)
-    @add_line(edit fit, even, @meter.even_lines)
-    fit.alliterations.append(alliteration.find(odd, even))
-    if @meter.alliteration is some(rule) and alliteration.breach(odd, even, rule) is some(breach) {
-      fit.breaches.push(breach)
-    }
+  for pair in 0..lines.size / 2 {
+    invariant faults_of(fit.breaches) == range_list(0, pair)
+      .flat_map(i => metrics.faults_in_couplet(lines[2 * i], lines[2 * i + 1], @meter, @sounds))
+    invariant fit.manuscripts == reading.manuscripts and fit.texts() == reading.lines[..2 * pair]
+
+    @add_couplet(edit fit, lines[2 * pair], lines[2 * pair + 1])
   }
 
   fit
 }
 
-fn Judge.scan(self, reading: Reading, at: Size) -> Scansion {
-  claim if succeeds { result.line.text == reading.lines[at] }
-
-  scanned = Scansion(Line { number: at + 1, text: reading.lines[at] }, @phonology)
-
-  // A line's rhymes grow with the square of its length.
-  if scanned.syllables.size > max_syllables {
-    fail invalid.field("stanza.lines[{at}]", "can't have over 32 syllables")
+fn Judge.scan(self, texts: [Text]) -> List<Scansion> {
+  claim if succeeds {
+    result.size == texts.size and every i in 0..texts.size {
+      result[i] == Scansion(Line { number: i + 1, text: texts[i] }, @phonology)
+    }
   }
 
-  scanned
+  var lines = List<Scansion>()
+  for at, text in texts {
+    scanned = Scansion(Line { number: at + 1, text }, @phonology)
+
+    // A line's rhymes grow with the square of its length.
+    if scanned.syllables.size > max_syllables {
+      fail invalid.field("stanza.lines[{at}]", "can't have over 32 syllables")
+    }
+
+    lines.push(scanned)
+  }
+
+  lines
+}
+
+fn Judge.add_couplet(self, edit fit: Fit, odd: Scansion, even: Scansion) {
+  claim fit.manuscripts == old fit.manuscripts
+    and fit.texts() == (old fit).texts() + [odd.line.text, even.line.text]
+  claim faults_of(fit.breaches)
+    == faults_of(old fit.breaches) + metrics.faults_in_couplet(odd, even, @meter, @sounds)
+
+  @add_line(edit fit, odd, @meter.odd_lines)
+  @add_line(edit fit, even, @meter.even_lines)
+  fit.alliterations.append(alliteration.find(odd, even))
+  if @meter.alliteration is some(rule) and alliteration.breach(odd, even, rule) is some(breach) {
+    fit.breaches.push(breach)
+  }
 }
 
 fn Judge.add_line(self, edit fit: Fit, scanned: Scansion, pattern: LinePattern) {
-  claim fit.manuscripts == old fit.manuscripts and fit.lines.size == old fit.lines.size + 1
-  claim every i, line in old fit.lines { fit.lines[i].text == line.text }
-  claim fit.lines[fit.lines.size - 1].text == scanned.line.text
+  claim fit.manuscripts == old fit.manuscripts
+    and fit.texts() == (old fit).texts() + [scanned.line.text]
+  claim faults_of(fit.breaches)
+    == faults_of(old fit.breaches) + metrics.faults_in_line(scanned, pattern, @sounds)
 
   rhymes = rhyme.find(scanned, @sounds)
   fit.breaches.append(rhythm.breaches(scanned, pattern))

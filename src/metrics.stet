@@ -1,9 +1,9 @@
 // What it means to keep each of a meter's rules, as README.md and NOTES.md define them. None of
 // this runs. The judge is proved to agree with it, so it mustn't call the judge's own helpers.
-import ./breach { Rule }
+import ./breach { Fault, Rule }
 import ./phonology { Sound, Syllable }
 import ./rules {
-  AlliterationRule, LinePattern, Position, RhymeConsonants, RhymeKind, RhymeRule, Sounds,
+  AlliterationRule, LinePattern, Meter, Position, RhymeConsonants, RhymeKind, RhymeRule, Sounds,
 }
 import ./scansion { Scansion, Stave }
 
@@ -23,20 +23,20 @@ pub spec fn has_syllable(line: Scansion, position: Int, is_stressed: Bool) -> Bo
   }
 }
 
-// The rule, if it's broken, and otherwise nothing.
-pub spec fn unless(is_kept: Bool, rule: Rule) -> List<Rule> {
-  if is_kept { [] } else { [rule] }
+pub spec fn fault(line: Scansion, rule: Rule) -> Fault { Fault { line: line.line.number, rule } }
+
+pub spec fn unless(is_kept: Bool, line: Scansion, rule: Rule) -> List<Fault> {
+  if is_kept { [] } else { [fault(line, rule)] }
 }
 
 // A rule of stress is listed once for each position that breaks it.
-pub spec fn broken_rhythm(line: Scansion, pattern: LinePattern) -> List<Rule> {
-  unless(pattern.syllables.min <= line.syllables.size <= pattern.syllables.max, :syllable_count)
-    + pattern.stressed
-      .filter(at => not has_syllable(line, at, true))
-      .map(_ => Rule.stressed_position)
-    + pattern.unstressed
-      .filter(at => not has_syllable(line, at, false))
-      .map(_ => Rule.unstressed_position)
+pub spec fn faults_in_rhythm(line: Scansion, pattern: LinePattern) -> List<Fault> {
+  has_count = pattern.syllables.min <= line.syllables.size <= pattern.syllables.max
+  not_stressed = pattern.stressed.filter(position => not has_syllable(line, position, true))
+  not_unstressed = pattern.unstressed.filter(position => not has_syllable(line, position, false))
+  unless(has_count, line, :syllable_count)
+    + not_stressed.map(_ => fault(line, :stressed_position))
+    + not_unstressed.map(_ => fault(line, :unstressed_position))
 }
 
 // Whether both runs have at least `count` sounds, and agree in those.
@@ -84,4 +84,44 @@ pub spec fn has_alliteration(odd: Scansion, even: Scansion, rule: AlliterationRu
     is_placed(even, head.index, rule.head_positions)
       and rule.props.min <= prop_count(odd, head, rule) <= rule.props.max
   }
+}
+
+pub spec fn faults_in_line(line: Scansion, pattern: LinePattern, sounds: Sounds) -> List<Fault> {
+  keeps_rhyme = if pattern.rhyme is some(rule) { has_rhyme(line, rule, sounds) } else { true }
+  faults_in_rhythm(line, pattern) + unless(keeps_rhyme, line, :rhyme)
+}
+
+pub spec fn faults_in_couplet(
+  odd: Scansion,
+  even: Scansion,
+  meter: Meter,
+  sounds: Sounds,
+) -> List<Fault> {
+  alliterates = if meter.alliteration is some(rule) {
+    has_alliteration(odd, even, rule)
+  } else {
+    true
+  }
+
+  faults_in_line(odd, meter.odd_lines, sounds)
+    + faults_in_line(even, meter.even_lines, sounds)
+    + unless(alliterates, even, :alliteration)
+}
+
+pub spec fn faults(lines: [Scansion], meter: Meter, sounds: Sounds) -> List<Fault> {
+  range_list(0, lines.size / 2)
+    .flat_map(pair => faults_in_couplet(lines[2 * pair], lines[2 * pair + 1], meter, sounds))
+}
+
+// A manuscript gains nothing by losing a line: one with no syllables breaks at least as many of a
+// pattern's rules as any other does, unless the pattern allows a line to be empty.
+pub proof fn a_lost_line_fits_worst(
+  lost: Scansion,
+  other: Scansion,
+  pattern: LinePattern,
+  sounds: Sounds,
+) {
+  require lost.syllables.is_empty(), pattern.syllables.min > 0
+  claim faults_in_line(lost, pattern, sounds).size
+    >= max(faults_in_line(other, pattern, sounds).size, 1)
 }

@@ -1,12 +1,11 @@
 // The rules about a line's length and stresses.
-import ./breach { Breach }
+import ./breach { Breach, faults_of }
 import ./metrics
 import ./rules { LinePattern, Position, Range }
 import ./scansion { Scansion }
 
 pub fn breaches(scanned: Scansion, pattern: LinePattern) -> List<Breach> {
-  claim result.map(it => it.rule) == metrics.broken_rhythm(scanned, pattern)
-  claim every it in result { it.line == scanned.line.number }
+  claim faults_of(result) == metrics.faults_in_rhythm(scanned, pattern)
 
   var found = List<Breach>()
   if count_breach(scanned, pattern.syllables) is some(breach) { found.push(breach) }

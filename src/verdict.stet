@@ -1,6 +1,7 @@
 // Judges a submitted stanza by one revision of a scholar's rules.
 import error
 import json { Json }
+import unicode
 import ./fit { Fit, Judge }
 import ./invalid
 import ./ranking { Ranked }
@@ -42,7 +43,18 @@ pub fn judge(submission: Submission, cited: Citation, given: Rules) -> Verdict {
   }
 
   claim if succeeds {
-    result.sounds == given.sounds and given.meters.has(result.meter)
+    result.sounds == given.sounds
+      and given.meters.has(result.meter)
+      and unicode.name_key(result.meter.name) == unicode.name_key(submission.meter)
+  }
+
+  // Each reading's findings come from the definitions and the meter that the verdict shows.
+  claim if succeeds {
+    every ranked in result.ranking {
+      any reading in submission.readings() {
+        Judge(result.sounds, result.meter).fit(reading) returns fit and ranked.reading == fit
+      }
+    }
   }
 
   // The ranking has the stanza's readings and no others.
@@ -73,6 +85,7 @@ pub fn judge(submission: Submission, cited: Citation, given: Rules) -> Verdict {
   var fits = List<Fit>(), size = 0
   for at, reading in candidates {
     invariant fits.size == at and every i in 0..at { fits[i].is_about(candidates[i]) }
+    invariant every i in 0..at { judge.fit(candidates[i]) returns found and fits[i] == found }
 
     fit = judge.fit(reading)
     size += json.encode(fit).size
