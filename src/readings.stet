@@ -127,4 +127,41 @@ fn texts_in(line: [Piece], manuscript: Name) -> List<Text> {
 }
 
 // The space between two pieces is all that's ever added to what was submitted.
-fn joined(texts: [Text]) -> Text { texts.filter(text => not text.is_empty()).join(" ") }
+fn joined(texts: [Text]) -> Text {
+  claim result == spaced(texts)
+
+  // No word is added, lost, respelled, moved or run together with another.
+  claim words_of(result) == texts.flat_map(text => words_of(text))
+
+  proof spacing_keeps_words(texts)
+  proof join_is_spaced(texts)
+  texts.filter(text => not text.is_empty()).join(" ")
+}
+
+// Every byte of the texts, with one space between each two that aren't omissions.
+spec fn spaced(texts: [Text]) -> [u8] {
+  last = texts.last() else return []
+  before = spaced(texts[..texts.size - 1])
+  if before.is_empty() or last.is_empty() {
+    before + last.bytes
+  } else {
+    before + [' '] + last.bytes
+  }
+}
+
+spec fn words_of(text: [u8]) -> List<List<u8>> {
+  text.parts(' ').filter(part => not part.is_empty())
+}
+
+proof fn join_is_spaced(texts: [Text]) {
+  claim texts.filter(text => not text.is_empty()).join(" ") == spaced(texts)
+}
+
+proof fn spacing_keeps_words(texts: [Text]) {
+  claim words_of(spaced(texts)) == texts.flat_map(text => words_of(text))
+
+  if texts.last() is some(last) {
+    spacing_keeps_words(texts[..texts.size - 1])
+    parts_join(spaced(texts[..texts.size - 1]), ' ', last)
+  }
+}

@@ -55,8 +55,26 @@ pub fn Piece.text_in(self, manuscript: Name) -> Text? {
   }
 }
 
+// Whether each manuscript has exactly one of the variants, and each variant is in some manuscript.
+pub spec fn account_for(variants: [Variant], manuscripts: [Name]) -> Bool {
+  (every name in manuscripts {
+    variants.count(variant => variant.manuscripts.has(name)) == 1
+  })
+    and every variant in variants {
+      any name in variant.manuscripts { manuscripts.has(name) }
+    }
+}
+
 // Fails unless the stanza says what each of its manuscripts has in each place.
 pub fn Stanza.validate(self) {
+  claim if succeeds {
+    every line in @lines {
+      every piece in line {
+        if piece is :variants(variants) { account_for(variants, @manuscripts) }
+      }
+    }
+  }
+
   if not 1 <= @manuscripts.size <= max_manuscripts {
     fail invalid.field("stanza.manuscripts", "needs 1 to 100 manuscripts")
   }
@@ -74,6 +92,12 @@ pub fn Stanza.validate(self) {
 }
 
 fn validate_line(line: [Piece], known: Set<Name>, path: Str) {
+  claim if succeeds {
+    every piece in line {
+      if piece is :variants(variants) { account_for(variants, known.keys()) }
+    }
+  }
+
   if line.is_empty() { fail invalid.field(path, "needs some words or variants") }
   for i, piece in line {
     if piece is :variants(variants) { validate_variants(variants, known, "{path}[{i}]") }
@@ -87,14 +111,29 @@ fn validate_line(line: [Piece], known: Set<Name>, path: Str) {
 }
 
 fn validate_variants(variants: [Variant], known: Set<Name>, path: Str) {
+  claim if succeeds { account_for(variants, known.keys()) }
+
   var seen = Set<Name>()
   for i, variant in variants {
+    invariant every name in seen { known.has(name) }
+    invariant every name: Name {
+      variants[..i].count(it => it.manuscripts.has(name)) == Int(seen.has(name))
+    }
+
     field = "{path}[{i}].manuscripts"
     if variant.manuscripts.is_empty() {
       fail invalid.field(field, "needs a manuscript that attests the text")
     }
 
-    for manuscript in variant.manuscripts {
+    spec earlier = seen
+    for at, manuscript in variant.manuscripts {
+      invariant every name in seen { known.has(name) }
+      invariant every name: Name {
+        seen.has(name) == (earlier.has(name) or variant.manuscripts[..at].has(name))
+      }
+
+      invariant every name in variant.manuscripts[..at] { not earlier.has(name) }
+
       if not known.has(manuscript) {
         fail invalid.field(field, "has a manuscript that the stanza doesn't list")
       }
@@ -107,6 +146,7 @@ fn validate_variants(variants: [Variant], known: Set<Name>, path: Str) {
     }
   }
 
+  proof pigeonhole(seen.keys(), name => name, known.keys())
   if seen.size < known.size {
     fail invalid.field(path, "needs a text for every manuscript, which is empty for an omission")
   }
