@@ -65,6 +65,10 @@ pub fn Judge.fit(self, reading: Reading) -> Fit {
   fit
 }
 
+pub spec fn Judge.finds(self, fit: Fit, reading: Reading) -> Bool {
+  reading.lines.size % 2 == 0 and @fit(reading) returns found and found == fit
+}
+
 fn Judge.scan(self, texts: [Text]) -> List<Scansion> {
   claim if succeeds {
     result.size == texts.size and every i in 0..texts.size {

@@ -25,6 +25,10 @@ pub fn of_manuscripts(stanza: Stanza) -> List<Reading> {
     }
   }
 
+  claim if succeeds {
+    stanza.validate() succeeds and result.all_distinct(reading => reading.lines)
+  }
+
   stanza.validate()
   var found = List<Reading>()
   for manuscript in stanza.manuscripts {
@@ -44,11 +48,7 @@ pub fn with_mixtures(stanza: Stanza) -> List<Reading> {
   claim if succeeds {
     every reading in result {
       of_manuscripts(stanza).has(reading)
-        or (reading.manuscripts.is_empty()
-          and reading.lines.size == stanza.lines.size
-          and every i in 0..stanza.lines.size {
-            mixed_lines(stanza.lines[i]).has(reading.lines[i])
-          })
+        or (reading.manuscripts.is_empty() and is_mixture(reading.lines, stanza))
     }
   }
 
@@ -56,9 +56,26 @@ pub fn with_mixtures(stanza: Stanza) -> List<Reading> {
     every reading in of_manuscripts(stanza) { result.has(reading) }
   }
 
+  // No mixture is left out, and no text comes twice.
+  claim if succeeds {
+    every lines: List<Text> {
+      if is_mixture(lines, stanza) {
+        any reading in result { reading.lines == lines }
+      }
+    }
+  }
+
+  claim if succeeds { result.all_distinct(reading => reading.lines) }
+
   var found = of_manuscripts(stanza), seen = Set.of(found.map(reading => reading.lines))
   refuse_too_many_mixtures(stanza)
-  for lines in combinations(stanza.lines.map(line => mixed_lines(line))) {
+  all = mixtures(stanza)
+  for at, lines in all {
+    invariant every text in all[..at] { seen.has(text) }
+    invariant every text in seen {
+      any reading in found { reading.lines == text }
+    }
+
     if seen.has(lines) { continue }
     seen.add(lines)
     found.push(Reading { lines, manuscripts: [] })
@@ -67,30 +84,83 @@ pub fn with_mixtures(stanza: Stanza) -> List<Reading> {
   found
 }
 
-fn mixed_lines(line: [Piece]) -> List<Text> {
-  claim every text in result {
-    any texts in combinations(line.map(piece => piece.texts())) {
-      text == joined(texts)
-        and texts.size == line.size
-        and every i in 0..line.size { line[i].offers(texts[i]) }
-    }
+// Whether the lines are made by taking one of the given texts in each place.
+pub spec fn is_mixture(lines: [Text], stanza: Stanza) -> Bool {
+  lines.size == stanza.lines.size
+    and every i in 0..lines.size { is_mixed_line(lines[i], stanza.lines[i]) }
+}
+
+spec fn is_mixed_line(text: Str, line: [Piece]) -> Bool {
+  any texts: List<Text> { is_offered(texts, line) and text == spaced(texts) }
+}
+
+spec fn is_offered(texts: [Text], line: [Piece]) -> Bool {
+  texts.size == line.size and every i in 0..line.size { line[i].offers(texts[i]) }
+}
+
+fn mixtures(stanza: Stanza) -> List<List<Text>> {
+  claim every lines in result { is_mixture(lines, stanza) }
+  claim every lines: List<Text> {
+    if is_mixture(lines, stanza) { result.has(lines) }
   }
 
-  combinations(line.map(piece => piece.texts())).map(texts => joined(texts))
+  combinations(stanza.lines.map(line => mixed_lines(line)))
+}
+
+fn mixed_lines(line: [Piece]) -> List<Text> {
+  claim every text in result { is_mixed_line(text, line) }
+  claim every text: Text {
+    if is_mixed_line(text, line) { result.has(text) }
+  }
+
+  choices = combinations(line.map(piece => piece.texts()))
+  prove every texts in choices { is_offered(texts, line) }
+  prove every texts: List<Text> {
+    if is_offered(texts, line) { choices.has(texts) }
+  }
+
+  choices.map(texts => joined(texts))
+}
+
+spec fn is_combination(picks: [Text], options: [List<Text>]) -> Bool {
+  picks.size == options.size and every i in 0..options.size { options[i].has(picks[i]) }
 }
 
 // Returns every way to take one text from each list.
 fn combinations(options: [List<Text>]) -> List<List<Text>> {
-  claim every picks in result {
-    picks.size == options.size and every i in 0..options.size { options[i].has(picks[i]) }
+  claim every picks in result { is_combination(picks, options) }
+  claim every picks: List<Text> {
+    if is_combination(picks, options) { result.has(picks) }
   }
 
   var found: List<List<Text>> = [[]]
-  for texts in options {
-    found = found.flat_map(start => texts.map(text => start + [text]))
+  for at, texts in options {
+    invariant every picks in found { is_combination(picks, options[..at]) }
+    invariant every picks: List<Text> {
+      if is_combination(picks, options) { found.has(picks[..at]) }
+    }
+
+    found = extended(found, texts)
+    prove every picks: List<Text> {
+      if is_combination(picks, options) { picks[..at + 1] == picks[..at] + [picks[at]] }
+    }
   }
 
   found
+}
+
+fn extended(starts: [List<Text>], texts: [Text]) -> List<List<Text>> {
+  claim every picks in result {
+    any start in starts {
+      any text in texts { picks == start + [text] }
+    }
+  }
+
+  claim every start in starts {
+    every text in texts { result.has(start + [text]) }
+  }
+
+  starts.flat_map(start => texts.map(text => start + [text]))
 }
 
 // A ranking of only some of the mixtures would mislead, so this counts them before any is made.

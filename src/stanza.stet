@@ -37,6 +37,9 @@ pub spec fn Piece.offers(self, text: Str) -> Bool {
 // The different texts that are attested in this place.
 pub fn Piece.texts(self) -> List<Text> {
   claim every text in result { @offers(text) }
+  claim every text: Text {
+    if @offers(text) { result.has(text) }
+  }
 
   match self {
     :shared(text) => [text]

@@ -23,6 +23,9 @@ pub data Submission is Json {
 }
 
 fn Submission.readings(self) -> List<Reading> {
+  claim if succeeds and @mix_manuscripts { result == readings.with_mixtures(@stanza) }
+  claim if succeeds and not @mix_manuscripts { result == readings.of_manuscripts(@stanza) }
+
   if @mix_manuscripts { readings.with_mixtures(@stanza) } else { readings.of_manuscripts(@stanza) }
 }
 
@@ -52,7 +55,7 @@ pub fn judge(submission: Submission, cited: Citation, given: Rules) -> Verdict {
   claim if succeeds {
     every ranked in result.ranking {
       any reading in submission.readings() {
-        Judge(result.sounds, result.meter).fit(reading) returns fit and ranked.reading == fit
+        Judge(result.sounds, result.meter).finds(ranked.reading, reading)
       }
     }
   }
@@ -70,6 +73,19 @@ pub fn judge(submission: Submission, cited: Citation, given: Rules) -> Verdict {
     }
   }
 
+  // If mixtures were asked for, every one is ranked. No text is ever ranked twice.
+  claim if succeeds and submission.mix_manuscripts {
+    every lines: List<Text> {
+      if readings.is_mixture(lines, submission.stanza) {
+        any ranked in result.ranking { ranked.reading.texts() == lines }
+      }
+    }
+  }
+
+  claim if succeeds {
+    result.ranking.all_distinct(ranked => ranked.reading.texts())
+  }
+
   // One reading is ahead of another exactly when it has fewer breaches, so equal fits stay tied.
   claim if succeeds {
     every a in result.ranking {
@@ -80,14 +96,51 @@ pub fn judge(submission: Submission, cited: Citation, given: Rules) -> Verdict {
   }
 
   meter = given.meter(submission.meter) else fail invalid.field("meter", "isn't in that rule set")
-  judge = Judge(given.sounds, meter)
-  candidates = submission.readings()
-  var fits = List<Fit>(), size = 0
-  for at, reading in candidates {
-    invariant fits.size == at and every i in 0..at { fits[i].is_about(candidates[i]) }
-    invariant every i in 0..at { judge.fit(candidates[i]) returns found and fits[i] == found }
+  ranked = rank_all(submission.readings(), Judge(given.sounds, meter))
+  Verdict {
+    rule_set: cited,
+    ranking: ranked,
+    stanza: submission.stanza,
+    sounds: given.sounds,
+    meter,
+  }
+}
 
-    fit = judge.fit(reading)
+fn rank_all(candidates: [Reading], by: Judge) -> List<Ranked> {
+  claim if succeeds {
+    every ranked in result {
+      any reading in candidates {
+        ranked.reading.is_about(reading) and by.finds(ranked.reading, reading)
+      }
+    }
+  }
+
+  claim if succeeds {
+    every reading in candidates {
+      any ranked in result { ranked.reading.is_about(reading) }
+    }
+  }
+
+  claim if succeeds and candidates.all_distinct(reading => reading.lines) {
+    result.all_distinct(ranked => ranked.reading.texts())
+  }
+
+  fits = fit_all(candidates, by)
+  spec unranked = fits
+  ranked = ranking.rank(fits)
+  proof permutation_distinct(ranked.map(it => it.reading), unranked, fit => fit.texts())
+  ranked
+}
+
+fn fit_all(candidates: [Reading], by: Judge) -> List<Fit> {
+  claim if succeeds {
+    result.size == candidates.size
+      and every i, fit in result { fit.is_about(candidates[i]) and by.finds(fit, candidates[i]) }
+  }
+
+  var fits = List<Fit>(), size = 0
+  for reading in candidates {
+    fit = by.fit(reading)
     size += json.encode(fit).size
     if size > max_findings_bytes {
       fail error.new(
@@ -100,11 +153,5 @@ pub fn judge(submission: Submission, cited: Citation, given: Rules) -> Verdict {
     fits.push(fit)
   }
 
-  Verdict {
-    rule_set: cited,
-    ranking: ranking.rank(fits),
-    stanza: submission.stanza,
-    sounds: given.sounds,
-    meter,
-  }
+  fits
 }

@@ -1,4 +1,7 @@
+import random { Rng }
+import ./composer { pick }
 import ./samples
+import ./stanza { Piece, Variant }
 
 fn verdict_on(
   stanza: Stanza,
@@ -37,4 +40,66 @@ test "mixtures are ranked beside the manuscripts, and credited to none" {
     "5 syllable_count rhyme",
     "6 D syllable_count rhyme alliteration",
   ]
+}
+
+// What the manuscripts A, B and C have in one place of a line. There are few texts, so that
+// manuscripts often agree, and different choices often spell the same line.
+data Place { line: Size, texts: List<Text> }
+
+const witnesses: List<Name> = ["A", "B", "C"]
+const sample_texts: List<Text> = ["", "út", "út út", " Út", "u\u{301}t,", "stórt fyr stáli"]
+
+fn random_places(edit rng: Rng, line_count: Size) -> List<Place> {
+  var places = List<Place>()
+  for at in 0..line_count + rng.below(3) {
+    line = if at < line_count { at } else { rng.below(line_count) }
+    places.push(Place { line, texts: witnesses.map(_ => pick(edit rng, sample_texts)) })
+  }
+
+  places
+}
+
+fn stanza_of(places: [Place], line_count: Size) -> Stanza {
+  var lines = List.filled(line_count, List<Piece>())
+  for place in places {
+    variants = List.filled_by(3, i => Variant { text: place.texts[i], manuscripts: [witnesses[i]] })
+    is_shared = Set.of(place.texts).size == 1
+    lines[place.line].push(if is_shared { :shared(place.texts[0]) } else { :variants(variants) })
+  }
+
+  Stanza { manuscripts: witnesses, lines }
+}
+
+// Copies out the stanza, taking each place's text from the manuscript that `source` names for it.
+fn copied(places: [Place], line_count: Size, source: fn(Int) -> Int) -> List<Text> {
+  var lines: List<Text> = List.filled(line_count, "")
+  for at, place in places {
+    text = place.texts[source(at)]
+    if text != "" and lines[place.line] != "" { lines[place.line].add(" ") }
+    lines[place.line].add(text)
+  }
+
+  lines
+}
+
+test "any well-formed stanza is accepted, and each of its readings is ranked once" {
+  var rng = random.new(2)
+  for _ in 0..300 {
+    (line_count, mixes) = (pick(edit rng, [2, 4]), rng.below(2) == 0)
+    places = random_places(edit rng, line_count)
+    var expected = Map<List<Text>, List<Name>>()
+    for i, name in witnesses {
+      expected.get_or_insert(copied(places, line_count, _ => i), []).push(name)
+    }
+
+    // Each digit of a number in base 3 chooses the manuscript for one place.
+    for number in 0..(if mixes { 3.pow(places.size) } else { 0 }) {
+      _ = expected.get_or_insert(copied(places, line_count, at => number / 3.pow(at) % 3), [])
+    }
+
+    ranked = verdict_on(stanza_of(places, line_count), mix_manuscripts: mixes).ranking
+    expect ranked.size == expected.size
+    expect Map.of(ranked, it => (it.reading.lines.map(line => line.text), it.reading.manuscripts))
+      == expected
+  }
 }
