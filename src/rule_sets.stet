@@ -42,8 +42,13 @@ fn list(_: SignedIn<Text>, request: Request, search: Search) -> Page<Summary> {
     var rows = state.revisions.all_by(it => it.first)
     if search.scholar is some(name) { rows = rows.under(name) }
     page = rows.page(search.from, search.limit, ((id, _), _) => {
-      (number, latest) = try state.revision(id)
-      Summary { id, revision: number, scholar: latest.scholar, title: latest.rules.title }
+      latest = try state.revision(id)
+      Summary {
+        id,
+        revision: latest.number,
+        scholar: latest.revision.scholar,
+        title: latest.revision.rules.title,
+      }
     })
 
     Page { items: page.items, next: page.next }
@@ -53,8 +58,8 @@ fn list(_: SignedIn<Text>, request: Request, search: Search) -> Page<Summary> {
 data Wanted is http.Query { revision: Int? = none }
 
 fn show(_: SignedIn<Text>, id: Str, wanted: Wanted) -> RevisionResponse {
-  (number, revision) = error.found(database.state().revision(id, wanted.revision))
-  response_for(id, number, revision)
+  found = error.found(database.state().revision(id, wanted.revision))
+  response_for(id, found.number, found.revision)
 }
 
 fn name_of(caller: SignedIn<Text>) -> Text {
@@ -82,11 +87,11 @@ fn check_owner(revision: Revision, member_id: Str) {
 fn revise(caller: SignedIn<Text>, request: Request, id: Str, rules: Rules) -> Response {
   usable.validate(rules)
   database.write(request, caller, (state, tx) => {
-    (number, latest) = error.found(state.revision(id))
-    check_owner(latest, tx.user_id)
-    revision = Revision { ..latest, published_at: tx.now, rules }
-    state.revisions.insert((id, number + 1), revision)
-    http.json_of(200, response_for(id, number + 1, revision))
+    latest = error.found(state.revision(id))
+    check_owner(latest.revision, tx.user_id)
+    revision = Revision { ..latest.revision, published_at: tx.now, rules }
+    state.revisions.insert((id, latest.number + 1), revision)
+    http.json_of(200, response_for(id, latest.number + 1, revision))
   })
 }
 

@@ -5,6 +5,7 @@ import ./rules { AlliterationRule, LinePattern, Meter, Range, RhymeRule, Rules, 
 import ./scansion { Scansion }
 import ./spelling { Line, Span }
 import ./stanza { Stanza }
+import ./state { Revision }
 
 pub fn norse() -> Sounds {
   Sounds {
@@ -30,6 +31,10 @@ pub fn drottkvaett() -> Meter {
 
 pub fn rules() -> Rules {
   Rules { title: "Court meter", sounds: norse(), meters: [drottkvaett()] }
+}
+
+pub fn revision_by(owner: Str) -> Revision {
+  Revision { owner, scholar: owner, published_at: Moment.epoch(), rules: rules() }
 }
 
 pub fn scan(text: Str, number: Int = 1) -> Scansion {

@@ -22,6 +22,14 @@ pub RevisionIndexes is store.Indexes<(Text, Int), Revision> {
   }
 }
 
+// A revision with the id and the number that it's stored under. Only `State.revision` makes one, so
+// its rules can't be applied under another's name.
+pub type Published {
+  pub readonly id: Text,
+  pub readonly number: Int,
+  pub readonly revision: Revision,
+}
+
 // `document` is the verdict's JSON, so that no later version of the program changes what it says.
 pub data SavedVerdict { title: Text?, created_at: Moment, rule_set: Citation, document: Text }
 
@@ -47,10 +55,18 @@ pub State is store.Tables
 
 pub const database = saved_state.Database<State>.new()
 
-// Returns a rule set's revision and its number. Without a number, that's the latest one.
-pub fn State.revision(self, id: Str, number: Int? = none) -> (Int, Revision)? {
+// Returns a rule set's revision. Without a number, that's the latest one.
+pub fn State.revision(self, id: Str, number: Int? = none) -> Published? {
+  claim if result is some(found) {
+    found.id == id and @revisions.row((found.id, found.number)) == found.revision
+  }
+
+  claim if number is some(asked) {
+    result?.number == if @revisions.row((id, asked)) is none { none } else { number }
+  }
+
   wanted = number else @revisions.count_under(id)
-  (wanted, try @revisions.get((id, wanted)))
+  Published { id, number: wanted, revision: try @revisions.get((id, wanted)) }
 }
 
 // Deletes a removed member's rows. The library calls it as that member.

@@ -1,6 +1,6 @@
 // These tests break each rule in `State.rules` on purpose. The routes never do, so nothing else
 // would notice if a rule were weakened or removed.
-import ./samples
+import ./samples { revision_by }
 
 // Returns whether the rules let `user_id` make this edit, starting from a State in which Ann has
 // one row in each table.
@@ -12,10 +12,6 @@ fn is_allowed(user_id: Str, make_edit: fn(edit State)) -> Bool {
   make_edit(edit after)
   saved_state.run_rules(before, after, edit tx)
   tx.broken_rule is none
-}
-
-fn revision_by(owner: Str) -> Revision {
-  Revision { owner, scholar: owner, published_at: Moment.epoch(), rules: samples.rules() }
 }
 
 fn verdict_for(owner: Str, size: Size = 1) -> Private<SavedVerdict> {

@@ -6,8 +6,9 @@ import ./fit { Fit, Judge }
 import ./invalid
 import ./ranking { Ranked }
 import ./readings { Reading }
-import ./rules { Meter, Name, Rules, Sounds }
+import ./rules { Meter, Name, Sounds }
 import ./stanza { Stanza }
+import ./state { Published }
 
 // An eight-line reading takes about 7 KB of JSON.
 const max_findings_bytes = 16 << 20
@@ -31,6 +32,15 @@ fn Submission.readings(self) -> List<Reading> {
 
 pub data Citation is Json { id: Text, revision: Int, scholar: Text, title: Text }
 
+pub fn Citation.of(published: Published) -> Citation {
+  Citation {
+    id: published.id,
+    revision: published.number,
+    scholar: published.revision.scholar,
+    title: published.revision.rules.title,
+  }
+}
+
 // It has a copy of the rules that it applied, so it can be checked after they've been withdrawn.
 pub data Verdict is Json {
   rule_set: Citation,
@@ -40,14 +50,22 @@ pub data Verdict is Json {
   meter: Meter,
 }
 
-pub fn judge(submission: Submission, cited: Citation, given: Rules) -> Verdict {
+pub fn judge(submission: Submission, published: Published) -> Verdict {
+  require published.id == submission.rule_set
+  require submission.revision is none or submission.revision == published.number
+  claim if succeeds { result.stanza == submission.stanza }
+
+  // The citation, the definitions and the meter all come from that one revision.
   claim if succeeds {
-    result.stanza == submission.stanza and result.rule_set == cited
+    result.rule_set.id == published.id
+      and result.rule_set.revision == published.number
+      and result.rule_set.scholar == published.revision.scholar
+      and result.rule_set.title == published.revision.rules.title
   }
 
   claim if succeeds {
-    result.sounds == given.sounds
-      and given.meters.has(result.meter)
+    result.sounds == published.revision.rules.sounds
+      and published.revision.rules.meters.has(result.meter)
       and unicode.name_key(result.meter.name) == unicode.name_key(submission.meter)
   }
 
@@ -95,10 +113,11 @@ pub fn judge(submission: Submission, cited: Citation, given: Rules) -> Verdict {
     }
   }
 
+  given = published.revision.rules
   meter = given.meter(submission.meter) else fail invalid.field("meter", "isn't in that rule set")
   ranked = rank_all(submission.readings(), Judge(given.sounds, meter))
   Verdict {
-    rule_set: cited,
+    rule_set: Citation.of(published),
     ranking: ranked,
     stanza: submission.stanza,
     sounds: given.sounds,

@@ -2,14 +2,17 @@ import random { Rng }
 import ./composer { pick }
 import ./samples
 import ./stanza { Piece, Variant }
+import ./state { State }
 
 fn verdict_on(
   stanza: Stanza,
   meter: Name = "dróttkvætt",
   mix_manuscripts: Bool = false,
 ) -> Verdict {
-  cited = Citation { id: "r", revision: 1, scholar: "ann", title: "Court meter" }
-  judge(Submission { rule_set: "r", meter, stanza, mix_manuscripts }, cited, samples.rules())
+  var stored = State {}
+  stored.revisions.put(("r", 1), samples.revision_by("ann"))
+  published = stored.revision("r") else panic("it was just stored")
+  judge(Submission { rule_set: "r", meter, stanza, mix_manuscripts }, published)
 }
 
 fn summary(ranked: Ranked) -> Text {

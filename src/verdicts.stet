@@ -20,27 +20,19 @@ pub fn add_routes(edit router: http.Router<Text>) {
 data VerdictResponse is Json { id: Text, title: Text?, created_at: Moment, verdict: RawJson }
 
 fn submit(caller: SignedIn<Text>, request: Request, submission: Submission) -> Response {
-  (number, revision) = database.state().revision(submission.rule_set, submission.revision)
+  published = database.state().revision(submission.rule_set, submission.revision)
     else fail invalid.field("rule_set", "isn't published, or has no such revision")
 
   // A revision never changes, so the verdict holds even if the scholar revises or withdraws the
   // rule set before it's saved.
-  cited = Citation {
-    id: submission.rule_set,
-    revision: number,
-    scholar: revision.scholar,
-    title: revision.rules.title,
-  }
-
-  document =
-    request.compute(() => json.encode_raw(verdict.judge(submission, cited, revision.rules)))
+  document = request.compute(() => json.encode_raw(verdict.judge(submission, published)))
 
   database.write(request, caller, (state, tx) => {
     id = tx.new_id()
     saved = SavedVerdict {
       title: submission.title,
       created_at: tx.now,
-      rule_set: cited,
+      rule_set: Citation.of(published),
       document: document.text(),
     }
 
