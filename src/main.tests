@@ -5,7 +5,7 @@ import server/request_search
 import server/scenarios { Reply, TestClient, anonymous, day, kill, start, wait }
 import server/two_worlds
 import ./samples
-import ./scenes { log_in, publish, rules_titled, sign_up, submission }
+import ./scenes { log_in, publish, rules_titled, sign_up, submission, submission_of }
 
 fn with_server(scenario: fn()) { scenarios.run(main, scenario) }
 
@@ -184,8 +184,8 @@ test "whatever fails, an acknowledged verdict is kept and a retry doesn't save i
   })
 }
 
-// This leaves out one write. Each saved byte brings the store's next housekeeping nearer, so after
-// hundreds of Bo's own verdicts, one has a time that's 2 ms off. The next test covers that route.
+// This leaves POST /verdicts to the next test. Each saved byte brings the store's next housekeeping
+// nearer, so after megabytes of Bo's own verdicts, one of his writes has a time that's 2 ms off.
 test "nobody else can tell that Ann has a verdict" with scenarios {
   set_time_limit(5m)
   two_worlds.run(with_server, except: ["POST /verdicts"], scene: worlds => {
@@ -195,6 +195,40 @@ test "nobody else can tell that Ann has a verdict" with scenarios {
     _ = worlds.secretly(owner: ann, outsiders: [bo, anonymous()], () => ann.post("/verdicts", body))
   })
 }
+
+const least_rules = `{"title":"t","sounds":{"vowels":["a"]},"meters":[{"name":"dróttkvætt",`
+  + `"odd_lines":{"syllables":{"min":0,"max":9}},"even_lines":{"syllables":{"min":0,"max":9}}}]}`
+
+const least_stanza = `{"manuscripts":["A","B"],"lines":[["a"],["a"]]}`
+
+// This leaves out no route. Its rows are small, so that the outsiders' writes don't reach that
+// housekeeping. test/quota.py tries the same with a full quota.
+test "nobody can tell that Ann has a verdict by submitting their own, even under her key"
+    with scenarios {
+  set_time_limit(5m)
+  two_worlds.run(with_server, worlds => {
+    (ann, bo, cy) = (sign_up("ann"), sign_up("bo"), sign_up("cy"))
+    body = submission_of(bo.post("/rule-sets", least_rules).text_at("id"), least_stanza)
+    for client in [bo, cy] { expect client.post("/verdicts", body).status() == 201 }
+    _ = worlds.secretly(
+      owner: ann,
+      outsiders: [bo, cy, anonymous()],
+      () => with_key(ann).post("/verdicts", body),
+    )
+
+    // Bo sends Ann's very request, and Cy sends another under the same key.
+    other = body.replace("A storm", "A calm")
+    for (client, first, second) in [(bo, body, other), (cy, other, body)] {
+      statuses =
+        [first, first, second].map(sent => with_key(client).post("/verdicts", sent).status())
+      expect statuses == [201, 201, 409]
+    }
+
+    expect with_key(anonymous()).post("/verdicts", body).status() == 401
+  })
+}
+
+fn with_key(client: TestClient) -> TestClient { client.with_header("idempotency-key", "one-key") }
 
 test "nobody else can tell which of two stanzas Ann submitted" with scenarios {
   set_time_limit(5m)

@@ -30,3 +30,8 @@ pub fn submission(rule_set: Str, revision: Int? = none, title: Str = "A storm") 
     stanza: samples.couplet(),
   })
 }
+
+// The same, for a stanza that's given as JSON.
+pub fn submission_of(rule_set: Str, stanza_json: Str) -> Text {
+  submission(rule_set).replace(samples.couplet_json, stanza_json)
+}
