@@ -6,6 +6,8 @@ import ./state { SavedVerdict }
 // Who is asking. The field is private, so that handlers can't read a row themselves.
 pub check Viewer { reader: Reader }
 
+pub fn Viewer.id(self) -> Str { @reader.owner }
+
 pub fn viewer_for(caller: http.SignedIn<Text>) -> Viewer {
   claim result.reader.owner == caller.id
 

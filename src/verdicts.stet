@@ -4,10 +4,10 @@ import json { Json, RawJson }
 import server/http { Created, Reply, Request, Response, SignedIn }
 import server/private_rows { Private }
 import server/verbs { Verbs }
-import ./access
+import ./access { Viewer }
 import ./invalid
 import ./paging { Page, PageSize }
-import ./state { database, SavedVerdict }
+import ./state { database, SavedVerdict, State }
 import ./verdict { Citation, Submission }
 
 pub fn add_routes(edit router: http.Router<Text>) {
@@ -17,7 +17,7 @@ pub fn add_routes(edit router: http.Router<Text>) {
   router.write("DELETE /verdicts/:id", delete)
 }
 
-data VerdictResponse is Json { id: Text, title: Text?, created_at: Moment, verdict: RawJson }
+pub data VerdictResponse is Json { id: Text, title: Text?, created_at: Moment, verdict: RawJson }
 
 fn submit(caller: SignedIn<Text>, request: Request, submission: Submission) -> Response {
   published = database.state().revision(submission.rule_set, submission.revision)
@@ -43,12 +43,14 @@ fn submit(caller: SignedIn<Text>, request: Request, submission: Submission) -> R
 }
 
 fn show(caller: SignedIn<Text>, request: Request, id: Str) -> VerdictResponse {
-  database.read(request, state => {
-    stored = error.found(state.verdicts.get((caller.id, id)))
-    saved = access.read_verdict(access.viewer_for(caller), stored) else fail error.not_found()
-    document = RawJson.read_json(saved.document) else panic("a verdict is saved as JSON")
-    VerdictResponse { id, title: saved.title, created_at: saved.created_at, verdict: document }
-  })
+  database.read(request, state => shown(state, access.viewer_for(caller), id))
+}
+
+pub fn shown(state: State, viewer: Viewer, id: Str) -> VerdictResponse {
+  stored = error.found(state.verdicts.get((viewer.id(), id)))
+  saved = access.read_verdict(viewer, stored) else fail error.not_found()
+  document = RawJson.read_json(saved.document) else panic("a verdict is saved as JSON")
+  VerdictResponse { id, title: saved.title, created_at: saved.created_at, verdict: document }
 }
 
 data Summary is Json { id: Text, title: Text?, created_at: Moment, rule_set: Citation }
@@ -68,9 +70,11 @@ fn list(caller: SignedIn<Text>, request: Request, wanted: Wanted) -> Page<Summar
 }
 
 fn delete(caller: SignedIn<Text>, request: Request, id: Str) -> Response {
-  database.write(request, caller, (state, tx) => {
-    if not state.verdicts.has((tx.user_id, id)) { fail error.not_found() }
-    state.verdicts.remove((tx.user_id, id))
-    http.empty(204)
-  })
+  database.write(request, caller, (state, tx) => remove(edit state, tx.user_id, id))
+}
+
+pub fn remove(edit state: State, member_id: Str, id: Str) -> Response {
+  if not state.verdicts.has((member_id, id)) { fail error.not_found() }
+  state.verdicts.remove((member_id, id))
+  http.empty(204)
 }
