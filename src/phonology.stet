@@ -113,8 +113,20 @@ pub fn Phonology.syllables(self, line: Str) -> List<Syllable> {
 
 // Divides a word into one syllable for each vowel.
 fn divide(sounds: [Sound], is_stressed: Bool) -> List<Syllable> {
+  claim result.map(it => it.vowel) == sounds.filter(sound => sound.is_vowel)
+  claim every i, it in result {
+    it.is_stressed == (is_stressed and i == 0) and (i == 0 or it.onset.is_empty())
+  }
+
+  // If the word has a vowel, its syllables have all of its sounds, once each and in order.
+  claim result.is_empty() or result.flat_map(it => it.onset + [it.vowel] + it.coda) == sounds
+
   var syllables = List<Syllable>(), onset = List<Sound>()
-  for sound in sounds {
+  for at, sound in sounds {
+    invariant syllables.is_empty() or onset.is_empty()
+    invariant syllables.flat_map(it => it.onset + [it.vowel] + it.coda) + onset == sounds[..at]
+    invariant syllables.map(it => it.vowel) == sounds[..at].filter(it => it.is_vowel)
+
     if sound.is_vowel {
       syllables.push(Syllable {
         onset: replace(edit onset, []),
