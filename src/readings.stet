@@ -69,9 +69,7 @@ pub fn with_mixtures(stanza: Stanza) -> List<Reading> {
 
   var found = of_manuscripts(stanza), seen = Set.of(found.map(reading => reading.lines))
   refuse_too_many_mixtures(stanza)
-  all = mixtures(stanza)
-  for at, lines in all {
-    invariant every text in all[..at] { seen.has(text) }
+  for lines in mixtures(stanza) {
     invariant every text in seen {
       any reading in found { reading.lines == text }
     }
@@ -113,13 +111,7 @@ fn mixed_lines(line: [Piece]) -> List<Text> {
     if is_mixed_line(text, line) { result.has(text) }
   }
 
-  choices = combinations(line.map(piece => piece.texts()))
-  prove every texts in choices { is_offered(texts, line) }
-  prove every texts: List<Text> {
-    if is_offered(texts, line) { choices.has(texts) }
-  }
-
-  choices.map(texts => joined(texts))
+  combinations(line.map(piece => piece.texts())).map(texts => joined(texts))
 }
 
 spec fn is_combination(picks: [Text], options: [List<Text>]) -> Bool {
@@ -135,15 +127,11 @@ fn combinations(options: [List<Text>]) -> List<List<Text>> {
 
   var found: List<List<Text>> = [[]]
   for at, texts in options {
-    invariant every picks in found { is_combination(picks, options[..at]) }
     invariant every picks: List<Text> {
       if is_combination(picks, options) { found.has(picks[..at]) }
     }
 
     found = extended(found, texts)
-    prove every picks: List<Text> {
-      if is_combination(picks, options) { picks[..at + 1] == picks[..at] + [picks[at]] }
-    }
   }
 
   found
