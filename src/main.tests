@@ -185,7 +185,7 @@ test "whatever fails, an acknowledged verdict is kept and a retry doesn't save i
 }
 
 // This leaves POST /verdicts to the next test. Each saved byte brings the store's next housekeeping
-// nearer, so after megabytes of Bo's own verdicts, one of his writes has a time that's 2 ms off.
+// nearer, so after thousands of Bo's requests, one of his writes has a time that's 2 ms off.
 test "nobody else can tell that Ann has a verdict" with scenarios {
   set_time_limit(5m)
   two_worlds.run(with_server, except: ["POST /verdicts"], scene: worlds => {

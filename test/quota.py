@@ -30,7 +30,7 @@ def join(name):
 
 
 def submission(rule_set, places):
-    """Its verdict takes about 13 KB with no places, and each place doubles that."""
+    """Its verdict takes about 28 KB with no places, and each place nearly doubles that."""
     either = [{"text": "b", "manuscripts": ["A"]}, {"text": "d", "manuscripts": ["B"]}]
     lines = [["út"] + [either] * places] + [["…" * 400]] * 3
     stanza = {"manuscripts": ["A", "B"], "lines": lines}
@@ -39,20 +39,23 @@ def submission(rule_set, places):
 
 def fill(token, rule_set):
     """Saves ever smaller verdicts until none fits. Returns each one's size, and each refusal."""
-    outcomes, used = [], 0
+    outcomes, sizes = [], []
+
+    def save(places):
+        status, text = call("POST", "/verdicts", submission(rule_set, places),
+                            authorization=token, idempotency_key=f"key-{len(outcomes)}")
+        if status == 201:
+            sizes.append(len(text.partition(b'"verdict":')[2]) - len("}"))
+        else:
+            assert status == 409 and b"too much room" in text, (status, text[:300])
+        outcomes.append(sizes[-1] if status == 201 else text)
+        return status == 201
+
+    assert save(0)
     for places in [9, 6, 3, 0]:
-        while True:
-            status, text = call("POST", "/verdicts", submission(rule_set, places),
-                                authorization=token, idempotency_key=f"key-{len(outcomes)}")
-            if status != 201:
-                assert status == 409 and b"too much room" in text, (status, text[:300])
-                outcomes.append(text)
-                break
-            size = len(text.partition(b'"verdict":')[2]) - len("}")
-            outcomes.append(size)
-            used += size
-            assert used <= QUOTA, used
-    assert QUOTA - used < 30_000, used
+        while save(places):
+            assert sum(sizes) <= QUOTA, sizes
+    assert sum(sizes) + sizes[0] > QUOTA, "the smallest verdict was refused, though it had room"
     return outcomes
 
 
