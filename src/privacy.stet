@@ -51,10 +51,10 @@ pub fn deleting_keeps_secret(
   claim result
 
   var changed = copy stored
-  apply(edit changed, secret)
-  before = told(() => verdicts.remove(edit stored, member_id, id))
 
   // allow(lost-edit): only the replies are compared.
+  apply(edit changed, secret)
+  before = told(() => verdicts.remove(edit stored, member_id, id))
   after = told(() => verdicts.remove(edit changed, member_id, id))
   proof_only(identical(before, after))
 }
