@@ -52,3 +52,17 @@ test "a line has at most 32 syllables" {
   expect fit_of(["at ".repeat(32), ""]).lines[0].rhymes.size == 32 * 31 / 2
   expect fit_of(["at ".repeat(33), ""]) fails error.Error { status: 400, .. }
 }
+
+test "a breach's message says what the meter asks for" {
+  expect fit_of(["hafs brim ok hér", "borð"]).breaches.map(it => it.message) == [
+    "The line has 4 syllables, and needs 6.",
+    "Position -2 needs a stressed syllable.",
+    "Position -1 needs an unstressed syllable.",
+    "The line has no half rhyme in the positions that the meter allows.",
+    "The line has 1 syllable, and needs 6.",
+    "Position -2 needs a stressed syllable, and the line is too short to have one.",
+    "Position -1 needs an unstressed syllable.",
+    "The line has no full rhyme in the positions that the meter allows.",
+    "The head stave has 1 prop in line 1, and needs 2.",
+  ]
+}
