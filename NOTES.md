@@ -6,6 +6,7 @@ SPEC.md is a brief, so these were decided here. The owner may want them otherwis
 - **What is a reading?** Each manuscript's text of the whole stanza. Manuscripts that agree throughout share one. A researcher can ask for mixtures of their variants too, and those name no manuscript.
 - **What is an equal fit?** The same number of breaches. No rule weighs more than another, and the number of manuscripts behind a reading doesn't count.
 - **Who sees what?** Any member can read and apply any scholar's rule set. A stanza and its verdict are seen only by the researcher who submitted it.
+- **Must it be secret that the server is in use?** Not here. Members share one store, so the total that others have saved can shift a write's time by milliseconds, and gets everyone 507 once memory or the disk is nearly full. Sign-up is open, so the quotas don't bound that total.
 - **How much metrics?** Only what SPEC.md lists: syllable counts, stress, alliteration and internal rhyme, in pairs of lines. Vowel length, resolution and elision aren't modelled, so a meter allows for them with a range of syllables and positions counted from the line's end.
 
 ## What must always hold

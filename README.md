@@ -72,15 +72,22 @@ A verdict has the `rule_set` that produced it, the `sounds` and `meter` that wer
 A request may have 64 KiB. A stanza has up to 100 manuscripts and an even number of lines up to 32, each of up to 400 characters and 32 syllables. Over 1,024 mixtures or 16 MiB of findings get 422, and never a partial ranking. A member may keep 1,000 revisions and 128 MiB of verdicts, and then gets 409.
 
 ## What's checked
-**Proved**
-- In a verdict, one reading is ahead of another exactly when it has fewer breaches, so equal fits tie. Ranking drops and alters no reading.
-- Every manuscript's reading is in the verdict. It's made of the texts that the researcher gave for that manuscript, place by place. A mixture is made of texts that were given for each place, and is credited to no manuscript. Joining those texts with spaces, and finding every mixture, are only tested.
-- A verdict has the stanza as it was read from the request. A span's letters are exactly the code points from its `start` to its `end` in the line that it was taken from. That they're the right letters to point to is only tested.
-- No route edits a saved revision or verdict, or adds or removes another member's. A saved verdict can only be opened for its owner, trusting sign-in.
+The proofs are about the verdicts that are given. That a valid stanza gets one is only tested.
 
-**Checked at every write:** the quotas, and that a rule set grows only by its owner's next revision and is removed whole.
+**Proved**
+- **Breaches.** Given a reading's syllables and their initial sounds, a verdict lists exactly the rules that it breaks, each with its line. [src/metrics.stet](src/metrics.stet) says what it means to keep each rule. A lost line breaks at least as many of its pattern's rules as any other line would, unless the pattern allows no syllables.
+- **Syllables.** Given a word's sounds, it has a syllable for each vowel. If it has any, they have all of its sounds in order, and only the first can be stressed. Finding the words, their sounds, which of them are unstressed and what they alliterate by is only tested.
+- **Words.** Every manuscript's reading is in the verdict, and is made of the texts that the researcher gave for that manuscript, place by place. They're kept byte for byte, with one space between them, so no word is added, lost or respelled. A mixture is made in the same way from texts that some manuscript has in each place, and is credited to no manuscript.
+- **Ranking.** If mixtures are asked for, every one is ranked. No text is ranked twice. One reading is ahead of another exactly when it has fewer breaches, so equal fits tie.
+- **Citation.** A verdict's cited id, revision, scholar and title are those of one stored revision. Its findings come from that revision's definitions and the meter that was asked for, which are the ones that it shows. That the latest revision is the default, and that the list of verdicts cites the same one, are only tested.
+- **Spelling.** A verdict has the stanza as it was read from the request. A span's letters are exactly the code points from its `start` to its `end` in the line that it was taken from. That they're the right letters to point to is only tested.
+- **Ownership.** No route edits a saved revision or verdict, or adds or removes another member's. A saved verdict can only be opened for its owner. The reply to showing or deleting a verdict, even a refusal, doesn't depend on other members' verdicts. These trust sign-in and the store, and the last trusts each route to pass on the real caller.
+
+**Checked at every write:** the quotas, that a rule set grows only by its owner's next revision and is removed whole, and that a stanza is judged by the rule set and any revision that it names.
 
 **Only tested**
-- Syllables, stress, rhyme, alliteration and which rules are broken, on examples and against a plain model with 5,000 random couplets and meters.
-- That a verdict cites the revision that it applied, even during a revision, and survives crashes, disk faults and retries.
+- Every syllable, stress, rhyme, alliteration and breach, with the letters that it points to, against a plain model on 5,000 random meters and stanzas of 2 to 32 lines. Breaches' messages are only tested on examples.
+- That 300 random well-formed stanzas are accepted, and get the readings that a plain enumeration gives.
+- That saved verdicts keep their citations and contents through generated histories of revisions, withdrawals and crashes, and through concurrent revisions, disk faults and retries.
+- That the other routes don't tell anyone else that a verdict exists. That includes the list, and submitting under another member's idempotency key or while their quota is full. It leaves out timing, and the server's running out of memory or disk (see NOTES.md).
 - Reading and writing JSON, refusing bad input, and the largest requests.
