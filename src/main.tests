@@ -184,6 +184,24 @@ test "whatever fails, an acknowledged verdict is kept and a retry doesn't save i
   })
 }
 
+test "a retry gets its verdict, even if the stanza could no longer be judged" with scenarios {
+  with_server(() => {
+    (ann, bo) = (sign_up("ann"), sign_up("bo"))
+    id = publish(ann)
+    first = submit_once(bo, id, 1)
+
+    changed = if each(true, false) {
+      ann.delete("/rule-sets/{id}")
+    } else {
+      ann.put("/rule-sets/{id}", rules_titled("Renamed").replace("dróttkvætt", "hrynhent"))
+    }
+
+    expect changed.status() < 300 and submit_once(bo, id, 2).status() == 400
+    retry = submit_once(bo, id, 1)
+    expect retry.status() == 201 and retry.body == first.body
+  })
+}
+
 // This leaves POST /verdicts to the next test. Each saved byte brings the store's next housekeeping
 // nearer, so after thousands of Bo's requests, one of his writes has a time that's 2 ms off.
 test "nobody else can tell that Ann has a verdict" with scenarios {
