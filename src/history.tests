@@ -1,7 +1,7 @@
 // Plays generated histories on the real server, and compares it with plain lists of what was
 // published and judged.
 import json
-import server/scenarios { TestClient, kill, start }
+import server/scenarios { Reply, TestClient, kill, start }
 import ./main
 import ./rules { Count, Range, Rules }
 import ./samples
@@ -23,12 +23,23 @@ type Actions = List<Action> where it.size <= 12
 data RuleSet { id: Text, revisions: List<Rules> }
 data Kept { id: Text, owner: Member, citation: Text, body: Text }
 
+// A write, and the reply that it got. `client` sends the write's own idempotency key.
+data Write { client: TestClient, method: Text, path: Text, body: Text, reply: Reply }
+
 // `clients` and `rule_sets` have one item for each member.
 type History {
   clients: List<TestClient>,
   rule_sets: List<RuleSet> = [],
   verdicts: List<Kept> = [],
+  writes: List<Write> = [],
   draft_count: Int = 0,
+}
+
+fn History.write(edit self, by: Member, method: Str, path: Str, body: Str = "") -> Reply {
+  client = @clients[Int(by)].with_header("idempotency-key", "key-{@writes.size}")
+  reply = client.call(method, path, body)
+  @writes.push(Write { client, method, path, body, reply })
+  reply
 }
 
 // No two drafts have the same title, sounds or meter, and every reading is too short for each.
@@ -43,13 +54,13 @@ fn History.draft(edit self) -> Rules {
 
 fn History.publish(edit self, scholar: Member) -> RuleSet {
   rules = @draft()
-  id = @clients[Int(scholar)].post("/rule-sets", json.encode(rules)).text_at("id")
+  id = @write(scholar, "POST", "/rule-sets", json.encode(rules)).text_at("id")
   RuleSet { id, revisions: [rules] }
 }
 
 fn History.submit(edit self, by: Member, scholar: Member, asked: Int?) {
   rule_set = @rule_sets[Int(scholar)]
-  reply = @clients[Int(by)].post("/verdicts", submission(rule_set.id, asked))
+  reply = @write(by, "POST", "/verdicts", submission(rule_set.id, asked))
   revision = asked else rule_set.revisions.size
   expect reply.status() == if revision <= rule_set.revisions.size { 201 } else { 400 }
   rules = rule_set.revisions.get(revision - 1) else return
@@ -68,18 +79,17 @@ fn History.play(edit self, action: Action) {
   match action {
     :revise(by, scholar) => {
       rules = @draft()
-      reply = @clients[Int(by)].put("/rule-sets/{@rule_sets[Int(scholar)].id}", json.encode(rules))
+      reply = @write(by, "PUT", "/rule-sets/{@rule_sets[Int(scholar)].id}", json.encode(rules))
       expect reply.status() == if by == scholar { 200 } else { 403 }
       if by == scholar { @rule_sets[Int(scholar)].revisions.push(rules) }
     }
     :replace_rule_set(scholar) => {
-      expect @clients[Int(scholar)].delete("/rule-sets/{@rule_sets[Int(scholar)].id}").status()
-        == 204
+      expect @write(scholar, "DELETE", "/rule-sets/{@rule_sets[Int(scholar)].id}").status() == 204
       @rule_sets[Int(scholar)] = @publish(scholar)
     }
     :submit(by, scholar, revision) => @submit(by, scholar, revision)
-    :delete_oldest_verdict(by) => if @verdicts.first() is some(kept) {
-      status = @clients[Int(by)].delete("/verdicts/{kept.id}").status()
+    :delete_oldest_verdict(by) => if copy @verdicts.first() is some(kept) {
+      status = @write(by, "DELETE", "/verdicts/{kept.id}").status()
       expect status == if kept.owner == by { 204 } else { 404 }
       if kept.owner == by { @verdicts.remove(0) }
     }
@@ -105,6 +115,15 @@ fn History.expect_verdicts_of(self, member: Member) {
   }
 }
 
+// Whatever has happened since a write was saved, its retry gets the same reply.
+fn History.retry_saved_writes(self) {
+  for sent in @writes {
+    if sent.reply.status() >= 400 { continue }
+    retry = sent.client.call(sent.method, sent.path, sent.body)
+    expect retry.status() == sent.reply.status() and retry.body == sent.reply.body
+  }
+}
+
 test "each verdict cites the rules that it applied, never changes, and stays its owner's" (
   actions: Actions,
 ) with scenarios {
@@ -116,5 +135,8 @@ test "each verdict cites the rules that it applied, never changes, and stays its
       history.play(action)
       for member in Member.all { history.expect_verdicts_of(member) }
     }
+
+    history.retry_saved_writes()
+    for member in Member.all { history.expect_verdicts_of(member) }
   })
 }
