@@ -19,20 +19,34 @@ pub fn add_routes(edit router: http.Router<Text>) {
 
 pub data VerdictResponse is Json { id: Text, title: Text?, created_at: Moment, verdict: RawJson }
 
-fn submit(caller: SignedIn<Text>, request: Request, submission: Submission) -> Response {
+type Outcome = judged(Citation, RawJson) | refused(error.Error)
+
+// A revision never changes, so the verdict holds even if the scholar revises or withdraws the rule
+// set before it's saved.
+fn judge(request: Request, submission: Submission) -> Outcome fails nothing {
   published = database.state().revision(submission.rule_set, submission.revision)
-    else fail invalid.field("rule_set", "isn't published, or has no such revision")
+    else return :refused(invalid.field("rule_set", "isn't published, or has no such revision"))
+  document = request.compute(() => json.encode_raw(verdict.judge(submission, published))) catch e {
+    return :refused(e)
+  }
 
-  // A revision never changes, so the verdict holds even if the scholar revises or withdraws the
-  // rule set before it's saved.
-  document = request.compute(() => json.encode_raw(verdict.judge(submission, published)))
+  :judged(Citation.of(published), document)
+}
 
+fn submit(caller: SignedIn<Text>, request: Request, submission: Submission) -> Response {
+  outcome = judge(request, submission)
   database.write(request, caller, (state, tx) => {
+    // A retry skips this function, so it gets its verdict even if the rule set has gone since.
+    (rule_set, document) = match outcome {
+      :judged(citation, document) => (citation, document)
+      :refused(refusal) => fail refusal
+    }
+
     id = tx.new_id()
     saved = SavedVerdict {
       title: submission.title,
       created_at: tx.now,
-      rule_set: Citation.of(published),
+      rule_set,
       document: document.text(),
     }
 
