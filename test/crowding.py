@@ -1,0 +1,73 @@
+#!/usr/bin/env python3
+"""Has Ann take all that she can of a small server. Bo has to be served as before."""
+import json
+import os
+import pathlib
+import subprocess
+import urllib.error
+import urllib.request
+
+EXAMPLES = pathlib.Path(__file__).resolve().parent.parent / "examples"
+opener = urllib.request.build_opener(urllib.request.ProxyHandler({}))
+
+
+def call(token, method, path, body=None, key=None):
+    headers = {"content-type": "application/json"}
+    if token:
+        headers["authorization"] = "Bearer " + token
+    if key:
+        headers["idempotency-key"] = key
+    data = body and json.dumps(body, ensure_ascii=False, separators=(",", ":")).encode()
+    request = urllib.request.Request(os.environ["URL"] + path, data, headers, method=method)
+    try:
+        reply = opener.open(request, timeout=60)
+    except urllib.error.HTTPError as refusal:
+        reply = refusal
+    text = reply.read()
+    return reply.status, text and json.loads(text)
+
+
+def expect(status, reply):
+    assert reply[0] == status, str(reply)[:300]
+    return reply[1]
+
+
+def example(name):
+    return json.loads((EXAMPLES / name).read_text(encoding="utf-8"))
+
+
+def join(name):
+    return expect(200, call(None, "POST", "/join", {"name": name, "password": "a long password"}))
+
+
+def mixed(rule_set, places, other_lines):
+    """A stanza that mixes in 2 ** places ways."""
+    either = [{"text": "b", "manuscripts": ["A"]}, {"text": "d", "manuscripts": ["B"]}]
+    stanza = {"manuscripts": ["A", "B"], "lines": [[either] * places] + other_lines}
+    return {"rule_set": rule_set, "meter": "dróttkvætt", "stanza": stanza, "mix_manuscripts": True}
+
+
+def expect_bo_is_served(key):
+    first = expect(201, call(bo, "POST", "/verdicts", stanza, key))
+    assert expect(201, call(bo, "POST", "/verdicts", stanza, key)) == first
+
+
+def try_saving_and_deleting():
+    """Her quota is never full, but these verdicts add up to over half of the memory."""
+    large = mixed(stanza["rule_set"], 5, [["…" * 400]] * 3)
+    for i in range(400):
+        saved = expect(201, call(ann, "POST", "/verdicts", large, f"key-{i}"))
+        expect(204, call(ann, "DELETE", "/verdicts/" + saved["id"]))
+    expect_bo_is_served("after deleting")
+
+
+environment = {**os.environ, "STET_MEMORY": "512M"}
+server = subprocess.Popen([os.environ["PROGRAM"]], stdout=subprocess.PIPE, env=environment)
+try:
+    assert server.stdout.readline(), "the server didn't start"
+    ann, bo = join("ann")["token"], join("bo")["token"]
+    published = expect(201, call(bo, "POST", "/rule-sets", example("rules.json")))
+    stanza = {**example("stanza.json"), "rule_set": published["id"]}
+    try_saving_and_deleting()
+finally:
+    server.kill()
