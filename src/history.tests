@@ -121,6 +121,7 @@ fn History.retry_saved_writes(self) {
     if sent.reply.status() >= 400 { continue }
     retry = sent.client.call(sent.method, sent.path, sent.body)
     expect retry.status() == sent.reply.status() and retry.body == sent.reply.body
+    expect retry.contains("x-already-done") and not sent.reply.contains("x-already-done")
   }
 }
 
