@@ -31,4 +31,4 @@ SPEC.md is a brief, so these were decided here. The owner may want them otherwis
 - Verdicts outlast the rule set that they cite, and keep its scholar's name and the rules that were applied. Closing an account deletes its own verdicts.
 - A breach that has no syllable to point to has the whole line as its span, which is empty if a manuscript omits the line.
 - Manuscripts' names are compared exactly, and so are readings. Two that differ only in spelling are ranked separately.
-- A write that repeats an `idempotency-key` header gets the first response. If that was a verdict of over 1 MiB, it gets 409 `already_done`, and the verdict is in the list.
+- A write that repeats an `idempotency-key` header within a day gets the first response, whatever has become of the rule set. If that was a verdict that has since been deleted, it gets 409 `already_done`.

@@ -115,13 +115,18 @@ fn History.expect_verdicts_of(self, member: Member) {
   }
 }
 
-// Whatever has happened since a write was saved, its retry gets the same reply.
+// Whatever has happened since a write was saved, its retry gets the same reply, unless that would
+// show a deleted verdict.
 fn History.retry_saved_writes(self) {
   for sent in @writes {
     if sent.reply.status() >= 400 { continue }
     retry = sent.client.call(sent.method, sent.path, sent.body)
-    expect retry.status() == sent.reply.status() and retry.body == sent.reply.body
-    expect retry.contains("x-already-done") and not sent.reply.contains("x-already-done")
+    if sent.path == "/verdicts" and not @verdicts.any(kept => kept.body == sent.reply.body) {
+      expect retry.status() == 409 and retry.text_at("error") == "already_done"
+    } else {
+      expect retry.status() == sent.reply.status() and retry.body == sent.reply.body
+      expect retry.contains("x-already-done") and not sent.reply.contains("x-already-done")
+    }
   }
 }
 

@@ -2,7 +2,7 @@
 import tasks
 import server/access_test { Customer }
 import server/request_search
-import server/scenarios { Reply, TestClient, anonymous, day, kill, start, wait }
+import server/scenarios { Reply, TestClient, anonymous, as_user, day, kill, start, wait }
 import server/two_worlds
 import ./samples
 import ./scenes { log_in, publish, rules_titled, sign_up, submission, submission_of }
@@ -199,6 +199,26 @@ test "a retry gets its verdict, even if the stanza could no longer be judged" wi
     expect changed.status() < 300 and submit_once(bo, id, 2).status() == 400
     retry = submit_once(bo, id, 1)
     expect retry.status() == 201 and retry.body == first.body
+  })
+}
+
+test "a retry doesn't bring back a deleted verdict" with scenarios {
+  with_server(() => {
+    ann = sign_up("ann")
+    id = publish(ann)
+    expect ann.delete("/verdicts/{submit_once(ann, id, 1).text_at("id")}").status() == 204
+    retry = submit_once(ann, id, 1)
+    expect retry.status() == 409 and retry.text_at("error") == "already_done"
+    expect ann.get("/verdicts").int_at("items.size") == 0
+  })
+}
+
+// A name has up to 64 bytes, and JSON takes two for a quote.
+test "the longest name fits in what's kept for a retry" with scenarios {
+  with_server(() => {
+    login = `{"name":"NAME","password":"a long password"}`.replace("NAME", `\"`.repeat(64))
+    client = with_key(as_user("ann").with_login(anonymous().post("/join", login)))
+    expect publish(client) == publish(client)
   })
 }
 

@@ -4,6 +4,7 @@ import json { Json }
 import server/http { Created, Reply, Request, Response, SignedIn }
 import server/verbs { Verbs }
 import ./paging { Page, PageSize }
+import ./receipts
 import ./rules { Rules }
 import ./state { database, Revision }
 import ./usable
@@ -24,13 +25,20 @@ data RevisionResponse is Json {
   rules: Rules,
 }
 
-fn response_for(id: Str, number: Int, revision: Revision) -> RevisionResponse {
+// All that's known of a revision besides its rules, which a retry sends again.
+data Receipt is Json { id: Text, revision: Int, scholar: Text, published_at: Moment }
+
+fn Receipt.new(id: Str, number: Int, revision: Revision) -> Receipt {
+  Receipt { id, revision: number, scholar: revision.scholar, published_at: revision.published_at }
+}
+
+fn Receipt.with_rules(self, rules: Rules) -> RevisionResponse {
   RevisionResponse {
-    id,
-    revision: number,
-    scholar: revision.scholar,
-    published_at: revision.published_at,
-    rules: revision.rules,
+    id: @id,
+    revision: @revision,
+    scholar: @scholar,
+    published_at: @published_at,
+    rules,
   }
 }
 
@@ -59,7 +67,7 @@ data Wanted is http.Query { revision: Int? = none }
 
 fn show(_: SignedIn<Text>, id: Str, wanted: Wanted) -> RevisionResponse {
   found = error.found(database.state().revision(id, wanted.revision))
-  response_for(id, found.number, found.revision)
+  Receipt(id, found.number, found.revision).with_rules(found.revision.rules)
 }
 
 fn name_of(caller: SignedIn<Text>) -> Text {
@@ -70,12 +78,17 @@ fn name_of(caller: SignedIn<Text>) -> Text {
 fn publish(caller: SignedIn<Text>, request: Request, rules: Rules) -> Response {
   usable.validate(rules)
   scholar = name_of(caller)
-  database.write(request, caller, (state, tx) => {
-    id = tx.new_id()
-    revision = Revision { owner: tx.user_id, scholar, published_at: tx.now, rules }
-    state.revisions.insert((id, 1), revision)
-    Created(response_for(id, 1, revision)).respond()
-  })
+  receipts.write(
+    request,
+    caller,
+    (state, tx) => {
+      id = tx.new_id()
+      revision = Revision { owner: tx.user_id, scholar, published_at: tx.now, rules }
+      state.revisions.insert((id, 1), revision)
+      Receipt(id, 1, revision)
+    },
+    receipt => Created(receipt.with_rules(rules)).respond(),
+  )
 }
 
 fn check_owner(revision: Revision, member_id: Str) {
@@ -86,13 +99,18 @@ fn check_owner(revision: Revision, member_id: Str) {
 
 fn revise(caller: SignedIn<Text>, request: Request, id: Str, rules: Rules) -> Response {
   usable.validate(rules)
-  database.write(request, caller, (state, tx) => {
-    latest = error.found(state.revision(id))
-    check_owner(latest.revision, tx.user_id)
-    revision = Revision { ..latest.revision, published_at: tx.now, rules }
-    state.revisions.insert((id, latest.number + 1), revision)
-    http.json_of(200, response_for(id, latest.number + 1, revision))
-  })
+  receipts.write(
+    request,
+    caller,
+    (state, tx) => {
+      latest = error.found(state.revision(id))
+      check_owner(latest.revision, tx.user_id)
+      revision = Revision { ..latest.revision, published_at: tx.now, rules }
+      state.revisions.insert((id, latest.number + 1), revision)
+      Receipt(id, latest.number + 1, revision)
+    },
+    receipt => http.json_of(200, receipt.with_rules(rules)),
+  )
 }
 
 fn withdraw(caller: SignedIn<Text>, request: Request, id: Str) -> Response {

@@ -7,6 +7,7 @@ import server/verbs { Verbs }
 import ./access { Viewer }
 import ./invalid
 import ./paging { Page, PageSize }
+import ./receipts
 import ./state { database, SavedVerdict, State }
 import ./verdict { Citation, Submission }
 
@@ -19,41 +20,50 @@ pub fn add_routes(edit router: http.Router<Text>) {
 
 pub data VerdictResponse is Json { id: Text, title: Text?, created_at: Moment, verdict: RawJson }
 
-type Outcome = judged(Citation, RawJson) | refused(error.Error)
+type Outcome = judged(Citation, Text) | refused(error.Error)
 
 // A revision never changes, so the verdict holds even if the scholar revises or withdraws the rule
 // set before it's saved.
 fn judge(request: Request, submission: Submission) -> Outcome fails nothing {
   published = database.state().revision(submission.rule_set, submission.revision)
     else return :refused(invalid.field("rule_set", "isn't published, or has no such revision"))
-  document = request.compute(() => json.encode_raw(verdict.judge(submission, published))) catch e {
+  document = request.compute(() => json.encode(verdict.judge(submission, published))) catch e {
     return :refused(e)
   }
 
   :judged(Citation.of(published), document)
 }
 
+data Receipt is Json { id: Text }
+
 fn submit(caller: SignedIn<Text>, request: Request, submission: Submission) -> Response {
   outcome = judge(request, submission)
-  database.write(request, caller, (state, tx) => {
-    // A retry skips this function, so it gets its verdict even if the rule set has gone since.
-    (rule_set, document) = match outcome {
-      :judged(citation, document) => (citation, document)
-      :refused(refusal) => fail refusal
-    }
+  receipts.write(
+    request,
+    caller,
+    (state, tx) => {
+      // A retry skips this function, so it gets its verdict even if the rule set has gone since.
+      (rule_set, document) = match outcome {
+        :judged(citation, document) => (citation, document)
+        :refused(refusal) => fail refusal
+      }
 
-    id = tx.new_id()
-    saved = SavedVerdict {
-      title: submission.title,
-      created_at: tx.now,
-      rule_set,
-      document: document.text(),
-    }
+      id = tx.new_id()
+      saved = SavedVerdict { title: submission.title, created_at: tx.now, rule_set, document }
+      state.verdicts.insert((tx.user_id, id), Private(tx.user_id, saved))
+      Receipt { id }
+    },
+    receipt => created(caller, receipt),
+  )
+}
 
-    state.verdicts.insert((tx.user_id, id), Private(tx.user_id, saved))
-    Created(VerdictResponse { id, title: submission.title, created_at: tx.now, verdict: document })
-      .respond()
-  })
+fn created(caller: SignedIn<Text>, receipt: Receipt) -> Response {
+  viewer = access.viewer_for(caller)
+  saved = shown(database.state(), viewer, receipt.id) catch error.Error { status: 404, .. } {
+    fail error.conflict("that verdict was saved, and has been deleted", code: "already_done")
+  }
+
+  Created(saved).respond()
 }
 
 fn show(caller: SignedIn<Text>, request: Request, id: Str) -> VerdictResponse {
