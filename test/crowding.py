@@ -61,6 +61,22 @@ def try_saving_and_deleting():
     expect_bo_is_served("after deleting")
 
 
+def rules_with(meters=None, **sounds):
+    line = {"syllables": {"min": 0, "max": 9}}
+    meter = {"name": "dróttkvætt", "odd_lines": line, "even_lines": line}
+    return {"title": "t", "sounds": {"vowels": ["a"], **sounds}, "meters": meters or [meter]}
+
+
+def try_revising(rules, key):
+    """She's stopped by her own quota, with the server still working, and can withdraw it all."""
+    path = "/rule-sets/" + expect(201, call(ann, "POST", "/rule-sets", rules))["id"]
+    while (reply := call(ann, "PUT", path, rules))[0] == 200:
+        pass
+    expect(409, reply)
+    expect_bo_is_served(key)
+    expect(204, call(ann, "DELETE", path))
+
+
 environment = {**os.environ, "STET_MEMORY": "512M"}
 server = subprocess.Popen([os.environ["PROGRAM"]], stdout=subprocess.PIPE, env=environment)
 try:
@@ -69,5 +85,6 @@ try:
     published = expect(201, call(bo, "POST", "/rule-sets", example("rules.json")))
     stanza = {**example("stanza.json"), "rule_set": published["id"]}
     try_saving_and_deleting()
+    try_revising(rules_with(equivalents=[["b", "b"]] * 6_500), "after revising")
 finally:
     server.kill()
