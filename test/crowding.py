@@ -8,6 +8,7 @@ import urllib.error
 import urllib.request
 
 EXAMPLES = pathlib.Path(__file__).resolve().parent.parent / "examples"
+LINE = {"syllables": {"min": 0, "max": 9}}
 opener = urllib.request.build_opener(urllib.request.ProxyHandler({}))
 
 
@@ -62,9 +63,22 @@ def try_saving_and_deleting():
 
 
 def rules_with(meters=None, **sounds):
-    line = {"syllables": {"min": 0, "max": 9}}
-    meter = {"name": "dróttkvætt", "odd_lines": line, "even_lines": line}
+    meter = {"name": "dróttkvætt", "odd_lines": LINE, "even_lines": LINE}
     return {"title": "t", "sounds": {"vowels": ["a"], **sounds}, "meters": meters or [meter]}
+
+
+def largest_rules():
+    """For each list that can be long, a rule set that fills a request with its shortest items."""
+    rhyming = {**LINE, "rhyme": {"kinds": ["full"] * 9_000}}
+    return [
+        rules_with(vowels=["a"] * 16_000),
+        rules_with(equivalents=[["b", "b"]] * 6_500),
+        rules_with(equivalents=[["b"] * 16_000]),
+        rules_with(clusters=["b"] * 16_000),
+        rules_with(unstressed_words=["a"] * 16_000),
+        rules_with([{"name": str(i), "odd_lines": LINE, "even_lines": LINE} for i in range(600)]),
+        rules_with([{"name": "m", "odd_lines": rhyming, "even_lines": LINE}]),
+    ]
 
 
 def try_revising(rules, key):
@@ -85,6 +99,7 @@ try:
     published = expect(201, call(bo, "POST", "/rule-sets", example("rules.json")))
     stanza = {**example("stanza.json"), "rule_set": published["id"]}
     try_saving_and_deleting()
-    try_revising(rules_with(equivalents=[["b", "b"]] * 6_500), "after revising")
+    for i, rules in enumerate(largest_rules()):
+        try_revising(rules, f"after revising {i}")
 finally:
     server.kill()
