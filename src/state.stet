@@ -1,5 +1,6 @@
 // The stored data, and the rules that it follows. Rows are kept in memory, and each change is
 // synced to a log on disk before its response is sent.
+import json
 import server/private_rows { Private }
 import server/saved_state { Tx }
 import server/store
@@ -7,17 +8,18 @@ import ./rules { Rules }
 import ./verdict { Citation }
 
 const max_revisions = 1_000
+const max_rules_bytes = 8 << 20  // Short spellings take up to 15 times as much memory as JSON.
 const max_verdict_bytes = 128 << 20
 
 // One published state of a rule set. `owner` is the scholar's member id, and `scholar` their name.
 pub data Revision { owner: Text, scholar: Text, published_at: Moment, rules: Rules }
 
-// `first` has each rule set once, by its scholar's name and its id.
+// `owner` adds up the rules' sizes. `first` has each rule set once, by its scholar's name and id.
 pub data RevisionIndexes { owner: store.Index<Text>, first: store.Index<(Text, Text)> }
 
 pub RevisionIndexes is store.Indexes<(Text, Int), Revision> {
   fn add_keys(edit self, key: (Text, Int), revision: Revision) {
-    @owner.add(revision.owner)
+    @owner.add_amount(revision.owner, json.encode(revision.rules).size)
     if key.1 == 1 { @first.add((revision.scholar, key.0)) }
   }
 }
@@ -114,6 +116,14 @@ pub State is saved_state.Stored {
       "a scholar has at most 1,000 revisions",
       revision_count <= max_revisions,
       message: "You have too many revisions. Withdraw a rule set first.",
+    )
+
+    // A scholar who saved more before there was a limit can still do anything but add to it.
+    rules_bytes = revisions.sum_by(it => it.owner, tx.user_id)
+    tx.guard_rule(
+      "a scholar has at most 8 MiB of revisions",
+      rules_bytes <= max(max_rules_bytes, before.revisions.sum_by(it => it.owner, tx.user_id)),
+      message: "Your revisions take too much room. Withdraw a rule set first.",
     )
 
     only_own_verdicts = verdicts.all_changes(

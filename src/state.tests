@@ -56,6 +56,34 @@ test "a scholar has at most 1,000 revisions" {
   expect not is_allowed("ann", state => add_rule_sets(edit state, 1_000))
 }
 
+fn add_padded(edit state: State, count: Int, word_count: Size) {
+  var revision = revision_by("bo")
+  revision.rules.sounds.unstressed_words = List.filled(word_count, "eptir")
+  for number in 1..=count { state.revisions.put(("b", number), revision) }
+}
+
+// The sample rules take about 800 bytes, and each word takes 8 more.
+test "a scholar has at most 8 MiB of revisions, which is 1,000 that list 900 words each" {
+  expect is_allowed("bo", state => add_padded(edit state, 1_000, 900))
+  expect not is_allowed("bo", state => add_padded(edit state, 1_000, 1_000))
+}
+
+test "a scholar who already has more can still withdraw some, but can't add any" {
+  var before = State {}, tx = saved_state.fake_tx("bo", Moment.epoch())
+  add_padded(edit before, 2, 600_000)
+  before.revisions.put(("c", 1), revision_by("bo"))
+  var after = copy before
+  adds = each(true, false)
+  if adds {
+    after.revisions.put(("c", 2), revision_by("bo"))
+  } else {
+    after.revisions.remove(("c", 1))
+  }
+
+  saved_state.run_rules(before, after, edit tx)
+  expect (tx.broken_rule is not none) == adds
+}
+
 test "a researcher can add and remove only their own verdicts" {
   expect is_allowed("ann", state => state.verdicts.remove(("ann", "v")))
   expect not is_allowed("bo", state => state.verdicts.remove(("ann", "v")))
