@@ -4,8 +4,10 @@ import json
 import os
 import pathlib
 import subprocess
+import time
 import urllib.error
 import urllib.request
+from concurrent.futures import ThreadPoolExecutor
 
 EXAMPLES = pathlib.Path(__file__).resolve().parent.parent / "examples"
 LINE = {"syllables": {"min": 0, "max": 9}}
@@ -91,6 +93,21 @@ def try_revising(rules, key):
     expect(204, call(ann, "DELETE", path))
 
 
+def try_submitting_at_once():
+    """Each of her stanzas takes seconds. His are judged before the first of hers is done."""
+    slow_rules = rules_with(vowels=["a", "b" * 39 + "a"])
+    rule_set = expect(201, call(ann, "POST", "/rule-sets", slow_rules))["id"]
+    slow = mixed(rule_set, 10, [["ð" * 400]] * 31)
+    with ThreadPoolExecutor(5) as pool:
+        hers = [pool.submit(call, ann, "POST", "/verdicts", slow) for _ in range(5)]
+        time.sleep(0.3)
+        for i in range(4):
+            expect_bo_is_served(f"while she waits {i}")
+        assert not any(it.done() for it in hers), "Bo had to wait for Ann"
+    for it in hers:
+        expect(422, it.result())
+
+
 environment = {**os.environ, "STET_MEMORY": "512M"}
 server = subprocess.Popen([os.environ["PROGRAM"]], stdout=subprocess.PIPE, env=environment)
 try:
@@ -98,6 +115,7 @@ try:
     ann, bo = join("ann")["token"], join("bo")["token"]
     published = expect(201, call(bo, "POST", "/rule-sets", example("rules.json")))
     stanza = {**example("stanza.json"), "rule_set": published["id"]}
+    try_submitting_at_once()
     try_saving_and_deleting()
     for i, rules in enumerate(largest_rules()):
         try_revising(rules, f"after revising {i}")
