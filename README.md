@@ -69,7 +69,7 @@ In a rhyme or in alliteration, positions that are left out allow any.
 A verdict has the `rule_set` that produced it, the `sounds` and `meter` that were applied, the `stanza` as submitted, and the `ranking`. Ranks go 1, 1, 3. Each reading has its `manuscripts`, `breaches`, `alliterations` and `lines`, with their `syllables` and `rhymes`. A syllable keeps the consonants after its vowel, as in stál-i. A span's `start` and `end` count Unicode code points from 0 in that reading's line, and `end` is just past the last.
 
 ### Limits
-A request may have 64 KiB. A stanza has up to 100 manuscripts and an even number of lines up to 32, each of up to 400 characters and 32 syllables. Over 1,024 mixtures or 16 MiB of findings get 422, and never a partial ranking. A member may keep 1,000 revisions with 8 MiB of rules between them, and 128 MiB of verdicts, and then gets 409.
+A request may have 64 KiB. A stanza has up to 100 manuscripts and an even number of lines up to 32, each of up to 400 characters and 32 syllables. Over 1,024 mixtures or 16 MiB of findings get 422, and never a partial ranking. A member may keep 1,000 revisions with 8 MiB of rules between them, and 128 MiB of verdicts, and then gets 409. Each member's stanzas are judged one at a time, and one that has waited 20 seconds gets 429.
 
 ## What's checked
 The proofs are about the verdicts that are given. That a valid stanza gets one is only tested.

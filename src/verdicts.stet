@@ -3,6 +3,7 @@ import error
 import json { Json, RawJson }
 import server/http { Created, Reply, Request, Response, SignedIn }
 import server/private_rows { Private }
+import server/slots
 import server/verbs { Verbs }
 import ./access { Viewer }
 import ./invalid
@@ -24,20 +25,32 @@ type Outcome = judged(Citation, Text) | refused(error.Error)
 
 // A revision never changes, so the verdict holds even if the scholar revises or withdraws the rule
 // set before it's saved.
-fn judge(request: Request, submission: Submission) -> Outcome fails nothing {
+fn judge(request: Request, submission: Submission) -> Outcome {
   published = database.state().revision(submission.rule_set, submission.revision)
-    else return :refused(invalid.field("rule_set", "isn't published, or has no such revision"))
-  document = request.compute(() => json.encode(verdict.judge(submission, published))) catch e {
+    else fail invalid.field("rule_set", "isn't published, or has no such revision")
+  document = request.compute(() => json.encode(verdict.judge(submission, published)))
+  :judged(Citation.of(published), document)
+}
+
+// A stanza can take seconds and 100 MB to judge, so each member's are judged one at a time.
+fn judge_in_turn(member_id: Str, request: Request, submission: Submission) -> Outcome
+    fails nothing {
+  outcome = slots.run_when_free(
+    "judge {member_id}",
+    () => 1,
+    20s,
+    () => judge(request, submission),
+  ) catch e {
     return :refused(e)
   }
 
-  :judged(Citation.of(published), document)
+  outcome else :refused(error.new(429, "your other stanzas are still being judged", code: "busy"))
 }
 
 data Receipt is Json { id: Text }
 
 fn submit(caller: SignedIn<Text>, request: Request, submission: Submission) -> Response {
-  outcome = judge(request, submission)
+  outcome = judge_in_turn(caller.id, request, submission)
   receipts.write(
     request,
     caller,

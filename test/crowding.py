@@ -98,14 +98,19 @@ def try_submitting_at_once():
     slow_rules = rules_with(vowels=["a", "b" * 39 + "a"])
     rule_set = expect(201, call(ann, "POST", "/rule-sets", slow_rules))["id"]
     slow = mixed(rule_set, 10, [["ð" * 400]] * 31)
-    with ThreadPoolExecutor(5) as pool:
-        hers = [pool.submit(call, ann, "POST", "/verdicts", slow) for _ in range(5)]
+    with ThreadPoolExecutor(4) as pool:
+        hers = [pool.submit(call, ann, "POST", "/verdicts", slow) for _ in range(4)]
         time.sleep(0.3)
         for i in range(4):
             expect_bo_is_served(f"while she waits {i}")
         assert not any(it.done() for it in hers), "Bo had to wait for Ann"
     for it in hers:
         expect(422, it.result())
+
+    # Taking turns doesn't refuse a researcher who sends a whole saga's stanzas at once.
+    with ThreadPoolExecutor(100) as pool:
+        for reply in pool.map(lambda _: call(bo, "POST", "/verdicts", stanza), range(100)):
+            expect(201, reply)
 
 
 environment = {**os.environ, "STET_MEMORY": "512M"}
