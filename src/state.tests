@@ -114,3 +114,11 @@ test "a removed member's rows are deleted, and nobody else's are" {
   expect state.revisions.all().keys() == [("bo", 1)]
     and state.verdicts.all().keys() == [("bo", "v")]
 }
+
+// Everyone else's writes wait for each change, and a quota can hold 200,000 small verdicts.
+test "a removed member's verdicts are deleted a batch at a time" {
+  var state = State {}, tx = saved_state.fake_tx("ann", Moment.epoch())
+  for i in 0..2_500 { state.verdicts.put(("ann", "{i}"), verdict_for("ann")) }
+  state.remove_member(edit tx, "ann")
+  expect state.verdicts.size() == 1_500
+}
