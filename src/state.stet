@@ -71,11 +71,12 @@ pub fn State.revision(self, id: Str, number: Int? = none) -> Published? {
   Published { id, number: wanted, revision: try @revisions.get((id, wanted)) }
 }
 
-// Deletes a removed member's rows. The library calls it as that member.
-pub fn State.remove_member(edit self, edit tx: Tx, _member_id: Str) {
+// Deletes a batch of a removed member's rows, and returns whether there may be more. The library
+// calls it as that member.
+pub fn State.remove_member(edit self, edit tx: Tx, _member_id: Str) -> Bool {
   State { revisions: _, verdicts: _ } = self  // A new table won't compile until it's listed here.
   for key in @revisions.all_with_key(it => it.owner, tx.user_id).keys() { @revisions.remove(key) }
-  _ = @verdicts.remove_range(:under(tx.user_id))
+  not @verdicts.remove_range(:under(tx.user_id), limit: 1_000).is_empty()
 }
 
 pub State is saved_state.Stored {

@@ -110,7 +110,7 @@ test "a removed member's rows are deleted, and nobody else's are" {
     state.verdicts.put((owner, "v"), verdict_for(owner))
   }
 
-  state.remove_member(edit tx, "ann")
+  _ = state.remove_member(edit tx, "ann")
   expect state.revisions.all().keys() == [("bo", 1)]
     and state.verdicts.all().keys() == [("bo", "v")]
 }
@@ -119,6 +119,9 @@ test "a removed member's rows are deleted, and nobody else's are" {
 test "a removed member's verdicts are deleted a batch at a time" {
   var state = State {}, tx = saved_state.fake_tx("ann", Moment.epoch())
   for i in 0..2_500 { state.verdicts.put(("ann", "{i}"), verdict_for("ann")) }
-  state.remove_member(edit tx, "ann")
-  expect state.verdicts.size() == 1_500
+  for left in [1_500, 500, 0] {
+    expect state.remove_member(edit tx, "ann") and state.verdicts.size() == left
+  }
+
+  expect not state.remove_member(edit tx, "ann")
 }
