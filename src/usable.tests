@@ -51,3 +51,8 @@ test "alliteration needs a prop, and positions inside the lines" {
   expect refused_alliteration(AlliterationRule { props, prop_positions: [7] })
     == "{path}.prop_positions"
 }
+
+test "a vowel with a length mark isn't taken for the short one" {
+  expect refused_field(it => it.sounds.vowels = ["ǫ", "ö", "a", "aː"]) == "sounds.vowels[3]"
+  expect refused_field(it => it.sounds.equivalents = [["á", "a:"]]) == "sounds.equivalents[0][1]"
+}
