@@ -1,5 +1,5 @@
 import error
-import ./rules { AlliterationRule, Range, RhymeRule }
+import ./rules { AlliterationRule, Range, RhymeRule, Sounds, Spelling }
 import ./samples
 
 // Returns the field that's refused once the sample rules have been changed.
@@ -55,4 +55,26 @@ test "alliteration needs a prop, and positions inside the lines" {
 test "a vowel with a length mark isn't taken for the short one" {
   expect refused_field(it => it.sounds.vowels = ["ǫ", "ö", "a", "aː"]) == "sounds.vowels[3]"
   expect refused_field(it => it.sounds.equivalents = [["á", "a:"]]) == "sounds.equivalents[0][1]"
+}
+
+// The vowel that a scholar's published rules hear in a syllable.
+fn heard(sounds: Sounds, syllable: Str) -> Text {
+  Phonology(sounds).syllables(syllable)[0].vowel.name
+}
+
+test "no character in a spelling can join two vowels that the scholar kept apart" {
+  var accepted = 0
+  for code in 0..0x2f00 {
+    mark = Char.of(u32(code)) else continue
+    if unicode.is_default_ignorable(mark) { continue }
+    for text in ["a{mark}", "{mark}a"] {
+      other = Spelling(text)
+      sounds = Sounds { vowels: ["a", "á", other], equivalents: [["á", other]] }
+      if refused_field(it => it.sounds = sounds) != "none" { continue }
+      expect heard(sounds, "a") != heard(sounds, "á") and heard(sounds, text) == heard(sounds, "á")
+      accepted += 1
+    }
+  }
+
+  expect accepted > 10_000  // Any letter or accent may be used.
 }
