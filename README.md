@@ -40,7 +40,7 @@ Manuscripts A and C tie at rank 1. B is at rank 3, with this breach:
 A list is `{"items", "next"}`. It takes `?limit=`, and `?from=` with the last page's `next`. An error is `{"error", "message"}`, with the `field` at fault if there is one.
 
 ### A rule set
-[examples/rules.json](examples/rules.json) has a `title`, `sounds` and `meters`. Spellings match in either case, however their accents are encoded.
+[examples/rules.json](examples/rules.json) has a `title`, `sounds` and `meters`. Spellings match in either case, however their accents are encoded. A vowel or an equivalent is spelled with letters and accents alone, so `a:` is refused.
 
 | In `sounds` | Meaning |
 |-|-|

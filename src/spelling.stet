@@ -61,6 +61,10 @@ pub fn one_word(text: Str) -> List<Letter>? {
   word
 }
 
+pub fn is_all_letters(text: Str) -> Bool {
+  one_word(text) is some(letters) and letters.sum(letter => letter.end - letter.start) == text.size
+}
+
 // Returns the same text for any two spellings that have the same letters.
 pub fn key(letters: [Letter]) -> Text { letters.map(letter => letter.key).join("") }
 

@@ -2,10 +2,12 @@
 import unicode
 import ./invalid
 import ./phonology { Phonology }
-import ./rules { LinePattern, Meter, Position, Rules }
+import ./rules { LinePattern, Meter, Position, Rules, Sounds }
+import ./spelling
 
 pub fn validate(given: Rules) {
   _ = Phonology(given.sounds)
+  validate_spellings(given.sounds)
   if given.meters.is_empty() { fail invalid.field("meters", "needs at least one meter") }
 
   var names = Set<Text>()
@@ -17,6 +19,24 @@ pub fn validate(given: Rules) {
 
     names.add(name)
     validate_meter(meter, "meters[{i}]")
+  }
+}
+
+// Only letters are heard, so a sound that's spelled "a:" would be taken for "a". This isn't left to
+// `Phonology`, which has to accept every revision that was ever published.
+fn validate_spellings(sounds: Sounds) {
+  for i, vowel in sounds.vowels { validate_spelling(vowel, "sounds.vowels[{i}]") }
+  for i, group in sounds.equivalents {
+    for j, text in group { validate_spelling(text, "sounds.equivalents[{i}][{j}]") }
+  }
+}
+
+fn validate_spelling(text: Str, path: Str) {
+  if not spelling.is_all_letters(text) {
+    fail invalid.field(
+      path,
+      "can only have letters and their accents, since other marks are silent",
+    )
   }
 }
 
