@@ -10,6 +10,10 @@ test "an editor's marks inside a word are silent" {
   expect keys_of("st[á]li þat’s ⟨m⟩eð emkʼ") == ["stáli", "þats", "með", "emk"]
 }
 
+test "a bracket between a letter and its accent doesn't lose the accent" {
+  expect keys_of("st[a]\u{301}li sta[\u{301}]li") == ["stáli", "stáli"]
+}
+
 test "a letter is the same in either case, however its accents are encoded" {
   expect keys_of("Ǫ\u{301} o\u{328}\u{301} ó\u{328}") == ["ǫ\u{301}", "ǫ\u{301}", "ǫ\u{301}"]
   expect keys_of("ſa\u{301}\u{200d}") == ["sá"]
