@@ -14,6 +14,23 @@ test "a bracket between a letter and its accent doesn't lose the accent" {
   expect keys_of("st[a]\u{301}li sta[\u{301}]li") == ["stáli", "stáli"]
 }
 
+type Place = Int where 0 <= it < 32
+type Mark = Int where 0 <= it < 7
+
+test "silent marks change no word, wherever they stand" (marks: List<(Place, Mark)>) {
+  plain = "Ho\u{328}\u{301}tt sta\u{301}li, o\u{308}\u{304}l-bu\u{301} ø\u{301}y"
+  silent = ["[", "]", "⟨", "’", "ʼ", "|", "\u{ad}"]
+  var marked = ""
+  for at, c in plain.char_list() {
+    marked.push_char(c)
+    for (place, mark) in marks {
+      if place == at { marked.add(silent[mark]) }
+    }
+  }
+
+  expect keys_of(marked) == keys_of(plain)
+}
+
 test "a letter is the same in either case, however its accents are encoded" {
   expect keys_of("Ǫ\u{301} o\u{328}\u{301} ó\u{328}") == ["ǫ\u{301}", "ǫ\u{301}", "ǫ\u{301}"]
   expect keys_of("ſa\u{301}\u{200d}") == ["sá"]
