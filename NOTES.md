@@ -20,7 +20,7 @@ SPEC.md is a brief, so these were decided here. The owner may want them otherwis
 
 ## Other rules
 - Withdrawing a rule set, or closing its scholar's account, removes all of its revisions.
-- Words are divided by spaces, dashes, hyphens and `, ; : . ! ? / ·`. Other marks, such as brackets and apostrophes, are kept but silent. Private-use characters are letters.
+- Words are divided by spaces, dashes, hyphens and `, ; : . ! ? / ·`. Other marks, such as brackets and apostrophes, are kept but silent, even between a letter and its accent. Private-use characters are letters.
 - A word without a listed vowel has no syllable.
 - A listed unstressed word is unstressed wherever it stands, even as part of a hyphenated compound, and in any equivalent spelling.
 - A line that's too short to have a position breaks the rule about that position.

@@ -31,16 +31,33 @@ pub fn words(line: Str) -> List<List<Letter>> {
     end = start + grapheme.size
     (first, _) = grapheme.bytes.decode_char(0) else panic("a grapheme is never empty")
     match role_of(first) {
-      :letter => word.push(Letter { start, end, key: key_of(grapheme) })
+      :letter => word.push(Letter { start, end, key: grapheme })
       :word_break => if not word.is_empty() { found.push(replace(edit word, [])) }
-      :silent => {}
+      :silent => if edit word.last() is some(letter) { letter.take_accents(grapheme, end) }
     }
 
     start = end
   }
 
   if not word.is_empty() { found.push(word) }
+
+  // Only now does each letter have all of its accents.
+  for edit letters in found {
+    for edit letter in letters { letter.key = key_of(letter.key) }
+  }
+
   found
+}
+
+// An accent after a silent mark belongs to the letter before that mark, which then reaches to
+// `end`.
+fn Letter.take_accents(edit self, silent: Str, end: Size) {
+  for c in silent.chars {
+    if unicode.category(c) is :nonspacing_mark and not unicode.is_default_ignorable(c) {
+      @key.push_char(c)
+      @end = end
+    }
+  }
 }
 
 fn key_of(grapheme: Str) -> Text {

@@ -12,6 +12,7 @@ test "an editor's marks inside a word are silent" {
 
 test "a bracket between a letter and its accent doesn't lose the accent" {
   expect keys_of("st[a]\u{301}li sta[\u{301}]li") == ["stáli", "stáli"]
+  expect words("[a]\u{301}]") == [[Letter { start: 1, end: 5, key: "á" }]]
 }
 
 type Place = Int where 0 <= it < 32
