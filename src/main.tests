@@ -76,6 +76,14 @@ test "the list has each rule set once, at its latest revision" with scenarios {
   })
 }
 
+test "a scholar is found by any form of their name that signs them in" with scenarios {
+  with_server(() => {
+    _ = publish(sign_up("Finnur"))
+    found = sign_up("bo").get("/rule-sets?scholar={each("Finnur", "finnur", "FINNUR")}")
+    expect found.int_at("items.size") == 1 and found.text_at("items.0.scholar") == "Finnur"
+  })
+}
+
 test "revisions that are sent at once each get their own number" with scenarios {
   with_server(() => {
     ann = sign_up("ann")
