@@ -24,7 +24,7 @@ SPEC.md is a brief, so these were decided here. The owner may want them otherwis
 - A word without a listed vowel has no syllable.
 - A listed unstressed word is unstressed wherever it stands, even as part of a hyphenated compound, and in any equivalent spelling.
 - A line that's too short to have a position breaks the rule about that position.
-- A meter's name is matched without regard to case or to how its accents are encoded.
+- A meter's name, or a scholar's, is matched without regard to case or to how its accents are encoded.
 - A rhyme's consonants end with its word. A syllable with none rhymes only with another that has none.
 - Too many props break the rule of alliteration, as too few do. Further staves in the even line break nothing.
 - Tied readings are listed in the order of the stanza's manuscripts, and then mixtures, which says nothing about their merit.

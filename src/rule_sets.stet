@@ -46,9 +46,11 @@ data Summary is Json { id: Text, revision: Int, scholar: Text, title: Text }
 data Search is http.Query { scholar: Text? = none, from: Text = "", limit: PageSize = 50 }
 
 fn list(_: SignedIn<Text>, request: Request, search: Search) -> Page<Summary> {
+  // A name is matched as it is at sign-in, whatever its case and however its accents are encoded.
+  scholar = search.scholar.map(typed => database.members().by_name(typed)?.name else typed)
   database.read(request, state => {
     var rows = state.revisions.all_by(it => it.first)
-    if search.scholar is some(name) { rows = rows.under(name) }
+    if scholar is some(name) { rows = rows.under(name) }
     page = rows.page(search.from, search.limit, ((id, _), _) => {
       latest = try state.revision(id)
       Summary {
