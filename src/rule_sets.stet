@@ -52,7 +52,7 @@ fn list(_: SignedIn<Text>, request: Request, search: Search) -> Page<Summary> {
     var rows = state.revisions.all_by(it => it.first)
     if scholar is some(name) { rows = rows.under(name) }
     page = rows.page(search.from, search.limit, ((id, _), _) => {
-      latest = try state.revision(id)
+      latest = state.revision(id) else panic("a rule set's revisions have no gaps")
       Summary {
         id,
         revision: latest.number,

@@ -107,7 +107,10 @@ fn validate_line(line: [Piece], known: Set<Name>, path: Str) {
   }
 
   spaces = line.size - 1
-  longest = line.sum(piece => piece.texts().map(text => text.char_count()).max() else 0)
+  longest = line.sum(piece => {
+    piece.texts().map(text => text.char_count()).max() else panic("a valid place has a text")
+  })
+
   if longest + spaces > max_line_chars {
     fail invalid.field(path, "can't have over 400 characters with its longest variants")
   }

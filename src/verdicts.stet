@@ -85,7 +85,7 @@ fn show(caller: SignedIn<Text>, request: Request, id: Str) -> VerdictResponse {
 
 pub fn shown(state: State, viewer: Viewer, id: Str) -> VerdictResponse {
   stored = error.found(state.verdicts.get((viewer.id(), id)))
-  saved = access.read_verdict(viewer, stored) else fail error.not_found()
+  saved = access.read_verdict(viewer, stored) else panic("a verdict is stored under its owner")
   document = RawJson.read_json(saved.document) else panic("a verdict is saved as JSON")
   VerdictResponse { id, title: saved.title, created_at: saved.created_at, verdict: document }
 }
@@ -98,7 +98,7 @@ fn list(caller: SignedIn<Text>, request: Request, wanted: Wanted) -> Page<Summar
     viewer = access.viewer_for(caller)
     rows = state.verdicts.all().under(caller.id).reversed()
     page = rows.page(wanted.from, wanted.limit, ((_, id), stored) => {
-      saved = try access.read_verdict(viewer, stored)
+      saved = access.read_verdict(viewer, stored) else panic("a verdict is stored under its owner")
       Summary { id, title: saved.title, created_at: saved.created_at, rule_set: saved.rule_set }
     })
 
