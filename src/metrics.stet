@@ -125,3 +125,9 @@ pub proof fn a_lost_line_fits_worst(
   claim faults_in_line(lost, pattern, sounds).size
     >= max(faults_in_line(other, pattern, sounds).size, 1)
 }
+
+// Nor does it gain in alliteration, which takes both lines. src/usable.stet requires a prop.
+pub proof fn a_lost_line_never_alliterates(odd: Scansion, even: Scansion, rule: AlliterationRule) {
+  require odd.staves.is_empty() or even.staves.is_empty(), rule.props.min > 0
+  claim not has_alliteration(odd, even, rule)
+}
