@@ -230,11 +230,11 @@ test "the longest name fits in what's kept for a retry" with scenarios {
   })
 }
 
-// This leaves POST /verdicts to the next test. Each saved byte brings the store's next housekeeping
-// nearer, so after thousands of Bo's requests, one of his writes has a time that's 2 ms off.
+// Each saved byte brings the store's next housekeeping nearer. So if a change makes writes larger,
+// this may find one of Bo's whose time is 2 ms off (see NOTES.md).
 test "nobody else can tell that Ann has a verdict" with scenarios {
   set_time_limit(5m)
-  two_worlds.run(with_server, except: ["POST /verdicts"], scene: worlds => {
+  two_worlds.run(with_server, worlds => {
     (ann, bo) = (sign_up("ann"), sign_up("bo"))
     body = submission(publish(bo))
     expect bo.post("/verdicts", body).status() == 201
@@ -247,8 +247,8 @@ const least_rules = `{"title":"t","sounds":{"vowels":["a"]},"meters":[{"name":"d
 
 const least_stanza = `{"manuscripts":["A","B"],"lines":[["a"],["a"]]}`
 
-// This leaves out no route. Its rows are small, so that the outsiders' writes don't reach that
-// housekeeping. test/quota.py tries the same with a full quota.
+// Its rows are small, so that the outsiders' writes don't reach that housekeeping.
+// test/quota.py tries the same with a full quota.
 test "nobody can tell that Ann has a verdict by submitting their own, even under her key"
     with scenarios {
   set_time_limit(5m)
