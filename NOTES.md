@@ -4,9 +4,13 @@
 SPEC.md is a brief, so these were decided here. The owner may want them otherwise.
 
 - **What is a reading?** Each manuscript's text of the whole stanza. Manuscripts that agree throughout share one. A researcher can ask for mixtures of their variants too, and those name no manuscript.
-- **What is an equal fit?** The same number of breaches. No rule weighs more than another, and the number of manuscripts behind a reading doesn't count.
+- **What is an equal fit?** The same number of breaches. No rule weighs more than another, and the number of manuscripts behind a reading doesn't count. So a line that's one syllable too long fits no better than one that's ten too long.
 - **Who sees what?** Any member can read and apply any scholar's rule set. A stanza and its verdict are seen only by the researcher who submitted it.
-- **Must it be secret that the server is in use?** Not here. Members share one store, so the total that others have saved can shift a write's time by milliseconds, and gets everyone 507 once memory or the disk is nearly full. Sign-up is open, so the quotas don't bound that total.
+- **Who may join?** Anyone, at up to 600 accounts an hour from one address. So the quotas don't bound the total, and everyone's writes get 507 once memory or the disk is nearly full. Six accounts and 56 small requests reached that on a 1 GB server, and one account's quotas can hold about 600 MB. Before it faces the public, it needs invitations or a cap on members.
+- **Must it be secret that the server is in use?** Not here. Members share one store, so the total that others have saved can shift a write's time by milliseconds, or bring on that 507.
+- **Is a closed account's name free?** Yes, so a newcomer can publish under the name that old verdicts cite. Only the rule set's id tells them apart. The alternative is to retire names.
+- **Do equivalents reach inside longer spellings?** No. With ø and ö equivalent and only øy listed, öy is two syllables. And equivalents are one sound, so if kv and qu are listed, neither alliterates with k. The alternative is to treat them as respellings.
+- **What about letters and signs that the scholar didn't foresee?** An unlisted vowel, such as ǽ or an a with an editor's dot under it, is a consonant. ⁊ and & are silent, and … doesn't divide words. Each can cost a reading a breach, with no warning. The alternative is for a rule set to list its consonants and signs, and to refuse the rest.
 - **How much metrics?** Only what SPEC.md lists: syllable counts, stress, alliteration and internal rhyme, in pairs of lines. Vowel length, resolution and elision aren't modelled, so a meter allows for them with a range of syllables and positions counted from the line's end.
 
 ## What must always hold
@@ -23,6 +27,7 @@ SPEC.md is a brief, so these were decided here. The owner may want them otherwis
 - Words are divided by spaces, dashes, hyphens and `, ; : . ! ? / ·`. Other marks, such as brackets and apostrophes, are kept but silent, even between a letter and its accent. Private-use characters are letters.
 - A word without a listed vowel has no syllable.
 - A listed unstressed word is unstressed wherever it stands, even as part of a hyphenated compound, and in any equivalent spelling.
+- Each listed position is a rule of its own, even if two name one syllable, as 5 and -2 do in a line of six.
 - A line that's too short to have a position breaks the rule about that position.
 - A meter's name, or a scholar's, is matched without regard to case or to how its accents are encoded.
 - A rhyme's consonants end with its word. A syllable with none rhymes only with another that has none.

@@ -69,13 +69,13 @@ In a rhyme or in alliteration, positions that are left out allow any.
 A verdict has the `rule_set` that produced it, the `sounds` and `meter` that were applied, the `stanza` as submitted, and the `ranking`. Ranks go 1, 1, 3. Each reading has its `manuscripts`, `breaches`, `alliterations` and `lines`, with their `syllables` and `rhymes`. A syllable keeps the consonants after its vowel, as in stál-i. A span's `start` and `end` count Unicode code points from 0 in that reading's line, and `end` is just past the last.
 
 ### Limits
-A request may have 64 KiB. A stanza has up to 100 manuscripts and an even number of lines up to 32, each of up to 400 characters and 32 syllables. Over 1,024 mixtures or 16 MiB of findings get 422, and never a partial ranking. A member may keep 1,000 revisions with 8 MiB of rules between them, and 128 MiB of verdicts, and then gets 409. Each member's stanzas are judged one at a time, and one that has waited 20 seconds gets 429.
+A request may have 64 KiB. A stanza has up to 100 manuscripts and an even number of lines up to 32, each of up to 32 syllables in every reading, and 400 characters with its longest variants and a space between each two pieces. Over 1,024 mixtures or 16 MiB of findings get 422, and never a partial ranking. A member may keep 1,000 revisions with 8 MiB of rules between them, and 128 MiB of verdicts, and then gets 409. Each member's stanzas are judged one at a time, and one that has waited 20 seconds gets 429.
 
 ## What's checked
-The proofs are about the verdicts that are given. That a valid stanza gets one is only tested.
+The proofs are about the verdicts that are given. That a valid stanza gets one, and that it's saved and sent back unchanged, are only tested.
 
 **Proved**
-- **Breaches.** Given a reading's syllables and their initial sounds, a verdict lists exactly the rules that it breaks, each with its line. [src/metrics.stet](src/metrics.stet) says what it means to keep each rule. A lost line breaks at least as many of its pattern's rules as any other line would, unless the pattern allows no syllables.
+- **Breaches.** Given a reading's syllables and their initial sounds, a verdict lists exactly the rules that it breaks, each with its line. [src/metrics.stet](src/metrics.stet) says what it means to keep each rule. A lost line breaks at least as many of its pattern's rules as any other line would, unless the pattern allows no syllables, and it never meets a rule of alliteration that needs a prop. The syllables, rhymes and alliterations that a verdict lists beside its breaches are only tested.
 - **Syllables.** Given a word's sounds, it has a syllable for each vowel. If it has any, they have all of its sounds in order, and only the first can be stressed. Finding the words, their sounds, which of them are unstressed and what they alliterate by is only tested.
 - **Words.** Every manuscript's reading is in the verdict, and is made of the texts that the researcher gave for that manuscript, place by place. They're kept byte for byte, with one space between them, so no word is added, lost or respelled. A mixture is made in the same way from texts that some manuscript has in each place, and is credited to no manuscript.
 - **Ranking.** If mixtures are asked for, every one is ranked. No text is ranked twice. One reading is ahead of another exactly when it has fewer breaches, so equal fits tie.
@@ -88,6 +88,7 @@ The proofs are about the verdicts that are given. That a valid stanza gets one i
 **Only tested**
 - Every syllable, stress, rhyme, alliteration and breach, with the letters that it points to, against a plain model on 5,000 random meters and stanzas of 2 to 32 lines. Breaches' messages are only tested on examples.
 - That 300 random well-formed stanzas are accepted, and get the readings that a plain enumeration gives.
-- That saved verdicts keep their citations and contents through generated histories of revisions, withdrawals and crashes, and through concurrent revisions, disk faults and retries.
+- That saved verdicts keep their citations and contents through generated histories of revisions, withdrawals and crashes, and through concurrent revisions, disk faults and retries. Each saved write in a history is retried at its end.
+- That a member can't crowd out another on a 512 MB server, by slow stanzas, large rule sets, or saving and deleting verdicts. Several members together can (see NOTES.md).
 - That the other routes don't tell anyone else that a verdict exists. That includes the list, and submitting under another member's idempotency key or while their quota is full. It leaves out timing, and the server's running out of memory or disk (see NOTES.md).
 - Reading and writing JSON, refusing bad input, and the largest requests.
