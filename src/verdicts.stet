@@ -85,7 +85,10 @@ fn show(caller: SignedIn<Text>, request: Request, id: Str) -> VerdictResponse {
 
 pub fn shown(state: State, viewer: Viewer, id: Str) -> VerdictResponse {
   stored = error.found(state.verdicts.get((viewer.id(), id)))
-  saved = access.read_verdict(viewer, stored) else panic("a verdict is stored under its owner")
+
+  // A panic here would show that someone else's verdict exists, and the privacy proof wouldn't see
+  // it.
+  saved = access.read_verdict(viewer, stored) else fail error.not_found()
   document = RawJson.read_json(saved.document) else panic("a verdict is saved as JSON")
   VerdictResponse { id, title: saved.title, created_at: saved.created_at, verdict: document }
 }
