@@ -3,13 +3,8 @@
 ## Open questions
 SPEC.md is a brief, so these were decided here. The owner may want them otherwise.
 
-- **What is a reading?** Each manuscript's text of the whole stanza. Manuscripts that agree throughout share one. A researcher can ask for mixtures of their variants too, and those name no manuscript.
-- **What is an equal fit?** The same number of breaches. No rule weighs more than another, and the number of manuscripts behind a reading doesn't count. So a line that's one syllable too long fits no better than one that's ten too long.
-- **Who sees what?** Any member can read and apply any scholar's rule set. A stanza and its verdict are seen only by the researcher who submitted it.
 - **Who may join?** Anyone, at up to 600 accounts an hour from one address. So the quotas don't bound the total, and everyone's writes get 507 once memory or the disk is nearly full. Six accounts and 56 small requests reached that on a 1 GB server, and one account's quotas can hold about 600 MB. Before it faces the public, it needs invitations or a cap on members.
-- **Must it be secret that the server is in use?** Not here. Members share one store, so the total that others have saved can shift a write's time by milliseconds, or bring on that 507.
 - **Is a closed account's name free?** Yes, so a newcomer can publish under the name that old verdicts cite. Only the rule set's id tells them apart. The alternative is to retire names.
-- **Do equivalents reach inside longer spellings?** No. With ø and ö equivalent and only øy listed, öy is two syllables. And equivalents are one sound, so if kv and qu are listed, neither alliterates with k. The alternative is to treat them as respellings.
 - **What about letters and signs that the scholar didn't foresee?** An unlisted vowel, such as ǽ or an a with an editor's dot under it, is a consonant. ⁊ and & are silent, and … doesn't divide words. Each can cost a reading a breach, with no warning. The alternative is for a rule set to list its consonants and signs, and to refuse the rest.
 - **How much metrics?** Only what SPEC.md lists: syllable counts, stress, alliteration and internal rhyme, in pairs of lines. Vowel length, resolution and elision aren't modelled, so a meter allows for them with a range of syllables and positions counted from the line's end.
 
@@ -23,6 +18,10 @@ SPEC.md is a brief, so these were decided here. The owner may want them otherwis
 7. Nobody else can change my rule sets, or see or change my verdicts.
 
 ## Other rules
+- A reading is a manuscript's text of the whole stanza. Manuscripts that agree throughout share one, and a mixture of their variants names no manuscript.
+- Readings fit equally well if they have the same number of breaches. No rule weighs more than another, and the number of manuscripts behind a reading doesn't count. So a line that's one syllable too long fits no better than one that's ten too long.
+- Any member can read and apply any scholar's rule set. A stanza and its verdict are seen only by the researcher who submitted it.
+- It's no secret that the server is in use. Members share one store, so what others have saved can shift a write's time by milliseconds, and everyone's writes get 507 once memory or the disk is nearly full.
 - Withdrawing a rule set, or closing its scholar's account, removes all of its revisions.
 - Words are divided by spaces, dashes, hyphens and `, ; : . ! ? / ·`. Other marks, such as brackets and apostrophes, are kept but silent, even between a letter and its accent. Private-use characters are letters.
 - A word without a listed vowel has no syllable.

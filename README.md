@@ -52,6 +52,8 @@ A list is `{"items", "next"}`. It takes `?limit=`, and `?from=` with the last pa
 | `rhyme_consonants` | Which consonants after the vowels have to agree: the `first`, all of the `shorter` run (the default), or `all` |
 | `rhyme_needs_stress` | True by default. Turn it off to find rhymes inside compounds that have no hyphen |
 
+Equivalents don't reach inside longer spellings, so list each one. With ø and ö equivalent and only øy among the vowels, öy is two syllables: add öy to the `vowels`, and the group øy, öy to the `equivalents`. A group is one sound, so if kv and qu are one, neither alliterates with k.
+
 A meter has a `name`, a pattern for its `odd_lines` and one for its `even_lines`, and may have a rule of `alliteration`. A position counts syllables from 1, or from the end if it's negative.
 
 | In a meter | Requires | Its breach's `rule` |
