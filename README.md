@@ -44,13 +44,18 @@ A list is `{"items", "next"}`. It takes `?limit=`, and `?from=` with the last pa
 
 | In `sounds` | Meaning |
 |-|-|
-| `vowels` | Every vowel and diphthong. The longest spelling wins, and any other letter is a consonant |
+| `vowels` | Every vowel and diphthong. The longest spelling wins |
+| `consonants` | Single letters, with any accents, that aren't listed vowels. If there are none, any letter that isn't a vowel is a consonant |
 | `equivalents` | Groups of spellings that are one sound, either all listed vowels or all consonants |
 | `clusters` | Initial consonants that alliterate only with themselves, such as `st` |
 | `unstressed_words` | Any other word is stressed on its first syllable. Each part of a hyphenated compound is a word |
 | `all_vowels_alliterate` | True by default |
 | `rhyme_consonants` | Which consonants after the vowels have to agree: the `first`, all of the `shorter` run (the default), or `all` |
 | `rhyme_needs_stress` | True by default. Turn it off to find rhymes inside compounds that have no hyphen |
+
+If a revision lists `consonants`, each sound of a stanza has to be a listed vowel, equivalent or consonant. The only other characters allowed are word dividers (spaces, dashes and `, ; : . ! ? / ·`) and silent marks: brackets (including `<` and `>`), quotation marks, apostrophes, `*`, `†` and invisible formatting characters. Anything else gets 400 `invalid`, as do two full stops in a row. The `field` is the first such piece, as in `stanza.lines[0][1]`, and the message quotes its first such letter or sign.
+
+**Without `consonants`, a reading can lose its rank with no warning.** An unlisted vowel is heard as a consonant, so stꜳli has one syllable, and a sign such as ⁊ or … is silent. The breaches that follow are no evidence against the manuscript. To be safe from that, publish a revision that lists them.
 
 Equivalents don't reach inside longer spellings, so list each one. With ø and ö equivalent and only øy among the vowels, öy is two syllables: add öy to the `vowels`, and the group øy, öy to the `equivalents`. A group is one sound, so if kv and qu are one, neither alliterates with k.
 
@@ -79,6 +84,7 @@ The proofs are about the verdicts that are given. That a valid stanza gets one, 
 **Proved**
 - **Breaches.** Given a reading's syllables and their initial sounds, a verdict lists exactly the rules that it breaks, each with its line. [src/metrics.stet](src/metrics.stet) says what it means to keep each rule. A lost line breaks at least as many of its pattern's rules as any other line would, unless the pattern allows no syllables, and it never meets a rule of alliteration that needs a prop. The syllables, rhymes and alliterations that a verdict lists beside its breaches are only tested.
 - **Syllables.** Given a word's sounds, it has a syllable for each vowel. If it has any, they have all of its sounds in order, and only the first can be stressed. Finding the words, their sounds, which of them are unstressed and what they alliterate by is only tested.
+- **Unknown letters.** If the rules list consonants, a stanza gets a verdict only if the search for unknown letters and signs finds none in any piece or variant. That check refuses no other stanza, and none if they list no consonants. The search itself is only tested.
 - **Words.** Every manuscript's reading is in the verdict, and is made of the texts that the researcher gave for that manuscript, place by place. They're kept byte for byte, with one space between them, so no word is added, lost or respelled. A mixture is made in the same way from texts that some manuscript has in each place, and is credited to no manuscript.
 - **Ranking.** If mixtures are asked for, every one is ranked. No text is ranked twice. One reading is ahead of another exactly when it has fewer breaches, so equal fits tie.
 - **Citation.** A verdict's cited id, revision, scholar and title are those of one stored revision. Its findings come from that revision's definitions and the meter that was asked for, which are the ones that it shows. That the latest revision is the default, and that the list of verdicts cites the same one, are only tested.
@@ -89,6 +95,7 @@ The proofs are about the verdicts that are given. That a valid stanza gets one, 
 
 **Only tested**
 - Every syllable, stress, rhyme, alliteration and breach, with the letters that it points to, against a plain model on 5,000 random meters and stanzas of 2 to 32 lines. Breaches' messages are only tested on examples.
+- Which letters and signs are unknown, on about 15,000 characters in five surroundings, and what's refused and quoted, on 400 random stanzas.
 - That 300 random well-formed stanzas are accepted, and get the readings that a plain enumeration gives.
 - That saved verdicts keep their citations and contents through generated histories of revisions, withdrawals and crashes, and through concurrent revisions, disk faults and retries. Each saved write in a history is retried at its end.
 - That a member can't crowd out another on a 512 MB server, by slow stanzas, large rule sets, or saving and deleting verdicts. Several members together can (see NOTES.md).

@@ -3,6 +3,8 @@
   "sounds": {
     "vowels": ["a", "á", "e", "é", "i", "í", "o", "ó", "u", "ú", "y", "ý",
                "æ", "œ", "ø", "ǫ", "ǫ́", "ö", "au", "ei", "ey"],
+    "consonants": ["b", "d", "ð", "f", "g", "h", "j", "k", "l", "m", "n", "p",
+                   "r", "s", "t", "v", "x", "z", "þ"],
     "equivalents": [["ǫ", "ö"], ["k", "c"]],
     "clusters": ["sk", "sp", "st"],
     "unstressed_words": ["á", "af", "at", "en", "er", "fyr", "í", "með", "of", "ok", "um", "við"]

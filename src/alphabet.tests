@@ -3,7 +3,7 @@ import error
 import json
 import random { Rng }
 import unicode
-import server/scenarios { Reply, TestClient }
+import server/scenarios { Reply, TestClient, checkpoint }
 import ./composer { pick }
 import ./main
 import ./rules { Rules }
@@ -40,11 +40,30 @@ test "a stanza is refused for a letter that the scholar hasn't listed" with scen
   scenarios.run(main.main, () => {
     ann = sign_up("ann")
     id = ann.post("/rule-sets", json.encode(example())).text_at("id")
+    since = checkpoint()
     refused = submit(ann, id, couplet("stꜳli"))
     expect refused.status() == 400 and refused.text_at("error") == "invalid"
     expect refused.text_at("field") == "stanza.lines[0][1]"
     expect refused.text_at("message").contains("ꜳ")
     expect ann.get("/verdicts").int_at("items.size") == 0
+    expect since.places_reached("ꜳ").is_empty()
+
+    var revised = example()
+    revised.sounds.vowels.push("ꜳ")
+    revised.sounds.equivalents.push(["á", "ꜳ"])
+    published = ann.put("/rule-sets/{id}", json.encode(revised))
+    judged = submit(ann, id, couplet("stꜳli"))
+    for i in 0..2 {
+      expect judged.int_at("verdict.ranking.{i}.rank") == 1
+      expect judged.int_at("verdict.ranking.{i}.reading.breaches.size") == 0
+    }
+
+    expect judged.text_at("verdict.ranking.1.reading.lines.0.text") == "Þél høggr stórt fyr stꜳli"
+
+    consonants = json.encode("b d ð f g h j k l m n p r s t v x z þ".words().list())
+    expect published.json_at("rules.sounds.consonants") == consonants
+    expect ann.get("/rule-sets/{id}").json_at("rules.sounds.consonants") == consonants
+    expect judged.json_at("verdict.sounds.consonants") == consonants
   })
 }
 
@@ -55,9 +74,71 @@ fn verdict_on(stanza: Stanza, rules: Rules) -> Verdict {
   verdict.judge(Submission { rule_set: "r", meter: "dróttkvætt", stanza }, published)
 }
 
-fn refused_field(stanza: Stanza, rules: Rules) -> Text {
-  _ = verdict_on(stanza, rules) catch e { return error.field_of(e) }
+// The field of a refusal, and the letters that it quotes.
+fn refusal(stanza: Stanza, rules: Rules = example()) -> Text {
+  _ = verdict_on(stanza, rules) catch e {
+    (_, values) = e.sentence() else panic("it quotes nothing")
+    return "{error.field_of(e)} {values[0].1}"
+  }
+
   "none"
+}
+
+fn ranks(stanza: Stanza, rules: Rules = example()) -> List<Text> {
+  verdict_on(stanza, rules).ranking.map(it => {
+    broken = it.reading.breaches.map(breach => " {breach.rule.name}").join("")
+    "{it.rank} {it.reading.manuscripts[0]}{broken}"
+  })
+}
+
+test "the refusal is for the first piece, and quotes its first letter or sign as it was sent" {
+  (in_b, quoted) = each(
+    ("⁊ stáli", "⁊"),
+    ("& stáli", "&"),
+    ("st[…]li", "…"),
+    ("st[...]li", "..."),
+    ("st000li", "0"),
+    ("W⁊", "W"),
+    ("⁊W", "⁊"),
+    ("stÆ\u{301}li", "Æ\u{301}"),
+    ("st[æ]\u{301}li", "æ]\u{301}"),
+    ("sta⁊\u{301}li", "⁊\u{301}"),
+    ("\u{301}stali", "\u{301}"),
+    ("sta-\u{301}li", "\u{301}"),
+    ("st.\u{2060}.li", ".\u{2060}."),
+  )
+
+  second_line = each("stafnkvígs á veg jafnan", "stafnkvígs á weg jafnan")
+  expect refusal(couplet(in_b, second_line)) == "stanza.lines[0][1] {quoted}"
+  expect refusal(couplet("stali", "stafnkvígs á weg jafnan")) == "stanza.lines[1][0] w"
+}
+
+test "case, an editor's marks and an equivalent that isn't among the consonants cost nothing" {
+  second_line = each("stafnkvígs á veg jafnan", "stafncvígs á veg jafnan.")
+  expect ranks(couplet("“ST[A\u{301}]LI*,”", second_line)) == ["1 A", "1 B"]
+}
+
+test "a letter that's only listed inside a longer spelling is only known there" {
+  var rules = example()
+  rules.sounds.vowels.push("aw")
+  rules.sounds.equivalents.push(["kv", "qu"])
+  expect refusal(couplet("q[u]awli"), rules) == "none"
+  expect refusal(couplet("qali"), rules) == "stanza.lines[0][1] q"
+  expect refusal(couplet("a-wli"), rules) == "stanza.lines[0][1] w"
+}
+
+test "a consonant matches in either case, however its accents are encoded" {
+  var rules = example()
+  rules.sounds.consonants.push(each("Ṅ", "n\u{307}"))
+  expect refusal(couplet(each("staṅi", "sta[N]\u{307}i")), rules) == "none"
+}
+
+test "rules that list no consonants take any other letter for one, and any sign for silent" {
+  var rules = example()
+  rules.sounds.consonants.clear()
+  expect ranks(couplet("stꜳli"), rules)
+    == ["1 A", "2 B syllable_count stressed_position unstressed_position rhyme"]
+  expect ranks(couplet("⁊ stá…0li.."), rules) == ["1 A", "1 B"]
 }
 
 fn codes_with(properties: Str) -> Set<Int> {
@@ -82,10 +163,10 @@ test "each character is refused unless it's a listed letter, a divider or a sile
   for code in 0..0x10000 {
     if 0x3100 <= code < 0xa700 or 0xa800 <= code < 0xf800 { continue }
     c = Char.of(u32(code)) else panic("the surrogates were skipped")
-    spelled = if unicode.is_letter(c) { unicode.name_key("{c}") } else { "{c}" }
-    is_known = marks.has(code) or listed.contains(spelled)
-    field = refused_field(couplet("{before}{c}{after}"), rules)
-    expect (code, field) == (code, if is_known { "none" } else { "stanza.lines[0][1]" })
+    is_known = marks.has(code) or listed.contains("{unicode.fold_char(c)}")
+    (field, _) = refusal(couplet("{before}{c}{after}"), rules).cut(' ')
+    expected = if is_known { "none" } else { "stanza.lines[0][1]" }
+    expect "{code.hex(4)} {field}" == "{code.hex(4)} {expected}"
   }
 }
 

@@ -12,6 +12,7 @@ import server/private_rows
 import server/saved_state
 import ./access
 import ./accounts
+import ./invalid
 import ./privacy
 import ./rule_sets
 import ./state { database }
@@ -55,7 +56,7 @@ fn main() {
         port,
         http_config,
         sign_in,
-        http.coded_errors,
+        invalid.respond,
         add_routes,
         store: database.upkeep(),
       )

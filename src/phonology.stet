@@ -17,6 +17,7 @@ pub fn Syllable.end(self) -> Size { @coda.last()?.end else @vowel.end }
 // runs of sounds by `names`.
 pub type Phonology {
   vowels: Set<Text> = Set(),
+  consonants: Set<Text> = Set(),
   equivalents: Map<Text, Text> = Map(),  // From a spelling to the first one in its group.
   longest_spelling: Int = 1,
   clusters: Set<Text> = Set(),
@@ -33,6 +34,7 @@ pub fn Phonology.new(given: Sounds) -> Phonology {
 
   var made = Phonology { all_vowels_alliterate: given.all_vowels_alliterate }
   for i, vowel in given.vowels { made.vowels.add(made.learn(vowel, "sounds.vowels[{i}]")) }
+  for i, text in given.consonants { made.add_consonant(text, "sounds.consonants[{i}]") }
   for i, group in given.equivalents { made.add_equivalents(group, "sounds.equivalents[{i}]") }
 
   for i, cluster in given.clusters {
@@ -60,6 +62,12 @@ fn Phonology.learn(edit self, text: Str, path: Str) -> Text {
   letters = letters_of(text, path)
   @longest_spelling = max(@longest_spelling, letters.size)
   spelling.key(letters)
+}
+
+fn Phonology.add_consonant(edit self, text: Str, path: Str) {
+  letter = spelling.one_letter(text) else fail invalid.field(path, "must be one letter")
+  if @vowels.has(letter.key) { fail invalid.field(path, "is a listed vowel") }
+  @consonants.add(letter.key)
 }
 
 fn Phonology.add_equivalents(edit self, group: [Text], path: Str) {
@@ -101,6 +109,21 @@ fn Phonology.sounds_of(self, letters: [Letter]) -> List<Sound> {
   }
 
   sounds
+}
+
+// Returns the first letter or sign that the scholar hasn't listed, as it's spelled in the text.
+pub fn Phonology.first_unknown(self, text: Str) -> Text? {
+  var unknown = spelling.words(text)
+    .flat_map(letters => @sounds_of(letters))
+    .filter(sound => not @lists(sound))
+    .map(sound => (sound.start, sound.end))
+  if spelling.first_unknown_sign(text) is some(sign) { unknown.push(sign) }
+  (start, end) = try unknown.min()
+  text[start..end]
+}
+
+fn Phonology.lists(self, sound: Sound) -> Bool {
+  sound.is_vowel or @equivalents.has(sound.name) or @consonants.has(sound.name)
 }
 
 // A word is stressed on its first syllable, unless the scholar lists it as unstressed.

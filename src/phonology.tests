@@ -54,6 +54,17 @@ test "definitions that are ambiguous or can't match are refused" {
   expect refused_field(Sounds { ..norse(), equivalents: [["k", "c"], ["K", "q"]] }) == "none"
 }
 
+test "a consonant is one letter, and isn't a listed vowel" {
+  wrong = each("a", "A\u{301}", "st", "⁊", "", "d ", "[d]", "dʼ", "\u{301}", "d".repeat(41))
+  expect Phonology(Sounds { ..norse(), consonants: ["b", wrong] }) fails error.Error {
+    status: 400,
+    code: "invalid",
+    ..,
+  }
+
+  expect refused_field(Sounds { ..norse(), consonants: ["b", wrong] }) == "sounds.consonants[1]"
+}
+
 type Pick = Int where 0 <= it < 8
 
 test "a word's syllables spell the word" (picks: List<Pick>) {

@@ -13,7 +13,8 @@ pub type RhymeConsonants = first | shorter | all
 
 // How the scholar hears the letters.
 pub data Sounds is Json {
-  vowels: List<Spelling>,  // Diphthongs are listed too. Any other letter is a consonant.
+  vowels: List<Spelling>,  // Diphthongs are listed too.
+  consonants: List<Text> = [],  // Single letters. If there are none, any other letter is one.
   equivalents: List<List<Spelling>> = [],  // The spellings in each group are one sound.
   clusters: List<Spelling> = [],  // Each of these alliterates only with itself, as "st" does.
   unstressed_words: List<Spelling> = [],

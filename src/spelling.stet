@@ -24,6 +24,48 @@ fn role_of(first: Char) -> Role {
   }
 }
 
+fn is_accent(c: Char) -> Bool {
+  unicode.category(c) is :nonspacing_mark and not unicode.is_default_ignorable(c)
+}
+
+// Whether a character is known to stand for no sound, as brackets and quotation marks do.
+fn is_editors_mark(c: Char) -> Bool {
+  match unicode.category(c) {
+    :open_punctuation | :close_punctuation | :initial_punctuation | :final_punctuation => true
+    else => c is '<' | '>' | '"' | '\u{ff02}' | '\'' | '＇' | 'ʼ' | '*' | '†'
+      or unicode.is_default_ignorable(c)
+  }
+}
+
+// Returns the byte offsets of the first sign that `words` would pass over, though it may stand for
+// some sounds. That includes an accent that has no letter, and the full stops that mark lost text.
+pub fn first_unknown_sign(line: Str) -> (Size, Size)? {
+  var start = 0, is_in_word = false
+  for grapheme in unicode.graphemes(line) {
+    end = start + grapheme.size
+    (first, _) = grapheme.bytes.decode_char(0) else panic("a grapheme is never empty")
+    if first == '.' {
+      (stops, _) =
+        unicode.split_prefix_where(line[start..], c => c == '.' or unicode.is_default_ignorable(c))
+      if stops.count(".") > 1 { return (start, start + stops.size) }
+    }
+
+    role = role_of(first)
+    if role is not :silent { is_in_word = role is :letter }
+    if role is not :letter {
+      (_, sign) = unicode.split_prefix_where(grapheme, c => {
+        role_of(c) is :word_break or is_editors_mark(c) or (is_in_word and is_accent(c))
+      })
+
+      if not sign.is_empty() { return (end - sign.size, end) }
+    }
+
+    start = end
+  }
+
+  none
+}
+
 // Returns the letters of each word. No word is empty.
 pub fn words(line: Str) -> List<List<Letter>> {
   var found = List<List<Letter>>(), word = List<Letter>(), start = 0
@@ -53,7 +95,7 @@ pub fn words(line: Str) -> List<List<Letter>> {
 // `end`.
 fn Letter.take_accents(edit self, silent: Str, end: Size) {
   for c in silent.chars {
-    if unicode.category(c) is :nonspacing_mark and not unicode.is_default_ignorable(c) {
+    if is_accent(c) {
       @key.push_char(c)
       @end = end
     }
@@ -80,6 +122,11 @@ pub fn one_word(text: Str) -> List<Letter>? {
 
 pub fn is_all_letters(text: Str) -> Bool {
   one_word(text) is some(letters) and letters.sum(letter => letter.end - letter.start) == text.size
+}
+
+pub fn one_letter(text: Str) -> Letter? {
+  if unicode.grapheme_count(text) != 1 { return none }
+  (try one_word(text))[0]
 }
 
 // Returns the same text for any two spellings that have the same letters.

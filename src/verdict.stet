@@ -2,8 +2,10 @@
 import error
 import json { Json }
 import unicode
+import ./alphabet
 import ./fit { Fit, Judge }
 import ./invalid
+import ./phonology { Phonology }
 import ./ranking { Ranked }
 import ./readings { Reading }
 import ./rules { Meter, Name, Sounds }
@@ -78,6 +80,11 @@ pub fn judge(submission: Submission, published: Published) -> Verdict {
     }
   }
 
+  // If the scholar has listed the consonants, nothing is ranked on an unknown letter or sign.
+  claim if succeeds and not result.sounds.consonants.is_empty() {
+    alphabet.is_all_known(submission.stanza, Phonology(result.sounds))
+  }
+
   // The ranking has the stanza's readings and no others.
   claim if succeeds {
     every ranked in result.ranking {
@@ -115,7 +122,9 @@ pub fn judge(submission: Submission, published: Published) -> Verdict {
 
   given = published.revision.rules
   meter = given.meter(submission.meter) else fail invalid.field("meter", "isn't in that rule set")
-  ranked = rank_all(submission.readings(), Judge(given.sounds, meter))
+  candidates = submission.readings()
+  alphabet.validate(submission.stanza, given.sounds)
+  ranked = rank_all(candidates, Judge(given.sounds, meter))
   Verdict {
     rule_set: Citation.of(published),
     ranking: ranked,

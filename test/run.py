@@ -93,6 +93,11 @@ def try_costliest(rule_set):
     lines = [places] + [["ð" * 399 + "a"]] * 31
     assert submit(large, lines, expect=422)["error"] == "too_large"
 
+    # Only the last letter of a full request is unknown.
+    lines = [[either("ð" * 400, "†" * 400)]] * 30 + [["ð" * 400], ["ð" * 399 + "ꜳ"]]
+    refusal = submit(large, lines, mix=False, expect=400)
+    assert refusal["field"] == "stanza.lines[31][0]" and '"ꜳ"' in refusal["message"], refusal
+
 
 server = start()
 try:
