@@ -1,5 +1,6 @@
 // Who may join, and under what name.
 import json
+import tasks
 import server/scenarios { Reply, anonymous, as_user, kill, start }
 import ./main
 import ./scenes { publish, sign_up, submission }
@@ -36,5 +37,53 @@ test "a cited scholar's name stays taken when he closes his account" with scenar
     expect bo.get("/rule-sets/{id}").status() == 404
     expect bo.get("/rule-sets?scholar=finnur").int_at("items.size") == 0
     expect bo.get("/verdicts/{cited.text_at("id")}").body == cited.body
+  })
+}
+
+// Sign-in takes some of these for one name and tells others apart, and not as `unicode.name_key`
+// does. So the test asks sign-in.
+const forms: List<Text> = [
+  "Ásk",
+  "a\u{301}SK",
+  "Ask",
+  "Áſk",
+  "Ás\u{212a}",
+  "ß",
+  "ẞ",
+  "ss",
+  "ς",
+  "Σ",
+  "İ",
+  "i\u{307}",
+  "ᾳ",
+  "αι",
+  "a@b.is",
+  "A@B.is",
+]
+
+test "closing an account keeps every form of its name taken, and takes no other" with scenarios {
+  name = each(forms)
+  scenarios.run(main.main, () => {
+    member = as_user("member").with_login(enter("/join", name))
+    same = forms.filter(form => enter("/login", form).status() == 200)
+    expect same.has(name) and member.delete("/me").status() == 204
+    for form in forms {
+      is_present = enter("/login", form).status() == 200
+      expect enter("/join", form).status() == if same.has(form) or is_present { 409 } else { 200 }
+    }
+  })
+}
+
+test "whatever fails, strangers who try while an account closes don't get its name" with scenarios {
+  scenarios.run(main.main, () => {
+    finnur = sign_up("Finnur")
+    replies = simulate(() => {
+      tasks.map_index(3, i => if i == 1 { finnur.delete("/me") } else { enter("/join", "finnur") })
+    })
+
+    expect not replies.any(reply => reply.end is :status(200))
+    expect_taken(enter("/join", "finnur"))
+    expect enter("/login", "finnur").status() == 401  // That's the strangers' password.
+    if replies[1].end is :status(204) { expect finnur.get("/verdicts").status() == 401 }
   })
 }
