@@ -37,6 +37,8 @@ Manuscripts A and C tie at rank 1. B is at rank 3, with this breach:
 | `GET /verdicts` | Lists your verdicts, newest first |
 | `GET /verdicts/:id`, `DELETE /verdicts/:id` | Show or delete your verdict |
 
+A closed account's name stays taken. Joining under it gets 409 `taken`, as for a present member's, in every form that logging in treats as the same.
+
 A list is `{"items", "next"}`. It takes `?limit=`, and `?from=` with the last page's `next`. An error is `{"error", "message"}`, with the `field` at fault if there is one.
 
 ### A rule set
@@ -98,6 +100,7 @@ The proofs are about the verdicts that are given. That a valid stanza gets one, 
 - Which letters and signs are unknown, on about 15,000 characters in five surroundings, and what's refused and quoted, on 400 random stanzas.
 - That 300 random well-formed stanzas are accepted, and get the readings that a plain enumeration gives.
 - That saved verdicts keep their citations and contents through generated histories of revisions, withdrawals and crashes, and through concurrent revisions, disk faults and retries. Each saved write in a history is retried at its end.
+- That a closed account's name stays taken, in 16 forms of names, after restarts, and while others try to take it during crashes and disk faults.
 - That a member can't crowd out another on a 512 MB server, by slow stanzas, large rule sets, or saving and deleting verdicts. Several members together can (see NOTES.md).
 - That the other routes don't tell anyone else that a verdict exists. That includes the list, and submitting under another member's idempotency key or while their quota is full. It leaves out timing, and the server's running out of memory or disk (see NOTES.md).
 - Reading and writing JSON, refusing bad input, and the largest requests.

@@ -2,6 +2,7 @@
 import server/account
 import server/http { Anyone, NoLimit, Request, Response, SignedIn }
 import server/members
+import server/saved_state { Tx }
 import server/verbs { Verbs }
 import ./state { database, State }
 
@@ -36,5 +37,18 @@ fn log_out(caller: SignedIn<Text>, request: Request) -> Response {
 // Ten minutes after logging in, a member has to send their password to do this.
 fn leave(caller: SignedIn<Text>, request: Request) -> Response {
   password = account.password_if_sent(request)
-  members.delete_account(request, caller, password, database, password_grace: 600s)
+  members.confirm_caller(request, caller, password, database, grace: 600s)
+  database.write(request, caller, (_, tx) => {
+    close_account(edit tx)
+    http.empty(204)
+  })
+}
+
+// Removing a member frees their name, so the same change gives it to a new account that has no
+// password. Sign-in then keeps it taken, by its own rules for which names are the same.
+fn close_account(edit tx: Tx) {
+  member = tx.members.get(tx.user_id) else panic("a change is refused if its caller is gone")
+  tx.allow_when_full()  // Leaving is a way to make room.
+  members.remove_account(edit tx, member.id, members.as_self(), database)
+  _ = members.add_account(edit tx, member.name, members.no_password(), database)
 }

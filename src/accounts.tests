@@ -87,3 +87,11 @@ test "whatever fails, strangers who try while an account closes don't get its na
     if replies[1].end is :status(204) { expect finnur.get("/verdicts").status() == 401 }
   })
 }
+
+test "no password opens a closed account" with scenarios {
+  scenarios.run(main.main, () => {
+    expect sign_up("ann").delete("/me").status() == 204
+    password = each("ann+password", "", "!", "*")
+    expect anonymous().post("/login", "name=ann&password={password}", :form).status() == 401
+  })
+}

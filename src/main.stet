@@ -22,6 +22,13 @@ import ./verdicts
 // the two in src/access.stet.
 claim never uses private_rows.read_as except [access.viewer_for]
 
+// A closed account's name is held by an account that nobody can log in to, so nothing may remove,
+// rename or open that one.
+claim never uses members.remove_account except [accounts.close_account]
+claim never uses members.delete_account
+claim never uses members.set_name
+claim never uses members.set_password
+
 fn add_routes(edit router: http.Router<Text>) {
   accounts.add_routes(edit router)
   rule_sets.add_routes(edit router)
