@@ -1,7 +1,9 @@
 // Who may join, and under what name.
 import json
 import tasks
-import server/scenarios { Reply, anonymous, as_user, kill, start }
+import server/scenarios {
+  Reply, anonymous, as_user, checkpoint, count_files_containing, kill, start,
+}
 import ./main
 import ./scenes { publish, sign_up, submission }
 
@@ -93,5 +95,40 @@ test "no password opens a closed account" with scenarios {
     expect sign_up("ann").delete("/me").status() == 204
     password = each("ann+password", "", "!", "*")
     expect anonymous().post("/login", "name=ann&password={password}", :form).status() == 401
+  })
+}
+
+// `code_json` is the value of the field `code`.
+fn join_with(name: Str, code_json: Str) -> Reply {
+  anonymous()
+    .post("/join", "\{\"name\":\"{name}\",\"password\":\"a long password\",\"code\":{code_json}}")
+}
+
+fn expect_not_invited(reply: Reply) {
+  expect reply.status() == 403 and reply.text_at("error") == "not_invited"
+  expect not reply.contains("poetry")
+}
+
+test "with a join code, joining needs it and logging in doesn't" with scenarios {
+  scenarios.run(main.main, () => {
+    since = checkpoint()
+    expect enter("/join", "ann").status() == 200
+
+    start(["JOIN_CODE=mead-of-poetry"])
+    expect enter("/login", "ann").status() == 200
+    for name in ["bo", "ann"] {
+      expect_not_invited(enter("/join", name))
+      expect_not_invited(join_with(name, `"Mead-of-poetry"`))
+    }
+
+    joined = join_with("bo", `"mead-of-poetry"`)
+    expect as_user("bo").with_login(joined).get("/verdicts").status() == 200
+    expect_taken(join_with("ann", `"mead-of-poetry"`))
+
+    start(["JOIN_CODE=kvasir"])
+    expect enter("/login", "bo").status() == 200
+    expect_not_invited(join_with("cy", `"mead-of-poetry"`))
+    expect not joined.contains("poetry") and since.places_reached("poetry").is_empty()
+    expect count_files_containing("poetry") == 0
   })
 }
