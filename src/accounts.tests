@@ -132,3 +132,46 @@ test "with a join code, joining needs it and logging in doesn't" with scenarios 
     expect count_files_containing("poetry") == 0
   })
 }
+
+// Each text that's a part of the code, or one character away from it.
+fn near_misses(code: Str) -> List<Text> {
+  var misses = List<Text>()
+  for at in 0..=code.size {
+    (before, after) = (code[..at], code[at..])
+    misses.extend([before, after, before + after.upper_ascii()])
+    for extra in [" ", "\n", "\u{0}", "\u{301}", "x"] { misses.push("{before}{extra}{after}") }
+  }
+
+  misses.filter(miss => miss != code)
+}
+
+test "nothing but the exact code makes an account" with scenarios {
+  code = each("mead-of-poetry", " mead of poetry ", "1220")
+  scenarios.run(main.main, settings: ["JOIN_CODE={code}"], () => {
+    others: List<Text> = ["null", "true", "0", `{}`, "[{json.quote(code)}]"]
+    for wrong in near_misses(code).map(miss => json.quote(miss)) + others {
+      expect_not_invited(join_with("bo", wrong))
+    }
+
+    for body in ["", `{`, `{}`, "[]"] { expect_not_invited(anonymous().post("/join", body)) }
+    form = "name=cy&password=a+long+password"
+    expect_not_invited(anonymous().post("/join", form, :form))
+
+    expect join_with("bo", json.quote(code)).status() == 200
+    expect anonymous().post("/join", "{form}&code={code.percent_encode()}", :form).status() == 200
+  })
+}
+
+test "an empty join code stops the server from starting" with scenarios {
+  scenarios.run(main.main, autostart: false, () => {
+    since = checkpoint()
+    start(["JOIN_CODE="])
+    expect since.exit_codes() == [2] and since.was_logged("JOIN_CODE")
+  })
+}
+
+test "without a join code, any code is ignored" with scenarios {
+  scenarios.run(main.main, () => {
+    expect join_with("bo", each(`"mead"`, `""`, `"\u0000"`, "null", "7", "[]")).status() == 200
+  })
+}
