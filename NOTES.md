@@ -1,9 +1,8 @@
 # Notes
 
 ## Open questions
-SPEC.md is a brief, so these were decided here. The owner may want them otherwise.
+SPEC.md is a brief, so this was decided here. The owner may want it otherwise.
 
-- **Who may join?** Anyone, at up to 600 accounts an hour from one address. So the quotas don't bound the total, and everyone's writes get 507 once memory or the disk is nearly full. Six accounts and 56 small requests reached that on a 1 GB server, and one account's quotas can hold about 600 MB. Before it faces the public, it needs invitations or a cap on members.
 - **How much metrics?** Only what SPEC.md lists: syllable counts, stress, alliteration and internal rhyme, in pairs of lines. Vowel length, resolution and elision aren't modelled, so a meter allows for them with a range of syllables and positions counted from the line's end.
 
 ## What must always hold
@@ -16,6 +15,7 @@ SPEC.md is a brief, so these were decided here. The owner may want them otherwis
 7. Nobody else can change my rule sets, or see or change my verdicts.
 8. When a scholar has listed the consonants, no reading is ranked on a letter or sign that the rules don't know, and no stanza is refused for one that they do.
 9. A closed account's name never passes to anyone else.
+10. When there's a join code, nobody joins without it. The code is never logged or sent back.
 
 ## Other rules
 - A reading is a manuscript's text of the whole stanza. Manuscripts that agree throughout share one, and a mixture of their variants names no manuscript.
@@ -23,6 +23,7 @@ SPEC.md is a brief, so these were decided here. The owner may want them otherwis
 - Any member can read and apply any scholar's rule set. A stanza and its verdict are seen only by the researcher who submitted it.
 - It's no secret that the server is in use. Members share one store, so what others have saved can shift a write's time by milliseconds, and everyone's writes get 507 once memory or the disk is nearly full.
 - Withdrawing a rule set, or closing its scholar's account, removes all of its revisions.
+- The join code is checked before the name and the password, so even a malformed request without it gets 403. Spaces at its ends are part of it.
 - A name that an earlier version freed, when its account was closed, is still free.
 - Words are divided by spaces, dashes, hyphens and `, ; : . ! ? / ·`. Other marks that aren't refused, such as brackets and apostrophes, are kept but silent, even between a letter and its accent. Private-use characters are letters.
 - Where the consonants are listed, a letter that's only part of a longer spelling, as q is of qu, is unknown elsewhere, and so is an accent with no letter before it. Brackets and quotation marks are those that Unicode classes so. Full stops are in a row unless something visible or a space parts them, so `. . .` only divides words.

@@ -22,11 +22,13 @@ Manuscripts A and C tie at rank 1. B is at rank 3, with this breach:
      "spans": [{"line": 1, "start": 19, "end": 21, "letters": "st"},
                {"line": 2, "start": 0, "end": 2, "letters": "st"}]}
 
+**Set `JOIN_CODE` before the service faces the public.** Without it anyone may join, and six new accounts can fill a 1 GB server. With it, `POST /join` needs a `code` that is exactly that, or gets 403 `not_invited`. Make it long and random, since wrong guesses aren't limited. Members log in without it, so it can be changed at any restart. An empty one stops the server from starting.
+
 ## API
 
 | Route | What it does |
 |-|-|
-| `POST /join`, `POST /login` | Take a `name` and a `password`, and return the `token` that the routes below need |
+| `POST /join`, `POST /login` | Take a `name` and a `password`, and return the `token` that the routes below need. Joining also takes the `code`, if the server has one |
 | `POST /logout`, `DELETE /me` | End the session, or close the account. Ten minutes after logging in, that needs the `password` |
 | `POST /rule-sets` | Publishes a rule set as revision 1 |
 | `PUT /rule-sets/:id` | Adds a revision to your rule set. The earlier ones stay as they were |
@@ -91,6 +93,7 @@ The proofs are about the verdicts that are given. That a valid stanza gets one, 
 - **Ranking.** If mixtures are asked for, every one is ranked. No text is ranked twice. One reading is ahead of another exactly when it has fewer breaches, so equal fits tie.
 - **Citation.** A verdict's cited id, revision, scholar and title are those of one stored revision. Its findings come from that revision's definitions and the meter that was asked for, which are the ones that it shows. That the latest revision is the default, and that the list of verdicts cites the same one, are only tested.
 - **Spelling.** A verdict has the stanza as it was read from the request. A span's letters are exactly the code points from its `start` to its `end` in the line that it was taken from. That they're the right letters to point to is only tested.
+- **Joining.** Only `POST /join` signs anyone up with a password, and only after that request has passed the check of the join code. That the check passes nothing but the exact code is only tested.
 - **Ownership.** No route edits a saved revision or verdict, or adds or removes another member's. A saved verdict can only be opened for its owner. The reply to showing or deleting a verdict, even a refusal, doesn't depend on other members' verdicts. These trust sign-in and the store, and the last trusts each route to pass on the real caller.
 
 **Checked at every write:** the quotas, that a rule set grows only by its owner's next revision and is removed whole, and that a stanza is judged by the rule set and any revision that it names.
@@ -101,6 +104,7 @@ The proofs are about the verdicts that are given. That a valid stanza gets one, 
 - That 300 random well-formed stanzas are accepted, and get the readings that a plain enumeration gives.
 - That saved verdicts keep their citations and contents through generated histories of revisions, withdrawals and crashes, and through concurrent revisions, disk faults and retries. Each saved write in a history is retried at its end.
 - That a closed account's name stays taken, in 16 forms of names, after restarts, and while others try to take it during crashes and disk faults.
-- That a member can't crowd out another on a 512 MB server, by slow stanzas, large rule sets, or saving and deleting verdicts. Several members together can (see NOTES.md).
+- That the join code stays out of the log, the replies and the saved data.
+- That a member can't crowd out another on a 512 MB server, by slow stanzas, large rule sets, or saving and deleting verdicts. Several members together can, since one account's quotas can hold about 600 MB.
 - That the other routes don't tell anyone else that a verdict exists. That includes the list, and submitting under another member's idempotency key or while their quota is full. It leaves out timing, and the server's running out of memory or disk (see NOTES.md).
 - Reading and writing JSON, refusing bad input, and the largest requests.

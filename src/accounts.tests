@@ -162,14 +162,6 @@ test "nothing but the exact code makes an account" with scenarios {
   })
 }
 
-test "an empty join code stops the server from starting" with scenarios {
-  scenarios.run(main.main, autostart: false, () => {
-    since = checkpoint()
-    start(["JOIN_CODE="])
-    expect since.exit_codes() == [2] and since.was_logged("JOIN_CODE")
-  })
-}
-
 test "without a join code, any code is ignored" with scenarios {
   scenarios.run(main.main, () => {
     expect join_with("bo", each(`"mead"`, `""`, `"\u0000"`, "null", "7", "[]")).status() == 200

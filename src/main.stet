@@ -4,6 +4,7 @@
 import cores
 import settings
 import system
+import server/account
 import server/auth
 import server/config
 import server/http
@@ -13,6 +14,7 @@ import server/saved_state
 import ./access
 import ./accounts
 import ./invalid
+import ./join_code { JoinCode }
 import ./privacy
 import ./rule_sets
 import ./state { database }
@@ -28,6 +30,10 @@ claim never uses members.remove_account except [accounts.close_account]
 claim never uses members.delete_account
 claim never uses members.set_name
 claim never uses members.set_password
+
+// Accounts with passwords are only made by the route that asks for the join code.
+claim never uses account.sign_up_with_rules except [accounts.join]
+claim never uses members.add_account except [accounts.close_account]
 
 fn add_routes(edit router: http.Router<Text>) {
   accounts.add_routes(edit router)
@@ -45,6 +51,7 @@ fn main() {
   system.private_file_modes()  // so that this machine's other users can't read what it saves
   host = settings.host("HOST") else "127.0.0.1"
   port = settings.port("PORT") else 8080
+  code = JoinCode.from_settings()
 
   http_config = http.Config {
     max_body: 65_536,
@@ -54,7 +61,7 @@ fn main() {
 
   // Check the settings first, since opening the data may upgrade it, and that can't be undone.
   http_config.validate(host)
-  with saved_state.Store = database.open() {
+  with saved_state.Store = database.open(), settings.Given = settings.give(code) {
     // Up to four cores serve requests. They share what's provided above, and each has its own
     // copy of anything that's created inside this call.
     cores.each(config.core_count(port), _ => {

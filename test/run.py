@@ -99,6 +99,14 @@ def try_costliest(rule_set):
     assert refusal["field"] == "stanza.lines[31][0]" and '"ꜳ"' in refusal["message"], refusal
 
 
+def try_empty_join_code():
+    """A scene can't test this, since it drops a variable that's empty."""
+    ended = subprocess.run([os.environ["PROGRAM"]], env={**os.environ, "JOIN_CODE": ""},
+                           capture_output=True, timeout=20)
+    assert ended.returncode == 2 and b"JOIN_CODE" in ended.stderr and not ended.stdout, ended
+
+
+try_empty_join_code()
 server = start()
 try:
     token = call("POST", "/join", {"name": "ann", "password": "a long password"})["token"]
