@@ -1,13 +1,11 @@
 # Notes
 
 ## Open questions
-SPEC.md is a brief, so this was decided here. The owner may want it otherwise.
-
-- **How much metrics?** Only what SPEC.md lists: syllable counts, stress, alliteration and internal rhyme, in pairs of lines. Vowel length, resolution and elision aren't modelled, so a meter allows for them with a range of syllables and positions counted from the line's end.
+None.
 
 ## What must always hold
-1. My spelling comes back exactly as I submitted it.
-2. Every finding points to the letters involved.
+1. My spelling comes back exactly as I submitted it, and no hyphen is added to a compound.
+2. Every finding points to the letters involved, which are my own, also inside a compound.
 3. No reading has a word that no manuscript has in that place, and no manuscript is credited with another's word.
 4. Readings that fit equally well stay tied, a better fit always ranks higher, and no reading is dropped.
 5. A reading is said to break a rule exactly when it breaks that rule as the scholar stored it.
@@ -16,10 +14,12 @@ SPEC.md is a brief, so this was decided here. The owner may want it otherwise.
 8. When a scholar has listed the consonants, no reading is ranked on a letter or sign that the rules don't know, and no stanza is refused for one that they do.
 9. A closed account's name never passes to anyone else.
 10. When there's a join code, nobody joins without it. The code is never logged or sent back.
+11. Every reading gets its best hearing: the scansion shown is one that the scholar allows, its breaches are exactly those listed, and no allowed scansion has fewer.
+12. Allowing more resolution or elision never gives a reading more breaches.
 
 ## Other rules
 - A reading is a manuscript's text of the whole stanza. Manuscripts that agree throughout share one, and a mixture of their variants names no manuscript.
-- Readings fit equally well if they have the same number of breaches. No rule weighs more than another, and the number of manuscripts behind a reading doesn't count. So a line that's one syllable too long fits no better than one that's ten too long.
+- Readings fit equally well if they have the same number of breaches. No rule weighs more than another, and neither a reading's uncounted syllables nor the number of manuscripts behind it count. So a line that's one syllable too long fits no better than one that's ten too long.
 - Any member can read and apply any scholar's rule set. A stanza and its verdict are seen only by the researcher who submitted it.
 - It's no secret that the server is in use. Members share one store, so what others have saved can shift a write's time by milliseconds, and everyone's writes get 507 once memory or the disk is nearly full.
 - Withdrawing a rule set, or closing its scholar's account, removes all of its revisions.
@@ -28,8 +28,13 @@ SPEC.md is a brief, so this was decided here. The owner may want it otherwise.
 - Words are divided by spaces, dashes, hyphens and `, ; : . ! ? / ·`. Other marks that aren't refused, such as brackets and apostrophes, are kept but silent, even between a letter and its accent. Private-use characters are letters.
 - Where the consonants are listed, a letter that's only part of a longer spelling, as q is of qu, is unknown elsewhere, and so is an accent with no letter before it. Brackets and quotation marks are those that Unicode classes so. Full stops are in a row unless something visible or a space parts them, so `. . .` only divides words.
 - A malformed stanza, or one with too many mixtures, is refused for that before its letters are looked at.
-- A word without a listed vowel has no syllable.
-- A listed unstressed word is unstressed wherever it stands, even as part of a hyphenated compound, and in any equivalent spelling.
+- A word without a listed vowel has no syllable. It's still a word, so the vowel before it isn't elided.
+- A listed unstressed word is unstressed wherever it stands, even as part of a hyphenated or listed compound, and in any equivalent spelling.
+- Length counts sounds and not letters, so where th is a spelling of þ, it's one consonant. A syllable's length doesn't depend on the next word's consonants.
+- A long sound is spelled with letters and accents alone, so `a:` is refused. Like a cluster, a long sound or a compound may have a letter that the consonants leave out, and that doesn't make the letter known.
+- A compound's parts are divided as words are, so a space does as well as a hyphen.
+- A compound's cut may fall inside what would be one sound, so `sva-ungr` cuts the au of svaungr. Unknown letters are looked for after the cut. If one entry fits a word in several ways, the earlier parts are as long as they can be.
+- Toward the limit of six, a syllable that could be either resolved or elided counts once, and an elidable word that is the line's first syllable doesn't count. A reading that also has a line of over 32 syllables is refused for that.
 - Each listed position is a rule of its own, even if two name one syllable, as 5 and -2 do in a line of six.
 - A line that's too short to have a position breaks the rule about that position.
 - A meter's name, or a scholar's, is matched without regard to case or to how its accents are encoded.
