@@ -78,16 +78,16 @@ pub fn verse(edit rng: Rng, number: Int) -> Verse {
 pub fn sounds(edit rng: Rng) -> Sounds {
   Sounds {
     ..samples.norse(),
+    long_sounds: some_of<Text>(edit rng, ["au", "ǫ", "k", "s"]),
     all_vowels_alliterate: rng.below(2) == 0,
     rhyme_consonants: pick(edit rng, [RhymeConsonants.first, :shorter, :all]),
     rhyme_needs_stress: rng.below(2) == 0,
   }
 }
 
-fn positions(edit rng: Rng) -> List<Position> {
-  all: List<Position> = [1, 2, 3, -1, -2]
-  all.filter(_ => rng.below(4) == 0)
-}
+fn some_of<T: Copy>(edit rng: Rng, all: [T]) -> List<T> { all.filter(_ => rng.below(4) == 0) }
+
+fn positions(edit rng: Rng) -> List<Position> { some_of<Position>(edit rng, [1, 2, 3, -1, -2]) }
 
 fn range(edit rng: Rng) -> Range {
   min = 1 + rng.below(2)
@@ -110,6 +110,7 @@ fn pattern(edit rng: Rng) -> LinePattern {
     syllables: range(edit rng),
     stressed: positions(edit rng),
     unstressed: positions(edit rng),
+    long: positions(edit rng),
     rhyme: usually(edit rng, rhyme),
   }
 }

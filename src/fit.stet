@@ -12,7 +12,7 @@ import ./rules { max_syllables, LinePattern, Meter, Name, Sounds }
 import ./scansion { Scansion }
 import ./spelling { Line, Span }
 
-pub data SyllableFound is Json { stressed: Bool, span: Span }
+pub data SyllableFound is Json { stressed: Bool, long: Bool, span: Span }
 pub data LineFound is Json { text: Text, syllables: List<SyllableFound>, rhymes: List<Rhyme> }
 
 // All that was found in a reading. Its breaches are in the order of their lines.
@@ -117,9 +117,10 @@ fn Judge.add_line(self, edit fit: Fit, scanned: Scansion, pattern: LinePattern) 
     fit.breaches.push(breach)
   }
 
-  syllables = scanned.syllables.map(it => SyllableFound {
-    stressed: it.is_stressed,
-    span: scanned.span_of(it),
+  syllables = List.filled_by(scanned.syllables.size, i => SyllableFound {
+    stressed: scanned.syllables[i].is_stressed,
+    long: scanned.long[i],
+    span: scanned.span_of(scanned.syllables[i]),
   })
 
   fit.lines.push(LineFound { text: scanned.line.text, syllables, rhymes })

@@ -23,20 +23,26 @@ pub spec fn has_syllable(line: Scansion, position: Int, is_stressed: Bool) -> Bo
   }
 }
 
+pub spec fn has_long_syllable(line: Scansion, position: Int) -> Bool {
+  any index, is_long in line.long { stands_at(line, index, position) and is_long }
+}
+
 pub spec fn fault(line: Scansion, rule: Rule) -> Fault { Fault { line: line.line.number, rule } }
 
 pub spec fn unless(is_kept: Bool, line: Scansion, rule: Rule) -> List<Fault> {
   if is_kept { [] } else { [fault(line, rule)] }
 }
 
-// A rule of stress is listed once for each position that breaks it.
+// A rule of stress or length is listed once for each position that breaks it.
 pub spec fn faults_in_rhythm(line: Scansion, pattern: LinePattern) -> List<Fault> {
   has_count = pattern.syllables.min <= line.syllables.size <= pattern.syllables.max
   not_stressed = pattern.stressed.filter(position => not has_syllable(line, position, true))
   not_unstressed = pattern.unstressed.filter(position => not has_syllable(line, position, false))
+  not_long = pattern.long.filter(position => not has_long_syllable(line, position))
   unless(has_count, line, :syllable_count)
     + not_stressed.map(_ => fault(line, :stressed_position))
     + not_unstressed.map(_ => fault(line, :unstressed_position))
+    + not_long.map(_ => fault(line, :long_position))
 }
 
 // Whether both runs have at least `count` sounds, and agree in those.

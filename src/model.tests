@@ -143,9 +143,16 @@ fn missed_alliteration(odd: Verse, even: Verse, rule: AlliterationRule, sounds: 
   at_fault
 }
 
-fn missed_stress(verse: Verse, position: Position, is_stressed: Bool) -> Text? {
-  [beat] = beats_at(verse, [position]) else return whole(verse)
-  if beat.is_stressed == is_stressed { none } else { syllable(verse, beat) }
+fn is_long(beat: Beat, sounds: Sounds) -> Bool {
+  beat.coda.size > 1 or ([beat.vowel] + beat.coda).any(it => sounds.long_sounds.has(it.name))
+}
+
+// The letters at each position that hasn't the syllable that it needs.
+fn missed(verse: Verse, positions: [Position], is_right: fn(Beat) -> Bool) -> List<Text> {
+  positions.filter_map(position => {
+    [beat] = beats_at(verse, [position]) else return some(whole(verse))
+    if is_right(beat) { none } else { syllable(verse, beat) }
+  })
 }
 
 fn line_faults(verse: Verse, pattern: LinePattern, sounds: Sounds) -> List<Text> {
@@ -154,12 +161,16 @@ fn line_faults(verse: Verse, pattern: LinePattern, sounds: Sounds) -> List<Text>
     faults.push("syllable_count {whole(verse)}")
   }
 
-  for spans in pattern.stressed.filter_map(position => missed_stress(verse, position, true)) {
+  for spans in missed(verse, pattern.stressed, beat => beat.is_stressed) {
     faults.push("stressed_position {spans}")
   }
 
-  for spans in pattern.unstressed.filter_map(position => missed_stress(verse, position, false)) {
+  for spans in missed(verse, pattern.unstressed, beat => not beat.is_stressed) {
     faults.push("unstressed_position {spans}")
+  }
+
+  for spans in missed(verse, pattern.long, beat => is_long(beat, sounds)) {
+    faults.push("long_position {spans}")
   }
 
   if pattern.rhyme is some(rule) and rhymes_in(verse, rule, sounds).is_empty() {
@@ -187,8 +198,8 @@ fn shown(spans: [Span]) -> Text {
 fn expect_findings(fit: Fit, verses: [Verse], meter: Meter, sounds: Sounds) {
   expect fit.lines.map(line => line.text) == verses.map(verse => verse.text)
   for i, verse in verses {
-    expect fit.lines[i].syllables.map(it => (it.stressed, shown([it.span])))
-      == verse.beats.map(beat => (beat.is_stressed, syllable(verse, beat)))
+    expect fit.lines[i].syllables.map(it => (it.stressed, it.long, shown([it.span])))
+      == verse.beats.map(beat => (beat.is_stressed, is_long(beat, sounds), syllable(verse, beat)))
     expect fit.lines[i].rhymes.map(it => "{it.kind.name} {it.first} {it.second} {shown(it.spans)}")
       == rhymes_in(verse, RhymeRule { kinds: [:full, :half] }, sounds)
   }
@@ -235,5 +246,5 @@ test "the judge agrees with a plain model, and every finding points to its lette
   }
 
   // Each rule was often kept and often broken.
-  expect times_broken.size == 9 and times_broken.all((_, times) => 300 < times < 4_700)
+  expect times_broken.size == 11 and times_broken.all((_, times) => 300 < times < 4_700)
 }

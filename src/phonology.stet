@@ -22,6 +22,7 @@ pub type Phonology {
   longest_spelling: Int = 1,
   clusters: Set<Text> = Set(),
   longest_cluster: Int = 1,
+  long_sounds: Set<Text> = Set(),
   unstressed_words: Set<Text> = Set(),
   all_vowels_alliterate: Bool,
 }
@@ -36,6 +37,7 @@ pub fn Phonology.new(given: Sounds) -> Phonology {
   for i, vowel in given.vowels { made.vowels.add(made.learn(vowel, "sounds.vowels[{i}]")) }
   for i, text in given.consonants { made.add_consonant(text, "sounds.consonants[{i}]") }
   for i, group in given.equivalents { made.add_equivalents(group, "sounds.equivalents[{i}]") }
+  for i, text in given.long_sounds { made.add_long_sound(text, "sounds.long_sounds[{i}]") }
 
   for i, cluster in given.clusters {
     path = "sounds.clusters[{i}]"
@@ -83,6 +85,11 @@ fn Phonology.add_equivalents(edit self, group: [Text], path: Str) {
       fail invalid.field("{path}[{i}]", "is already in another group")
     }
   }
+}
+
+fn Phonology.add_long_sound(edit self, text: Str, path: Str) {
+  [sound] = @sounds_of(letters_of(text, path)) else fail invalid.field(path, "must be one sound")
+  @long_sounds.add(sound.name)
 }
 
 fn names(sounds: [Sound]) -> Text { sounds.map(sound => sound.name).join(" ") }
@@ -164,6 +171,12 @@ fn divide(sounds: [Sound], is_stressed: Bool) -> List<Syllable> {
   }
 
   syllables
+}
+
+pub fn Phonology.is_long(self, syllable: Syllable) -> Bool {
+  syllable.coda.size >= 2
+    or @long_sounds.has(syllable.vowel.name)
+    or syllable.coda.any(sound => @long_sounds.has(sound.name))
 }
 
 // What a syllable alliterates by. Two syllables alliterate if these are equal.

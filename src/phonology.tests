@@ -36,6 +36,18 @@ test "equivalent spellings are one sound" {
   expect names(second.onset + [second.vowel] + second.coda) == "þ ǫ k"
 }
 
+fn lengths(line: Str, long_sounds: [Text]) -> Text {
+  heard = Phonology(Sounds { ..norse(), long_sounds })
+  heard.syllables(line).map(it => if heard.is_long(it) { "long" } else { "short" }).join(" ")
+}
+
+test "a syllable is long by two consonants, or by a listed sound from its vowel on" {
+  listed: List<Text> = ["A\u{301}", "ö", "au", "x"]
+  expect lengths(each("stalli", "stáli", "hǫfi", "auga", "vaxa"), listed) == "long short"
+  expect lengths(each("stali", "xali", "vatha", "val ta"), listed) == "short short"
+  expect lengths("stáli stallinn", []) == "short short long long"
+}
+
 fn refused_field(given: Sounds) -> Text {
   _ = Phonology(given) catch e { return error.field_of(e) }
   "none"

@@ -1,5 +1,5 @@
-// The rules about a line's length and stresses.
-import ./breach { Breach, faults_of }
+// The rules about a line's syllables: how many there are, and which are stressed or long.
+import ./breach { Breach, Rule, faults_of }
 import ./metrics
 import ./rules { LinePattern, Position, Range }
 import ./scansion { Scansion }
@@ -11,6 +11,7 @@ pub fn breaches(scanned: Scansion, pattern: LinePattern) -> List<Breach> {
   if count_breach(scanned, pattern.syllables) is some(breach) { found.push(breach) }
   found.append(pattern.stressed.filter_map(position => stress_breach(scanned, position, true)))
   found.append(pattern.unstressed.filter_map(position => stress_breach(scanned, position, false)))
+  found.append(pattern.long.filter_map(position => length_breach(scanned, position)))
   found
 }
 
@@ -32,12 +33,27 @@ fn stress_breach(scanned: Scansion, position: Position, needs_stress: Bool) -> B
   syllable = scanned.index_of(position).map(index => scanned.syllables[index])
   if syllable?.is_stressed == needs_stress { return none }
 
-  wanted = if needs_stress { "a stressed" } else { "an unstressed" }
-  lack = if syllable is none { ", and the line is too short to have one" } else { "" }
+  if needs_stress {
+    position_breach(scanned, position, :stressed_position, "a stressed")
+  } else {
+    position_breach(scanned, position, :unstressed_position, "an unstressed")
+  }
+}
+
+fn length_breach(scanned: Scansion, position: Position) -> Breach? {
+  claim (result is none) == metrics.has_long_syllable(scanned, position)
+
+  if scanned.index_of(position) is some(index) and scanned.long[index] { return none }
+  position_breach(scanned, position, :long_position, "a long")
+}
+
+fn position_breach(scanned: Scansion, position: Position, rule: Rule, wanted: Str) -> Breach {
+  span = scanned.index_of(position).map(index => scanned.span_of(scanned.syllables[index]))
+  lack = if span is none { ", and the line is too short to have one" } else { "" }
   Breach {
-    rule: if needs_stress { :stressed_position } else { :unstressed_position },
+    rule,
     line: scanned.line.number,
     message: "Position {position} needs {wanted} syllable{lack}.",
-    spans: [if syllable is some(found) { scanned.span_of(found) } else { scanned.whole() }],
+    spans: [span else scanned.whole()],
   }
 }

@@ -28,3 +28,14 @@ test "a line with no words breaks every rule" {
   expect faults("…")
     == ["syllable_count at 1:0 …", "stressed_position at 1:0 …", "unstressed_position at 1:0 …"]
 }
+
+test "a position that lacks a long syllable is listed after the stresses, and points as they do" {
+  pattern = LinePattern { ..drottkvaett().odd_lines, long: [-2, 2] }
+  expect faults("Þél høggr stórt fyr stalli", pattern).is_empty()
+  expect faults("Þél høggr stórt fyr stal bú", pattern)
+    == ["unstressed_position at 1:25 bú", "long_position at 1:20 stal"]
+  expect faults("stórt", pattern).last_items(2)
+    == ["long_position at 1:0 stórt", "long_position at 1:0 stórt"]
+  expect breaches(scan("Þél høggr stórt fyr stali"), pattern).map(it => it.message)
+    == ["Position -2 needs a long syllable."]
+}

@@ -17,6 +17,7 @@ pub data Sounds is Json {
   consonants: List<Text> = [],  // Single letters. If there are none, any other letter is one.
   equivalents: List<List<Spelling>> = [],  // The spellings in each group are one sound.
   clusters: List<Spelling> = [],  // Each of these alliterates only with itself, as "st" does.
+  long_sounds: List<Text> = [],  // Single vowels or consonants that make a syllable long.
   unstressed_words: List<Spelling> = [],
   all_vowels_alliterate: Bool = true,
   rhyme_consonants: RhymeConsonants = :shorter,
@@ -54,6 +55,7 @@ pub data LinePattern is Json {
   syllables: Range,
   stressed: List<Position> = [],
   unstressed: List<Position> = [],
+  long: List<Position> = [],
   rhyme: RhymeRule? = none,
 }
 

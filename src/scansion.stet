@@ -7,10 +7,12 @@ import ./spelling { Line, Span }
 // The beginning of a stressed syllable, which is what can alliterate.
 pub data Stave { index: Size, initial: Initial, span: Span }
 
-pub data Scansion { line: Line, syllables: List<Syllable>, staves: List<Stave> }
+// `long` says of each syllable whether it's long.
+pub data Scansion { line: Line, syllables: List<Syllable>, long: List<Bool>, staves: List<Stave> }
 
 pub fn Scansion.new(take line: Line, phonology: Phonology) -> Scansion {
   claim result.line == old line and result.syllables == phonology.syllables(result.line.text)
+  claim result.long == result.syllables.map(it => phonology.is_long(it))
 
   // Each stressed syllable has one stave, with that syllable's initial, and no other has any.
   claim result.staves.map(stave => Int(stave.index))
@@ -28,7 +30,8 @@ pub fn Scansion.new(take line: Line, phonology: Phonology) -> Scansion {
     staves.push(Stave { index, initial, span: line.span(syllable.start(), end) })
   }
 
-  Scansion { line, syllables, staves }
+  long = syllables.map(it => phonology.is_long(it))
+  Scansion { line, syllables, long, staves }
 }
 
 // Returns the index of the syllable at a position, or none if the line is too short to have it.

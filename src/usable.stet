@@ -26,6 +26,7 @@ pub fn validate(given: Rules) {
 // `Phonology`, which has to accept every revision that was ever published.
 fn validate_spellings(sounds: Sounds) {
   for i, vowel in sounds.vowels { validate_spelling(vowel, "sounds.vowels[{i}]") }
+  for i, text in sounds.long_sounds { validate_spelling(text, "sounds.long_sounds[{i}]") }
   for i, group in sounds.equivalents {
     for j, text in group { validate_spelling(text, "sounds.equivalents[{i}][{j}]") }
   }
@@ -55,6 +56,7 @@ fn validate_meter(meter: Meter, path: Str) {
 fn validate_line(pattern: LinePattern, path: Str) {
   validate_positions(pattern.stressed, pattern, "{path}.stressed")
   validate_positions(pattern.unstressed, pattern, "{path}.unstressed")
+  validate_positions(pattern.long, pattern, "{path}.long")
   if pattern.unstressed.any(position => pattern.stressed.has(position)) {
     fail invalid.field("{path}.unstressed", "has a position that is also stressed")
   }

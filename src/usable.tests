@@ -22,6 +22,7 @@ test "a position is listed once, and is inside the line" {
   wrong: List<Position> = each([7], [-7], [1, 1])
   expect refused_field(it => it.meters[0].odd_lines.stressed = wrong)
     == "meters[0].odd_lines.stressed"
+  expect refused_field(it => it.meters[0].odd_lines.long = wrong) == "meters[0].odd_lines.long"
   expect refused_field(it => it.meters[0].even_lines.unstressed = [-2])
     == "meters[0].even_lines.unstressed"
 }
@@ -55,6 +56,12 @@ test "alliteration needs a prop, and positions inside the lines" {
 test "a vowel with a length mark isn't taken for the short one" {
   expect refused_field(it => it.sounds.vowels = ["ǫ", "ö", "a", "aː"]) == "sounds.vowels[3]"
   expect refused_field(it => it.sounds.equivalents = [["á", "a:"]]) == "sounds.equivalents[0][1]"
+}
+
+test "a long sound is one sound, and a length mark doesn't make the short one long" {
+  wrong = each("st", "ia", "", "á í", "a:", "aː")
+  expect refused_field(it => it.sounds.long_sounds = ["á", wrong]) == "sounds.long_sounds[1]"
+  expect refused_field(it => it.sounds.long_sounds = ["ei", "th", "X"]) == "none"
 }
 
 // The vowel that a scholar's published rules hear in a syllable.
