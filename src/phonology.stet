@@ -1,4 +1,5 @@
 // Hears a line as a scholar's definitions say to: as sounds, syllables and stresses.
+import ./compounds { Compounds }
 import ./invalid
 import ./rules { Sounds }
 import ./spelling { Letter }
@@ -23,6 +24,7 @@ pub type Phonology {
   clusters: Set<Text> = Set(),
   longest_cluster: Int = 1,
   long_sounds: Set<Text> = Set(),
+  compounds: Compounds = Compounds(),
   unstressed_words: Set<Text> = Set(),
   all_vowels_alliterate: Bool,
 }
@@ -38,6 +40,7 @@ pub fn Phonology.new(given: Sounds) -> Phonology {
   for i, text in given.consonants { made.add_consonant(text, "sounds.consonants[{i}]") }
   for i, group in given.equivalents { made.add_equivalents(group, "sounds.equivalents[{i}]") }
   for i, text in given.long_sounds { made.add_long_sound(text, "sounds.long_sounds[{i}]") }
+  for i, text in given.compounds { made.add_compound(i, text, "sounds.compounds[{i}]") }
 
   for i, cluster in given.clusters {
     path = "sounds.clusters[{i}]"
@@ -92,21 +95,60 @@ fn Phonology.add_long_sound(edit self, text: Str, path: Str) {
   @long_sounds.add(sound.name)
 }
 
+fn Phonology.add_compound(edit self, entry: Int, text: Str, path: Str) {
+  parts = spelling.words(text).map(letters => @sounds_of(letters))
+  if parts.size < 2 { fail invalid.field(path, "needs at least two parts") }
+  if not parts.all(part => part.any(sound => sound.is_vowel)) {
+    fail invalid.field(path, "needs a vowel in each part")
+  }
+
+  @compounds.add(entry, parts.map(part => part.map(sound => sound.name)))
+}
+
 fn names(sounds: [Sound]) -> Text { sounds.map(sound => sound.name).join(" ") }
 
+// Returns the letters of each word. Each part of a listed compound is a word.
+fn Phonology.words(self, text: Str) -> List<List<Letter>> {
+  written = spelling.words(text)
+  if @compounds.is_empty() { return written }
+
+  var words = List<List<Letter>>()
+  for letters in written {
+    ends = @compounds.cut(letters.size, (from, to) => {
+      size = @first_sound_size(letters[from..to])
+      (@name_of(spelling.key(letters[from..from + size])), size)
+    })
+
+    var start = 0
+    for end in ends else [letters.size] {
+      words.push(letters[start..end])
+      start = end
+    }
+  }
+
+  words
+}
+
 // The longest listed spelling wins, so that "ei" is one vowel and not two.
+fn Phonology.first_sound_size(self, letters: [Letter]) -> Size {
+  var size: Size = 1, run = ""
+  for i, letter in letters.first_items(@longest_spelling) {
+    run.add(letter.key)
+    if @vowels.has(run) or @equivalents.has(run) { size = i + 1 }
+  }
+
+  size
+}
+
+fn Phonology.name_of(self, key: Str) -> Text { @equivalents.get(key) else key }
+
 fn Phonology.sounds_of(self, letters: [Letter]) -> List<Sound> {
   var sounds = List<Sound>(), at = 0
   while at < letters.size {
-    var size = 1, run = ""
-    for i, letter in letters[at..].first_items(@longest_spelling) {
-      run.add(letter.key)
-      if @vowels.has(run) or @equivalents.has(run) { size = i + 1 }
-    }
-
+    size = @first_sound_size(letters[at..])
     key = spelling.key(letters[at..at + size])
     sounds.push(Sound {
-      name: @equivalents.get(key) else key,
+      name: @name_of(key),
       is_vowel: @vowels.has(key),
       start: letters[at].start,
       end: letters[at + size - 1].end,
@@ -120,7 +162,7 @@ fn Phonology.sounds_of(self, letters: [Letter]) -> List<Sound> {
 
 // Returns the first letter or sign that the scholar hasn't listed, as it's spelled in the text.
 pub fn Phonology.first_unknown(self, text: Str) -> Text? {
-  var unknown = spelling.words(text)
+  var unknown = @words(text)
     .flat_map(letters => @sounds_of(letters))
     .filter(sound => not @lists(sound))
     .map(sound => (sound.start, sound.end))
@@ -135,7 +177,7 @@ fn Phonology.lists(self, sound: Sound) -> Bool {
 
 // A word is stressed on its first syllable, unless the scholar lists it as unstressed.
 pub fn Phonology.syllables(self, line: Str) -> List<Syllable> {
-  spelling.words(line).flat_map(letters => {
+  @words(line).flat_map(letters => {
     sounds = @sounds_of(letters)
     divide(sounds, not @unstressed_words.has(names(sounds)))
   })

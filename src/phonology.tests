@@ -77,6 +77,11 @@ test "a consonant is one letter, and isn't a listed vowel" {
   expect refused_field(Sounds { ..norse(), consonants: ["b", wrong] }) == "sounds.consonants[1]"
 }
 
+test "a compound has several parts, and a vowel in each" {
+  wrong = each("svalbúinn", "sv-albúinn", "sval-búi-nn", "svalbúinn-", "-", "")
+  expect refused_field(Sounds { ..norse(), compounds: ["a-a-a", wrong] }) == "sounds.compounds[1]"
+}
+
 type Pick = Int where 0 <= it < 8
 
 test "a word's syllables spell the word" (picks: List<Pick>) {

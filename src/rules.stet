@@ -18,6 +18,7 @@ pub data Sounds is Json {
   equivalents: List<List<Spelling>> = [],  // The spellings in each group are one sound.
   clusters: List<Spelling> = [],  // Each of these alliterates only with itself, as "st" does.
   long_sounds: List<Text> = [],  // Single vowels or consonants that make a syllable long.
+  compounds: List<Text> = [],  // Words that are heard as hyphenated here, such as "sval-búinn".
   unstressed_words: List<Spelling> = [],
   all_vowels_alliterate: Bool = true,
   rhyme_consonants: RhymeConsonants = :shorter,
