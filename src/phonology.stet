@@ -9,7 +9,14 @@ pub data Sound { name: Text, is_vowel: Bool, start: Size, end: Size }
 
 // By the custom of Old Norse metrics, a syllable keeps all of the consonants after its vowel, as in
 // stál-i. So only the first one in a word has an onset.
-pub data Syllable { onset: List<Sound>, vowel: Sound, coda: List<Sound> = [], is_stressed: Bool }
+pub data Syllable {
+  onset: List<Sound>,
+  vowel: Sound,
+  coda: List<Sound> = [],
+  is_stressed: Bool,
+  is_second_in_word: Bool,
+  is_elidable: Bool = false,  // It's an elidable word, or a word's last vowel before another.
+}
 
 pub fn Syllable.start(self) -> Size { @onset.first()?.start else @vowel.start }
 pub fn Syllable.end(self) -> Size { @coda.last()?.end else @vowel.end }
@@ -26,6 +33,7 @@ pub type Phonology {
   long_sounds: Set<Text> = Set(),
   compounds: Compounds = Compounds(),
   unstressed_words: Set<Text> = Set(),
+  elidable_words: Set<Text> = Set(),
   all_vowels_alliterate: Bool,
 }
 
@@ -54,6 +62,8 @@ pub fn Phonology.new(given: Sounds) -> Phonology {
     sounds = made.sounds_of(letters_of(word, "sounds.unstressed_words[{i}]"))
     made.unstressed_words.add(names(sounds))
   }
+
+  for i, word in given.elidable_words { made.add_elidable(word, "sounds.elidable_words[{i}]") }
 
   made
 }
@@ -103,6 +113,19 @@ fn Phonology.add_compound(edit self, entry: Int, text: Str, path: Str) {
   }
 
   @compounds.add(entry, parts.map(part => part.map(sound => sound.name)))
+}
+
+fn Phonology.add_elidable(edit self, word: Str, path: Str) {
+  sounds = @sounds_of(letters_of(word, path))
+  if sounds.count(sound => sound.is_vowel) != 1 {
+    fail invalid.field(path, "must have one syllable")
+  }
+
+  if not @unstressed_words.has(names(sounds)) {
+    fail invalid.field(path, "must also be among the unstressed words")
+  }
+
+  @elidable_words.add(names(sounds))
 }
 
 fn names(sounds: [Sound]) -> Text { sounds.map(sound => sound.name).join(" ") }
@@ -177,10 +200,20 @@ fn Phonology.lists(self, sound: Sound) -> Bool {
 
 // A word is stressed on its first syllable, unless the scholar lists it as unstressed.
 pub fn Phonology.syllables(self, line: Str) -> List<Syllable> {
-  @words(line).flat_map(letters => {
-    sounds = @sounds_of(letters)
-    divide(sounds, not @unstressed_words.has(names(sounds)))
-  })
+  words = @words(line).map(letters => @sounds_of(letters))
+  var found = List<Syllable>()
+  for at, sounds in words {
+    name = names(sounds)
+    var word = divide(sounds, not @unstressed_words.has(name))
+    meets_vowel = word.size > 1 and words.get(at + 1) is some(next) and next[0].is_vowel
+    if edit word.last() is some(last) {
+      last.is_elidable = @elidable_words.has(name) or (meets_vowel and last.coda.is_empty())
+    }
+
+    found.append(word)
+  }
+
+  found
 }
 
 // Divides a word into one syllable for each vowel.
@@ -189,6 +222,8 @@ fn divide(sounds: [Sound], is_stressed: Bool) -> List<Syllable> {
   claim every i, it in result {
     it.is_stressed == (is_stressed and i == 0) and (i == 0 or it.onset.is_empty())
   }
+
+  claim every i, it in result { it.is_second_in_word == (i == 1) }
 
   // If the word has a vowel, its syllables have all of its sounds, once each and in order.
   claim result.is_empty() or result.flat_map(it => it.onset + [it.vowel] + it.coda) == sounds
@@ -204,6 +239,7 @@ fn divide(sounds: [Sound], is_stressed: Bool) -> List<Syllable> {
         onset: replace(edit onset, []),
         vowel: sound,
         is_stressed: is_stressed and syllables.is_empty(),
+        is_second_in_word: syllables.size == 1,
       })
     } else if syllables.is_empty() {
       onset.push(sound)

@@ -82,6 +82,13 @@ test "a compound has several parts, and a vowel in each" {
   expect refused_field(Sounds { ..norse(), compounds: ["a-a-a", wrong] }) == "sounds.compounds[1]"
 }
 
+test "an elidable word has one syllable, and is unstressed in some spelling" {
+  sounds = Sounds { ..norse(), unstressed_words: ["ok", "fyrir", "s"] }
+  wrong = each("fyrir", "mér", "s", "ok ok", "")
+  expect refused_field(Sounds { ..sounds, elidable_words: ["Oc", wrong] })
+    == "sounds.elidable_words[1]"
+}
+
 type Pick = Int where 0 <= it < 8
 
 test "a word's syllables spell the word" (picks: List<Pick>) {

@@ -1,5 +1,6 @@
 // Puts together the readings of a stanza. Their words come from the stanza and nowhere else.
 import error
+import ./combining { combinations }
 import ./rules { Name }
 import ./stanza { Piece, Stanza }
 
@@ -112,43 +113,6 @@ fn mixed_lines(line: [Piece]) -> List<Text> {
   }
 
   combinations(line.map(piece => piece.texts())).map(texts => joined(texts))
-}
-
-spec fn is_combination(picks: [Text], options: [List<Text>]) -> Bool {
-  picks.size == options.size and every i in 0..options.size { options[i].has(picks[i]) }
-}
-
-// Returns every way to take one text from each list.
-fn combinations(options: [List<Text>]) -> List<List<Text>> {
-  claim every picks in result { is_combination(picks, options) }
-  claim every picks: List<Text> {
-    if is_combination(picks, options) { result.has(picks) }
-  }
-
-  var found: List<List<Text>> = [[]]
-  for at, texts in options {
-    invariant every picks: List<Text> {
-      if is_combination(picks, options) { found.has(picks[..at]) }
-    }
-
-    found = extended(found, texts)
-  }
-
-  found
-}
-
-fn extended(starts: [List<Text>], texts: [Text]) -> List<List<Text>> {
-  claim every picks in result {
-    any start in starts {
-      any text in texts { picks == start + [text] }
-    }
-  }
-
-  claim every start in starts {
-    every text in texts { result.has(start + [text]) }
-  }
-
-  starts.flat_map(start => texts.map(text => start + [text]))
 }
 
 // A ranking of only some of the mixtures would mislead, so this counts them before any is made.

@@ -20,6 +20,7 @@ pub data Sounds is Json {
   long_sounds: List<Text> = [],  // Single vowels or consonants that make a syllable long.
   compounds: List<Text> = [],  // Words that are heard as hyphenated here, such as "sval-búinn".
   unstressed_words: List<Spelling> = [],
+  elidable_words: List<Text> = [],  // Unstressed words of one syllable.
   all_vowels_alliterate: Bool = true,
   rhyme_consonants: RhymeConsonants = :shorter,
   rhyme_needs_stress: Bool = true,
@@ -57,6 +58,9 @@ pub data LinePattern is Json {
   stressed: List<Position> = [],
   unstressed: List<Position> = [],
   long: List<Position> = [],
+  // Where a short syllable may absorb the next. Empty allows none.
+  resolution: List<Position> = [],
+  elision: Bool = false,
   rhyme: RhymeRule? = none,
 }
 

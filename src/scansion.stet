@@ -4,6 +4,10 @@ import ./phonology { Initial, Phonology, Syllable }
 import ./rules { Position }
 import ./spelling { Line, Span }
 
+// What a scansion does with a syllable. Where two scansions fit equally, an earlier case is
+// preferred.
+pub type Scanned = resolved | counted | elided
+
 // The beginning of a stressed syllable, which is what can alliterate.
 pub data Stave { index: Size, initial: Initial, span: Span }
 

@@ -57,6 +57,7 @@ fn validate_line(pattern: LinePattern, path: Str) {
   validate_positions(pattern.stressed, pattern, "{path}.stressed")
   validate_positions(pattern.unstressed, pattern, "{path}.unstressed")
   validate_positions(pattern.long, pattern, "{path}.long")
+  validate_positions(pattern.resolution, pattern, "{path}.resolution")
   if pattern.unstressed.any(position => pattern.stressed.has(position)) {
     fail invalid.field("{path}.unstressed", "has a position that is also stressed")
   }

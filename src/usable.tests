@@ -23,6 +23,8 @@ test "a position is listed once, and is inside the line" {
   expect refused_field(it => it.meters[0].odd_lines.stressed = wrong)
     == "meters[0].odd_lines.stressed"
   expect refused_field(it => it.meters[0].odd_lines.long = wrong) == "meters[0].odd_lines.long"
+  expect refused_field(it => it.meters[0].odd_lines.resolution = wrong)
+    == "meters[0].odd_lines.resolution"
   expect refused_field(it => it.meters[0].even_lines.unstressed = [-2])
     == "meters[0].even_lines.unstressed"
 }
