@@ -230,15 +230,20 @@ test "the longest name fits in what's kept for a retry" with scenarios {
   })
 }
 
-// Each saved byte brings the store's next housekeeping nearer. So if a change makes writes larger,
-// this may find one of Bo's whose time is 2 ms off (see NOTES.md).
+// Each saved byte brings the store's next housekeeping nearer, which Bo may notice (see NOTES.md).
+// So in the world where Ann has no verdict, Eve saves as much.
 test "nobody else can tell that Ann has a verdict" with scenarios {
   set_time_limit(5m)
   two_worlds.run(with_server, worlds => {
-    (ann, bo) = (sign_up("ann"), sign_up("bo"))
+    (ann, bo, eve) = (sign_up("ann"), sign_up("bo"), sign_up("eve"))
     body = submission(publish(bo))
     expect bo.post("/verdicts", body).status() == 201
-    _ = worlds.secretly(owner: ann, outsiders: [bo, anonymous()], () => ann.post("/verdicts", body))
+    _ = worlds.secretly_either(
+      owner: ann,
+      outsiders: [bo, anonymous()],
+      () => ann.post("/verdicts", body),
+      () => eve.post("/verdicts", body),
+    )
   })
 }
 
