@@ -2,6 +2,7 @@
 import json { Json }
 import ./breach { Breach }
 import ./metrics
+import ./phonology { Initial }
 import ./rules { AlliterationRule, Position }
 import ./scansion { Scansion, Stave }
 import ./spelling { Span }
@@ -35,6 +36,21 @@ fn staves_at(scanned: Scansion, positions: [Position]) -> List<Stave> {
   claim result == scanned.staves.filter(stave => metrics.is_placed(scanned, stave.index, positions))
 
   scanned.staves.filter(stave => scanned.is_at(stave.index, positions))
+}
+
+// Whether an even line could have that initial as its head stave.
+pub fn has_head(even: Scansion, initial: Initial, rule: AlliterationRule) -> Bool {
+  even.staves.any(
+    stave => stave.initial == initial and even.is_at(stave.index, rule.head_positions)
+  )
+}
+
+// Whether an odd line has the props that such a head stave needs.
+pub fn has_props(odd: Scansion, initial: Initial, rule: AlliterationRule) -> Bool {
+  count = odd.staves.count(
+    stave => stave.initial == initial and odd.is_at(stave.index, rule.prop_positions)
+  )
+  rule.props.has(count)
 }
 
 pub fn breach(odd: Scansion, even: Scansion, rule: AlliterationRule) -> Breach? {

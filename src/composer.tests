@@ -10,8 +10,17 @@ import ./samples
 // A sound, and the code points of the verse that spell it.
 pub data Heard { name: Text, start: Size, end: Size }
 
-pub data Beat { onset: List<Heard>, vowel: Heard, coda: List<Heard>, is_stressed: Bool }
-pub data Verse { number: Int, text: Text = "", beats: List<Beat> = [] }
+// `word` counts the verse's words, including those that have no syllable.
+pub data Beat {
+  onset: List<Heard>,
+  vowel: Heard,
+  coda: List<Heard>,
+  is_stressed: Bool,
+  word: Int,
+  has_absorbed: Bool = false,
+}
+
+pub data Verse { number: Int, text: Text = "", beats: List<Beat> = [], words: Int = 0 }
 
 pub fn pick<T: Copy>(edit rng: Rng, choices: [T]) -> T { choices[rng.below(choices.size)] }
 
@@ -39,16 +48,29 @@ fn Verse.spell(edit self, spellings: Str) -> List<Heard> {
 }
 
 fn Verse.add_beat(edit self, onset: Str, vowel: Str, coda: Str, is_stressed: Bool = false) {
-  beat = Beat { onset: @spell(onset), vowel: @spell(vowel)[0], coda: @spell(coda), is_stressed }
+  beat = Beat {
+    onset: @spell(onset),
+    vowel: @spell(vowel)[0],
+    coda: @spell(coda),
+    is_stressed,
+    word: @words,
+  }
+
   @beats.push(beat)
 }
 
 fn Verse.add_word(edit self, edit rng: Rng) {
-  match rng.below(15) {
+  @words += 1
+  match rng.below(16) {
     0 => _ = @spell("’ s")
     1 => @add_beat("", "o", "k")
     2 => @add_beat("", "O", "c")
     3 => @add_beat("f", "y", "r")
+    4 => {  // This is the listed compound, without its hyphen.
+      @add_beat("f", pick(edit rng, ["Ǫ", "o\u{308}"]), "n", is_stressed: true)
+      @words += 1
+      @add_beat(pick(edit rng, ["s k", "[ s ] c"]), "au", "n", is_stressed: true)
+    }
     else => {
       @add_beat(
         pick(edit rng, ["", "", "s", "S v", "s k", "[ s ] c r", "th", "þ r", "f"]),
@@ -79,6 +101,8 @@ pub fn sounds(edit rng: Rng) -> Sounds {
   Sounds {
     ..samples.norse(),
     long_sounds: some_of<Text>(edit rng, ["au", "ǫ", "k", "s"]),
+    compounds: ["fǫn-skaun"],
+    elidable_words: pick<List<Text>>(edit rng, [[], ["ok"], ["ok", "fyr"]]),
     all_vowels_alliterate: rng.below(2) == 0,
     rhyme_consonants: pick(edit rng, [RhymeConsonants.first, :shorter, :all]),
     rhyme_needs_stress: rng.below(2) == 0,
@@ -111,6 +135,8 @@ fn pattern(edit rng: Rng) -> LinePattern {
     stressed: positions(edit rng),
     unstressed: positions(edit rng),
     long: positions(edit rng),
+    resolution: positions(edit rng),
+    elision: rng.below(2) == 0,
     rhyme: usually(edit rng, rhyme),
   }
 }
@@ -127,5 +153,54 @@ pub fn meter(edit rng: Rng) -> Meter {
     odd_lines: pattern(edit rng),
     even_lines: pattern(edit rng),
     alliteration: usually(edit rng, alliteration),
+  }
+}
+
+// A verse of short words, in which up to six syllables could go uncounted.
+pub fn light_verse(edit rng: Rng, number: Int) -> Verse {
+  var made = Verse { number }
+  for _ in 0..3 + rng.below(4) {
+    made.words += 1
+    if rng.below(4) == 0 {
+      made.add_beat("", "o", "k")
+    } else {
+      made.add_beat(
+        pick(edit rng, ["", "", "f", "s"]),
+        pick(edit rng, ["a", "Ǫ"]),
+        pick(edit rng, ["n", "n", "k", "n d"]),
+        is_stressed: true,
+      )
+      made.add_beat("", "i", pick(edit rng, ["", "", "n"]))
+    }
+
+    made.text.add(" ")
+  }
+
+  made
+}
+
+fn free_pattern(edit rng: Rng) -> LinePattern {
+  min = 3 + rng.below(6)
+  LinePattern {
+    ..pattern(edit rng),
+    syllables: Range { min: Count(min), max: Count(min + rng.below(2)) },
+    resolution: pick<List<Position>>(edit rng, [[], [1, 2, 3, 4], [2, 4, -1], [1, -1, -2, -3]]),
+    elision: rng.below(4) > 0,
+  }
+}
+
+// Its staves have few positions, so that alliteration depends on the scansion.
+pub fn free_meter(edit rng: Rng) -> Meter {
+  alliteration = AlliterationRule {
+    head_positions: pick<List<Position>>(edit rng, [[2], [3], [-1], [2, -2]]),
+    props: range(edit rng),
+    prop_positions: pick<List<Position>>(edit rng, [[2], [2, 3], [4, -1], [1, 2, -2]]),
+  }
+
+  Meter {
+    name: "random",
+    odd_lines: free_pattern(edit rng),
+    even_lines: free_pattern(edit rng),
+    alliteration,
   }
 }

@@ -1,18 +1,20 @@
 // Tests one reading against a meter.
+import error
 import json { Json }
 import ./alliteration { Alliteration }
 import ./breach { Breach, faults_of }
+import ./freedoms
+import ./hearing { Hearing }
 import ./invalid
 import ./metrics
 import ./phonology { Phonology }
 import ./readings { Reading }
 import ./rhyme { Rhyme }
-import ./rhythm
 import ./rules { max_syllables, LinePattern, Meter, Name, Sounds }
-import ./scansion { Scansion }
+import ./scansion { Scanned, Scansion }
 import ./spelling { Line, Span }
 
-pub data SyllableFound is Json { stressed: Bool, long: Bool, span: Span }
+pub data SyllableFound is Json { stressed: Bool, long: Bool, scanned: Scanned, span: Span }
 pub data LineFound is Json { text: Text, syllables: List<SyllableFound>, rhymes: List<Rhyme> }
 
 // All that was found in a reading. Its breaches are in the order of their lines.
@@ -53,6 +55,8 @@ pub fn Judge.fit(self, reading: Reading) -> Fit {
   }
 
   lines = @scan(reading.lines)
+  for line in lines { @refuse_too_free(line) }
+
   var fit = Fit { manuscripts: reading.manuscripts }
   for pair in 0..lines.size / 2 {
     invariant faults_of(fit.breaches) == range_list(0, pair)
@@ -91,37 +95,46 @@ fn Judge.scan(self, texts: [Text]) -> List<Scansion> {
   lines
 }
 
+fn Judge.refuse_too_free(self, scanned: Scansion) {
+  number = scanned.line.number
+  pattern = if number % 2 == 1 { @meter.odd_lines } else { @meter.even_lines }
+  if freedoms.free(scanned, pattern).count(it => it) > freedoms.max_free {
+    refusal = error.new(
+      422,
+      "line {number} has over {freedoms.max_free} syllables that could be resolved or elided",
+      code: "too_large",
+    )
+    fail error.with_field(refusal, "stanza.lines[{number - 1}]")
+  }
+}
+
 fn Judge.add_couplet(self, edit fit: Fit, odd: Scansion, even: Scansion) {
   claim fit.manuscripts == old fit.manuscripts
     and fit.texts() == (old fit).texts() + [odd.line.text, even.line.text]
   claim faults_of(fit.breaches)
     == faults_of(old fit.breaches) + metrics.faults_in_couplet(odd, even, @meter, @sounds)
 
-  @add_line(edit fit, odd, @meter.odd_lines)
-  @add_line(edit fit, even, @meter.even_lines)
-  fit.alliterations.append(alliteration.find(odd, even))
-  if @meter.alliteration is some(rule) and alliteration.breach(odd, even, rule) is some(breach) {
+  (first, second) = hearing.best(odd, even, @meter, @sounds)
+  fit.add_line(odd, first)
+  fit.add_line(even, second)
+  fit.alliterations.append(alliteration.find(first.counted, second.counted))
+  if @meter.alliteration is some(rule)
+      and alliteration.breach(first.counted, second.counted, rule) is some(breach) {
     fit.breaches.push(breach)
   }
 }
 
-fn Judge.add_line(self, edit fit: Fit, scanned: Scansion, pattern: LinePattern) {
-  claim fit.manuscripts == old fit.manuscripts
-    and fit.texts() == (old fit).texts() + [scanned.line.text]
-  claim faults_of(fit.breaches)
-    == faults_of(old fit.breaches) + metrics.faults_in_line(scanned, pattern, @sounds)
+fn Fit.add_line(edit self, whole: Scansion, heard: Hearing) {
+  claim @manuscripts == old @manuscripts and @texts() == (old self).texts() + [whole.line.text]
+  claim faults_of(@breaches) == faults_of(old @breaches) + faults_of(heard.breaches)
 
-  rhymes = rhyme.find(scanned, @sounds)
-  fit.breaches.append(rhythm.breaches(scanned, pattern))
-  if pattern.rhyme is some(rule) and rhyme.breach(scanned, rhymes, rule, @sounds) is some(breach) {
-    fit.breaches.push(breach)
-  }
-
-  syllables = List.filled_by(scanned.syllables.size, i => SyllableFound {
-    stressed: scanned.syllables[i].is_stressed,
-    long: scanned.long[i],
-    span: scanned.span_of(scanned.syllables[i]),
+  syllables = List.filled_by(whole.syllables.size, i => SyllableFound {
+    stressed: whole.syllables[i].is_stressed,
+    long: whole.is_long_under(heard.marks, i),
+    scanned: heard.marks[i],
+    span: whole.span_of(whole.syllables[i]),
   })
 
-  fit.lines.push(LineFound { text: scanned.line.text, syllables, rhymes })
+  @breaches.extend(heard.breaches)
+  @lines.push(LineFound { text: whole.line.text, syllables, rhymes: heard.rhymes })
 }

@@ -144,7 +144,9 @@ fn missed_alliteration(odd: Verse, even: Verse, rule: AlliterationRule, sounds: 
 }
 
 fn is_long(beat: Beat, sounds: Sounds) -> Bool {
-  beat.coda.size > 1 or ([beat.vowel] + beat.coda).any(it => sounds.long_sounds.has(it.name))
+  beat.has_absorbed
+    or beat.coda.size > 1
+    or ([beat.vowel] + beat.coda).any(it => sounds.long_sounds.has(it.name))
 }
 
 // The letters at each position that hasn't the syllable that it needs.
@@ -191,20 +193,90 @@ fn faults_of(odd: Verse, even: Verse, meter: Meter, sounds: Sounds) -> List<Text
   faults
 }
 
+fn may_resolve(verse: Verse, index: Int, sounds: Sounds) -> Bool {
+  word = verse.beats.filter(beat => beat.word == verse.beats[index].word)
+  word.size > 1 and word[1] == verse.beats[index] and not is_long(word[0], sounds)
+}
+
+fn may_elide(verse: Verse, index: Int, sounds: Sounds) -> Bool {
+  beat = verse.beats[index]
+  word = verse.beats.filter(other => other.word == beat.word)
+  if word.size == 1 {
+    return index > 0 and sounds.elidable_words.has(names(beat.onset + [beat.vowel] + beat.coda))
+  }
+
+  next = verse.beats.first_where(other => other.word == beat.word + 1) else return false
+  word[word.size - 1] == beat and beat.coda.is_empty() and next.onset.is_empty()
+}
+
+// A scansion has a digit for each syllable, which is its index here.
+const mark_names: List<Text> = ["resolved", "counted", "elided"]
+
+fn counted(verse: Verse, scansion: Str) -> Verse {
+  var beats = List<Beat>()
+  for i, beat in verse.beats {
+    if scansion[i] == '1' { beats.push(beat) }
+    if scansion[i] == '0' { beats[beats.size - 1].has_absorbed = true }
+  }
+
+  Verse { ..verse, beats }
+}
+
+// Every allowed scansion, with no shortcut.
+fn scansions(verse: Verse, pattern: LinePattern, sounds: Sounds) -> List<Text> {
+  var found: List<Text> = [""]
+  for i in 0..verse.beats.size {
+    for start in replace(edit found, []) {
+      found.push("{start}1")
+      if start.ends_with("0") or start.ends_with("2") { continue }
+      if may_resolve(verse, i, sounds) { found.push("{start}0") }
+      if pattern.elision and may_elide(verse, i, sounds) { found.push("{start}2") }
+    }
+  }
+
+  found.filter(scansion => {
+    heard = counted(verse, scansion)
+    in_position = pattern.resolution.flat_map(position => beats_at(heard, [position]))
+    heard.beats.all(beat => not beat.has_absorbed or in_position.has(beat))
+  })
+}
+
+// Tries every scansion of the odd line with every one of the even line.
+fn best_scansions(odd: Verse, even: Verse, meter: Meter, sounds: Sounds) -> List<Text> {
+  var tried = List<(Int, Int, Text, Text)>()
+  for first in scansions(odd, meter.odd_lines, sounds) {
+    for second in scansions(even, meter.even_lines, sounds) {
+      faults = faults_of(counted(odd, first), counted(even, second), meter, sounds)
+      tried.push((faults.size, (first + second).replace("1", "").size, first, second))
+    }
+  }
+
+  (_, _, first, second) = tried.min() else panic("counting every syllable is allowed")
+  [first, second]
+}
+
 fn shown(spans: [Span]) -> Text {
   spans.map(span => "<{span.line}:{span.start}-{span.end} {span.letters}>").join("")
 }
 
 fn expect_findings(fit: Fit, verses: [Verse], meter: Meter, sounds: Sounds) {
   expect fit.lines.map(line => line.text) == verses.map(verse => verse.text)
+  best = verses.chunks(2).list().flat_map(pair => best_scansions(pair[0], pair[1], meter, sounds))
+  heard = List.filled_by(verses.size, i => counted(verses[i], best[i]))
   for i, verse in verses {
-    expect fit.lines[i].syllables.map(it => (it.stressed, it.long, shown([it.span])))
-      == verse.beats.map(beat => (beat.is_stressed, is_long(beat, sounds), syllable(verse, beat)))
+    expect fit.lines[i].syllables.size == verse.beats.size
+    for at, it in fit.lines[i].syllables {
+      beat = verse.beats[at]
+      expect (it.stressed, shown([it.span])) == (beat.is_stressed, syllable(verse, beat))
+      expect it.scanned.name == mark_names[best[i][at] - '0']
+      expect it.long == (is_long(beat, sounds) or best[i][at..].starts_with("10"))
+    }
+
     expect fit.lines[i].rhymes.map(it => "{it.kind.name} {it.first} {it.second} {shown(it.spans)}")
-      == rhymes_in(verse, RhymeRule { kinds: [:full, :half] }, sounds)
+      == rhymes_in(heard[i], RhymeRule { kinds: [:full, :half] }, sounds)
   }
 
-  couplets = verses.chunks(2).list()
+  couplets = heard.chunks(2).list()
   expect fit.alliterations.map(it => shown(it.spans))
     == couplets.flat_map(pair => alliterations(pair[0], pair[1], sounds))
   expect fit.breaches.map(it => "{it.line} {it.rule.name} {shown(it.spans)}")
@@ -247,4 +319,24 @@ test "the judge agrees with a plain model, and every finding points to its lette
 
   // Each rule was often kept and often broken.
   expect times_broken.size == 11 and times_broken.all((_, times) => 300 < times < 4_700)
+}
+
+test "the judge agrees with the model on lines that can be scanned in many ways" {
+  set_time_limit(120s)
+  var rng = random.new(5), times_seen = Map<Text, Int>()
+  for _ in 0..4_000 {
+    (sounds, meter) = (composer.sounds(edit rng), composer.free_meter(edit rng))
+    verses = List.filled_by(2, i => composer.light_verse(edit rng, i + 1))
+    reading = Reading { lines: verses.map(verse => verse.text), manuscripts: [] }
+    fit = Judge(sounds, meter).fit(reading)
+    expect_findings(fit, verses, meter, sounds)
+    expect_true_spans(fit)
+
+    for it in fit.lines.flat_map(line => line.syllables) { times_seen.increment(it.scanned.name) }
+    apart = Judge(sounds, Meter { ..meter, alliteration: none }).fit(reading)
+    if apart.lines != fit.lines { times_seen.increment("decided by alliteration") }
+  }
+
+  expect times_seen.size == 4
+  for _, times in times_seen { expect times > 100 }
 }

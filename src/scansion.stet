@@ -38,6 +38,28 @@ pub fn Scansion.new(take line: Line, phonology: Phonology) -> Scansion {
   Scansion { line, syllables, long, staves }
 }
 
+// Returns the line as a meter sees it, given a mark for each syllable. That has only the counted
+// ones, and one that has absorbed the next is long.
+pub fn Scansion.under(self, marks: [Scanned]) -> Scansion {
+  var counted = Scansion { line: @line, syllables: [], long: [], staves: [] }
+  for i, mark in marks {
+    if mark is not :counted { continue }
+    counted.syllables.push(@syllables[i])
+    counted.long.push(@is_long_under(marks, i))
+  }
+
+  for stave in @staves {
+    if marks[stave.index] is not :counted { continue }
+    counted.staves.push(Stave { ..stave, index: marks[..stave.index].count(it => it is :counted) })
+  }
+
+  counted
+}
+
+pub fn Scansion.is_long_under(self, marks: [Scanned], index: Int) -> Bool {
+  @long[index] or marks.get(index + 1) is some(:resolved)
+}
+
 // Returns the index of the syllable at a position, or none if the line is too short to have it.
 pub fn Scansion.index_of(self, position: Position) -> Size? {
   index = if position > 0 { position - 1 } else { @syllables.size + position }
