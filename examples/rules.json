@@ -7,7 +7,11 @@
                    "r", "s", "t", "v", "x", "z", "þ"],
     "equivalents": [["ǫ", "ö"], ["k", "c"]],
     "clusters": ["sk", "sp", "st"],
-    "unstressed_words": ["á", "af", "at", "en", "er", "fyr", "í", "með", "of", "ok", "um", "við"]
+    "long_sounds": ["á", "é", "í", "ó", "ú", "ý", "æ", "œ", "ǫ́", "au", "ei", "ey", "x", "z"],
+    "compounds": ["sval-búinn", "folk-mýgi", "renni-rauknum", "enni-tungl"],
+    "unstressed_words": ["á", "af", "at", "en", "er", "fyr", "í", "með", "of", "ok", "um", "við",
+                         "ek", "em", "eru", "es", "fyrir"],
+    "elidable_words": ["at", "ek", "er", "es"]
   },
   "meters": [
     {
@@ -16,12 +20,18 @@
         "syllables": {"min": 6, "max": 6},
         "stressed": [-2],
         "unstressed": [-1],
+        "long": [-2],
+        "resolution": [1, 2, 3, 4],
+        "elision": true,
         "rhyme": {"kinds": ["half", "full"], "second": [-2]}
       },
       "even_lines": {
         "syllables": {"min": 6, "max": 6},
         "stressed": [-2],
         "unstressed": [-1],
+        "long": [-2],
+        "resolution": [1, 2, 3, 4],
+        "elision": true,
         "rhyme": {"kinds": ["full"], "second": [-2]}
       },
       "alliteration": {"head_positions": [1], "props": {"min": 2, "max": 2}}

@@ -7,15 +7,11 @@ import server/scenarios { Reply, TestClient, checkpoint }
 import ./composer { pick }
 import ./main
 import ./rules { Rules }
-import ./samples
+import ./samples { example }
 import ./scenes { sign_up, submission_of }
 import ./stanza { Piece, Stanza, Variant }
 import ./state { Revision, State }
 import ./verdict { Submission, Verdict }
-
-const example_json: [u8] = embed "../examples/rules.json"
-
-fn example() -> Rules { json.decode<Rules>(example_json) }
 
 fn either(in_a: Str, in_b: Str) -> Piece {
   :variants([
@@ -134,7 +130,7 @@ test "a consonant matches in either case, however its accents are encoded" {
 }
 
 test "rules that list no consonants take any other letter for one, and any sign for silent" {
-  var rules = example()
+  var rules = samples.earlier_example()
   rules.sounds.consonants.clear()
   expect ranks(couplet("stꜳli"), rules)
     == ["1 A", "2 B syllable_count stressed_position unstressed_position rhyme"]

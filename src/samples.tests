@@ -33,6 +33,21 @@ pub fn rules() -> Rules {
   Rules { title: "Court meter", sounds: norse(), meters: [drottkvaett()] }
 }
 
+const example_json: [u8] = embed "../examples/rules.json"
+
+pub fn example() -> Rules { json.decode<Rules>(example_json) }
+
+// The example without length, compounds, resolution and elision, or the words that came with them.
+pub fn earlier_example() -> Rules {
+  var earlier = example()
+  earlier.sounds = Sounds { ..earlier.sounds, long_sounds: [], compounds: [], elidable_words: [] }
+  earlier.sounds.unstressed_words.retain(word => word is not "ek" | "em" | "eru" | "es" | "fyrir")
+  edit meter = earlier.meters[0]
+  meter.odd_lines = LinePattern { ..meter.odd_lines, long: [], resolution: [], elision: false }
+  meter.even_lines = LinePattern { ..meter.even_lines, long: [], resolution: [], elision: false }
+  earlier
+}
+
 pub fn revision_by(owner: Str) -> Revision {
   Revision { owner, scholar: owner, published_at: Moment.epoch(), rules: rules() }
 }
