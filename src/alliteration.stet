@@ -2,7 +2,6 @@
 import json { Json }
 import ./breach { Breach }
 import ./metrics
-import ./phonology { Initial }
 import ./rules { AlliterationRule, Position }
 import ./scansion { Scansion, Stave }
 import ./spelling { Span }
@@ -38,18 +37,19 @@ fn staves_at(scanned: Scansion, positions: [Position]) -> List<Stave> {
   scanned.staves.filter(stave => scanned.is_at(stave.index, positions))
 }
 
-// Whether an even line could have that initial as its head stave.
-pub fn has_head(even: Scansion, initial: Initial, rule: AlliterationRule) -> Bool {
-  even.staves.any(
-    stave => stave.initial == initial and even.is_at(stave.index, rule.head_positions)
-  )
+// Whether an even line has a stave like that one where the head stave belongs.
+pub fn has_head(even: Scansion, head: Stave, rule: AlliterationRule) -> Bool {
+  claim result == metrics.has_head_like(even, head, rule)
+
+  even.staves.any(it => it.initial == head.initial and even.is_at(it.index, rule.head_positions))
 }
 
 // Whether an odd line has the props that such a head stave needs.
-pub fn has_props(odd: Scansion, initial: Initial, rule: AlliterationRule) -> Bool {
-  count = odd.staves.count(
-    stave => stave.initial == initial and odd.is_at(stave.index, rule.prop_positions)
-  )
+pub fn has_props(odd: Scansion, head: Stave, rule: AlliterationRule) -> Bool {
+  claim result == (rule.props.min <= metrics.prop_count(odd, head, rule) <= rule.props.max)
+
+  count =
+    odd.staves.count(it => it.initial == head.initial and odd.is_at(it.index, rule.prop_positions))
   rule.props.has(count)
 }
 

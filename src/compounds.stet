@@ -52,6 +52,7 @@ pub fn Compounds.cut(self, size: Size, first_sound: fn(Size, Size) -> (Text, Siz
 
 // Longer parts are tried first. Equivalent spellings can lead to one cut in very many ways, so
 // `tried` has the cuts that were already followed.
+// allow(may-not-terminate): each call passes a letter or a cut, and a line has 400 letters at most
 fn Compounds.search(
   self,
   place: Place,

@@ -1,4 +1,6 @@
 // Tests one reading against a meter.
+part proofs/fit
+
 import error
 import json { Json }
 import ./alliteration { Alliteration }
@@ -27,6 +29,9 @@ pub data Fit is Json {
 
 pub spec fn Fit.texts(self) -> List<Text> { @lines.map(line => line.text) }
 
+pub spec fn LineFound.marks(self) -> List<Scanned> { @syllables.map(it => it.scanned) }
+pub spec fn Fit.marks(self) -> List<List<Scanned>> { @lines.map(line => line.marks()) }
+
 // Whether it shows exactly that reading's text and manuscripts.
 pub spec fn Fit.is_about(self, reading: Reading) -> Bool {
   @manuscripts == reading.manuscripts and @texts() == reading.lines
@@ -49,9 +54,15 @@ pub fn Judge.fit(self, reading: Reading) -> Fit {
   require reading.lines.size % 2 == 0
   claim if succeeds { result.is_about(reading) }
 
-  // It reports each rule that the reading breaks, and no other.
+  // It reports each rule that the scansion shown breaks, and no other.
   claim if succeeds {
-    faults_of(result.breaches) == metrics.faults(@scan(reading.lines), @meter, @sounds)
+    faults_of(result.breaches)
+      == metrics.faults(@scan(reading.lines), result.marks(), @meter, @sounds)
+  }
+
+  // That scansion is allowed, and no other that's allowed has fewer breaches.
+  claim if succeeds {
+    metrics.is_best_throughout(@scan(reading.lines), result.marks(), @meter, @sounds)
   }
 
   lines = @scan(reading.lines)
@@ -59,8 +70,9 @@ pub fn Judge.fit(self, reading: Reading) -> Fit {
 
   var fit = Fit { manuscripts: reading.manuscripts }
   for pair in 0..lines.size / 2 {
-    invariant faults_of(fit.breaches) == range_list(0, pair)
-      .flat_map(i => metrics.faults_in_couplet(lines[2 * i], lines[2 * i + 1], @meter, @sounds))
+    invariant fit.lines.size == 2 * pair
+    invariant faults_of(fit.breaches) == metrics.faults(lines, fit.marks(), @meter, @sounds)
+    invariant metrics.is_best_throughout(lines, fit.marks(), @meter, @sounds)
     invariant fit.manuscripts == reading.manuscripts and fit.texts() == reading.lines[..2 * pair]
 
     @add_couplet(edit fit, lines[2 * pair], lines[2 * pair + 1])
@@ -71,6 +83,21 @@ pub fn Judge.fit(self, reading: Reading) -> Fit {
 
 pub spec fn Judge.finds(self, fit: Fit, reading: Reading) -> Bool {
   reading.lines.size % 2 == 0 and @fit(reading) returns found and found == fit
+}
+
+// Allowing more resolution or elision never gives a reading more breaches.
+pub proof fn more_freedom_never_hurts(reading: Reading, strict: Judge, freer: Judge) {
+  require reading.lines.size % 2 == 0, metrics.is_freer_meter(freer.meter, strict.meter)
+  require identical(freer, Judge { ..strict, meter: freer.meter })
+  claim if strict.fit(reading) returns before and freer.fit(reading) returns after {
+    after.breaches.size <= before.breaches.size
+  }
+
+  if strict.fit(reading) returns before and freer.fit(reading) returns after {
+    lines = strict.scan(reading.lines)
+    prove freer.scan(reading.lines) == lines
+    freer_stanza(lines, before.marks(), after.marks(), strict.meter, freer.meter, strict.sounds)
+  }
 }
 
 fn Judge.scan(self, texts: [Text]) -> List<Scansion> {
@@ -111,8 +138,12 @@ fn Judge.refuse_too_free(self, scanned: Scansion) {
 fn Judge.add_couplet(self, edit fit: Fit, odd: Scansion, even: Scansion) {
   claim fit.manuscripts == old fit.manuscripts
     and fit.texts() == (old fit).texts() + [odd.line.text, even.line.text]
+  spec at = (old fit).lines.size
+  claim fit.lines.size == at + 2 and fit.marks()[..at] == (old fit).marks()
+  claim metrics.is_best_hearing(odd, fit.marks()[at], even, fit.marks()[at + 1], @meter, @sounds)
   claim faults_of(fit.breaches)
-    == faults_of(old fit.breaches) + metrics.faults_in_couplet(odd, even, @meter, @sounds)
+    == faults_of(old fit.breaches)
+      + metrics.faults_under(odd, fit.marks()[at], even, fit.marks()[at + 1], @meter, @sounds)
 
   (first, second) = hearing.best(odd, even, @meter, @sounds)
   fit.add_line(odd, first)
@@ -125,8 +156,10 @@ fn Judge.add_couplet(self, edit fit: Fit, odd: Scansion, even: Scansion) {
 }
 
 fn Fit.add_line(edit self, whole: Scansion, heard: Hearing) {
+  require heard.marks.size == whole.syllables.size
   claim @manuscripts == old @manuscripts and @texts() == (old self).texts() + [whole.line.text]
   claim faults_of(@breaches) == faults_of(old @breaches) + faults_of(heard.breaches)
+  claim @marks() == (old self).marks() + [heard.marks]
 
   syllables = List.filled_by(whole.syllables.size, i => SyllableFound {
     stressed: whole.syllables[i].is_stressed,

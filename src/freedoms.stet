@@ -1,6 +1,9 @@
 // Resolution and elision, by which a pattern lets some of a line's syllables go uncounted.
+part proofs/freedoms
+
 import ./combining { combinations }
-import ./rules { LinePattern }
+import ./metrics
+import ./rules { LinePattern, Sounds }
 import ./scansion { Scanned, Scansion }
 
 // The most syllables in a line that may go uncounted. Each one doubles the ways to scan it.
@@ -9,9 +12,12 @@ pub const max_free = 6
 // Says of each syllable whether the pattern could leave it uncounted, positions and adjacency
 // aside.
 pub fn free(line: Scansion, pattern: LinePattern) -> List<Bool> {
-  List.filled_by(line.syllables.size, i => {
-    (is_resolvable(line, i) and not pattern.resolution.is_empty()) or can_elide(line, i, pattern)
-  })
+  List.filled_by(line.syllables.size, index => is_free(line, index, pattern))
+}
+
+fn is_free(line: Scansion, index: Int, pattern: LinePattern) -> Bool {
+  (is_resolvable(line, index) and not pattern.resolution.is_empty())
+    or can_elide(line, index, pattern)
 }
 
 fn is_resolvable(line: Scansion, index: Int) -> Bool {
@@ -22,22 +28,71 @@ fn can_elide(line: Scansion, index: Int, pattern: LinePattern) -> Bool {
   index > 0 and line.syllables[index].is_elidable and pattern.elision
 }
 
+pub spec fn counts_of(marks: [Scanned]) -> List<Bool> { marks.map(it => it is :counted) }
+
+// Whether two scansions are the same, except that the first may resolve what the other elides.
+pub spec fn stands_for(marks: [Scanned], other: [Scanned]) -> Bool {
+  marks.size == other.size and every i in 0..marks.size {
+    marks[i] == other[i] or (marks[i] is :resolved and other[i] is :elided)
+  }
+}
+
+pub proof fn resolving_fits_no_worse(
+  line: Scansion,
+  marks: [Scanned],
+  other: [Scanned],
+  pattern: LinePattern,
+  sounds: Sounds,
+) {
+  require stands_for(marks, other)
+
+  spec a = metrics.under(line, marks)
+  spec b = metrics.under(line, other)
+  claim a.syllables == b.syllables and a.staves == b.staves
+  claim metrics.faults_in_line(a, pattern, sounds).size
+    <= metrics.faults_in_line(b, pattern, sounds).size
+
+  resolving_only_adds_length(line, marks, other)
+  length_breaks_nothing(a, b, pattern, sounds)
+}
+
 // Returns an allowed scansion for each set of syllables that can go uncounted together.
 //
 // A syllable that could be either resolved or elided there is only listed as resolved. That's
 // preferred, and can't fit worse, since all it adds is length. So there are at most 64, and
 // not 729.
 pub fn choices(line: Scansion, pattern: LinePattern) -> List<List<Scanned>> {
-  options: List<List<Bool>> = free(line, pattern).map(is_free => counts_or_not(is_free))
+  claim every marks in result { metrics.allows(pattern, line, marks) }
+  claim every other: List<Scanned> {
+    if metrics.allows(pattern, line, other) {
+      any marks in result { stands_for(marks, other) }
+    }
+  }
+
+  options: List<List<Bool>> = free(line, pattern).map(it => counts_or_not(it))
+  prove every other: List<Scanned> {
+    if metrics.allows(pattern, line, other) { combining.is_combination(counts_of(other), options) }
+  } by {
+    prove every i in 0..other.size { metrics.allows_mark(pattern, line, other, i) }
+  }
+
   combinations(options).filter_map(counts => marked(line, counts, pattern))
 }
 
-fn counts_or_not(is_free: Bool) -> List<Bool> {
-  if is_free { [true, false] } else { [true] }
+fn counts_or_not(may_go: Bool) -> List<Bool> {
+  if may_go { [true, false] } else { [true] }
 }
 
 // `counts` says of each syllable whether it's counted. Returns none if that isn't allowed.
 fn marked(line: Scansion, counts: [Bool], pattern: LinePattern) -> List<Scanned>? {
+  require counts.size == line.syllables.size
+  claim if result is some(marks) { metrics.allows(pattern, line, marks) }
+  claim every other: List<Scanned> {
+    if metrics.allows(pattern, line, other) and counts_of(other) == counts {
+      result is some(marks) and stands_for(marks, other)
+    }
+  }
+
   var marks = List<Scanned>()
   for index in 0..counts.size { marks.push(try mark(line, counts, index, pattern)) }
 

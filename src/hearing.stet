@@ -1,7 +1,10 @@
 // Gives a pair of lines its best hearing, among the scansions that the meter allows.
+part proofs/hearing
+
 import ./alliteration
-import ./breach { Breach }
+import ./breach { Breach, faults_of }
 import ./freedoms
+import ./metrics
 import ./rhyme { Rhyme }
 import ./rhythm
 import ./rules { AlliterationRule, LinePattern, Meter, Sounds }
@@ -16,6 +19,10 @@ pub data Hearing {
 }
 
 fn Hearing.new(line: Scansion, marks: [Scanned], pattern: LinePattern, sounds: Sounds) -> Hearing {
+  require marks.size == line.syllables.size
+  claim result.marks == marks and result.counted == metrics.under(line, marks)
+  claim faults_of(result.breaches) == metrics.faults_in_line(result.counted, pattern, sounds)
+
   counted = line.under(marks)
   rhymes = rhyme.find(counted, sounds)
   var breaches = rhythm.breaches(counted, pattern)
@@ -26,18 +33,85 @@ fn Hearing.new(line: Scansion, marks: [Scanned], pattern: LinePattern, sounds: S
   Hearing { marks, counted, rhymes, breaches }
 }
 
+// Whether it's an allowed scansion of the line, with exactly that scansion's breaches.
+pub spec fn Hearing.is_of(self, line: Scansion, pattern: LinePattern, sounds: Sounds) -> Bool {
+  metrics.allows(pattern, line, @marks)
+    and @counted == metrics.under(line, @marks)
+    and faults_of(@breaches) == metrics.faults_in_line(@counted, pattern, sounds)
+}
+
+spec fn Hearing.is_as_good_as(self, other: Scansion, pattern: LinePattern, sounds: Sounds) -> Bool {
+  @counted.syllables == other.syllables
+    and @counted.staves == other.staves
+    and @breaches.size <= metrics.faults_in_line(other, pattern, sounds).size
+}
+
+spec fn is_best_first(hearings: [Hearing]) -> Bool {
+  every j in 0..hearings.size {
+    every i in 0..j { hearings[i].breaches.size <= hearings[j].breaches.size }
+  }
+}
+
+spec fn breaches_in(odd: Hearing, even: Hearing, rule: AlliterationRule?) -> Int {
+  is_broken = rule is some(it) and not metrics.has_alliteration(odd.counted, even.counted, it)
+  odd.breaches.size + even.breaches.size + Int(is_broken)
+}
+
+spec fn has_initials_of(staves: [Stave], line: Scansion) -> Bool {
+  every head in line.staves {
+    any stave in staves { stave.initial == head.initial }
+  }
+}
+
 pub fn best(odd: Scansion, even: Scansion, meter: Meter, sounds: Sounds) -> (Hearing, Hearing) {
+  claim result.0.is_of(odd, meter.odd_lines, sounds)
+    and result.1.is_of(even, meter.even_lines, sounds)
+  claim metrics.is_best_hearing(odd, result.0.marks, even, result.1.marks, meter, sounds)
+
   odds = best_first(odd, meter.odd_lines, sounds)
   evens = best_first(even, meter.even_lines, sounds)
+  prove every it in evens { has_initials_of(even.staves, it.counted) } by {
+    keeps_initials(even, it.marks)
+  }
 
-  rule = meter.alliteration else return (odds[0], evens[0])
+  pair = best_pair(odds, evens, even.staves, meter.alliteration)
+  proof best_of_these_is_best(
+    odd,
+    odds,
+    odds[pair.odd],
+    even,
+    evens,
+    evens[pair.even],
+    meter,
+    sounds,
+  )
+  (odds[pair.odd], evens[pair.even])
+}
+
+fn best_pair(
+  odds: [Hearing],
+  evens: [Hearing],
+  staves: [Stave],
+  wanted: AlliterationRule?,
+) -> Pair {
+  proved require is_best_first(odds) and is_best_first(evens)
+  proved require every it in evens { has_initials_of(staves, it.counted) }
+  claim 0 <= result.odd < odds.size and 0 <= result.even < evens.size
+  claim breaches_in(odds[result.odd], evens[result.even], wanted) <= result.breaches
+  claim every a in odds {
+    every b in evens { result.breaches <= breaches_in(a, b, wanted) }
+  }
+
+  apart = Pair { odd: 0, even: 0, breaches: odds[0].breaches.size + evens[0].breaches.size }
+  rule = wanted else return apart
 
   // Only alliteration joins the lines, so of the pairs that break it, none beats each line's own
   // best. If those two alliterate after all, they're already listed with one breach fewer.
-  var pairs = alliterating_pairs(odds, evens, even.staves, rule)
-  pairs.push(Pair { odd: 0, even: 0, breaches: odds[0].breaches.size + evens[0].breaches.size + 1 })
-  pairs.sort_by(it => (it.breaches, preference(odds[it.odd].marks + evens[it.even].marks)))
-  (odds[pairs[0].odd], evens[pairs[0].even])
+  var pairs = alliterating_pairs(odds, evens, staves, rule)
+  pairs.push(Pair { ..apart, breaches: apart.breaches + 1 })
+  pairs.sort_by(it => preference(odds[it.odd].marks + evens[it.even].marks))
+  pairs.sort_by(it => it.breaches)
+  pairs[0]
 }
 
 // A hearing of each line, by its index, and how many breaches they have together.
@@ -50,21 +124,63 @@ fn alliterating_pairs(
   staves: [Stave],
   rule: AlliterationRule,
 ) -> List<Pair> {
+  proved require is_best_first(odds) and is_best_first(evens)
+  proved require every it in evens { has_initials_of(staves, it.counted) }
+  claim every it in result {
+    0 <= it.odd < odds.size
+      and 0 <= it.even < evens.size
+      and it.breaches == breaches_in(odds[it.odd], evens[it.even], rule)
+  }
+
+  claim every a in odds {
+    every b in evens {
+      if metrics.has_alliteration(a.counted, b.counted, rule) {
+        any it in result { it.breaches <= a.breaches.size + b.breaches.size }
+      }
+    }
+  }
+
   var pairs = List<Pair>()
-  for stave in staves {
-    even =
-      evens.find_where(it => alliteration.has_head(it.counted, stave.initial, rule)) else continue
-    odd = odds.find_where(it => alliteration.has_props(it.counted, stave.initial, rule))
-      else continue
+  for at, stave in staves {
+    invariant every done in staves[..at] {
+      every i in 0..odds.size {
+        every j in 0..evens.size {
+          if alliterate_on(odds[i], evens[j], done, rule) {
+            any it in pairs {
+              it.breaches <= odds[i].breaches.size + evens[j].breaches.size
+            }
+          }
+        }
+      }
+    }
+
+    even = evens.find_where(it => alliteration.has_head(it.counted, stave, rule)) else continue
+    odd = odds.find_where(it => alliteration.has_props(it.counted, stave, rule)) else continue
     pairs.push(Pair { odd, even, breaches: odds[odd].breaches.size + evens[even].breaches.size })
+  }
+
+  prove every a in odds {
+    every b in evens {
+      if metrics.has_alliteration(a.counted, b.counted, rule) {
+        any stave in staves { alliterate_on(a, b, stave, rule) }
+      }
+    }
+  } by {
+    alliteration_is_on_a_stave(a, b, staves, rule)
   }
 
   pairs
 }
 
 fn best_first(line: Scansion, pattern: LinePattern, sounds: Sounds) -> List<Hearing> {
+  claim every it in result { it.is_of(line, pattern, sounds) }
+  claim is_best_first(result)
+  claim stand_for_all(result, line, pattern, sounds)
+
   var hearings = freedoms.choices(line, pattern).map(marks => Hearing(line, marks, pattern, sounds))
-  hearings.sort_by(it => (it.breaches.size, preference(it.marks)))
+  proof choices_stand_for_all(hearings, line, pattern, sounds)
+  hearings.sort_by(it => preference(it.marks))
+  hearings.sort_by(it => it.breaches.size)
   hearings
 }
 

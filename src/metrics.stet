@@ -5,7 +5,7 @@ import ./phonology { Sound, Syllable }
 import ./rules {
   AlliterationRule, LinePattern, Meter, Position, RhymeConsonants, RhymeKind, RhymeRule, Sounds,
 }
-import ./scansion { Scansion, Stave }
+import ./scansion { Scanned, Scansion, Stave }
 
 // A position counts from 1 at the start of the line, or from -1 at its end.
 pub spec fn stands_at(line: Scansion, index: Int, position: Int) -> Bool {
@@ -85,6 +85,12 @@ pub spec fn prop_count(odd: Scansion, head: Stave, rule: AlliterationRule) -> In
   )
 }
 
+pub spec fn has_head_like(even: Scansion, head: Stave, rule: AlliterationRule) -> Bool {
+  any it in even.staves {
+    it.initial == head.initial and is_placed(even, it.index, rule.head_positions)
+  }
+}
+
 pub spec fn has_alliteration(odd: Scansion, even: Scansion, rule: AlliterationRule) -> Bool {
   any head in even.staves {
     is_placed(even, head.index, rule.head_positions)
@@ -114,9 +120,127 @@ pub spec fn faults_in_couplet(
     + unless(alliterates, even, :alliteration)
 }
 
-pub spec fn faults(lines: [Scansion], meter: Meter, sounds: Sounds) -> List<Fault> {
-  range_list(0, lines.size / 2)
-    .flat_map(pair => faults_in_couplet(lines[2 * pair], lines[2 * pair + 1], meter, sounds))
+pub spec fn counted_in(marks: [Scanned]) -> Int { marks.count(mark => mark is :counted) }
+
+pub spec fn is_counted(marks: [Scanned], index: Int) -> Bool {
+  0 <= index < marks.size and marks[index] is :counted
+}
+
+pub spec fn is_long(line: Scansion, marks: [Scanned], index: Int) -> Bool {
+  line.long.get(index) is some(true) or marks.get(index + 1) is some(:resolved)
+}
+
+pub spec fn counted_indexes(line: Scansion, marks: [Scanned]) -> List<Int> {
+  range_list(0, line.syllables.size).filter(i => is_counted(marks, i))
+}
+
+// What the rules see of a line whose syllables are marked so.
+pub spec fn under(line: Scansion, marks: [Scanned]) -> Scansion {
+  Scansion {
+    line: line.line,
+    syllables: counted_indexes(line, marks).map(i => line.syllables[i]),
+    long: counted_indexes(line, marks).map(i => is_long(line, marks, i)),
+    staves: line.staves
+      .filter(stave => is_counted(marks, stave.index))
+      .map(stave => Stave { ..stave, index: Size(counted_in(marks[..stave.index])) }),
+  }
+}
+
+// An uncounted syllable always follows a counted one, so it's never a line's first.
+pub spec fn allows_mark(
+  pattern: LinePattern,
+  line: Scansion,
+  marks: [Scanned],
+  index: Int,
+) -> Bool {
+  if is_counted(marks, index) { return true }
+  if index >= min(marks.size, line.syllables.size) or not is_counted(marks, index - 1) {
+    return false
+  }
+
+  if marks[index] is :elided { return pattern.elision and line.syllables[index].is_elidable }
+
+  absorber = counted_in(marks[..index - 1])
+  line.syllables[index].is_second_in_word
+    and line.long.get(index - 1) is some(false)
+    and any position in pattern.resolution {
+      position == absorber + 1 or position == absorber - counted_in(marks)
+    }
+}
+
+pub spec fn allows(pattern: LinePattern, line: Scansion, marks: [Scanned]) -> Bool {
+  marks.size == line.syllables.size
+    and every index in 0..marks.size { allows_mark(pattern, line, marks, index) }
+}
+
+pub spec fn faults_under(
+  odd: Scansion,
+  odd_marks: [Scanned],
+  even: Scansion,
+  even_marks: [Scanned],
+  meter: Meter,
+  sounds: Sounds,
+) -> List<Fault> {
+  faults_in_couplet(under(odd, odd_marks), under(even, even_marks), meter, sounds)
+}
+
+// Whether the meter allows both lines' marks, and no others that give them fewer breaches.
+pub spec fn is_best_hearing(
+  odd: Scansion,
+  odd_marks: [Scanned],
+  even: Scansion,
+  even_marks: [Scanned],
+  meter: Meter,
+  sounds: Sounds,
+) -> Bool {
+  allows(meter.odd_lines, odd, odd_marks)
+    and allows(meter.even_lines, even, even_marks)
+    and every first: List<Scanned> {
+      every second: List<Scanned> {
+        if allows(meter.odd_lines, odd, first) and allows(meter.even_lines, even, second) {
+          faults_under(odd, odd_marks, even, even_marks, meter, sounds).size
+            <= faults_under(odd, first, even, second, meter, sounds).size
+        }
+      }
+    }
+}
+
+// The faults of as many pairs of lines as have marks.
+pub spec fn faults(
+  lines: [Scansion],
+  marks: [List<Scanned>],
+  meter: Meter,
+  sounds: Sounds,
+) -> List<Fault> {
+  if not 2 <= marks.size <= lines.size { return [] }
+  at = marks.size - 2
+  faults(lines, marks[..at], meter, sounds)
+    + faults_under(lines[at], marks[at], lines[at + 1], marks[at + 1], meter, sounds)
+}
+
+pub spec fn is_best_throughout(
+  lines: [Scansion],
+  marks: [List<Scanned>],
+  meter: Meter,
+  sounds: Sounds,
+) -> Bool {
+  if not 2 <= marks.size <= lines.size { return marks.is_empty() }
+  at = marks.size - 2
+  is_best_throughout(lines, marks[..at], meter, sounds)
+    and is_best_hearing(lines[at], marks[at], lines[at + 1], marks[at + 1], meter, sounds)
+}
+
+// Whether two patterns are the same, except that the first may allow more resolution or elision.
+pub spec fn is_freer(freer: LinePattern, pattern: LinePattern) -> Bool {
+  freer == LinePattern { ..pattern, resolution: freer.resolution, elision: freer.elision }
+    and (freer.elision or not pattern.elision)
+    and every position in pattern.resolution { freer.resolution.has(position) }
+}
+
+pub spec fn is_freer_meter(freer: Meter, meter: Meter) -> Bool {
+  is_freer(freer.odd_lines, meter.odd_lines)
+    and is_freer(freer.even_lines, meter.even_lines)
+    and freer.alliteration == meter.alliteration
 }
 
 // A manuscript gains nothing by losing a line: one with no syllables breaks at least as many of a

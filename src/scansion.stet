@@ -41,6 +41,9 @@ pub fn Scansion.new(take line: Line, phonology: Phonology) -> Scansion {
 // Returns the line as a meter sees it, given a mark for each syllable. That has only the counted
 // ones, and one that has absorbed the next is long.
 pub fn Scansion.under(self, marks: [Scanned]) -> Scansion {
+  require marks.size == @syllables.size
+  claim result == metrics.under(self, marks)
+
   var counted = Scansion { line: @line, syllables: [], long: [], staves: [] }
   for i, mark in marks {
     if mark is not :counted { continue }
@@ -57,6 +60,8 @@ pub fn Scansion.under(self, marks: [Scanned]) -> Scansion {
 }
 
 pub fn Scansion.is_long_under(self, marks: [Scanned], index: Int) -> Bool {
+  claim result == metrics.is_long(self, marks, index)
+
   @long[index] or marks.get(index + 1) is some(:resolved)
 }
 

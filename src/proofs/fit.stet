@@ -1,0 +1,41 @@
+part of fit
+
+proof fn freer_line(
+  line: Scansion,
+  marks: [Scanned],
+  pattern: LinePattern,
+  freer: LinePattern,
+  sounds: Sounds,
+) {
+  require metrics.is_freer(freer, pattern), metrics.allows(pattern, line, marks)
+  claim metrics.allows(freer, line, marks)
+  claim metrics.faults_in_line(metrics.under(line, marks), freer, sounds)
+    == metrics.faults_in_line(metrics.under(line, marks), pattern, sounds)
+}
+
+proof fn freer_stanza(
+  lines: [Scansion],
+  before: [List<Scanned>],
+  after: [List<Scanned>],
+  meter: Meter,
+  freer: Meter,
+  sounds: Sounds,
+) {
+  require metrics.is_freer_meter(freer, meter), before.size == after.size
+  require metrics.is_best_throughout(lines, before, meter, sounds)
+  require metrics.is_best_throughout(lines, after, freer, sounds)
+  claim metrics.faults(lines, after, freer, sounds).size
+    <= metrics.faults(lines, before, meter, sounds).size
+
+  if 2 <= before.size <= lines.size {
+    at = before.size - 2
+    (odd, even) = (lines[at], lines[at + 1])
+    freer_stanza(lines, before[..at], after[..at], meter, freer, sounds)
+    freer_line(odd, before[at], meter.odd_lines, freer.odd_lines, sounds)
+    freer_line(even, before[at + 1], meter.even_lines, freer.even_lines, sounds)
+    prove metrics.faults_under(odd, after[at], even, after[at + 1], freer, sounds).size
+      <= metrics.faults_under(odd, before[at], even, before[at + 1], freer, sounds).size
+    prove metrics.faults_under(odd, before[at], even, before[at + 1], freer, sounds)
+      == metrics.faults_under(odd, before[at], even, before[at + 1], meter, sounds)
+  }
+}

@@ -1,0 +1,137 @@
+part of hearing
+
+proof fn keeps_initials(line: Scansion, marks: [Scanned]) {
+  claim has_initials_of(line.staves, metrics.under(line, marks))
+}
+
+proof fn alliterates_alike(
+  a: Scansion,
+  b: Scansion,
+  odd: Scansion,
+  even: Scansion,
+  rule: AlliterationRule,
+) {
+  require a.syllables == odd.syllables and a.staves == odd.staves
+  require b.syllables == even.syllables and b.staves == even.staves
+  claim metrics.has_alliteration(a, b, rule) == metrics.has_alliteration(odd, even, rule)
+
+  prove every head in b.staves {
+    metrics.prop_count(a, head, rule) == metrics.prop_count(odd, head, rule)
+  }
+}
+
+proof fn as_good_together(
+  a: Hearing,
+  b: Hearing,
+  odd: Scansion,
+  even: Scansion,
+  meter: Meter,
+  sounds: Sounds,
+) {
+  require a.is_as_good_as(odd, meter.odd_lines, sounds),
+    b.is_as_good_as(even, meter.even_lines, sounds)
+  claim breaches_in(a, b, meter.alliteration)
+    <= metrics.faults_in_couplet(odd, even, meter, sounds).size
+
+  if meter.alliteration is some(rule) { alliterates_alike(a.counted, b.counted, odd, even, rule) }
+}
+
+spec fn stand_for_all(
+  hearings: [Hearing],
+  line: Scansion,
+  pattern: LinePattern,
+  sounds: Sounds,
+) -> Bool {
+  every other: List<Scanned> {
+    if metrics.allows(pattern, line, other) {
+      any it in hearings {
+        it.is_as_good_as(metrics.under(line, other), pattern, sounds)
+      }
+    }
+  }
+}
+
+proof fn best_of_these_is_best(
+  odd: Scansion,
+  odds: [Hearing],
+  first: Hearing,
+  even: Scansion,
+  evens: [Hearing],
+  second: Hearing,
+  meter: Meter,
+  sounds: Sounds,
+) {
+  require first.is_of(odd, meter.odd_lines, sounds), second.is_of(even, meter.even_lines, sounds)
+  require stand_for_all(odds, odd, meter.odd_lines, sounds),
+    stand_for_all(evens, even, meter.even_lines, sounds)
+  require every a in odds {
+    every b in evens {
+      breaches_in(first, second, meter.alliteration) <= breaches_in(a, b, meter.alliteration)
+    }
+  }
+
+  claim metrics.is_best_hearing(odd, first.marks, even, second.marks, meter, sounds)
+
+  fewest = breaches_in(first, second, meter.alliteration)
+  prove fewest == metrics.faults_under(odd, first.marks, even, second.marks, meter, sounds).size
+  prove every x: List<Scanned> {
+    every y: List<Scanned> {
+      if metrics.allows(meter.odd_lines, odd, x) and metrics.allows(meter.even_lines, even, y) {
+        fewest <= metrics.faults_under(odd, x, even, y, meter, sounds).size
+      }
+    }
+  } by {
+    if odds.first_where(it => it.is_as_good_as(metrics.under(odd, x), meter.odd_lines, sounds))
+        is some(a) {
+      if evens.first_where(it => it.is_as_good_as(metrics.under(even, y), meter.even_lines, sounds))
+          is some(b) {
+        as_good_together(a, b, metrics.under(odd, x), metrics.under(even, y), meter, sounds)
+      }
+    }
+  }
+}
+
+proof fn choices_stand_for_all(
+  hearings: [Hearing],
+  line: Scansion,
+  pattern: LinePattern,
+  sounds: Sounds,
+) {
+  require every it in hearings { it.is_of(line, pattern, sounds) }
+  require every other: List<Scanned> {
+    if metrics.allows(pattern, line, other) {
+      any it in hearings { freedoms.stands_for(it.marks, other) }
+    }
+  }
+
+  claim stand_for_all(hearings, line, pattern, sounds)
+
+  prove every other: List<Scanned> {
+    if metrics.allows(pattern, line, other) {
+      any it in hearings {
+        it.is_as_good_as(metrics.under(line, other), pattern, sounds)
+      }
+    }
+  } by {
+    if hearings.first_where(it => freedoms.stands_for(it.marks, other)) is some(found) {
+      freedoms.resolving_fits_no_worse(line, found.marks, other, pattern, sounds)
+      prove found.is_as_good_as(metrics.under(line, other), pattern, sounds)
+    }
+  }
+}
+
+spec fn alliterate_on(odd: Hearing, even: Hearing, stave: Stave, rule: AlliterationRule) -> Bool {
+  metrics.has_head_like(even.counted, stave, rule)
+    and rule.props.min <= metrics.prop_count(odd.counted, stave, rule) <= rule.props.max
+}
+
+proof fn alliteration_is_on_a_stave(
+  odd: Hearing,
+  even: Hearing,
+  staves: [Stave],
+  rule: AlliterationRule,
+) {
+  require metrics.has_alliteration(odd.counted, even.counted, rule),
+    has_initials_of(staves, even.counted)
+  claim any stave in staves { alliterate_on(odd, even, stave, rule) }
+}
