@@ -70,6 +70,7 @@ pub fn Judge.fit(self, reading: Reading) -> Fit {
 
   var fit = Fit { manuscripts: reading.manuscripts }
   for pair in 0..lines.size / 2 {
+    // Each pair of lines is heard by itself, so the claims hold of the pairs that are done.
     invariant fit.lines.size == 2 * pair
     invariant faults_of(fit.breaches) == metrics.faults(lines, fit.marks(), @meter, @sounds)
     invariant metrics.is_best_throughout(lines, fit.marks(), @meter, @sounds)
@@ -95,7 +96,6 @@ pub proof fn more_freedom_never_hurts(reading: Reading, strict: Judge, freer: Ju
 
   if strict.fit(reading) returns before and freer.fit(reading) returns after {
     lines = strict.scan(reading.lines)
-    prove freer.scan(reading.lines) == lines
     freer_stanza(lines, before.marks(), after.marks(), strict.meter, freer.meter, strict.sounds)
   }
 }

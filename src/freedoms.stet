@@ -72,8 +72,6 @@ pub fn choices(line: Scansion, pattern: LinePattern) -> List<List<Scanned>> {
   options: List<List<Bool>> = free(line, pattern).map(it => counts_or_not(it))
   prove every other: List<Scanned> {
     if metrics.allows(pattern, line, other) { combining.is_combination(counts_of(other), options) }
-  } by {
-    prove every i in 0..other.size { metrics.allows_mark(pattern, line, other, i) }
   }
 
   combinations(options).filter_map(counts => marked(line, counts, pattern))

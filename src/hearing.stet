@@ -40,29 +40,6 @@ pub spec fn Hearing.is_of(self, line: Scansion, pattern: LinePattern, sounds: So
     and faults_of(@breaches) == metrics.faults_in_line(@counted, pattern, sounds)
 }
 
-spec fn Hearing.is_as_good_as(self, other: Scansion, pattern: LinePattern, sounds: Sounds) -> Bool {
-  @counted.syllables == other.syllables
-    and @counted.staves == other.staves
-    and @breaches.size <= metrics.faults_in_line(other, pattern, sounds).size
-}
-
-spec fn is_best_first(hearings: [Hearing]) -> Bool {
-  every j in 0..hearings.size {
-    every i in 0..j { hearings[i].breaches.size <= hearings[j].breaches.size }
-  }
-}
-
-spec fn breaches_in(odd: Hearing, even: Hearing, rule: AlliterationRule?) -> Int {
-  is_broken = rule is some(it) and not metrics.has_alliteration(odd.counted, even.counted, it)
-  odd.breaches.size + even.breaches.size + Int(is_broken)
-}
-
-spec fn has_initials_of(staves: [Stave], line: Scansion) -> Bool {
-  every head in line.staves {
-    any stave in staves { stave.initial == head.initial }
-  }
-}
-
 pub fn best(odd: Scansion, even: Scansion, meter: Meter, sounds: Sounds) -> (Hearing, Hearing) {
   claim result.0.is_of(odd, meter.odd_lines, sounds)
     and result.1.is_of(even, meter.even_lines, sounds)
@@ -70,10 +47,6 @@ pub fn best(odd: Scansion, even: Scansion, meter: Meter, sounds: Sounds) -> (Hea
 
   odds = best_first(odd, meter.odd_lines, sounds)
   evens = best_first(even, meter.even_lines, sounds)
-  prove every it in evens { has_initials_of(even.staves, it.counted) } by {
-    keeps_initials(even, it.marks)
-  }
-
   pair = best_pair(odds, evens, even.staves, meter.alliteration)
   proof best_of_these_is_best(
     odd,
@@ -157,16 +130,6 @@ fn alliterating_pairs(
     even = evens.find_where(it => alliteration.has_head(it.counted, stave, rule)) else continue
     odd = odds.find_where(it => alliteration.has_props(it.counted, stave, rule)) else continue
     pairs.push(Pair { odd, even, breaches: odds[odd].breaches.size + evens[even].breaches.size })
-  }
-
-  prove every a in odds {
-    every b in evens {
-      if metrics.has_alliteration(a.counted, b.counted, rule) {
-        any stave in staves { alliterate_on(a, b, stave, rule) }
-      }
-    }
-  } by {
-    alliteration_is_on_a_stave(a, b, staves, rule)
   }
 
   pairs

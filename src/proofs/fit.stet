@@ -35,7 +35,5 @@ proof fn freer_stanza(
     freer_line(even, before[at + 1], meter.even_lines, freer.even_lines, sounds)
     prove metrics.faults_under(odd, after[at], even, after[at + 1], freer, sounds).size
       <= metrics.faults_under(odd, before[at], even, before[at + 1], freer, sounds).size
-    prove metrics.faults_under(odd, before[at], even, before[at + 1], freer, sounds)
-      == metrics.faults_under(odd, before[at], even, before[at + 1], meter, sounds)
   }
 }

@@ -1,22 +1,25 @@
 part of hearing
 
-proof fn keeps_initials(line: Scansion, marks: [Scanned]) {
-  claim has_initials_of(line.staves, metrics.under(line, marks))
+spec fn Hearing.is_as_good_as(self, other: Scansion, pattern: LinePattern, sounds: Sounds) -> Bool {
+  @counted.syllables == other.syllables
+    and @counted.staves == other.staves
+    and @breaches.size <= metrics.faults_in_line(other, pattern, sounds).size
 }
 
-proof fn alliterates_alike(
-  a: Scansion,
-  b: Scansion,
-  odd: Scansion,
-  even: Scansion,
-  rule: AlliterationRule,
-) {
-  require a.syllables == odd.syllables and a.staves == odd.staves
-  require b.syllables == even.syllables and b.staves == even.staves
-  claim metrics.has_alliteration(a, b, rule) == metrics.has_alliteration(odd, even, rule)
+spec fn is_best_first(hearings: [Hearing]) -> Bool {
+  every j in 0..hearings.size {
+    every i in 0..j { hearings[i].breaches.size <= hearings[j].breaches.size }
+  }
+}
 
-  prove every head in b.staves {
-    metrics.prop_count(a, head, rule) == metrics.prop_count(odd, head, rule)
+spec fn breaches_in(odd: Hearing, even: Hearing, rule: AlliterationRule?) -> Int {
+  is_broken = rule is some(it) and not metrics.has_alliteration(odd.counted, even.counted, it)
+  odd.breaches.size + even.breaches.size + Int(is_broken)
+}
+
+spec fn has_initials_of(staves: [Stave], line: Scansion) -> Bool {
+  every head in line.staves {
+    any stave in staves { stave.initial == head.initial }
   }
 }
 
@@ -32,8 +35,6 @@ proof fn as_good_together(
     b.is_as_good_as(even, meter.even_lines, sounds)
   claim breaches_in(a, b, meter.alliteration)
     <= metrics.faults_in_couplet(odd, even, meter, sounds).size
-
-  if meter.alliteration is some(rule) { alliterates_alike(a.counted, b.counted, odd, even, rule) }
 }
 
 spec fn stand_for_all(
@@ -123,15 +124,4 @@ proof fn choices_stand_for_all(
 spec fn alliterate_on(odd: Hearing, even: Hearing, stave: Stave, rule: AlliterationRule) -> Bool {
   metrics.has_head_like(even.counted, stave, rule)
     and rule.props.min <= metrics.prop_count(odd.counted, stave, rule) <= rule.props.max
-}
-
-proof fn alliteration_is_on_a_stave(
-  odd: Hearing,
-  even: Hearing,
-  staves: [Stave],
-  rule: AlliterationRule,
-) {
-  require metrics.has_alliteration(odd.counted, even.counted, rule),
-    has_initials_of(staves, even.counted)
-  claim any stave in staves { alliterate_on(odd, even, stave, rule) }
 }
