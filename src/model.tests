@@ -332,6 +332,10 @@ test "the judge agrees with the model on lines that can be scanned in many ways"
     expect_findings(fit, verses, meter, sounds)
     expect_true_spans(fit)
 
+    // Whatever the model says, more elidable words can only help.
+    fewer = Judge(Sounds { ..sounds, elidable_words: [] }, meter).fit(reading)
+    expect fit.breaches.size <= fewer.breaches.size
+
     for it in fit.lines.flat_map(line => line.syllables) { times_seen.increment(it.scanned.name) }
     apart = Judge(sounds, Meter { ..meter, alliteration: none }).fit(reading)
     if apart.lines != fit.lines { times_seen.increment("decided by alliteration") }

@@ -77,7 +77,10 @@ def largest_rules():
         rules_with(equivalents=[["b", "b"]] * 6_500),
         rules_with(equivalents=[["b"] * 16_000]),
         rules_with(clusters=["b"] * 16_000),
+        rules_with(long_sounds=["a"] * 16_000),
+        rules_with(compounds=["a-a"] * 10_800),
         rules_with(unstressed_words=["a"] * 16_000),
+        rules_with(unstressed_words=["a"], elidable_words=["a"] * 16_000),
         rules_with([{"name": str(i), "odd_lines": LINE, "even_lines": LINE} for i in range(600)]),
         rules_with([{"name": "m", "odd_lines": rhyming, "even_lines": LINE}]),
     ]

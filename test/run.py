@@ -70,6 +70,33 @@ def try_most_readings(rule_set):
     return saved
 
 
+def try_scanning(rule_set):
+    odd = [either("Klofinn", "Klofit"), "spyr ek hjálm fyrir hilmis"]
+    even = [either("hjarar", "hjǫrs"), "egg duga seggir"]
+    lines = [odd, even] * 3 + [[either("en", "ok"), either("svalbúinn", "svalbúin"), "selju"],
+                               [either("sverfr", "svarf"), "eirar", either("vanr", "vanar"), "þeiri"]]
+    began = time.monotonic()
+    ranking = submit(rule_set, lines)["verdict"]["ranking"]
+    assert time.monotonic() - began < 3, "eight ordinary lines took too long"
+    assert len(ranking) == 1024 and ranking[0]["reading"]["breaches"] == []
+
+    # Each of six syllables could be counted, resolved or elided, in every line.
+    freest = "ala ama ana ara asa ata á"
+    lines = [[freest] + [either("b", "d")] * 5] * 2
+    assert len(submit(rule_set, lines)["verdict"]["ranking"]) == 1024
+    assert "16 MiB" in submit(rule_set, lines + [[freest]] * 30, expect=422)["message"]
+
+    # A dictionary of compounds fills the request, and so does a single one.
+    rules = example("rules.json")
+    parts = [onset + vowel + "l" for onset in "bdfghjklmnprstvz" for vowel in "aeiou"]
+    for compounds in [f"{a}-{b}" for a in parts for b in parts], ["a-" * 31_000 + "a", "zul-zul"]:
+        rules["sounds"]["compounds"] = compounds
+        large = call("POST", "/rule-sets", rules, 201)["id"]
+        saved = submit(large, [["zulzul"] + [either("b", "d")] * 10, ["a" * 32]])
+        syllables = saved["verdict"]["ranking"][0]["reading"]["lines"][0]["syllables"]
+        assert [it["span"]["letters"] for it in syllables] == ["zul", "zul"], syllables
+
+
 def try_costliest(rule_set):
     places = [either("b", "d")] * 10
 
@@ -113,6 +140,7 @@ try:
     headers["authorization"] = "Bearer " + token
     rule_set = call("POST", "/rule-sets", example("rules.json"), 201)["id"]
     verdicts = [try_example(rule_set), try_most_readings(rule_set)]
+    try_scanning(rule_set)
     try_costliest(rule_set)
 
     # The verdicts are really on the disk.
