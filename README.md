@@ -44,7 +44,7 @@ A closed account's name stays taken. Joining under it gets 409 `taken`, as for a
 A list is `{"items", "next"}`. It takes `?limit=`, and `?from=` with the last page's `next`. An error is `{"error", "message"}`, with the `field` at fault if there is one.
 
 ### A rule set
-[examples/rules.json](examples/rules.json) has a `title`, `sounds` and `meters`. Spellings match in either case, however their accents are encoded. A vowel or an equivalent is spelled with letters and accents alone, so `a:` is refused.
+[examples/rules.json](examples/rules.json) has a `title`, `sounds` and `meters`. Spellings match in either case, however their accents are encoded. A vowel, an equivalent or a long sound is spelled with letters and accents alone, so `a:` is refused.
 
 | In `sounds` | Meaning |
 |-|-|
@@ -52,10 +52,13 @@ A list is `{"items", "next"}`. It takes `?limit=`, and `?from=` with the last pa
 | `consonants` | Single letters, with any accents, that aren't listed vowels. If there are none, any letter that isn't a vowel is a consonant |
 | `equivalents` | Groups of spellings that are one sound, either all listed vowels or all consonants |
 | `clusters` | Initial consonants that alliterate only with themselves, such as `st` |
-| `unstressed_words` | Any other word is stressed on its first syllable. Each part of a hyphenated compound is a word |
+| `long_sounds` | Single vowels or consonants. A syllable is long if it has two or more consonants after its vowel, or if its vowel or a consonant after that is listed |
+| `compounds` | Entries such as `sval-búinn`, with two or more parts and a vowel in each. A word that can be cut into exactly those parts is heard as if hyphenated there. The first entry that matches wins, and parts aren't cut again |
+| `unstressed_words` | Any other word is stressed on its first syllable. Each part of a hyphenated or listed compound is a word |
+| `elidable_words` | Unstressed words of one syllable that a pattern with `elision` may leave uncounted |
 | `all_vowels_alliterate` | True by default |
 | `rhyme_consonants` | Which consonants after the vowels have to agree: the `first`, all of the `shorter` run (the default), or `all` |
-| `rhyme_needs_stress` | True by default. Turn it off to find rhymes inside compounds that have no hyphen |
+| `rhyme_needs_stress` | True by default. Turn it off to find rhymes inside compounds that are neither hyphenated nor listed |
 
 If a revision lists `consonants`, each sound of a stanza has to be a listed vowel, equivalent or consonant. The only other characters allowed are word dividers (spaces, dashes and `, ; : . ! ? / ·`) and silent marks: brackets (including `<` and `>`), quotation marks, apostrophes, `*`, `†` and invisible formatting characters. Anything else gets 400 `invalid`, as do two full stops in a row. The `field` is the first such piece, as in `stanza.lines[0][1]`, and the message quotes its first such letter or sign.
 
@@ -69,25 +72,45 @@ A meter has a `name`, a pattern for its `odd_lines` and one for its `even_lines`
 |-|-|-|
 | A pattern's `syllables` | From `min` to `max` syllables | `syllable_count` |
 | A pattern's `stressed` and `unstressed` | Such a syllable at each listed position | `stressed_position`, `unstressed_position` |
+| A pattern's `long` | A long syllable at each listed position | `long_position` |
 | A pattern's `rhyme` | A rhyme of one of the `kinds`, from a `first` position to a later `second` one. It's `full` if the vowels are the same, and otherwise `half` | `rhyme` |
 | `alliteration` | A stressed syllable at one of the even line's `head_positions`, which alliterates with `props.min` to `props.max` stressed syllables at the odd line's `prop_positions` | `alliteration` |
 
 In a rhyme or in alliteration, positions that are left out allow any.
 
+### Scanning
+A pattern may allow two freedoms, which leave a syllable uncounted.
+
+- `resolution` lists the positions where a word's short first syllable may absorb its second. The second is then *resolved*, and the first counts as long. If it's absent or empty, it allows none.
+- If `elision` is true, a syllable may be *elided* if it's an elidable word that isn't the line's first syllable. So may the last of a word's two or more syllables, if it ends in its vowel and the line's next word begins with one.
+
+A scansion of a line is any allowed choice of these, including none, with no two adjacent. Syllable counts, rhymes and every position, even those of `resolution`, see only its counted syllables. An uncounted syllable's sounds don't join its neighbour's.
+
+Each pair of lines is judged by the two scansions that together give it the fewest breaches. Among those, it takes the fewest uncounted syllables. Then, at the first syllable where they differ, it prefers resolved, then counted, then elided. Using these freedoms costs no rank. So under the sample's dróttkvætt, these lines of nine and seven syllables have no breach:
+
+    Klof  inn       spyr  ek      hjálm  fyr   ir        hilm  is
+    1     resolved  2     elided  3      4     resolved  5     6
+
+    hjar  ar        egg   dug     a      segg  ir
+    1     resolved  2     3       4      5     6
+
+Resolving duga would fit as well, but hjarar comes first. So hjar is long and dug is short, and the rhyme of egg and segg has `first` 2 and `second` 5.
+
 ### A stanza and its verdict
 [examples/stanza.json](examples/stanza.json) names a `rule_set` and a `meter`, and may name a `revision`. Each line is a list of pieces, which are joined by spaces. A piece is text that all of the manuscripts share, or a list of variants that gives each manuscript exactly one text, which is `""` for an omission. With `"mix_manuscripts": true`, every other combination of the variants is ranked too, with no `manuscripts`.
 
-A verdict has the `rule_set` that produced it, the `sounds` and `meter` that were applied, the `stanza` as submitted, and the `ranking`. Ranks go 1, 1, 3. Each reading has its `manuscripts`, `breaches`, `alliterations` and `lines`, with their `syllables` and `rhymes`. A syllable keeps the consonants after its vowel, as in stál-i. A span's `start` and `end` count Unicode code points from 0 in that reading's line, and `end` is just past the last.
+A verdict has the `rule_set` that produced it, the `sounds` and `meter` that were applied, the `stanza` as submitted, and the `ranking`. Ranks go 1, 1, 3. Each reading has its `manuscripts`, `breaches`, `alliterations` and `lines`, with their `syllables` and `rhymes`. Every syllable is listed, with whether it's `stressed` and `long`, and how it's `scanned`: `counted`, `resolved` or `elided`. The breaches and rhymes are those of that scansion. A syllable keeps the consonants after its vowel, as in stál-i. A span's `start` and `end` count Unicode code points from 0 in that reading's line, and `end` is just past the last.
 
 ### Limits
-A request may have 64 KiB. A stanza has up to 100 manuscripts and an even number of lines up to 32, each of up to 32 syllables in every reading, and 400 characters with its longest variants and a space between each two pieces. Over 1,024 mixtures or 16 MiB of findings get 422, and never a partial ranking. A member may keep 1,000 revisions with 8 MiB of rules between them, and 128 MiB of verdicts, and then gets 409. Each member's stanzas are judged one at a time, and one that has waited 20 seconds gets 429.
+A request may have 64 KiB. A stanza has up to 100 manuscripts and an even number of lines up to 32, each of up to 32 syllables in every reading, counted or not, and 400 characters with its longest variants and a space between each two pieces. Over 1,024 mixtures or 16 MiB of findings get 422, and never a partial ranking. So does a line with over six syllables that its pattern could leave uncounted, positions and adjacency aside, and the `field` names it. A member may keep 1,000 revisions with 8 MiB of rules between them, and 128 MiB of verdicts, and then gets 409. Each member's stanzas are judged one at a time, and one that has waited 20 seconds gets 429. One that takes over 10 seconds of CPU gets 500 and isn't saved. The only known way to get there is to list a great many ways to cut one very long word as `compounds`, and to use that word in thousands of the readings' lines.
 
 ## What's checked
 The proofs are about the verdicts that are given. That a valid stanza gets one, and that it's saved and sent back unchanged, are only tested.
 
 **Proved**
-- **Breaches.** Given a reading's syllables and their initial sounds, a verdict lists exactly the rules that it breaks, each with its line. [src/metrics.stet](src/metrics.stet) says what it means to keep each rule. A lost line breaks at least as many of its pattern's rules as any other line would, unless the pattern allows no syllables, and it never meets a rule of alliteration that needs a prop. The syllables, rhymes and alliterations that a verdict lists beside its breaches are only tested.
-- **Syllables.** Given a word's sounds, it has a syllable for each vowel. If it has any, they have all of its sounds in order, and only the first can be stressed. Finding the words, their sounds, which of them are unstressed and what they alliterate by is only tested.
+- **Breaches.** Given a reading's syllables, their lengths and their initial sounds, a verdict lists exactly the rules that the scansion shown breaks, each with its line. [src/metrics.stet](src/metrics.stet) says what it means to keep each rule. A lost line breaks at least as many of its pattern's rules as any other line would, unless the pattern allows no syllables, and it never meets a rule of alliteration that needs a prop. Apart from how each syllable is scanned, the syllables, rhymes and alliterations that a verdict lists beside its breaches are only tested.
+- **Best hearing.** Given the same, and which syllables are elidable, the scansion shown is one that the meter allows, and no allowed scansion gives a pair of lines fewer breaches. If a meter's patterns gain positions of `resolution` or turn on `elision`, a reading that still gets a verdict has no more breaches than before. The choice among equally good scansions, the limit of six, and that listing more elidable words never hurts are only tested.
+- **Syllables.** Given a word's sounds, it has a syllable for each vowel. If it has any, they have all of its sounds in order, and only the first can be stressed. Finding the words, cutting compounds, and telling their sounds, which of them are unstressed, which syllables are long or elidable and what they alliterate by are only tested.
 - **Unknown letters.** If the rules list consonants, a stanza gets a verdict only if the search for unknown letters and signs finds none in any piece or variant. That check refuses no other stanza, and none if they list no consonants. The search itself is only tested.
 - **Words.** Every manuscript's reading is in the verdict, and is made of the texts that the researcher gave for that manuscript, place by place. They're kept byte for byte, with one space between them, so no word is added, lost or respelled. A mixture is made in the same way from texts that some manuscript has in each place, and is credited to no manuscript.
 - **Ranking.** If mixtures are asked for, every one is ranked. No text is ranked twice. One reading is ahead of another exactly when it has fewer breaches, so equal fits tie.
@@ -99,7 +122,8 @@ The proofs are about the verdicts that are given. That a valid stanza gets one, 
 **Checked at every write:** the quotas, that a rule set grows only by its owner's next revision and is removed whole, and that a stanza is judged by the rule set and any revision that it names.
 
 **Only tested**
-- Every syllable, stress, rhyme, alliteration and breach, with the letters that it points to, against a plain model on 5,000 random meters and stanzas of 2 to 32 lines. Breaches' messages are only tested on examples.
+- Every syllable, stress, length, scansion, rhyme, alliteration and breach, with the letters that it points to, against a plain model on 5,000 random meters and stanzas of 2 to 32 lines, and on 4,000 pairs of lines that are rich in freedoms. The model tries every pair of scansions. Breaches' messages are only tested on examples.
+- Where a compound is cut, against every hyphenation of 1,000 random words.
 - Which letters and signs are unknown, on about 15,000 characters in five surroundings, and what's refused and quoted, on 400 random stanzas.
 - That 300 random well-formed stanzas are accepted, and get the readings that a plain enumeration gives.
 - That saved verdicts keep their citations and contents through generated histories of revisions, withdrawals and crashes, and through concurrent revisions, disk faults and retries. Each saved write in a history is retried at its end.
