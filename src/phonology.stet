@@ -198,10 +198,11 @@ fn Phonology.lists(self, sound: Sound) -> Bool {
   sound.is_vowel or @equivalents.has(sound.name) or @consonants.has(sound.name)
 }
 
-// A word is stressed on its first syllable, unless the scholar lists it as unstressed.
-pub fn Phonology.syllables(self, line: Str) -> List<Syllable> {
+// A word is stressed on its first syllable, unless the scholar lists it as unstressed. The
+// syllables are frozen so that a line's scansions can share them.
+pub fn Phonology.syllables(self, line: Str) -> List<Frozen<Syllable>> {
   words = @words(line).map(letters => @sounds_of(letters))
-  var found = List<Syllable>()
+  var found = List<Frozen<Syllable>>()
   for at, sounds in words {
     name = names(sounds)
     var word = divide(sounds, not @unstressed_words.has(name))
@@ -210,7 +211,7 @@ pub fn Phonology.syllables(self, line: Str) -> List<Syllable> {
       last.is_elidable = @elidable_words.has(name) or (meets_vowel and last.coda.is_empty())
     }
 
-    found.append(word)
+    for syllable in take word { found.push(Frozen.of(syllable)) }
   }
 
   found

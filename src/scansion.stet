@@ -12,7 +12,12 @@ pub type Scanned = resolved | counted | elided
 pub data Stave { index: Size, initial: Initial, span: Span }
 
 // `long` says of each syllable whether it's long.
-pub data Scansion { line: Line, syllables: List<Syllable>, long: List<Bool>, staves: List<Stave> }
+pub data Scansion {
+  line: Line,
+  syllables: List<Frozen<Syllable>>,
+  long: List<Bool>,
+  staves: List<Stave>,
+}
 
 pub fn Scansion.new(take line: Line, phonology: Phonology) -> Scansion {
   claim result.line == old line and result.syllables == phonology.syllables(result.line.text)
