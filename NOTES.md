@@ -1,13 +1,13 @@
 # Notes
 
 ## Open questions
-None.
+- Should `best_mixtures` ever cut through a tie? The ticket doesn't say, and rule 4 keeps equal fits tied, so every mixture that ties with the last one asked for is listed too. Where the variants make no difference to the meter, that's all of them, and the verdict is no smaller.
 
 ## What must always hold
 1. My spelling comes back exactly as I submitted it, and no hyphen is added to a compound.
 2. Every finding points to the letters involved, which are my own, also inside a compound.
 3. No reading has a word that no manuscript has in that place, and no manuscript is credited with another's word.
-4. Readings that fit equally well stay tied, a better fit always ranks higher, and no reading is dropped.
+4. Readings that fit equally well stay tied, a better fit always ranks higher, and no reading is dropped, except the worse mixtures when I ask for only the best.
 5. A reading is said to break a rule exactly when it breaks that rule as the scholar stored it.
 6. A verdict names the scholar's rule set that produced it, and neither the verdict nor that revision of the rules changes afterward.
 7. Nobody else can change my rule sets, or see or change my verdicts.
@@ -16,6 +16,9 @@ None.
 10. When there's a join code, nobody joins without it. The code is never logged or sent back.
 11. Every reading gets its best hearing: the scansion shown is one that the scholar allows, its breaches are exactly those listed, and no allowed scansion has fewer.
 12. Allowing more resolution or elision never gives a reading more breaches.
+13. Every manuscript's reading is listed, and a mixture that's left out fits worse than every mixture that's listed.
+14. Each listed reading has exactly the rank and findings that it has without `best_mixtures`.
+15. The listed readings and `mixtures_left_out` add up to all of the stanza's readings.
 
 ## Other rules
 - A reading is a manuscript's text of the whole stanza. Manuscripts that agree throughout share one, and a mixture of their variants names no manuscript.
