@@ -130,5 +130,5 @@ The proofs are about the verdicts that are given. That a valid stanza gets one, 
 - That a closed account's name stays taken, in 16 forms of names, after restarts, and while others try to take it during crashes and disk faults.
 - That the join code stays out of the log, the replies and the saved data.
 - That a member can't crowd out another on a 512 MB server, by slow stanzas, large rule sets, or saving and deleting verdicts. Several members together can, since one account's quotas can hold about 600 MB.
-- That the other routes don't tell anyone else that a verdict exists. That includes the list, and submitting under another member's idempotency key or while their quota is full. It leaves out timing, and the server's running out of memory or disk (see NOTES.md).
+- That the other routes don't tell anyone else that a verdict exists. An ordinary stanza's verdict is compared with none, and with another member's. That includes the list, and other tests submit under another member's idempotency key or while their quota is full. It leaves out how long a reply takes, a shift of under 10 ms in a write's time, and the server's running out of memory or disk (see NOTES.md).
 - Reading and writing JSON, refusing bad input, and the largest requests.

@@ -1,4 +1,5 @@
 // These tests run the real server on a simulated network, disk and clock.
+import net
 import tasks
 import server/access_test { Customer }
 import server/request_search
@@ -6,6 +7,7 @@ import server/scenarios { Reply, TestClient, anonymous, as_user, day, kill, star
 import server/two_worlds
 import ./samples
 import ./scenes { log_in, publish, rules_titled, sign_up, submission, submission_of }
+import ./ticks { Ticks }
 
 fn with_server(scenario: fn()) { scenarios.run(main, scenario) }
 
@@ -231,8 +233,24 @@ test "the longest name fits in what's kept for a retry" with scenarios {
 }
 
 // Each saved byte brings the store's next housekeeping nearer, which Bo may notice (see NOTES.md).
-// So in the world where Ann has no verdict, Eve saves as much.
+// `Ticks` sets that aside, and replies are still compared byte for byte.
 test "nobody else can tell that Ann has a verdict" with scenarios {
+  set_time_limit(5m)
+  two_worlds.run(with_ticking_server, worlds => {
+    (ann, bo) = (sign_up("ann"), sign_up("bo"))
+    body = submission(publish(bo))
+    expect bo.post("/verdicts", body).status() == 201
+    _ = worlds.secretly(owner: ann, outsiders: [bo, anonymous()], () => ann.post("/verdicts", body))
+  })
+}
+
+fn with_ticking_server(scenario: fn()) {
+  // allow(unused-provider): `Ticks` finds the next tick by the scene's own clock.
+  scenarios.run(() => with Clock, Random, net.Net = Ticks {} { main() }, scenario)
+}
+
+// Both worlds save as many bytes, so here not even a millisecond may differ.
+test "nobody else can tell whether Ann or Eve has a verdict" with scenarios {
   set_time_limit(5m)
   two_worlds.run(with_server, worlds => {
     (ann, bo, eve) = (sign_up("ann"), sign_up("bo"), sign_up("eve"))
