@@ -44,6 +44,7 @@
 - A rhyme's consonants end with its word. A syllable with none rhymes only with another that has none.
 - Too many props break the rule of alliteration, as too few do. Further staves in the even line break nothing.
 - Tied readings are listed in the order of the stanza's manuscripts, and then mixtures, which says nothing about their merit.
+- A `best_mixtures` that isn't a 64-bit whole number, such as 1.5, gets 400 `bad_request`, as a value of the wrong type does in any field. Null counts as absent.
 - Verdicts outlast the rule set that they cite, and keep its scholar's name and the rules that were applied. Closing an account deletes its own verdicts.
 - A breach that has no syllable to point to has the whole line as its span, which is empty if a manuscript omits the line.
 - Manuscripts' names are compared exactly, and so are readings. Two that differ only in spelling are ranked separately.

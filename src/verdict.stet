@@ -9,13 +9,14 @@ import ./phonology { Phonology }
 import ./ranking { Ranked }
 import ./readings { Reading }
 import ./rules { Meter, Name, Sounds }
+import ./shortlist { MixtureCount }
 import ./stanza { Stanza }
 import ./state { Published }
 
 // An eight-line reading takes about 7 KB of JSON.
 const max_findings_bytes = 16 << 20
 
-// Without a `revision`, the rule set's latest is used.
+// Without a `revision`, the rule set's latest is used. Without `best_mixtures`, all are listed.
 pub data Submission is Json {
   title: Name? = none,
   rule_set: Name,
@@ -23,6 +24,7 @@ pub data Submission is Json {
   meter: Name,
   stanza: Stanza,
   mix_manuscripts: Bool = false,
+  best_mixtures: Int? = none,
 }
 
 fn Submission.readings(self) -> List<Reading> {
@@ -30,6 +32,16 @@ fn Submission.readings(self) -> List<Reading> {
   claim if succeeds and not @mix_manuscripts { result == readings.of_manuscripts(@stanza) }
 
   if @mix_manuscripts { readings.with_mixtures(@stanza) } else { readings.of_manuscripts(@stanza) }
+}
+
+fn Submission.wanted_mixtures(self) -> MixtureCount? {
+  count = try @best_mixtures
+  if count < 1 { fail invalid.field("best_mixtures", "must be at least 1") }
+  if not @mix_manuscripts {
+    fail invalid.field("best_mixtures", "needs mix_manuscripts to be true")
+  }
+
+  MixtureCount(count)
 }
 
 pub data Citation is Json { id: Text, revision: Int, scholar: Text, title: Text }
@@ -47,6 +59,7 @@ pub fn Citation.of(published: Published) -> Citation {
 pub data Verdict is Json {
   rule_set: Citation,
   ranking: List<Ranked>,
+  mixtures_left_out: Int,
   stanza: Stanza,
   sounds: Sounds,
   meter: Meter,
@@ -85,21 +98,24 @@ pub fn judge(submission: Submission, published: Published) -> Verdict {
     alphabet.is_all_known(submission.stanza, Phonology(result.sounds))
   }
 
-  // The ranking has the stanza's readings and no others.
+  // The ranking has only the stanza's readings.
   claim if succeeds {
     every ranked in result.ranking {
       any reading in submission.readings() { ranked.reading.is_about(reading) }
     }
   }
 
+  // Only a mixture can be left out, and only if just the best were asked for.
   claim if succeeds {
     every reading in submission.readings() {
-      any ranked in result.ranking { ranked.reading.is_about(reading) }
+      if submission.best_mixtures is none or not reading.manuscripts.is_empty() {
+        any ranked in result.ranking { ranked.reading.is_about(reading) }
+      }
     }
   }
 
-  // If mixtures were asked for, every one is ranked. No text is ever ranked twice.
-  claim if succeeds and submission.mix_manuscripts {
+  // If all of the mixtures were asked for, every one is ranked. No text is ever ranked twice.
+  claim if succeeds and submission.mix_manuscripts and submission.best_mixtures is none {
     every lines: List<Text> {
       if readings.is_mixture(lines, submission.stanza) {
         any ranked in result.ranking { ranked.reading.texts() == lines }
@@ -120,14 +136,17 @@ pub fn judge(submission: Submission, published: Published) -> Verdict {
     }
   }
 
+  wanted = submission.wanted_mixtures()
   given = published.revision.rules
   meter = given.meter(submission.meter) else fail invalid.field("meter", "isn't in that rule set")
   candidates = submission.readings()
   alphabet.validate(submission.stanza, given.sounds)
-  ranked = rank_all(candidates, Judge(given.sounds, meter))
+  listed = shortlist.of(rank_all(candidates, Judge(given.sounds, meter)), wanted)
+  mixtures_left_out = candidates.size - listed.size
   Verdict {
     rule_set: Citation.of(published),
-    ranking: ranked,
+    ranking: listed,
+    mixtures_left_out,
     stanza: submission.stanza,
     sounds: given.sounds,
     meter,
