@@ -98,7 +98,8 @@ def try_revising(rules, key):
 
 def try_submitting_at_once():
     """Each of her stanzas takes seconds. His are judged before the first of hers is done."""
-    slow_rules = rules_with(vowels=["a", "b" * 39 + "a"])
+    # The longest vowel sets the cost. Her last stanza waits for three, and gets 429 after 20 s.
+    slow_rules = rules_with(vowels=["a", "bbba"])
     rule_set = expect(201, call(ann, "POST", "/rule-sets", slow_rules))["id"]
     slow = mixed(rule_set, 10, [["ð" * 400]] * 31)
     with ThreadPoolExecutor(4) as pool:
