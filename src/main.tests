@@ -314,11 +314,16 @@ test "nobody else can tell which of two stanzas Ann submitted" with scenarios {
   })
 }
 
+fn with_best_mixture(body: Str) -> Text {
+  body.replace(`"mix_manuscripts":false`, `"mix_manuscripts":true,"best_mixtures":1`)
+}
+
 fn set_up_customer(name: Str) -> Customer {
   (owner, spare) = (sign_up(name), log_in(name))
   id = publish(owner)
   expect owner.put("/rule-sets/{id}", rules_titled("Revised")).status() == 200
   expect owner.post("/verdicts", submission(id, 1, "A stanza of {name}")).status() == 201
+  expect owner.post("/verdicts", with_best_mixture(submission(id))).status() == 201
   Customer { people: [owner], leavers: [(spare, spare.new_request("POST", "/logout", ""))] }
 }
 

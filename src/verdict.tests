@@ -8,11 +8,12 @@ fn verdict_on(
   stanza: Stanza,
   meter: Name = "dróttkvætt",
   mix_manuscripts: Bool = false,
+  best_mixtures: Int? = none,
 ) -> Verdict {
   var stored = State {}
   stored.revisions.put(("r", 1), samples.revision_by("ann"))
   published = stored.revision("r") else panic("it was just stored")
-  judge(Submission { rule_set: "r", meter, stanza, mix_manuscripts }, published)
+  judge(Submission { rule_set: "r", meter, stanza, mix_manuscripts, best_mixtures }, published)
 }
 
 fn summary(ranked: Ranked) -> Text {
@@ -105,4 +106,28 @@ test "any well-formed stanza is accepted, and each of its readings is ranked onc
     expect Map.of(ranked, it => (it.reading.lines.map(line => line.text), it.reading.manuscripts))
       == expected
   }
+}
+
+test "a mixture is left out exactly when as many as were asked for fit better" {
+  var rng = random.new(3), shortened = 0, stretched_by_a_tie = 0
+  for _ in 0..300 {
+    (stanza, wanted) = (stanza_of(random_places(edit rng, 2), 2), 1 + rng.below(6))
+    full = verdict_on(stanza, mix_manuscripts: true)
+    mixtures = full.ranking.map(it => it.reading).filter(fit => fit.manuscripts.is_empty())
+    var expected = Verdict { ..full, ranking: [], mixtures_left_out: 0 }
+    for it in full.ranking {
+      better = mixtures.count(other => other.breaches.size < it.reading.breaches.size)
+      if mixtures.has(it.reading) and better >= wanted {
+        expected.mixtures_left_out += 1
+      } else {
+        expected.ranking.push(it)
+      }
+    }
+
+    expect verdict_on(stanza, mix_manuscripts: true, best_mixtures: wanted) == expected
+    shortened += Int(expected.mixtures_left_out > 0)
+    stretched_by_a_tie += Int(mixtures.size - expected.mixtures_left_out > wanted)
+  }
+
+  expect shortened >= 50 and stretched_by_a_tie >= 50
 }

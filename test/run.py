@@ -38,10 +38,10 @@ def example(name):
     return json.loads((EXAMPLES / name).read_text(encoding="utf-8"))
 
 
-def submit(rule_set, lines, manuscripts="AB", mix=True, expect=201):
+def submit(rule_set, lines, manuscripts="AB", mix=True, expect=201, **options):
     stanza = {"manuscripts": list(manuscripts), "lines": lines}
     body = {"rule_set": rule_set, "meter": "dróttkvætt", "stanza": stanza, "mix_manuscripts": mix}
-    return call("POST", "/verdicts", body, expect)
+    return call("POST", "/verdicts", {**body, **options}, expect)
 
 
 def either(in_a, in_b):
@@ -58,10 +58,24 @@ def try_example(rule_set):
     return saved
 
 
+def try_best_mixtures(rule_set, lines, full):
+    """Asks for three, compares that with the full ranking, and returns how many are listed."""
+    third = [it for it in full if not it["reading"]["manuscripts"]][2]
+    listed = [it for it in full if it["reading"]["manuscripts"] or it["rank"] <= third["rank"]]
+    verdict = submit(rule_set, lines, best_mixtures=3)["verdict"]
+    print(f"{len(listed)} of {len(full)} readings are listed")
+    assert verdict["ranking"] == listed
+    assert verdict["mixtures_left_out"] == len(full) - len(listed)
+    return len(listed)
+
+
 def try_most_readings(rule_set):
     lines = [[either("Þél", "Él"), "høggr stórt fyr stáli"]] * 10 + [["út með éla meitli"]] * 2
     saved = submit(rule_set, lines)
     assert len(saved["verdict"]["ranking"]) == 1024
+
+    # These variants make no difference to the meter, so no mixture is worse than another.
+    assert try_best_mixtures(rule_set, lines, saved["verdict"]["ranking"]) == 1024
 
     names = [str(i) for i in range(100)]
     place = [{"text": "Þél" + "l" * int(name), "manuscripts": [name]} for name in names]
@@ -79,12 +93,15 @@ def try_scanning(rule_set):
     ranking = submit(rule_set, lines)["verdict"]["ranking"]
     assert time.monotonic() - began < 3, "eight ordinary lines took too long"
     assert len(ranking) == 1024 and ranking[0]["reading"]["breaches"] == []
+    assert try_best_mixtures(rule_set, lines, ranking) < 1024
 
     # Each of six syllables could be counted, resolved or elided, in every line.
     freest = "ala ama ana ara asa ata á"
     lines = [[freest] + [either("b", "d")] * 5] * 2
     assert len(submit(rule_set, lines)["verdict"]["ranking"]) == 1024
-    assert "16 MiB" in submit(rule_set, lines + [[freest]] * 30, expect=422)["message"]
+    for options in {}, {"best_mixtures": 1}:
+        refusal = submit(rule_set, lines + [[freest]] * 30, expect=422, **options)
+        assert "16 MiB" in refusal["message"]
 
     # A dictionary of compounds fills the request, and so does a single one.
     rules = example("rules.json")
