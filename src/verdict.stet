@@ -35,6 +35,9 @@ fn Submission.readings(self) -> List<Reading> {
 }
 
 fn Submission.wanted_mixtures(self) -> MixtureCount? {
+  claim fails == (@best_mixtures is some(asked) and (asked < 1 or not @mix_manuscripts))
+  claim if succeeds { result == @best_mixtures }
+
   count = try @best_mixtures
   if count < 1 { fail invalid.field("best_mixtures", "must be at least 1") }
   if not @mix_manuscripts {
@@ -136,12 +139,35 @@ pub fn judge(submission: Submission, published: Published) -> Verdict {
     }
   }
 
+  // The listed readings have the order, the ranks and the findings of the full ranking.
+  claim if succeeds {
+    full = rank_all(submission.readings(), Judge(result.sounds, result.meter))
+    result.ranking == full.filter(it => shortlist.is_wanted(it, full, submission.best_mixtures))
+      and result.ranking.size + result.mixtures_left_out == full.size
+  }
+
+  // What's left out fits worse than every mixture that's listed, so no tie is cut.
+  claim if succeeds {
+    every ranked in rank_all(submission.readings(), Judge(result.sounds, result.meter)) {
+      result.ranking.has(ranked) or every listed in result.ranking {
+        not listed.reading.manuscripts.is_empty()
+          or listed.reading.breaches.size < ranked.reading.breaches.size
+      }
+    }
+  }
+
+  // Nothing is left out until as many mixtures as were asked for are listed.
+  claim if succeeds and result.mixtures_left_out > 0 {
+    submission.best_mixtures is some(count) and shortlist.mixtures_in(result.ranking) >= count
+  }
+
   wanted = submission.wanted_mixtures()
   given = published.revision.rules
   meter = given.meter(submission.meter) else fail invalid.field("meter", "isn't in that rule set")
   candidates = submission.readings()
   alphabet.validate(submission.stanza, given.sounds)
-  listed = shortlist.of(rank_all(candidates, Judge(given.sounds, meter)), wanted)
+  ranked = rank_all(candidates, Judge(given.sounds, meter))
+  listed = shortlist.of(ranked, wanted)
   mixtures_left_out = candidates.size - listed.size
   Verdict {
     rule_set: Citation.of(published),
@@ -154,6 +180,19 @@ pub fn judge(submission: Submission, published: Published) -> Verdict {
 }
 
 fn rank_all(candidates: [Reading], by: Judge) -> List<Ranked> {
+  claim if succeeds { result.size == candidates.size }
+  claim if succeeds {
+    every i in 1..result.size { result[i - 1].rank <= result[i].rank }
+  }
+
+  claim if succeeds {
+    every a in result {
+      every b in result {
+        (a.rank < b.rank) == (a.reading.breaches.size < b.reading.breaches.size)
+      }
+    }
+  }
+
   claim if succeeds {
     every ranked in result {
       any reading in candidates {
