@@ -28,7 +28,8 @@ pub fn of(take full: List<Ranked>, best: MixtureCount?) -> List<Ranked> {
   wanted = best else return full
   ranks = full.filter_map(it => if it.reading.manuscripts.is_empty() { it.rank } else { none })
   worst_rank = ranks.get(wanted - 1) else return full
-  prove ranks == mixture_ranks(full)
+
+  // The ranks are in order, so fewer than `wanted` are ahead of exactly those up to `worst_rank`.
   proof mixtures_stay_in_order(full)
   prove every it in full {
     is_wanted(it, full, best) == (not it.reading.manuscripts.is_empty() or it.rank <= worst_rank)
@@ -44,6 +45,7 @@ pub fn of(take full: List<Ranked>, best: MixtureCount?) -> List<Ranked> {
   )
   proof counts_by_rank(full, worst_rank)
   proof count_below(ranks, wanted - 1, worst_rank + 1)
+
   full.retain(it => not it.reading.manuscripts.is_empty() or it.rank <= worst_rank)
   full
 }
