@@ -101,8 +101,15 @@ Resolving duga would fit as well, but hjarar comes first. So hjar is long and du
 
 A verdict has the `rule_set` that produced it, the `sounds` and `meter` that were applied, the `stanza` as submitted, and the `ranking`. Ranks go 1, 1, 3. Each reading has its `manuscripts`, `breaches`, `alliterations` and `lines`, with their `syllables` and `rhymes`. Every syllable is listed, with whether it's `stressed` and `long`, and how it's `scanned`: `counted`, `resolved` or `elided`. The breaches and rhymes are those of that scansion. A syllable keeps the consonants after its vowel, as in stál-i. A span's `start` and `end` count Unicode code points from 0 in that reading's line, and `end` is just past the last.
 
+### Only the best mixtures
+With `"mix_manuscripts": true`, `"best_mixtures": 3` lists the three best mixtures, and leaves the worse ones out of the `ranking`, in the reply and in the saved verdict. If there are fewer, all are listed. The manuscripts' readings are always listed, and don't count toward the number. A number below 1 gets 400 `invalid`, as does giving one when `mix_manuscripts` isn't true.
+
+**A tie is never cut, so you may get more mixtures than you asked for.** Every mixture that fits as well as the third is listed too. Variants that make no difference to the meter always tie, so each such place of two variants doubles the readings at every rank.
+
+Listed readings keep the ranks and the order of the full ranking, so ranks may skip, as in 1, 2, 7. `mixtures_left_out`, beside the `ranking`, counts the mixtures that aren't listed, and is 0 without the option. Verdicts that were saved before the option existed don't have that field.
+
 ### Limits
-A request may have 64 KiB. A stanza has up to 100 manuscripts and an even number of lines up to 32, each of up to 32 syllables in every reading, counted or not, and 400 characters with its longest variants and a space between each two pieces. Over 1,024 mixtures or 16 MiB of findings get 422, and never a partial ranking. So does a line with over six syllables that its pattern could leave uncounted, positions and adjacency aside, and the `field` names it. A member may keep 1,000 revisions with 8 MiB of rules between them, and 128 MiB of verdicts, and then gets 409. Each member's stanzas are judged one at a time, and one that has waited 20 seconds gets 429. One that takes over 10 seconds of CPU gets 500 and isn't saved. The only known way to get there is to list a great many ways to cut one very long word as `compounds`, and to use that word in thousands of the readings' lines.
+A request may have 64 KiB. A stanza has up to 100 manuscripts and an even number of lines up to 32, each of up to 32 syllables in every reading, counted or not, and 400 characters with its longest variants and a space between each two pieces. Over 1,024 mixtures or 16 MiB of findings get 422, and never a partial ranking. So does a line with over six syllables that its pattern could leave uncounted, positions and adjacency aside, and the `field` names it. These limits count every reading, even one that `best_mixtures` would leave out. A member may keep 1,000 revisions with 8 MiB of rules between them, and 128 MiB of verdicts, and then gets 409. Each member's stanzas are judged one at a time, and one that has waited 20 seconds gets 429. One that takes over 10 seconds of CPU gets 500 and isn't saved. The only known way to get there is to list a great many ways to cut one very long word as `compounds`, and to use that word in thousands of the readings' lines.
 
 ## What's checked
 The proofs are about the verdicts that are given. That a valid stanza gets one, and that it's saved and sent back unchanged, are only tested.
@@ -113,7 +120,8 @@ The proofs are about the verdicts that are given. That a valid stanza gets one, 
 - **Syllables.** Given a word's sounds, it has a syllable for each vowel. If it has any, they have all of its sounds in order, and only the first can be stressed. Finding the words, cutting compounds, and telling their sounds, which of them are unstressed, which syllables are long or elidable and what they alliterate by are only tested.
 - **Unknown letters.** If the rules list consonants, a stanza gets a verdict only if the search for unknown letters and signs finds none in any piece or variant. That check refuses no other stanza, and none if they list no consonants. The search itself is only tested.
 - **Words.** Every manuscript's reading is in the verdict, and is made of the texts that the researcher gave for that manuscript, place by place. They're kept byte for byte, with one space between them, so no word is added, lost or respelled. A mixture is made in the same way from texts that some manuscript has in each place, and is credited to no manuscript.
-- **Ranking.** If mixtures are asked for, every one is ranked. No text is ranked twice. One reading is ahead of another exactly when it has fewer breaches, so equal fits tie.
+- **Ranking.** If mixtures are asked for without `best_mixtures`, every one is listed. No text is ranked twice. One reading is ahead of another exactly when it has fewer breaches, so equal fits tie.
+- **Best mixtures.** The listed readings have the order, ranks and findings of the full ranking, and they and `mixtures_left_out` add up to it. A mixture is left out exactly when at least as many mixtures as were asked for fit better. So it fits worse than every listed mixture, and none is left out unless that many are listed.
 - **Citation.** A verdict's cited id, revision, scholar and title are those of one stored revision. Its findings come from that revision's definitions and the meter that was asked for, which are the ones that it shows. That the latest revision is the default, and that the list of verdicts cites the same one, are only tested.
 - **Spelling.** A verdict has the stanza as it was read from the request. A span's letters are exactly the code points from its `start` to its `end` in the line that it was taken from. That they're the right letters to point to is only tested.
 - **Joining.** Only `POST /join` signs anyone up with a password, and only after that request has passed the check of the join code. That the check passes nothing but the exact code is only tested.
@@ -125,7 +133,8 @@ The proofs are about the verdicts that are given. That a valid stanza gets one, 
 - Every syllable, stress, length, scansion, rhyme, alliteration and breach, with the letters that it points to, against a plain model on 5,000 random meters and stanzas of 2 to 32 lines, and on 4,000 pairs of lines that are rich in freedoms. The model tries every pair of scansions. Breaches' messages are only tested on examples.
 - Where a compound is cut, against every hyphenation of 1,000 random words.
 - Which letters and signs are unknown, on about 15,000 characters in five surroundings, and what's refused and quoted, on 400 random stanzas.
-- That 300 random well-formed stanzas are accepted, and get the readings that a plain enumeration gives.
+- That 300 random well-formed stanzas are accepted, and get the readings that a plain enumeration gives. On 300 more, `best_mixtures` changes nothing else in the verdict.
+- That the limits on mixtures and on findings count the readings that are left out.
 - That saved verdicts keep their citations and contents through generated histories of revisions, withdrawals and crashes, and through concurrent revisions, disk faults and retries. Each saved write in a history is retried at its end.
 - That a closed account's name stays taken, in 16 forms of names, after restarts, and while others try to take it during crashes and disk faults.
 - That the join code stays out of the log, the replies and the saved data.
