@@ -112,20 +112,25 @@ Listed readings keep the ranks and the order of the full ranking, so ranks may s
 A request may have 64 KiB. A stanza has up to 100 manuscripts and an even number of lines up to 32, each of up to 32 syllables in every reading, counted or not, and 400 characters with its longest variants and a space between each two pieces. Over 1,024 mixtures or 16 MiB of findings get 422, and never a partial ranking. So does a line with over six syllables that its pattern could leave uncounted, positions and adjacency aside, and the `field` names it. These limits count every reading, even one that `best_mixtures` would leave out. A member may keep 1,000 revisions with 8 MiB of rules between them, and 128 MiB of verdicts, and then gets 409. Each member's stanzas are judged one at a time, and one that has waited 20 seconds gets 429. One that takes over 10 seconds of CPU gets 500 and isn't saved. The only known way to get there is to list a great many ways to cut one very long word as `compounds`, and to use that word in thousands of the readings' lines.
 
 ## What's checked
-The proofs are about the verdicts that are given. That a valid stanza gets one, and that it's saved and sent back unchanged, are only tested.
+The proofs are about how a stanza is judged, and who may do what. These jobs around them are only tested:
+- **Hearing the letters:** finding a line's words and sounds, cutting compounds, and gathering the words' syllables. So is telling which words are unstressed, which syllables are long or elidable, and what they alliterate by. The proofs take all of that as given.
+- **Handling the request:** that a valid stanza gets a verdict, that the stanza and its options are judged as they were sent, and that the verdict is saved and sent back unchanged.
 
 **Proved**
-- **Breaches.** Given a reading's syllables, their lengths and their initial sounds, a verdict lists exactly the rules that the scansion shown breaks, each with its line. [src/metrics.stet](src/metrics.stet) says what it means to keep each rule. A lost line breaks at least as many of its pattern's rules as any other line would, unless the pattern allows no syllables, and it never meets a rule of alliteration that needs a prop. Apart from how each syllable is scanned, the syllables, rhymes and alliterations that a verdict lists beside its breaches are only tested.
-- **Best hearing.** Given the same, and which syllables are elidable, the scansion shown is one that the meter allows, and no allowed scansion gives a pair of lines fewer breaches. If a meter's patterns gain positions of `resolution` or turn on `elision`, a reading that still gets a verdict has no more breaches than before. The choice among equally good scansions, the limit of six, and that listing more elidable words never hurts are only tested.
-- **Syllables.** Given a word's sounds, it has a syllable for each vowel. If it has any, they have all of its sounds in order, and only the first can be stressed. Finding the words, cutting compounds, and telling their sounds, which of them are unstressed, which syllables are long or elidable and what they alliterate by are only tested.
-- **Unknown letters.** If the rules list consonants, a stanza gets a verdict only if the search for unknown letters and signs finds none in any piece or variant. That check refuses no other stanza, and none if they list no consonants. The search itself is only tested.
+- **Breaches.** A verdict lists exactly the rules that the scansion shown breaks, each with its line. [src/metrics.stet](src/metrics.stet) says what it means to keep each rule. The syllables, rhymes and alliterations that are listed beside the breaches are only tested, except for how each syllable is scanned.
+- **Lost lines.** A line with no syllables breaks at least as many of its pattern's rules as any other line would, unless the pattern allows an empty line. It never keeps a rule of alliteration that needs a prop.
+- **Best hearing.** The scansion shown is one that the meter allows, and no allowed scansion gives a pair of lines fewer breaches. The choice among equally good scansions is only tested, as is the limit of six syllables that could go uncounted.
+- **More freedom.** If a meter gains positions of `resolution` or turns on `elision`, a reading that still gets a verdict has no more breaches than before. That listing more elidable words never hurts is only tested.
+- **Syllables.** A word is divided into one syllable for each vowel. If it has a vowel, its syllables keep all of its sounds in order, and only the first can be stressed.
+- **Unknown letters.** If the rules list consonants, every piece and variant is searched for unknown letters and signs, and the stanza is refused if one is found. No other stanza is refused on that ground. That the search finds the right ones is only tested.
 - **Words.** Every manuscript's reading is in the verdict, and is made of the texts that the researcher gave for that manuscript, place by place. They're kept byte for byte, with one space between them, so no word is added, lost or respelled. A mixture is made in the same way from texts that some manuscript has in each place, and is credited to no manuscript.
 - **Ranking.** If mixtures are asked for without `best_mixtures`, every one is listed. No text is ranked twice. One reading is ahead of another exactly when it has fewer breaches, so equal fits tie.
-- **Best mixtures.** The listed readings have the order, ranks and findings of the full ranking, and they and `mixtures_left_out` add up to it. A mixture is left out exactly when at least as many mixtures as were asked for fit better. So it fits worse than every listed mixture, and none is left out unless that many are listed.
+- **Best mixtures.** If you ask for three, a mixture is left out exactly when three or more mixtures fit better, and likewise for any number. So it fits worse than every listed mixture. The listed readings keep their order, ranks and findings from the full ranking, and `mixtures_left_out` counts the rest.
 - **Citation.** A verdict's cited id, revision, scholar and title are those of one stored revision. Its findings come from that revision's definitions and the meter that was asked for, which are the ones that it shows. That the latest revision is the default, and that the list of verdicts cites the same one, are only tested.
-- **Spelling.** A verdict has the stanza as it was read from the request. A span's letters are exactly the code points from its `start` to its `end` in the line that it was taken from. That they're the right letters to point to is only tested.
-- **Joining.** Only `POST /join` signs anyone up with a password, and only after that request has passed the check of the join code. That the check passes nothing but the exact code is only tested.
-- **Ownership.** No route edits a saved revision or verdict, or adds or removes another member's. A saved verdict can only be opened for its owner. The reply to showing or deleting a verdict, even a refusal, doesn't depend on other members' verdicts. These trust sign-in and the store, and the last trusts each route to pass on the real caller.
+- **Spelling.** A verdict has an exact copy of the stanza that was judged. A span's letters are exactly the code points from its `start` to its `end` in the line that it was taken from. That they're the right letters to point to is only tested.
+- **Joining.** Only `POST /join` signs anyone up with a password, and only after that request has passed the check of the join code. That this check uses `JOIN_CODE`, and passes nothing but that exact code, is only tested.
+- **Ownership.** No route edits a saved revision or verdict, or adds or removes another member's. This rule and the next trust sign-in and the store.
+- **Privacy.** A saved verdict can only be opened for its owner. Nor may anyone else learn that it exists, but only part of that is proved: the step that looks up or removes a member's verdict gives the same answer whatever other members have saved. That the rest of each route gives nothing away is only tested.
 
 **Checked at every write:** the quotas, that a rule set grows only by its owner's next revision and is removed whole, and that a stanza is judged by the rule set and any revision that it names.
 
@@ -139,5 +144,5 @@ The proofs are about the verdicts that are given. That a valid stanza gets one, 
 - That a closed account's name stays taken, in 16 forms of names, after restarts, and while others try to take it during crashes and disk faults.
 - That the join code stays out of the log, the replies and the saved data.
 - That a member can't crowd out another on a 512 MB server, by slow stanzas, large rule sets, or saving and deleting verdicts. Several members together can, since one account's quotas can hold about 600 MB.
-- That the other routes don't tell anyone else that a verdict exists. An ordinary stanza's verdict is compared with none, and with another member's. That includes the list, and other tests submit under another member's idempotency key or while their quota is full. It leaves out how long a reply takes, a shift of under 10 ms in a write's time, and the server's running out of memory or disk (see NOTES.md).
+- That no route tells anyone else that a verdict exists. An ordinary stanza's verdict is compared with none, and with another member's. That includes the list, and other tests submit under another member's idempotency key or while their quota is full. It leaves out how long a reply takes, a shift of under 10 ms in a write's time, and the server's running out of memory or disk (see NOTES.md).
 - Reading and writing JSON, refusing bad input, and the largest requests.
