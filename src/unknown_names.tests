@@ -1,7 +1,8 @@
 // A request that names something that its route doesn't take is refused.
-import server/scenarios { Reply }
+import json
+import server/scenarios { BodyType, Reply, served_routes, stored_rows }
 import ./main
-import ./scenes { publish, rules_titled, sign_up, submission }
+import ./scenes { log_in, publish, rules_titled, sign_up, submission }
 
 with scenarios
 
@@ -40,5 +41,87 @@ test "a parameter that's misspelled, or is another route's, is refused" {
 
     expect ann.get("/rule-sets/{id}?revision=1").status() == 200
     expect ann.get("/rule-sets?scholar=ann&limit=1").status() == 200
+  })
+}
+
+// A request that works, and the query parameters that README.md gives its route.
+data Working { method: Text, pattern: Text, id: Text = "", body: Text = "", takes: List<Text> = [] }
+
+// They work in this order, for the member who owns that rule set and verdict.
+fn working_requests(id: Str, verdict_id: Str) -> List<Working> {
+  (login, rules) = (`{"name":"bo","password":"a long password"}`, rules_titled("Another"))
+  [
+    Working { method: "POST", pattern: "/join", body: login },
+    Working { method: "POST", pattern: "/login", body: login },
+    Working { method: "POST", pattern: "/logout" },
+    Working { method: "POST", pattern: "/verdicts", body: submission(id) },
+    Working { method: "GET", pattern: "/verdicts", takes: ["from", "limit"] },
+    Working { method: "GET", pattern: "/verdicts/:id", id: verdict_id },
+    Working { method: "DELETE", pattern: "/verdicts/:id", id: verdict_id },
+    Working { method: "POST", pattern: "/rule-sets", body: rules },
+    Working { method: "GET", pattern: "/rule-sets", takes: ["scholar", "from", "limit"] },
+    Working { method: "GET", pattern: "/rule-sets/:id", id, takes: ["revision"] },
+    Working { method: "PUT", pattern: "/rule-sets/:id", id, body: rules },
+    Working { method: "DELETE", pattern: "/rule-sets/:id", id },
+    Working { method: "DELETE", pattern: "/me" },
+  ]
+}
+
+const names: List<Text> = [
+  "revision", "scholar", "from", "limit", "id", "code", "password", "Limit", "revision[]", "þ & =",
+  "",
+]
+
+test "every route refuses each parameter that it doesn't take, and saves nothing" {
+  set_time_limit(120s)
+  scenarios.run(main.main, () => {
+    owner = sign_up("ann")
+    id = publish(owner)
+    requests = working_requests(id, owner.post("/verdicts", submission(id)).text_at("id"))
+    expect Set.of(requests.map(it => (it.method, it.pattern)))
+      == Set.of(served_routes().filter(((_, pattern)) => pattern != "/healthz"))
+
+    for it in requests {
+      ann = log_in("ann")
+      taken = it.takes.map(name => "{name}={if name == "from" { "" } else { "1" }}").join("&")
+      (path, before) = (it.pattern.replace(":id", it.id), stored_rows())
+      for name in names.filter(name => not it.takes.has(name)) {
+        sent = name.percent_encode()
+        var queries: List<Text> = ["{sent}=1", "{taken}&{sent}=", "{sent}=1&other=2&{taken}"]
+        if name != "" { queries.push(sent) }
+        for query in queries {
+          expect_unknown(ann.call(it.method, "{path}?{query}", it.body), name)
+        }
+      }
+
+      expect stored_rows() == before
+      expect ann.call(it.method, "{path}?{taken}", it.body).status() is 200 | 201 | 204
+    }
+  })
+}
+
+test "a rule set is withdrawn only by a request whose body says nothing" {
+  scenarios.run(main.main, () => {
+    ann = sign_up("ann")
+    path = "/rule-sets/{publish(ann)}"
+    for name in names {
+      expect_unknown(ann.call("DELETE", path, "{name.percent_encode()}=2", :form), name)
+      for value in ["2", "null", `""`, "[]", `{"number":2}`] {
+        // `curl -d` calls its body a form, even if it's JSON.
+        for body_type in [BodyType.json, :form, :text] {
+          expect_unknown(
+            ann.call("DELETE", path, " \{{json.quote(name)}:{value}}", body_type),
+            name,
+          )
+        }
+      }
+    }
+
+    for unreadable in ["2", "[2]", `{"revision":2`, "revision 2"] {
+      expect ann.call("DELETE", path, unreadable).status() == 400
+    }
+
+    expect ann.get(path).status() == 200
+    expect ann.call("DELETE", path, each("", "\n", `{}`, "null")).status() == 204
   })
 }
