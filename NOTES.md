@@ -19,6 +19,7 @@
 13. Every manuscript's reading is listed, and a mixture that's left out fits worse than every mixture that's listed.
 14. Each listed reading has exactly the rank and findings that it has without `best_mixtures`.
 15. The listed readings and `mixtures_left_out` add up to all of the stanza's readings.
+16. A request with a query parameter that its route doesn't take is refused, and changes nothing.
 
 ## Other rules
 - A reading is a manuscript's text of the whole stanza. Manuscripts that agree throughout share one, and a mixture of their variants names no manuscript.
@@ -26,7 +27,9 @@
 - Any member can read and apply any scholar's rule set. A stanza and its verdict are seen only by the researcher who submitted it.
 - It's no secret that the server is in use. Members share one store, so what others have saved can shift a write's time by milliseconds, and everyone's writes get 507 once memory or the disk is nearly full.
 - Withdrawing a rule set, or closing its scholar's account, removes all of its revisions.
-- The join code is checked before the name and the password, so even a malformed request without it gets 403. Spaces at its ends are part of it.
+- A withdrawal's body may be blank, `{}` or `null`. One that can't be read gets 400, and withdraws nothing.
+- An unknown query parameter is refused even if it has no value, and the first one is named. That comes after a stranger's 401, and before the id, the body or the join code is looked at. `/healthz` ignores its query.
+- The join code is checked before the name and the password, so even a malformed body without it gets 403. Spaces at its ends are part of it.
 - A name that an earlier version freed, when its account was closed, is still free.
 - Words are divided by spaces, dashes, hyphens and `, ; : . ! ? / ·`. Other marks that aren't refused, such as brackets and apostrophes, are kept but silent, even between a letter and its accent. Private-use characters are letters.
 - Where the consonants are listed, a letter that's only part of a longer spelling, as q is of qu, is unknown elsewhere, and so is an accent with no letter before it. Brackets and quotation marks are those that Unicode classes so. Full stops are in a row unless something visible or a space parts them, so `. . .` only divides words.

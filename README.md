@@ -32,7 +32,7 @@ Manuscripts A and C tie at rank 1. B is at rank 3, with this breach:
 | `POST /logout`, `DELETE /me` | End the session, or close the account. Ten minutes after logging in, that needs the `password` |
 | `POST /rule-sets` | Publishes a rule set as revision 1 |
 | `PUT /rule-sets/:id` | Adds a revision to your rule set. The earlier ones stay as they were |
-| `DELETE /rule-sets/:id` | Withdraws your rule set |
+| `DELETE /rule-sets/:id` | Withdraws your rule set, with all of its revisions |
 | `GET /rule-sets` | Lists everyone's rule sets, or those of `?scholar=NAME` |
 | `GET /rule-sets/:id` | Shows the latest revision, or `?revision=N` |
 | `POST /verdicts` | Judges a stanza, and saves and returns the verdict |
@@ -42,6 +42,8 @@ Manuscripts A and C tie at rank 1. B is at rank 3, with this breach:
 A closed account's name stays taken. Joining under it gets 409 `taken`, as for a present member's, in every form that logging in treats as the same.
 
 A list is `{"items", "next"}`. It takes `?limit=`, and `?from=` with the last page's `next`. An error is `{"error", "message"}`, with the `field` at fault if there is one.
+
+Each of these routes refuses a query parameter that it doesn't take, with 400 `unknown_name` and that name as the `field`, and changes nothing. Withdrawing refuses any field in its body likewise. A revision can't be withdrawn by itself.
 
 ### A rule set
 [examples/rules.json](examples/rules.json) has a `title`, `sounds` and `meters`. Spellings match in either case, however their accents are encoded. A vowel, an equivalent or a long sound is spelled with letters and accents alone, so `a:` is refused.
@@ -142,6 +144,7 @@ The proofs are about how a stanza is judged, and who may do what. These jobs aro
 - That the limits on mixtures and on findings count the readings that are left out.
 - That saved verdicts keep their citations and contents through generated histories of revisions, withdrawals and crashes, and through concurrent revisions, disk faults and retries. Each saved write in a history is retried at its end.
 - That a closed account's name stays taken, in 16 forms of names, after restarts, and while others try to take it during crashes and disk faults.
+- That every route refuses the query parameters that it doesn't take and saves nothing, and that withdrawing refuses a body's fields.
 - That the join code stays out of the log, the replies and the saved data.
 - That a member can't crowd out another on a 512 MB server, by slow stanzas, large rule sets, or saving and deleting verdicts. Several members together can, since one account's quotas can hold about 600 MB.
 - That no route tells anyone else that a verdict exists. An ordinary stanza's verdict is compared with none, and with another member's. That includes the list, and other tests submit under another member's idempotency key or while their quota is full. It leaves out how long a reply takes, a shift of under 10 ms in a write's time, and the server's running out of memory or disk (see NOTES.md).

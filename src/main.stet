@@ -18,6 +18,7 @@ import ./join_code { JoinCode }
 import ./privacy
 import ./rule_sets
 import ./state { database }
+import ./unknown_names { StrictQueries }
 import ./verdicts
 
 // A saved verdict can only be read for its owner, once they've signed in. That takes this claim and
@@ -73,6 +74,7 @@ fn main() {
         invalid.respond,
         add_routes,
         store: database.upkeep(),
+        order: StrictQueries {},
       )
     })
   }

@@ -7,6 +7,7 @@ import ./paging { Page, PageSize }
 import ./receipts
 import ./rules { Rules }
 import ./state { database, Revision }
+import ./unknown_names { NoFields }
 import ./usable
 
 pub fn add_routes(edit router: http.Router<Text>) {
@@ -115,7 +116,14 @@ fn revise(caller: SignedIn<Text>, request: Request, id: Str, rules: Rules) -> Re
   )
 }
 
-fn withdraw(caller: SignedIn<Text>, request: Request, id: Str) -> Response {
+fn withdraw(
+  caller: SignedIn<Text>,
+  request: Request,
+  id: Str,
+  body: http.TextBody,
+  as_json: http.Later<NoFields>,
+) -> Response {
+  unknown_names.refuse_fields(request, body, as_json)
   database.write(request, caller, (state, tx) => {
     keys = state.revisions.all().under(id).keys()
     if keys.is_empty() { fail error.not_found() }

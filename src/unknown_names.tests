@@ -7,8 +7,8 @@ import ./scenes { log_in, publish, rules_titled, sign_up, submission }
 with scenarios
 
 fn expect_unknown(reply: Reply, name: Str) {
-  expect reply.status() == 400
-  expect reply.text_at("error") == "unknown_name" and reply.text_at("field") == name
+  expect reply.status() == 400 and reply.text_at("error") == "unknown_name"
+  expect if name == "" { not reply.contains(`"field"`) } else { reply.text_at("field") == name }
 }
 
 test "trying to delete or replace one revision changes none" {
@@ -96,6 +96,9 @@ test "every route refuses each parameter that it doesn't take, and saves nothing
 
       expect stored_rows() == before
       expect ann.call(it.method, "{path}?{taken}", it.body).status() is 200 | 201 | 204
+      if it.method == "GET" {
+        expect ann.call("HEAD", "{path}?{taken}", "").status() == 200
+      }
     }
   })
 }
