@@ -137,6 +137,50 @@ test "rules that list no consonants take any other letter for one, and any sign 
   expect ranks(couplet("⁊ stá…0li.."), rules) == ["1 A", "1 B"]
 }
 
+test "a mark of lost text is refused, and nothing is saved" with scenarios {
+  scenarios.run(main.main, () => {
+    ann = sign_up("ann")
+    id = ann.post("/rule-sets", json.encode(example())).text_at("id")
+    cases: List<(Text, Text)> = [
+      ("st[.]li", "[.]"),
+      ("st[. . .]li", ". . ."),
+      ("st. . .li", ". . ."),
+      ("st[---]li", "[---]"),
+      ("st[?]li", "[?]"),
+      ("stá(?)li", "(?)"),
+      ("st[ ]li", "[ ]"),
+      ("st<>li", "<>"),
+      ("[---] stáli", "[---]"),
+    ]
+
+    for (in_b, quoted) in cases {
+      refused = submit(ann, id, couplet(in_b))
+      expect refused.status() == 400 and refused.text_at("error") == "invalid"
+      expect refused.text_at("field") == "stanza.lines[0][1]"
+      expect refused.text_at("message").contains("\"{quoted}\"")
+    }
+
+    expect ann.get("/verdicts").int_at("items.size") == 0
+  })
+}
+
+// Each reading's rank, and its number of breaches.
+fn scores(stanza: Stanza, rules: Rules = example()) -> List<(Int, Int)> {
+  verdict_on(stanza, rules).ranking.map(it => (it.rank, it.reading.breaches.size))
+}
+
+test "brackets around a letter or an accent mark no loss, and what's in them is verse" {
+  in_b = each("st[á]li", "st[á][l]i", "[(stáli)]", "[stáli?]", ".stáli.", "sta[\u{301}]li")
+  expect scores(couplet(in_b)) == [(1, 0), (1, 0)]
+  expect scores(couplet("stáli [sic]")) == [(1, 0), (2, 5)]
+}
+
+test "rules that list no consonants refuse no mark of lost text" {
+  var rules = example()
+  rules.sounds.consonants.clear()
+  expect scores(couplet("st[---]li"), rules) == [(1, 0), (2, 6)]
+}
+
 fn codes_with(properties: Str) -> Set<Int> {
   var codes = Set<Int>()
   for name in properties.words() {
