@@ -210,6 +210,61 @@ test "each character is refused unless it's a listed letter, a divider or a sile
   }
 }
 
+// The kinds of character that a stanza may have, and some of each.
+table Kind  | samples: Str {
+  letter    | "lÞ"
+  accent    | "\u{301}"
+  opening   | "[(<\{⟨⟦⸢（"
+  closing   | "])>}⟩⟧⸣）"
+  stop      | "."
+  space     | " \u{a0}\u{2009}\t\n"
+  divider   | "-—?,/·"
+  silent    | "„‚“”«»‹›'ʼ*†"
+  invisible | "\u{ad}\u{200d}\u{2060}\u{fe00}"
+}
+
+fn marks_a_loss(run: [Kind]) -> Bool {
+  if run.size < 2 { return false }
+  between = run[1..run.size - 1]
+  match (run[0], run[run.size - 1]) {
+    (:opening, :closing) => between.all(kind => kind is not :letter | :accent)
+    (:stop, :stop) => between.all(kind => kind is :space | :invisible)
+    else => false
+  }
+}
+
+fn strands_an_accent(run: [Kind]) -> Bool {
+  run[0] is :stop | :space | :divider and run.has(:accent) and not run.has(:letter)
+}
+
+test "characters that are each allowed are refused together exactly when they mark a loss" {
+  set_time_limit(120s)
+  var sounds = example().sounds, rng = random.new(4)
+  for letter in Kind.letter.samples.chars {
+    for count in 1..=5 {
+      sounds.consonants.push("{letter}" + Kind.accent.samples.repeat(count))
+    }
+  }
+
+  // Each digit of a number chooses the kind of one character.
+  base = Kind.all.size
+  for number in 0..base.pow(5) {
+    kinds = List.filled_by(5, at => Kind.all[number / base.pow(at) % base])
+    var text = "l", is_refused = false
+    for last, kind in kinds {
+      text.push_char(pick(edit rng, kind.samples.char_list()))
+      for first in 0..=last {
+        run = kinds[first..last + 1]
+        if marks_a_loss(run) or strands_an_accent(run) { is_refused = true }
+      }
+    }
+
+    var field = "none"
+    validate(couplet(text), sounds) catch e { field = error.field_of(e) }
+    expect "{text} {field}" == "{text} {if is_refused { "stanza.lines[0][1]" } else { "none" }}"
+  }
+}
+
 const known: List<Text> = [
   "st",
   "Þ",
