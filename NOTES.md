@@ -11,7 +11,7 @@
 5. A reading is said to break a rule exactly when it breaks that rule as the scholar stored it.
 6. A verdict names the scholar's rule set that produced it, and neither the verdict nor that revision of the rules changes afterward.
 7. Nobody else can change my rule sets, or see or change my verdicts.
-8. When a scholar has listed the consonants, no reading is ranked on a letter or sign that the rules don't know, and no stanza is refused for one that they do.
+8. When a scholar has listed the consonants, no reading is ranked on a letter or sign that the rules don't know, and no stanza is refused for one that they do. A mark of lost text is a sign that they don't know.
 9. A closed account's name never passes to anyone else.
 10. When there's a join code, nobody joins without it. The code is never logged or sent back.
 11. Every reading gets its best hearing: the scansion shown is one that the scholar allows, its breaches are exactly those listed, and no allowed scansion has fewer.
@@ -20,6 +20,7 @@
 14. Each listed reading has exactly the rank and findings that it has without `best_mixtures`.
 15. The listed readings and `mixtures_left_out` add up to all of the stanza's readings.
 16. A request with a query parameter that its route doesn't take is refused, and changes nothing.
+17. When a scholar has listed the consonants, no manuscript is ranked on a piece or variant that has one of README.md's marks of lost text.
 
 ## Other rules
 - A reading is a manuscript's text of the whole stanza. Manuscripts that agree throughout share one, and a mixture of their variants names no manuscript.
@@ -32,7 +33,8 @@
 - The join code is checked before the name and the password, so even a malformed body without it gets 403. Spaces at its ends are part of it.
 - A name that an earlier version freed, when its account was closed, is still free.
 - Words are divided by spaces, dashes, hyphens and `, ; : . ! ? / ·`. Other marks that aren't refused, such as brackets and apostrophes, are kept but silent, even between a letter and its accent. Private-use characters are letters.
-- Where the consonants are listed, a letter that's only part of a longer spelling, as q is of qu, is unknown elsewhere, and so is an accent with no letter before it. Brackets and quotation marks are those that Unicode classes so. Full stops are in a row unless something visible or a space parts them, so `. . .` only divides words.
+- Where the consonants are listed, a letter that's only part of a longer spelling, as q is of qu, is unknown elsewhere, and so is an accent with no letter before it. Brackets and quotation marks are those that Unicode classes so. A low quotation mark such as „ isn't a bracket.
+- The two brackets that mark lost text needn't match, so `[-)` is refused. If they hold another such mark or an unknown sign, as `[...]` does, that is what's quoted. Two full stops mark lost text unless something visible parts them.
 - A malformed stanza, or one with too many mixtures, is refused for that before its letters are looked at.
 - A word without a listed vowel has no syllable. It's still a word, so the vowel before it isn't elided.
 - A listed unstressed word is unstressed wherever it stands, even as part of a hyphenated or listed compound, and in any equivalent spelling.

@@ -62,7 +62,13 @@ Each of these routes refuses a query parameter that it doesn't take, with 400 `u
 | `rhyme_consonants` | Which consonants after the vowels have to agree: the `first`, all of the `shorter` run (the default), or `all` |
 | `rhyme_needs_stress` | True by default. Turn it off to find rhymes inside compounds that are neither hyphenated nor listed |
 
-If a revision lists `consonants`, each sound of a stanza has to be a listed vowel, equivalent or consonant. The only other characters allowed are word dividers (spaces, dashes and `, ; : . ! ? / ·`) and silent marks: brackets (including `<` and `>`), quotation marks, apostrophes, `*`, `†` and invisible formatting characters. Anything else gets 400 `invalid`, as do two full stops in a row. The `field` is the first such piece, as in `stanza.lines[0][1]`, and the message quotes its first such letter or sign.
+If a revision lists `consonants`, each sound of a stanza has to be a listed vowel, equivalent or consonant. The only other characters allowed are word dividers (spaces, dashes and `, ; : . ! ? / ·`) and silent marks: brackets (including `<` and `>`), quotation marks, apostrophes, `*`, `†` and invisible formatting characters. Anything else gets 400 `invalid`. The `field` is the first such piece, as in `stanza.lines[0][1]`, and the message quotes its first such letter or sign.
+
+Such a revision refuses two marks of lost text in the same way, if they're within one piece or variant:
+- Two full stops with nothing but spaces between them, as in `st...li` or `st. . .li`.
+- An opening bracket and a closing one with no letter or accent between them, as in `st[---]li` or `stá(?)li`.
+
+**Anything else is heard as verse.** So `[sic]` is a word, and `stá/li` is two.
 
 **Without `consonants`, a reading can lose its rank with no warning.** An unlisted vowel is heard as a consonant, so stꜳli has one syllable, and a sign such as ⁊ or … is silent. The breaches that follow are no evidence against the manuscript. To be safe from that, publish a revision that lists them.
 
@@ -124,7 +130,7 @@ The proofs are about how a stanza is judged, and who may do what. These jobs aro
 - **Best hearing.** The scansion shown is one that the meter allows, and no allowed scansion gives a pair of lines fewer breaches. The choice among equally good scansions is only tested, as is the limit of six syllables that could go uncounted.
 - **More freedom.** If a meter gains positions of `resolution` or turns on `elision`, a reading that still gets a verdict has no more breaches than before. That listing more elidable words never hurts is only tested.
 - **Syllables.** A word is divided into one syllable for each vowel. If it has a vowel, its syllables keep all of its sounds in order, and only the first can be stressed.
-- **Unknown letters.** If the rules list consonants, every piece and variant is searched for unknown letters and signs, and the stanza is refused if one is found. No other stanza is refused on that ground. That the search finds the right ones is only tested.
+- **Unknown letters.** If the rules list consonants, every piece and variant is searched for unknown letters and signs and for marks of lost text, and the stanza is refused if one is found. No other stanza is refused on that ground. That the search finds the right ones is only tested.
 - **Words.** Every manuscript's reading is in the verdict, and is made of the texts that the researcher gave for that manuscript, place by place. They're kept byte for byte, with one space between them, so no word is added, lost or respelled. A mixture is made in the same way from texts that some manuscript has in each place, and is credited to no manuscript.
 - **Ranking.** If mixtures are asked for without `best_mixtures`, every one is listed. No text is ranked twice. One reading is ahead of another exactly when it has fewer breaches, so equal fits tie.
 - **Best mixtures.** If you ask for three, a mixture is left out exactly when three or more mixtures fit better, and likewise for any number. So it fits worse than every listed mixture. The listed readings keep their order, ranks and findings from the full ranking, and `mixtures_left_out` counts the rest.
@@ -139,7 +145,7 @@ The proofs are about how a stanza is judged, and who may do what. These jobs aro
 **Only tested**
 - Every syllable, stress, length, scansion, rhyme, alliteration and breach, with the letters that it points to, against a plain model on 5,000 random meters and stanzas of 2 to 32 lines, and on 4,000 pairs of lines that are rich in freedoms. The model tries every pair of scansions. Breaches' messages are only tested on examples.
 - Where a compound is cut, against every hyphenation of 1,000 random words.
-- Which letters and signs are unknown, on about 15,000 characters in five surroundings, and what's refused and quoted, on 400 random stanzas.
+- Which letters and signs are unknown, on about 15,000 characters in five surroundings, and what's refused and quoted, on 400 random stanzas. Which marks show lost text, on every run of five kinds of character.
 - That 300 random well-formed stanzas are accepted, and get the readings that a plain enumeration gives. On 300 more, `best_mixtures` changes nothing else in the verdict.
 - That the limits on mixtures and on findings count the readings that are left out.
 - That saved verdicts keep their citations and contents through generated histories of revisions, withdrawals and crashes, and through concurrent revisions, disk faults and retries. Each saved write in a history is retried at its end.

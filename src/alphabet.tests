@@ -193,19 +193,22 @@ fn codes_with(properties: Str) -> Set<Int> {
   codes
 }
 
-// The sample lists no l with an accent, so a character is as good in any of these places.
+// The sample lists no l with an accent, so a character is as good in any of these places, unless
+// it closes an empty bracket.
 test "each character is refused unless it's a listed letter, a divider or a silent mark" {
   set_time_limit(120s)
   (before, after) = each(("", "l"), ("l", "l"), ("[l]", "l"), ("l ", ""), ("l [", "l"))
   (rules, listed) = (example(), "aáeéiíoóuúyýæœøǫöcbdðfghjklmnprstvxzþ,;:.!?/·<>ʼ*†")
   marks = codes_with("Z Cc Pd Ps Pe Pi Pf Quotation_Mark")
     .union(codes_with("Default_Ignorable_Code_Point").difference(codes_with("L")))
+  closing = codes_with("Pe").union(Set.of([Int('>')])).difference(Set.of([0x301e, 0x301f]))
   for code in 0..0x10000 {
     if 0x3100 <= code < 0xa700 or 0xa800 <= code < 0xf800 { continue }
     c = Char.of(u32(code)) else panic("the surrogates were skipped")
     is_known = marks.has(code) or listed.contains("{unicode.fold_char(c)}")
     (field, _) = refusal(couplet("{before}{c}{after}"), rules).cut(' ')
-    expected = if is_known { "none" } else { "stanza.lines[0][1]" }
+    is_lost = before.ends_with("[") and closing.has(code)
+    expected = if is_known and not is_lost { "none" } else { "stanza.lines[0][1]" }
     expect "{code.hex(4)} {field}" == "{code.hex(4)} {expected}"
   }
 }
@@ -277,7 +280,7 @@ const known: List<Text> = [
   "ei",
   " ",
   "-",
-  ". ",
+  ". l",
   "<",
   "”",
   "ʼ",
@@ -301,6 +304,8 @@ const unknown: List<Text> = [
   "|",
   "..",
   "...",
+  ". .",
+  "[-]",
 ]
 
 // Writes a text, and adds any unknown letters and signs that it has to `planted`.

@@ -37,20 +37,38 @@ fn is_editors_mark(c: Char) -> Bool {
   }
 }
 
+// Unicode classes a few quotation marks with the brackets.
+fn is_opening_bracket(c: Char) -> Bool {
+  c == '<' or (unicode.category(c) is :open_punctuation and c is not '‚' | '„' | '⹂' | '\u{301d}')
+}
+
+fn is_closing_bracket(c: Char) -> Bool {
+  c == '>' or (unicode.category(c) is :close_punctuation and c is not '\u{301e}' | '\u{301f}')
+}
+
+fn is_unseen(c: Char) -> Bool {
+  c.is_space() or unicode.category(c) is :control or unicode.is_default_ignorable(c)
+}
+
 // Returns the byte offsets of the first sign that `words` would pass over, though it may stand for
-// some sounds. That includes an accent that has no letter, and the full stops that mark lost text.
+// some sounds. That includes an accent that has no letter, and the marks of lost text: full stops
+// in a row, and brackets with no letter or accent in them.
 pub fn first_unknown_sign(line: Str) -> (Size, Size)? {
   var start = 0, is_in_word = false
+  var empty_from: Size? = none  // The last opening bracket, until a letter or an accent follows it.
   for grapheme in unicode.graphemes(line) {
     end = start + grapheme.size
     (first, _) = grapheme.bytes.decode_char(0) else panic("a grapheme is never empty")
     if first == '.' {
-      (stops, _) =
-        unicode.split_prefix_where(line[start..], c => c == '.' or unicode.is_default_ignorable(c))
-      if stops.count(".") > 1 { return (start, start + stops.size) }
+      (stops, _) = unicode.split_prefix_where(line[start..], c => c == '.' or is_unseen(c))
+      if stops.find_last('.') is some(last) and last > 0 { return (start, start + last + 1) }
     }
 
     role = role_of(first)
+    if empty_from is some(opened) and is_closing_bracket(first) { return (opened, end) }
+    if is_opening_bracket(first) { empty_from = start }
+    if role is :letter or grapheme.chars.any(c => is_accent(c)) { empty_from = none }
+
     if role is not :silent { is_in_word = role is :letter }
     if role is not :letter {
       (_, sign) = unicode.split_prefix_where(grapheme, c => {
