@@ -1,6 +1,8 @@
 // A manuscript may omit a line, but isn't ranked on a pair of lines that it lacks.
 import json
+import random { Rng }
 import server/scenarios { Reply, TestClient, checkpoint }
+import ./composer { pick }
 import ./main
 import ./rules { Name, Rules }
 import ./samples
@@ -76,5 +78,57 @@ test "one omitted line of a pair is ranked, and so is a mixture that lacks both"
     stanza = storm([either(third, ""), either("", fourth)])
     expect scores(ann.submit(stanza)) == [`1 ["A"] 6`, `2 ["B"] 11`]
     expect scores(ann.submit(stanza, mix_manuscripts: true)).size == 8
+  })
+}
+
+const sources: List<Name> = ["Wormianus", "Regius", "Upsaliensis"]
+const gaps: List<Text> = ["", "", " ", "—", "†", "[ … ]", "0", "ʼ", "\u{301}"]
+const remains: List<Text> = ["út", "[ð]", "— Þ", "\u{efa3}"]
+
+// Returns a stanza, and each source that has a letter in a line, with that line's index.
+fn damaged_stanza(edit rng: Rng) -> (Stanza, Set<(Name, Int)>) {
+  var lines = List.filled(pick(edit rng, [2, 4, 8]), List<Piece>()), quoted = Set<(Name, Int)>()
+  for i in 0..lines.size {
+    for _ in 0..=rng.below(2) {
+      var variants = List<Variant>()
+      for source in reverse sources {
+        is_gap = rng.below(2) == 0
+        if not is_gap { quoted.add((source, i)) }
+        text = pick(edit rng, if is_gap { gaps } else { remains })
+        variants.push(Variant { text, manuscripts: [source] })
+      }
+
+      lines[i].extend([:variants(variants), :shared(pick(edit rng, gaps))])
+    }
+  }
+
+  (Stanza { manuscripts: sources, lines }, quoted)
+}
+
+test "a stanza is refused for the first pair that a manuscript lacks, and for no other gap" {
+  set_time_limit(120s)
+  with_editor(samples.rules(), ann => {
+    var rng = random.new(5), saved = 0
+    since = checkpoint()
+    for _ in 0..300 {
+      (stanza, quoted) = damaged_stanza(edit rng)
+      var lacking = List<(Name, Int)>()
+      for odd in 0..stanza.lines.size by 2 {
+        for it in sources {
+          if not quoted.has((it, odd)) and not quoted.has((it, odd + 1)) { lacking.push((it, odd)) }
+        }
+      }
+
+      if lacking.first() is some((source, odd)) {
+        // The longer stanzas also have too many mixtures, but being malformed comes first.
+        expect_lacks(ann.submit(stanza, mix_manuscripts: rng.below(2) == 0), source, odd)
+      } else {
+        expect ann.submit(stanza).status() == 201
+        saved += 1
+      }
+    }
+
+    expect 80 < saved < 200 and ann.client.get("/verdicts?limit=200").int_at("items.size") == saved
+    expect sources.all(source => since.places_reached(source).is_empty())
   })
 }

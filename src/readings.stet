@@ -2,12 +2,20 @@
 import error
 import ./combining { combinations }
 import ./rules { Name }
+import ./spelling
 import ./stanza { Piece, Stanza }
 
 const max_mixtures = 1_024
 
 // One text of the whole stanza, and the manuscripts that have exactly that text.
 pub data Reading { lines: List<Text>, manuscripts: List<Name> }
+
+// Whether each pair of lines has a letter in at least one of them.
+pub spec fn has_every_pair(lines: [Text]) -> Bool {
+  every pair in 0..lines.size / 2 {
+    spelling.has_letter(lines[2 * pair]) or spelling.has_letter(lines[2 * pair + 1])
+  }
+}
 
 // Returns each manuscript's reading, in their order. Those that agree throughout share one.
 pub fn of_manuscripts(stanza: Stanza) -> List<Reading> {

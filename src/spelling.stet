@@ -138,6 +138,8 @@ pub fn one_word(text: Str) -> List<Letter>? {
   word
 }
 
+pub fn has_letter(text: Str) -> Bool { text.chars.any(c => role_of(c) is :letter) }
+
 pub fn is_all_letters(text: Str) -> Bool {
   one_word(text) is some(letters) and letters.sum(letter => letter.end - letter.start) == text.size
 }

@@ -101,6 +101,15 @@ pub fn judge(submission: Submission, published: Published) -> Verdict {
     alphabet.is_all_known(submission.stanza, Phonology(result.sounds))
   }
 
+  // No manuscript is ranked on a pair of lines that it lacks.
+  claim if succeeds {
+    every ranked in result.ranking {
+      ranked.reading.manuscripts.is_empty() or any reading in submission.readings() {
+        ranked.reading.is_about(reading) and readings.has_every_pair(reading.lines)
+      }
+    }
+  }
+
   // The ranking has only the stanza's readings.
   claim if succeeds {
     every ranked in result.ranking {
