@@ -21,6 +21,7 @@
 15. The listed readings and `mixtures_left_out` add up to all of the stanza's readings.
 16. A request with a query parameter that its route doesn't take is refused, and changes nothing.
 17. When a scholar has listed the consonants, no manuscript is ranked on a piece or variant that has one of README.md's marks of lost text.
+18. No manuscript is ranked on a pair of lines that it lacks.
 
 ## Other rules
 - A reading is a manuscript's text of the whole stanza. Manuscripts that agree throughout share one, and a mixture of their variants names no manuscript.
@@ -35,7 +36,7 @@
 - Words are divided by spaces, dashes, hyphens and `, ; : . ! ? / ·`. Other marks that aren't refused, such as brackets and apostrophes, are kept but silent, even between a letter and its accent. Private-use characters are letters.
 - Where the consonants are listed, a letter that's only part of a longer spelling, as q is of qu, is unknown elsewhere, and so is an accent with no letter before it. Brackets and quotation marks are those that Unicode classes so. A low quotation mark such as „ isn't a bracket.
 - The two brackets that mark lost text needn't match, so `[-)` is refused. If they hold another such mark or an unknown sign, as `[...]` does, that is what's quoted. Two full stops mark lost text unless something visible parts them.
-- A malformed stanza, or one with too many mixtures, is refused for that before its letters are looked at.
+- A stanza is refused first for being malformed, then for too many mixtures, and then for unknown letters or lost text. A missing pair of lines is the last way of being malformed that's looked for. Any letter supplies a pair, even a lone consonant or one that the rules don't list.
 - A word without a listed vowel has no syllable. It's still a word, so the vowel before it isn't elided.
 - A listed unstressed word is unstressed wherever it stands, even as part of a hyphenated or listed compound, and in any equivalent spelling.
 - Length counts sounds and not letters, so where th is a spelling of þ, it's one consonant. A syllable's length doesn't depend on the next word's consonants.

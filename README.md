@@ -107,6 +107,8 @@ Resolving duga would fit as well, but hjarar comes first. So hjar is long and du
 ### A stanza and its verdict
 [examples/stanza.json](examples/stanza.json) names a `rule_set` and a `meter`, and may name a `revision`. Each line is a list of pieces, which are joined by spaces. A piece is text that all of the manuscripts share, or a list of variants that gives each manuscript exactly one text, which is `""` for an omission. With `"mix_manuscripts": true`, every other combination of the variants is ranked too, with no `manuscripts`.
 
+**Submit only the pairs of lines that every manuscript has.** If one has no letter in either line of a pair, as when it quotes half a stanza, the stanza gets 400 `invalid`. The `field` is the first such pair's odd line, as in `stanza.lines[2]`, and the message names the first manuscript that lacks it. One omitted line of a pair is ranked with its breaches, and so is a mixture that lacks both.
+
 A verdict has the `rule_set` that produced it, the `sounds` and `meter` that were applied, the `stanza` as submitted, and the `ranking`. Ranks go 1, 1, 3. Each reading has its `manuscripts`, `breaches`, `alliterations` and `lines`, with their `syllables` and `rhymes`. Every syllable is listed, with whether it's `stressed` and `long`, and how it's `scanned`: `counted`, `resolved` or `elided`. The breaches and rhymes are those of that scansion. A syllable keeps the consonants after its vowel, as in stál-i. A span's `start` and `end` count Unicode code points from 0 in that reading's line, and `end` is just past the last.
 
 ### Only the best mixtures
@@ -127,6 +129,7 @@ The proofs are about how a stanza is judged, and who may do what. These jobs aro
 **Proved**
 - **Breaches.** A verdict lists exactly the rules that the scansion shown breaks, each with its line. [src/metrics.stet](src/metrics.stet) says what it means to keep each rule. The syllables, rhymes and alliterations that are listed beside the breaches are only tested, except for how each syllable is scanned.
 - **Lost lines.** A line with no syllables breaks at least as many of its pattern's rules as any other line would, unless the pattern allows an empty line. It never keeps a rule of alliteration that needs a prop.
+- **Half stanzas.** No manuscript is ranked on a pair of lines in which it has no letter, and no other stanza is refused on that ground. What counts as a letter is only tested, as are the pair and the manuscript that a refusal names.
 - **Best hearing.** The scansion shown is one that the meter allows, and no allowed scansion gives a pair of lines fewer breaches. The choice among equally good scansions is only tested, as is the limit of six syllables that could go uncounted.
 - **More freedom.** If a meter gains positions of `resolution` or turns on `elision`, a reading that still gets a verdict has no more breaches than before. That listing more elidable words never hurts is only tested.
 - **Syllables.** A word is divided into one syllable for each vowel. If it has a vowel, its syllables keep all of its sounds in order, and only the first can be stressed.

@@ -339,6 +339,7 @@ fn random_stanza(edit rng: Rng) -> (Stanza, List<(Text, Text)>) {
     }
   }
 
+  lines[1].push(:shared("l"))  // Every manuscript needs a letter in the pair.
   (Stanza { manuscripts: ["A", "B"], lines }, planted)
 }
 

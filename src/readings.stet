@@ -1,6 +1,7 @@
 // Puts together the readings of a stanza. Their words come from the stanza and nowhere else.
 import error
 import ./combining { combinations }
+import ./invalid
 import ./rules { Name }
 import ./spelling
 import ./stanza { Piece, Stanza }
@@ -12,9 +13,11 @@ pub data Reading { lines: List<Text>, manuscripts: List<Name> }
 
 // Whether each pair of lines has a letter in at least one of them.
 pub spec fn has_every_pair(lines: [Text]) -> Bool {
-  every pair in 0..lines.size / 2 {
-    spelling.has_letter(lines[2 * pair]) or spelling.has_letter(lines[2 * pair + 1])
-  }
+  every pair in 0..lines.size / 2 { has_pair(lines, pair) }
+}
+
+spec fn has_pair(lines: [Text], pair: Int) -> Bool {
+  spelling.has_letter(lines[2 * pair]) or spelling.has_letter(lines[2 * pair + 1])
 }
 
 // Returns each manuscript's reading, in their order. Those that agree throughout share one.
@@ -38,6 +41,10 @@ pub fn of_manuscripts(stanza: Stanza) -> List<Reading> {
     stanza.validate() succeeds and result.all_distinct(reading => reading.lines)
   }
 
+  claim if succeeds {
+    every reading in result { has_every_pair(reading.lines) }
+  }
+
   stanza.validate()
   var found = List<Reading>()
   for manuscript in stanza.manuscripts {
@@ -48,7 +55,33 @@ pub fn of_manuscripts(stanza: Stanza) -> List<Reading> {
     }
   }
 
+  refuse_missing_pairs(found, stanza.lines.size)
   found
+}
+
+// The sources often quote half a stanza, and the lines that they leave out are no fault of theirs.
+fn refuse_missing_pairs(found: [Reading], line_count: Size) {
+  proved require every reading in found { reading.lines.size == line_count }
+  claim succeeds == every reading in found { has_every_pair(reading.lines) }
+
+  for pair in 0..line_count / 2 {
+    invariant every reading in found {
+      every done in 0..pair { has_pair(reading.lines, done) }
+    }
+
+    odd = 2 * pair
+    for reading in found {
+      if spelling.has_letter(reading.lines[odd]) or spelling.has_letter(reading.lines[odd + 1]) {
+        continue
+      }
+
+      fail invalid.quoting(
+        "stanza.lines[{odd}]",
+        "begins a pair of lines that a manuscript lacks, so submit the shared lines on their own. It's missing from",
+        reading.manuscripts[0],
+      )
+    }
+  }
 }
 
 // Returns the manuscripts' readings, and then every other way of taking one attested text in each

@@ -30,6 +30,11 @@ pub data Submission is Json {
 fn Submission.readings(self) -> List<Reading> {
   claim if succeeds and @mix_manuscripts { result == readings.with_mixtures(@stanza) }
   claim if succeeds and not @mix_manuscripts { result == readings.of_manuscripts(@stanza) }
+  claim if succeeds {
+    every reading in result {
+      reading.manuscripts.is_empty() or readings.has_every_pair(reading.lines)
+    }
+  }
 
   if @mix_manuscripts { readings.with_mixtures(@stanza) } else { readings.of_manuscripts(@stanza) }
 }

@@ -60,6 +60,15 @@ fn random_places(edit rng: Rng, line_count: Size) -> List<Place> {
     places.push(Place { line, texts: witnesses.map(_ => pick(edit rng, sample_texts)) })
   }
 
+  // A stanza is malformed if a manuscript lacks a pair of lines, which omissions.tests tries.
+  for pair in 0..line_count / 2 {
+    for i in 0..witnesses.size {
+      if places.all(place => place.line / 2 != pair or place.texts[i] == "") {
+        places[2 * pair].texts[i] = "út"
+      }
+    }
+  }
+
   places
 }
 

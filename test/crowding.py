@@ -57,7 +57,7 @@ def expect_bo_is_served(key):
 
 def try_saving_and_deleting():
     """Her quota is never full, but these verdicts add up to over half of the memory."""
-    large = mixed(stanza["rule_set"], 5, [["†" * 400]] * 3)
+    large = mixed(stanza["rule_set"], 5, [["†" * 399 + "b"]] * 3)
     for i in range(400):
         saved = expect(201, call(ann, "POST", "/verdicts", large, f"key-{i}"))
         expect(204, call(ann, "DELETE", "/verdicts/" + saved["id"]))

@@ -32,7 +32,7 @@ def join(name):
 def submission(rule_set, places):
     """Its verdict takes about 28 KB with no places, and each place nearly doubles that."""
     either = [{"text": "b", "manuscripts": ["A"]}, {"text": "d", "manuscripts": ["B"]}]
-    lines = [["út"] + [either] * places] + [["†" * 400]] * 3
+    lines = [["út"] + [either] * places] + [["†" * 399 + "b"]] * 3
     stanza = {"manuscripts": ["A", "B"], "lines": lines}
     return {"rule_set": rule_set, "meter": "dróttkvætt", "stanza": stanza, "mix_manuscripts": True}
 

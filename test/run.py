@@ -138,7 +138,7 @@ def try_costliest(rule_set):
     assert submit(large, lines, expect=422)["error"] == "too_large"
 
     # Only the last letter of a full request is unknown.
-    lines = [[either("ð" * 400, "†" * 400)]] * 30 + [["ð" * 400], ["ð" * 399 + "ꜳ"]]
+    lines = [[either("ð" * 400, "†" * 399 + "b")]] * 30 + [["ð" * 400], ["ð" * 399 + "ꜳ"]]
     refusal = submit(large, lines, mix=False, expect=400)
     assert refusal["field"] == "stanza.lines[31][0]" and '"ꜳ"' in refusal["message"], refusal
 
