@@ -5,6 +5,7 @@ import http.client
 import json
 import os
 import pathlib
+import select
 import subprocess
 import tempfile
 import time
@@ -18,6 +19,9 @@ STORM = [
     "en svalbúinn/svalbúin selju", "sverfr eirar/ýrar vanr þeiri",
     "Gestils ǫlpt/ǫld með gustum", "gandr of/um stál fyr/fyrir brandi",
 ]
+
+# Another pair of lines would pass the limit on findings.
+LARGEST = STORM + ["út með éla meitli", "andærr jǫtunn vandar"] * 4
 
 
 def send(token, method, path, body=None, key=None):
@@ -105,4 +109,42 @@ def try_forty_repeats():
         assert len(verdict_paths(scene.ann)) == 1
 
 
+def answered(connection):
+    """Waits for the reply to begin, and reads none of it."""
+    assert select.select([connection.sock], [], [], 60)[0], "there was no reply"
+    return connection
+
+
+def repeating(scene):
+    return [answered(scene.repeat()) for _ in range(30)]
+
+
+def saving_and_deleting(scene):
+    """These aren't repeats, and her quota is never full."""
+    unread = []
+    for _ in range(30):
+        unread.append(answered(scene.submit(scene.ann)))
+        for path in verdict_paths(scene.ann)[:-1]:
+            expect(204, send(scene.ann, "DELETE", path))
+    return unread
+
+
+def showing(scene):
+    [path] = verdict_paths(scene.ann)
+    return [send(scene.ann, "GET", path) for _ in range(400)]
+
+
+def try_largest(ask):
+    """However she asks for them, her unread replies add up to more than the server could hold."""
+    with new_scene(LARGEST) as scene:
+        unread = ask(scene)
+        for _ in range(5):
+            scene.expect_bo_is_served()
+        for connection in unread:
+            connection.close()
+        assert expect(201, scene.repeat()) == scene.hers
+
+
 try_forty_repeats()
+for way in repeating, saving_and_deleting, showing:
+    try_largest(way)
