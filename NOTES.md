@@ -52,6 +52,7 @@
 - Tied readings are listed in the order of the stanza's manuscripts, and then mixtures, which says nothing about their merit.
 - A `best_mixtures` that isn't a 64-bit whole number, such as 1.5, gets 400 `bad_request`, as a value of the wrong type does in any field. Null counts as absent.
 - Verdicts outlast the rule set that they cite, and keep its scholar's name and the rules that were applied. Closing an account deletes its own verdicts.
+- A verdict that's deleted while it's being sent is cut off, short of its `content-length`. So is one whose reader has logged out, within 30 seconds.
 - A breach that has no syllable to point to has the whole line as its span, which is empty if a manuscript omits the line.
 - Manuscripts' names are compared exactly, and so are readings. Two that differ only in spelling are ranked separately.
 - A write that repeats an `idempotency-key` header within a day gets the first response, whatever has become of the rule set. If that was a verdict that has since been deleted, it gets 409 `already_done`.

@@ -155,6 +155,6 @@ The proofs are about how a stanza is judged, and who may do what. These jobs aro
 - That a closed account's name stays taken, in 16 forms of names, after restarts, and while others try to take it during crashes and disk faults.
 - That every route refuses the query parameters that it doesn't take and saves nothing, and that withdrawing refuses a body's fields.
 - That the join code stays out of the log, the replies and the saved data.
-- That a member can't crowd out another on a 512 MB server, by slow stanzas, large rule sets, or saving and deleting verdicts. Several members together can, since one account's quotas can hold about 600 MB.
+- That a member can't crowd out another on a 512 MB server, by slow stanzas, large rule sets, saving and deleting verdicts, or leaving large replies unread. Several members together can, since one account's quotas can hold about 600 MB.
 - That no route tells anyone else that a verdict exists. An ordinary stanza's verdict is compared with none, and with another member's. That includes the list, and other tests submit under another member's idempotency key or while their quota is full. It leaves out how long a reply takes, a shift of under 10 ms in a write's time, and the server's running out of memory or disk (see NOTES.md).
 - Reading and writing JSON, refusing bad input, and the largest requests.

@@ -58,6 +58,8 @@ fn main() {
     max_body: 65_536,
     max_kept_response: 512,  // What's kept for a retry is outside the quotas.
     logged_params: ["id"],   // The log shows each write's :id, so it mustn't be a secret.
+    // A verdict that's being sent holds its request's body, and a chunk or so of itself.
+    expected_memory_per_long_call: 256 << 10,
   }
 
   // Check the settings first, since opening the data may upgrade it, and that can't be undone.

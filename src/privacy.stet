@@ -30,14 +30,15 @@ pub fn showing_keeps_secret(
   edit stored: State,
   viewer: Viewer,
   id: Str,
+  start: Size,
   secret: Secret,
 ) -> ProofOnly<Bool> fails nothing {
   require secret.owner != viewer.id()
   claim result
 
-  before = told(() => verdicts.shown(stored, viewer, id))
+  before = told(() => verdicts.shown(stored, viewer, id, start))
   apply(edit stored, secret)
-  after = told(() => verdicts.shown(stored, viewer, id))
+  after = told(() => verdicts.shown(stored, viewer, id, start))
   proof_only(identical(before, after))
 }
 

@@ -81,17 +81,14 @@ fn name_of(caller: SignedIn<Text>) -> Text {
 fn publish(caller: SignedIn<Text>, request: Request, rules: Rules) -> Response {
   usable.validate(rules)
   scholar = name_of(caller)
-  receipts.write(
-    request,
-    caller,
-    (state, tx) => {
-      id = tx.new_id()
-      revision = Revision { owner: tx.user_id, scholar, published_at: tx.now, rules }
-      state.revisions.insert((id, 1), revision)
-      Receipt(id, 1, revision)
-    },
-    receipt => Created(receipt.with_rules(rules)).respond(),
-  )
+  written = receipts.write(request, caller, (state, tx) => {
+    id = tx.new_id()
+    revision = Revision { owner: tx.user_id, scholar, published_at: tx.now, rules }
+    state.revisions.insert((id, 1), revision)
+    Receipt(id, 1, revision)
+  })
+
+  written.reply(Created(written.receipt.with_rules(rules)).respond())
 }
 
 fn check_owner(revision: Revision, member_id: Str) {
@@ -102,18 +99,15 @@ fn check_owner(revision: Revision, member_id: Str) {
 
 fn revise(caller: SignedIn<Text>, request: Request, id: Str, rules: Rules) -> Response {
   usable.validate(rules)
-  receipts.write(
-    request,
-    caller,
-    (state, tx) => {
-      latest = error.found(state.revision(id))
-      check_owner(latest.revision, tx.user_id)
-      revision = Revision { ..latest.revision, published_at: tx.now, rules }
-      state.revisions.insert((id, latest.number + 1), revision)
-      Receipt(id, latest.number + 1, revision)
-    },
-    receipt => http.json_of(200, receipt.with_rules(rules)),
-  )
+  written = receipts.write(request, caller, (state, tx) => {
+    latest = error.found(state.revision(id))
+    check_owner(latest.revision, tx.user_id)
+    revision = Revision { ..latest.revision, published_at: tx.now, rules }
+    state.revisions.insert((id, latest.number + 1), revision)
+    Receipt(id, latest.number + 1, revision)
+  })
+
+  written.reply(http.json_of(200, written.receipt.with_rules(rules)))
 }
 
 fn withdraw(

@@ -1,27 +1,28 @@
 // The routes for verdicts. Each is seen only by the researcher who submitted its stanza.
 import error
-import json { Json, RawJson }
-import server/http { Created, Reply, Request, Response, SignedIn }
+import json { Json }
+import tasks
+import server/http { Later, Request, Response, SignedIn, Stream }
 import server/private_rows { Private }
 import server/slots
 import server/verbs { Verbs }
 import ./access { Viewer }
 import ./invalid
 import ./paging { Page, PageSize }
-import ./receipts
+import ./receipts { Written }
 import ./state { database, SavedVerdict, State }
 import ./verdict { Citation, Submission }
 
+const chunk_size = 16 << 10
+
 pub fn add_routes(edit router: http.Router<Text>) {
   router.read("GET /verdicts", list)
-  router.read("GET /verdicts/:id", show)
-  router.write("POST /verdicts", submit)
+  router.stream("GET /verdicts/:id", show)
+  router.with(http.Options { cpu: 10s }, group => group.write_stream("POST /verdicts", submit))
   router.write("DELETE /verdicts/:id", delete)
 }
 
-pub data VerdictResponse is Json { id: Text, title: Text?, created_at: Moment, verdict: RawJson }
-
-type Outcome = judged(Citation, Text) | refused(error.Error)
+type Outcome = judged(title: Text?, rule_set: Citation, document: Text) | refused(error.Error)
 
 // A revision never changes, so the verdict holds even if the scholar revises or withdraws the rule
 // set before it's saved.
@@ -29,17 +30,17 @@ fn judge(request: Request, submission: Submission) -> Outcome {
   published = database.state().revision(submission.rule_set, submission.revision)
     else fail invalid.field("rule_set", "isn't published, or has no such revision")
   document = request.compute(() => json.encode(verdict.judge(submission, published)))
-  :judged(Citation.of(published), document)
+  :judged(submission.title, Citation.of(published), document)
 }
 
 // A stanza can take seconds and 100 MB to judge, so each member's are judged one at a time.
-fn judge_in_turn(member_id: Str, request: Request, submission: Submission) -> Outcome
+fn judge_in_turn(member_id: Str, request: Request, body: Later<Submission>) -> Outcome
     fails nothing {
   outcome = slots.run_when_free(
     "judge {member_id}",
     () => 1,
     20s,
-    () => judge(request, submission),
+    () => judge(request, body.read()),
   ) catch e {
     return :refused(e)
   }
@@ -49,48 +50,73 @@ fn judge_in_turn(member_id: Str, request: Request, submission: Submission) -> Ou
 
 data Receipt is Json { id: Text }
 
-fn submit(caller: SignedIn<Text>, request: Request, submission: Submission) -> Response {
-  outcome = judge_in_turn(caller.id, request, submission)
-  receipts.write(
-    request,
-    caller,
-    (state, tx) => {
-      // A retry skips this function, so it gets its verdict even if the rule set has gone since.
-      (rule_set, document) = match outcome {
-        :judged(citation, document) => (citation, document)
-        :refused(refusal) => fail refusal
-      }
-
-      id = tx.new_id()
-      saved = SavedVerdict { title: submission.title, created_at: tx.now, rule_set, document }
-      state.verdicts.insert((tx.user_id, id), Private(tx.user_id, saved))
-      Receipt { id }
-    },
-    receipt => created(caller, receipt),
-  )
-}
-
-fn created(caller: SignedIn<Text>, receipt: Receipt) -> Response {
-  viewer = access.viewer_for(caller)
-  saved = shown(database.state(), viewer, receipt.id) catch error.Error { status: 404, .. } {
+fn submit(caller: SignedIn<Text>, edit out: Stream, request: Request, body: Later<Submission>) {
+  // Like a write that isn't a stream, this has 30 s, and goes on if the client hangs up.
+  written = tasks.uncanceled(30s, () => judge_and_save(caller, request, body))
+  (head, viewer) = (written.reply(http.json(201, "")), access.viewer_for(caller))
+  send(edit out, head, viewer, written.receipt.id) catch error.Error { status: 404, .. } {
     fail error.conflict("that verdict was saved, and has been deleted", code: "already_done")
   }
-
-  Created(saved).respond()
 }
 
-fn show(caller: SignedIn<Text>, request: Request, id: Str) -> VerdictResponse {
-  database.read(request, state => shown(state, access.viewer_for(caller), id))
+fn judge_and_save(
+  caller: SignedIn<Text>,
+  request: Request,
+  body: Later<Submission>,
+) -> Written<Receipt> {
+  // A bad body is refused at once. A good one waits as JSON, which takes a tenth of the memory.
+  _ = body.read()
+  outcome = judge_in_turn(caller.id, request, body)
+  receipts.write(request, caller, (state, tx) => {
+    // A retry skips this function, so it gets its verdict even if the rule set has gone since.
+    (title, rule_set, document) = match outcome {
+      :judged(title, citation, document) => (title, citation, document)
+      :refused(refusal) => fail refusal
+    }
+
+    id = tx.new_id()
+    saved = SavedVerdict { title, created_at: tx.now, rule_set, document }
+    state.verdicts.insert((tx.user_id, id), Private(tx.user_id, saved))
+    Receipt { id }
+  })
 }
 
-pub fn shown(state: State, viewer: Viewer, id: Str) -> VerdictResponse {
-  stored = error.found(state.verdicts.get((viewer.id(), id)))
+fn show(caller: SignedIn<Text>, edit out: Stream, id: Str) {
+  send(edit out, http.json(200, ""), access.viewer_for(caller), id)
+}
 
-  // A panic here would show that someone else's verdict exists, and the privacy proof wouldn't see
-  // it.
-  saved = access.read_verdict(viewer, stored) else fail error.not_found()
-  document = RawJson.read_json(saved.document) else panic("a verdict is saved as JSON")
-  VerdictResponse { id, title: saved.title, created_at: saved.created_at, verdict: document }
+// A client may leave many replies unread, and no quota counts those. So a verdict is sent from the
+// store a chunk at a time, and a reply that waits holds neither a copy of it nor the state.
+fn send(edit out: Stream, take head: Response, viewer: Viewer, id: Str) {
+  Excerpt { heading, document_size, .. } = shown(database.state(), viewer, id, 0)
+  opening = json.encode(heading).trim_suffix("}") + `,"verdict":`
+  out.send_with(head, to => {
+    to.set_length(opening.size + document_size + 1)
+    to.add(opening)
+    for start in 0..document_size by chunk_size {
+      excerpt = shown(database.state(), viewer, id, start)
+      to.add(excerpt.chunk)
+    }
+
+    to.add("}")
+  })
+}
+
+pub data Heading is Json { id: Text, title: Text?, created_at: Moment }
+pub data Excerpt { heading: Heading, document_size: Size, chunk: List<u8> }
+
+// The chunk has the bytes of the verdict's JSON from `start`.
+pub fn shown(state: State, viewer: Viewer, id: Str, start: Size) -> Excerpt {
+  error.found(state.verdicts.read((viewer.id(), id), stored => {
+    // A panic here would show that someone else's verdict exists, and the privacy proof wouldn't
+    // see it.
+    saved = access.read_verdict(viewer, stored) else fail error.not_found()
+    Excerpt {
+      heading: Heading { id, title: saved.title, created_at: saved.created_at },
+      document_size: saved.document.size,
+      chunk: saved.document.bytes[start..].first_items(chunk_size),
+    }
+  }))
 }
 
 data Summary is Json { id: Text, title: Text?, created_at: Moment, rule_set: Citation }

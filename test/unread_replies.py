@@ -145,6 +145,28 @@ def try_largest(ask):
         assert expect(201, scene.repeat()) == scene.hers
 
 
+def try_interruptions():
+    with new_scene(LARGEST) as scene:
+        # Part of a deleted verdict can't be taken for the whole of it.
+        [path] = verdict_paths(scene.ann)
+        begun = answered(send(scene.ann, "GET", path))
+        expect(204, send(scene.ann, "DELETE", path))
+        try:
+            expect(200, begun)
+            assert False, "the reply wasn't cut off"
+        except http.client.IncompleteRead as cut:
+            assert scene.hers.startswith(cut.partial)
+
+        # Her stanzas take turns, so she hangs up on the others before they've been judged.
+        waiting = [scene.submit(scene.ann) for _ in range(3)]
+        select.select([it.sock for it in waiting], [], [], 60)
+        for connection in waiting:
+            connection.close()
+        expect(201, scene.submit(scene.ann))
+        assert len(verdict_paths(scene.ann)) == 4
+
+
+try_interruptions()
 try_forty_repeats()
 for way in repeating, saving_and_deleting, showing:
     try_largest(way)
