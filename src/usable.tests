@@ -1,6 +1,12 @@
 import error
+import json
+import server/scenarios
+import ./main
 import ./rules { AlliterationRule, Range, RhymeRule, Sounds, Spelling }
 import ./samples
+import ./scenes { publish, sign_up }
+import ./state { Revision, State }
+import ./verdict { Submission }
 
 // Returns the field that's refused once the sample rules have been changed.
 fn refused_field(change: fn(edit Rules)) -> Text {
@@ -53,6 +59,49 @@ test "alliteration needs a prop, and positions inside the lines" {
     == "{path}.head_positions"
   expect refused_alliteration(AlliterationRule { props, prop_positions: [7] })
     == "{path}.prop_positions"
+}
+
+// The example, with one part of its dróttkvætt replaced. The odd lines come first in its JSON.
+fn example_with(from: Str, to: Str) -> Text {
+  (before, after) = json.encode(samples.example()).cut_text(from)
+  before + to + (after else panic("the example has that part"))
+}
+
+test "a rule that no line has room for isn't published" with scenarios {
+  (from, to, field, fits_seven) = each(
+    (`"stressed":[-2]`, `"stressed":[6]`, "odd_lines.unstressed", true),
+    (`"first":[],"second":[-2]`, `"first":[5],"second":[1]`, "odd_lines.rhyme", false),
+    (`"first":[]`, `"first":[5]`, "odd_lines.rhyme", true),
+    (`"prop_positions":[]`, `"prop_positions":[5]`, "alliteration.prop_positions", false),
+    (`"prop_positions":[]`, `"prop_positions":[5,-2]`, "alliteration.prop_positions", true),
+  )
+
+  scenarios.run(main.main, () => {
+    ann = sign_up("ann")
+    (path, body) = ("/rule-sets/{publish(ann)}", example_with(from, to))
+    var longer = json.decode<Rules>(body)
+    longer.meters[0].odd_lines.syllables = Range { min: 6, max: 7 }
+    two_props = example_with(`"prop_positions":[]`, `"prop_positions":[3,5]`)
+    routes: List<(Text, Text, Int)> = [("POST", "/rule-sets", 201), ("PUT", path, 200)]
+    for (method, address, success) in routes {
+      refused = ann.call(method, address, body)
+      expect refused.status() == 400 and refused.text_at("error") == "invalid"
+      expect refused.text_at("field") == "meters[0].{field}"
+
+      status = ann.call(method, address, json.encode(longer)).status()
+      expect status == if fits_seven { success } else { 400 }
+      expect ann.call(method, address, two_props).status() == success
+    }
+  })
+}
+
+test "a revision that was published with such a rule is still applied" {
+  rules = json.decode<Rules>(example_with(`"prop_positions":[]`, `"prop_positions":[5]`))
+  var stored = State {}
+  stored.revisions.put(("r", 1), Revision { ..samples.revision_by("ann"), rules })
+  published = stored.revision("r") else panic("it was just stored")
+  submission = Submission { rule_set: "r", meter: "dróttkvætt", stanza: samples.couplet() }
+  expect verdict.judge(submission, published).ranking.map(it => it.rank) == [1, 1, 1, 4]
 }
 
 test "a vowel with a length mark isn't taken for the short one" {
