@@ -1,8 +1,13 @@
 import error
 import json
+import random { Rng }
 import server/scenarios
+import ./combining { combinations }
+import ./composer { pick }
+import ./fit { Judge }
 import ./main
-import ./rules { AlliterationRule, Range, RhymeRule, Sounds, Spelling }
+import ./readings { Reading }
+import ./rules { AlliterationRule, Count, Range, RhymeRule, Sounds, Spelling }
 import ./samples
 import ./scenes { publish, sign_up }
 import ./state { Revision, State }
@@ -102,6 +107,74 @@ test "a revision that was published with such a rule is still applied" {
   published = stored.revision("r") else panic("it was just stored")
   submission = Submission { rule_set: "r", meter: "dróttkvætt", stanza: samples.couplet() }
   expect verdict.judge(submission, published).ranking.map(it => it.rank) == [1, 1, 1, 4]
+}
+
+fn random_positions(edit rng: Rng, most: Int) -> List<Position> {
+  var positions = List<Position>()
+  for _ in 0..rng.below(min(most, 3) + 1) {
+    positions.push_unique(Position((1 + rng.below(most)) * pick(edit rng, [1, -1])))
+  }
+
+  positions
+}
+
+// Returns a meter with short lines and one rule besides their length, and that rule's field. The
+// line "bat" keeps whichever pattern the rule doesn't constrain.
+fn random_meter(edit rng: Rng) -> (Meter, Text) {
+  (most, side) = (Count(rng.below(5)), pick(edit rng, ["odd_lines", "even_lines"]))
+  syllables = Range { min: Count(max(most - rng.below(3), 0)), max: most }
+  free = LinePattern { syllables: Range { min: 1, max: 1 } }
+  var meter = Meter { name: "m", odd_lines: LinePattern { syllables }, even_lines: free }
+  kind = pick(edit rng, ["unstressed", "rhyme", "prop_positions"])
+  (some_positions, others) = (random_positions(edit rng, most), random_positions(edit rng, most))
+  if kind == "prop_positions" {
+    props = Range { min: Count(1 + rng.below(3)), max: 3 }
+    meter.alliteration = AlliterationRule { props, prop_positions: some_positions }
+    return (meter, "alliteration.{kind}")
+  }
+
+  if kind == "rhyme" {
+    meter.odd_lines.rhyme = RhymeRule { kinds: [:full], first: some_positions, second: others }
+  } else {
+    meter.odd_lines = LinePattern { syllables, stressed: some_positions, unstressed: others }
+  }
+
+  if side == "even_lines" { swap(edit meter.odd_lines, edit meter.even_lines) }
+  (meter, "{side}.{kind}")
+}
+
+test "a rule of stress, rhyme or props is refused exactly when no pair of lines keeps it" {
+  set_time_limit(120s)
+  words: List<Text> = ["bat", "ok"]  // Only the first is stressed.
+  var couplets = List<Reading>(), rng = random.new(6), kept = 0
+  for size in 0..=4 {
+    for line in combinations(List.filled(size, words)).map(chosen => chosen.join(" ")) {
+      couplets.push(Reading { lines: [line, "bat"], manuscripts: [] })
+      couplets.push(Reading { lines: ["bat", line], manuscripts: [] })
+    }
+  }
+
+  for _ in 0..2_000 {
+    (meter, field) = random_meter(edit rng)
+    judge = Judge(samples.norse(), meter)
+    is_kept = couplets.any(reading => judge.fit(reading).breaches.is_empty())
+    expected = if is_kept { "none" } else { "meters[1].{field}" }
+    expect refused_field(it => it.meters.push(meter)) == expected
+    kept += Int(is_kept)
+  }
+
+  expect 600 < kept < 1_400
+}
+
+test "each rule may find its room in a different number of syllables" {
+  pattern = LinePattern {
+    syllables: Range { min: 6, max: 7 },
+    stressed: [6],
+    unstressed: [-2],
+    rhyme: RhymeRule { kinds: [:full], second: [7] },
+  }
+
+  expect refused_field(it => it.meters[0].odd_lines = pattern) == "none"
 }
 
 test "a vowel with a length mark isn't taken for the short one" {
