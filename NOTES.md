@@ -22,6 +22,7 @@
 16. A request with a query parameter that its route doesn't take is refused, and changes nothing.
 17. When a scholar has listed the consonants, no manuscript is ranked on a piece or variant that has one of README.md's marks of lost text.
 18. No manuscript is ranked on a pair of lines that it lacks.
+19. The three checks for room never refuse a meter that some pair of lines could keep.
 
 ## Other rules
 - A reading is a manuscript's text of the whole stanza. Manuscripts that agree throughout share one, and a mixture of their variants names no manuscript.

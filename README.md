@@ -86,6 +86,16 @@ A meter has a `name`, a pattern for its `odd_lines` and one for its `even_lines`
 
 In a rhyme or in alliteration, positions that are left out allow any.
 
+Publishing and revising make three checks for a rule that no line could keep. Each passes if some number of syllables that the line allows has room for the following, and otherwise gives 400 `invalid`.
+
+| Room for | Or else the `field` ends in |
+|-|-|
+| All of a pattern's `stressed` and `unstressed` positions, with no syllable being both | `unstressed` |
+| A rhyme's `first` position before a `second` one | `rhyme` |
+| `props.min` different syllables at the `prop_positions` | `prop_positions` |
+
+**Other contradictions aren't looked for,** such as stresses that need six syllables beside a rhyme that needs seven. Revisions that were published before these checks can still be read and applied.
+
 ### Scanning
 A pattern may allow two freedoms, which leave a syllable uncounted.
 
@@ -147,6 +157,7 @@ The proofs are about how a stanza is judged, and who may do what. These jobs aro
 
 **Only tested**
 - Every syllable, stress, length, scansion, rhyme, alliteration and breach, with the letters that it points to, against a plain model on 5,000 random meters and stanzas of 2 to 32 lines, and on 4,000 pairs of lines that are rich in freedoms. The model tries every pair of scansions. Breaches' messages are only tested on examples.
+- That the three checks refuse a rule of stress, rhyme or props that no line keeps, against every short line on 2,000 random rules.
 - Where a compound is cut, against every hyphenation of 1,000 random words.
 - Which letters and signs are unknown, on about 15,000 characters in five surroundings, and what's refused and quoted, on 400 random stanzas. Which marks show lost text, on every run of five kinds of character.
 - That 300 random well-formed stanzas are accepted, and get the readings that a plain enumeration gives. On 300 more, `best_mixtures` changes nothing else in the verdict.

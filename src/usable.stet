@@ -2,6 +2,7 @@
 import unicode
 import ./invalid
 import ./phonology { Phonology }
+import ./room
 import ./rules { LinePattern, Meter, Position, Rules, Sounds }
 import ./spelling
 
@@ -20,6 +21,8 @@ pub fn validate(given: Rules) {
     names.add(name)
     validate_meter(meter, "meters[{i}]")
   }
+
+  for i, meter in given.meters { room.validate(meter, "meters[{i}]") }
 }
 
 // Only letters are heard, so a sound that's spelled "a:" would be taken for "a". This isn't left to

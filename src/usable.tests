@@ -29,7 +29,8 @@ test "a rule set needs meters with different names" {
 }
 
 test "a position is listed once, and is inside the line" {
-  expect refused_field(it => it.meters[0].odd_lines.stressed = [6, -6]) == "none"
+  at_ends = LinePattern { ..samples.drottkvaett().odd_lines, stressed: [6, -6], unstressed: [] }
+  expect refused_field(it => it.meters[0].odd_lines = at_ends) == "none"
   wrong: List<Position> = each([7], [-7], [1, 1])
   expect refused_field(it => it.meters[0].odd_lines.stressed = wrong)
     == "meters[0].odd_lines.stressed"

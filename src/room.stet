@@ -1,0 +1,75 @@
+// Refuses a meter whose lines have no room for its stresses, its rhymes or its props. Each of those
+// is looked at by itself, so a meter that passes may still contradict itself.
+import ./invalid
+import ./rules { AlliterationRule, Count, LinePattern, Meter, Position, Range, RhymeRule }
+
+pub fn validate(meter: Meter, path: Str) {
+  validate_line(meter.odd_lines, "{path}.odd_lines")
+  validate_line(meter.even_lines, "{path}.even_lines")
+
+  rule = meter.alliteration else return
+  if not sizes(meter.odd_lines.syllables).any(size => fits_props(rule, size)) {
+    fail invalid.field(
+      "{path}.alliteration.prop_positions",
+      "has too few syllables for the props, in any line that's allowed",
+    )
+  }
+}
+
+fn validate_line(pattern: LinePattern, path: Str) {
+  allowed = sizes(pattern.syllables)
+  if not allowed.any(size => fits_stresses(pattern, size)) {
+    fail invalid.field(
+      "{path}.unstressed",
+      "doesn't fit beside the stressed positions, in any line that's allowed",
+    )
+  }
+
+  if pattern.rhyme is some(rule) and not allowed.any(size => fits_rhyme(rule, size)) {
+    fail invalid.field(
+      "{path}.rhyme",
+      "has no first position before a second one, in any line that's allowed",
+    )
+  }
+}
+
+fn sizes(syllables: Range) -> List<Count> {
+  List.filled_by(syllables.max - syllables.min + 1, i => Count(syllables.min + i))
+}
+
+// Whether a position names the syllable at `index`, in a line of `size` syllables.
+fn is_listed(index: Size, size: Count, positions: [Position]) -> Bool {
+  positions.any(position => position == index + 1 or position == index - size)
+}
+
+// In a rhyme or in alliteration, an empty list of positions allows any.
+fn is_allowed(index: Size, size: Count, positions: [Position]) -> Bool {
+  positions.is_empty() or is_listed(index, size, positions)
+}
+
+fn fits_stresses(pattern: LinePattern, size: Count) -> Bool {
+  for index in 0..size {
+    if is_listed(index, size, pattern.stressed) and is_listed(index, size, pattern.unstressed) {
+      return false
+    }
+  }
+
+  (pattern.stressed + pattern.unstressed).all(position => position.abs() <= size)
+}
+
+fn fits_rhyme(rule: RhymeRule, size: Count) -> Bool {
+  for second in 0..size {
+    for first in 0..second {
+      if is_allowed(first, size, rule.first) and is_allowed(second, size, rule.second) {
+        return true
+      }
+    }
+  }
+
+  false
+}
+
+fn fits_props(rule: AlliterationRule, size: Count) -> Bool {
+  indexes: List<Size> = List.filled_by(size, index => index)
+  indexes.count(index => is_allowed(index, size, rule.prop_positions)) >= rule.props.min
+}
