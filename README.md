@@ -142,6 +142,7 @@ The proofs are about how a stanza is judged, and who may do what. These jobs aro
 - **Half stanzas.** No manuscript is ranked on a pair of lines in which it has no letter, and no other stanza is refused on that ground. What counts as a letter is only tested, as are the pair and the manuscript that a refusal names.
 - **Best hearing.** The scansion shown is one that the meter allows, and no allowed scansion gives a pair of lines fewer breaches. The choice among equally good scansions is only tested, as is the limit of six syllables that could go uncounted.
 - **More freedom.** If a meter gains positions of `resolution` or turns on `elision`, a reading that still gets a verdict has no more breaches than before. That listing more elidable words never hurts is only tested.
+- **Room for the rules.** The three checks never refuse a meter that some pair of lines could keep, given that one syllable supplies one prop at most. That they refuse what they should is only tested.
 - **Syllables.** A word is divided into one syllable for each vowel. If it has a vowel, its syllables keep all of its sounds in order, and only the first can be stressed.
 - **Unknown letters.** If the rules list consonants, every piece and variant is searched for unknown letters and signs and for marks of lost text, and the stanza is refused if one is found. No other stanza is refused on that ground. That the search finds the right ones is only tested.
 - **Words.** Every manuscript's reading is in the verdict, and is made of the texts that the researcher gave for that manuscript, place by place. They're kept byte for byte, with one space between them, so no word is added, lost or respelled. A mixture is made in the same way from texts that some manuscript has in each place, and is credited to no manuscript.

@@ -1,9 +1,21 @@
 // Refuses a meter whose lines have no room for its stresses, its rhymes or its props. Each of those
 // is looked at by itself, so a meter that passes may still contradict itself.
+part proofs/room
+
 import ./invalid
-import ./rules { AlliterationRule, Count, LinePattern, Meter, Position, Range, RhymeRule }
+import ./metrics
+import ./rules {
+  max_syllables, AlliterationRule, Count, LinePattern, Meter, Position, Range, RhymeRule, Sounds,
+}
+import ./scansion { Scansion }
 
 pub fn validate(meter: Meter, path: Str) {
+  claim every odd: Count, even: Count {
+    if fits_line(meter.odd_lines, odd) and fits_line(meter.even_lines, even) {
+      succeeds or (meter.alliteration is some(wanted) and not fits_props(wanted, odd))
+    }
+  }
+
   validate_line(meter.odd_lines, "{path}.odd_lines")
   validate_line(meter.even_lines, "{path}.even_lines")
 
@@ -17,6 +29,10 @@ pub fn validate(meter: Meter, path: Str) {
 }
 
 fn validate_line(pattern: LinePattern, path: Str) {
+  claim every size: Count {
+    if fits_line(pattern, size) { succeeds }
+  }
+
   allowed = sizes(pattern.syllables)
   if not allowed.any(size => fits_stresses(pattern, size)) {
     fail invalid.field(
@@ -34,6 +50,8 @@ fn validate_line(pattern: LinePattern, path: Str) {
 }
 
 fn sizes(syllables: Range) -> List<Count> {
+  claim every size: Count { result.has(size) == syllables.has(size) }
+
   List.filled_by(syllables.max - syllables.min + 1, i => Count(syllables.min + i))
 }
 
@@ -54,7 +72,8 @@ fn fits_stresses(pattern: LinePattern, size: Count) -> Bool {
     }
   }
 
-  (pattern.stressed + pattern.unstressed).all(position => position.abs() <= size)
+  pattern.stressed.all(position => position.abs() <= size)
+    and pattern.unstressed.all(position => position.abs() <= size)
 }
 
 fn fits_rhyme(rule: RhymeRule, size: Count) -> Bool {
@@ -72,4 +91,20 @@ fn fits_rhyme(rule: RhymeRule, size: Count) -> Bool {
 fn fits_props(rule: AlliterationRule, size: Count) -> Bool {
   indexes: List<Size> = List.filled_by(size, index => index)
   indexes.count(index => is_allowed(index, size, rule.prop_positions)) >= rule.props.min
+}
+
+// A meter isn't refused if any pair of lines keeps it, however a scholar hears them.
+pub proof fn a_kept_meter_passes(
+  odd: Scansion,
+  even: Scansion,
+  meter: Meter,
+  sounds: Sounds,
+  path: Str,
+) {
+  require has_own_staves(odd), metrics.faults_in_couplet(odd, even, meter, sounds).is_empty()
+  claim not (validate(meter, path) fails)
+
+  a_kept_pattern_fits(odd, meter.odd_lines, sounds)
+  a_kept_pattern_fits(even, meter.even_lines, sounds)
+  if meter.alliteration is some(rule) { props_have_room(odd, even, rule) }
 }

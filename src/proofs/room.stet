@@ -1,0 +1,36 @@
+// Why a meter that some pair of lines keeps has room: each line's own size is one that fits.
+part of room
+
+// Whether each stave belongs to a different one of the line's syllables.
+spec fn has_own_staves(line: Scansion) -> Bool {
+  line.staves.all_distinct(stave => stave.index)
+    and every stave in line.staves { stave.index < line.syllables.size }
+}
+
+spec fn fits_line(pattern: LinePattern, size: Count) -> Bool {
+  pattern.syllables.has(size)
+    and fits_stresses(pattern, size)
+    and if pattern.rhyme is some(rule) { fits_rhyme(rule, size) } else { true }
+}
+
+proof fn a_kept_pattern_fits(line: Scansion, pattern: LinePattern, sounds: Sounds) {
+  require metrics.faults_in_line(line, pattern, sounds).is_empty()
+  claim line.syllables.size <= max_syllables and fits_line(pattern, Count(line.syllables.size))
+}
+
+proof fn props_have_room(odd: Scansion, even: Scansion, rule: AlliterationRule) {
+  require has_own_staves(odd)
+  require odd.syllables.size <= max_syllables, metrics.has_alliteration(odd, even, rule)
+  claim fits_props(rule, Count(odd.syllables.size))
+
+  placed = odd.staves.filter(stave => metrics.is_placed(odd, stave.index, rule.prop_positions))
+  places = range_list(0, odd.syllables.size)
+    .filter(index => metrics.is_placed(odd, index, rule.prop_positions))
+  prove placed.all_distinct(stave => Int(stave.index))
+  prove every stave in placed {
+    range_list(0, odd.syllables.size)[stave.index] == stave.index
+  }
+
+  prove every stave in placed { places.has(Int(stave.index)) }
+  pigeonhole(placed, stave => Int(stave.index), places)
+}
