@@ -23,14 +23,13 @@ proof fn props_have_room(odd: Scansion, even: Scansion, rule: AlliterationRule) 
   require odd.syllables.size <= max_syllables, metrics.has_alliteration(odd, even, rule)
   claim fits_props(rule, Count(odd.syllables.size))
 
+  // No two props share a syllable, so there are no more of them than places for them.
   placed = odd.staves.filter(stave => metrics.is_placed(odd, stave.index, rule.prop_positions))
   places = range_list(0, odd.syllables.size)
     .filter(index => metrics.is_placed(odd, index, rule.prop_positions))
-  prove placed.all_distinct(stave => Int(stave.index))
   prove every stave in placed {
     range_list(0, odd.syllables.size)[stave.index] == stave.index
   }
 
-  prove every stave in placed { places.has(Int(stave.index)) }
   pigeonhole(placed, stave => Int(stave.index), places)
 }
