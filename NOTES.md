@@ -1,7 +1,7 @@
 # Notes
 
 ## Open questions
-- Should `best_mixtures` ever cut through a tie? The ticket doesn't say, and rule 4 keeps equal fits tied, so every mixture that ties with the last one asked for is listed too. Where the variants make no difference to the meter, that's all of them, and the verdict is no smaller.
+None.
 
 ## What must always hold
 1. My spelling comes back exactly as I submitted it, and no hyphen is added to a compound.
@@ -23,13 +23,14 @@
 17. When a scholar has listed the consonants, no manuscript is ranked on a piece or variant that has one of README.md's marks of lost text.
 18. No manuscript is ranked on a pair of lines that it lacks.
 19. The three checks for room never refuse a meter that some pair of lines could keep.
+20. `best_mixtures` never cuts a tie: every mixture that ties with the last one asked for is listed too.
 
 ## Other rules
 - A reading is a manuscript's text of the whole stanza. Manuscripts that agree throughout share one, and a mixture of their variants names no manuscript.
 - Readings fit equally well if they have the same number of breaches. No rule weighs more than another, and neither a reading's uncounted syllables nor the number of manuscripts behind it count. So a line that's one syllable too long fits no better than one that's ten too long.
 - Any member can read and apply any scholar's rule set. A stanza and its verdict are seen only by the researcher who submitted it.
 - It's no secret that the server is in use. Members share one store, so what others have saved can shift a write's time by milliseconds, and everyone's writes get 507 once memory or the disk is nearly full.
-- Withdrawing a rule set, or closing its scholar's account, removes all of its revisions.
+- Withdrawing a rule set removes all of its revisions at once. Closing its scholar's account removes them just after the reply, so for a moment they can still be read and applied.
 - A withdrawal's body may be blank, `{}` or `null`. One that can't be read gets 400, and withdraws nothing.
 - An unknown query parameter is refused even if it has no value, and the first one is named. That comes after a stranger's 401, and before the id, the body or the join code is looked at. `/healthz` ignores its query.
 - The join code is checked before the name and the password, so even a malformed body without it gets 403. Spaces at its ends are part of it.
@@ -56,4 +57,6 @@
 - A verdict that's deleted while it's being sent is cut off, short of its `content-length`. So is one whose reader has logged out, within 30 seconds.
 - A breach that has no syllable to point to has the whole line as its span, which is empty if a manuscript omits the line.
 - Manuscripts' names are compared exactly, and so are readings. Two that differ only in spelling are ranked separately.
-- A write that repeats an `idempotency-key` header within a day gets the first response, whatever has become of the rule set. If that was a verdict that has since been deleted, it gets 409 `already_done`.
+- A write to a rule set or a verdict that repeats an `idempotency-key` header within a day gets the first response, whatever has become of the rule set. If that was a verdict that has since been deleted, it gets 409 `already_done`. The query, and a rule set's body, are checked first, so a repeat gets 400 if only an earlier version accepted them.
+- Accounts' routes don't replay a response. A repeated join gets 409 `taken`, a login a new token, and a logout 401.
+- A stanza is judged and saved even if its client hangs up. A server that's told to stop first deals with those that are waiting, which can take up to 30 seconds.

@@ -39,7 +39,9 @@ Manuscripts A and C tie at rank 1. B is at rank 3, with this breach:
 | `GET /verdicts` | Lists your verdicts, newest first |
 | `GET /verdicts/:id`, `DELETE /verdicts/:id` | Show or delete your verdict |
 
-A closed account's name stays taken. Joining under it gets 409 `taken`, as for a present member's, in every form that logging in treats as the same.
+A closed account's name stays taken. Joining under it gets 409 `taken`, as for a present member's, in every form that logging in treats as the same. **But names can look alike.** `Аnn` with a Cyrillic А is another member than `Ann`, and so is a name with a space doubled. So know a rule set by its id, and not by its scholar's name alone.
+
+**Removed data may stay on disk for a day.** That goes for a deleted verdict, a withdrawn rule set, and those of a closed account.
 
 A list is `{"items", "next"}`. It takes `?limit=`, and `?from=` with the last page's `next`. An error is `{"error", "message"}`, with the `field` at fault if there is one.
 
@@ -73,6 +75,8 @@ Such a revision refuses two marks of lost text in the same way, if they're withi
 **Without `consonants`, a reading can lose its rank with no warning.** An unlisted vowel is heard as a consonant, so stꜳli has one syllable, and a sign such as ⁊ or … is silent. The breaches that follow are no evidence against the manuscript. To be safe from that, publish a revision that lists them.
 
 Equivalents don't reach inside longer spellings, so list each one. With ø and ö equivalent and only øy among the vowels, öy is two syllables: add öy to the `vowels`, and the group øy, öy to the `equivalents`. A group is one sound, so if kv and qu are one, neither alliterates with k.
+
+**An equivalent also changes length and rhyme.** With a and á as one, stali begins with a long syllable, as stáli does. With x and ks as one, bak no longer rhymes with vaksa.
 
 A meter has a `name`, a pattern for its `odd_lines` and one for its `even_lines`, and may have a rule of `alliteration`. A position counts syllables from 1, or from the end if it's negative.
 
@@ -117,6 +121,8 @@ Resolving duga would fit as well, but hjarar comes first. So hjar is long and du
 ### A stanza and its verdict
 [examples/stanza.json](examples/stanza.json) names a `rule_set` and a `meter`, and may name a `revision`. Each line is a list of pieces, which are joined by spaces. A piece is text that all of the manuscripts share, or a list of variants that gives each manuscript exactly one text, which is `""` for an omission. With `"mix_manuscripts": true`, every other combination of the variants is ranked too, with no `manuscripts`.
 
+**Give a transposition as one place,** with `høggr stórt` and `stórt høggr` as its variants. If each word is a place of its own, a mixture may double one and drop the other, and may even rank first.
+
 **Submit only the pairs of lines that every manuscript has.** If one has no letter in either line of a pair, as when it quotes half a stanza, the stanza gets 400 `invalid`. The `field` is the first such pair's odd line, as in `stanza.lines[2]`, and the message names the first manuscript that lacks it. One omitted line of a pair is ranked with its breaches, and so is a mixture that lacks both.
 
 A verdict has the `rule_set` that produced it, the `sounds` and `meter` that were applied, the `stanza` as submitted, and the `ranking`. Ranks go 1, 1, 3. Each reading has its `manuscripts`, `breaches`, `alliterations` and `lines`, with their `syllables` and `rhymes`. Every syllable is listed, with whether it's `stressed` and `long`, and how it's `scanned`: `counted`, `resolved` or `elided`. The breaches and rhymes are those of that scansion. A syllable keeps the consonants after its vowel, as in stál-i. A span's `start` and `end` count Unicode code points from 0 in that reading's line, and `end` is just past the last.
@@ -129,7 +135,7 @@ With `"mix_manuscripts": true`, `"best_mixtures": 3` lists the three best mixtur
 Listed readings keep the ranks and the order of the full ranking, so ranks may skip, as in 1, 2, 7. `mixtures_left_out`, beside the `ranking`, counts the mixtures that aren't listed, and is 0 without the option. Verdicts that were saved before the option existed don't have that field.
 
 ### Limits
-A request may have 64 KiB. A stanza has up to 100 manuscripts and an even number of lines up to 32, each of up to 32 syllables in every reading, counted or not, and 400 characters with its longest variants and a space between each two pieces. Over 1,024 mixtures or 16 MiB of findings get 422, and never a partial ranking. So does a line with over six syllables that its pattern could leave uncounted, positions and adjacency aside, and the `field` names it. These limits count every reading, even one that `best_mixtures` would leave out. A member may keep 1,000 revisions with 8 MiB of rules between them, and 128 MiB of verdicts, and then gets 409. Each member's stanzas are judged one at a time, and one that has waited 20 seconds gets 429. One that takes over 10 seconds of CPU gets 500 and isn't saved. The only known way to get there is to list a great many ways to cut one very long word as `compounds`, and to use that word in thousands of the readings' lines.
+A request may have 64 KiB. A stanza has up to 100 manuscripts and an even number of lines up to 32, each of up to 32 syllables in every reading, counted or not, and 400 characters with its longest variants and a space between each two pieces. Over 1,024 mixtures or 16 MiB of findings get 422, and never a partial ranking. So does a line with over six syllables that its pattern could leave uncounted, positions and adjacency aside, and the `field` names it. These limits count every reading, even one that `best_mixtures` would leave out. A member may keep 1,000 revisions with 8 MiB of rules between them, and 128 MiB of verdicts, and then gets 409. Each member's stanzas are judged one at a time, and one that has waited 20 seconds gets 429. One that takes over 10 seconds of CPU gets 500 and isn't saved. The known ways to get there take very long `compounds`, of which one can be enough, and words of hundreds of letters in thousands of the readings' lines.
 
 ## What's checked
 The proofs are about how a stanza is judged, and who may do what. These jobs around them are only tested:
