@@ -77,12 +77,19 @@ fn fits_stresses(pattern: LinePattern, size: Count) -> Bool {
 }
 
 fn fits_rhyme(rule: RhymeRule, size: Count) -> Bool {
-  for second in 0..size {
-    for first in 0..second {
-      if is_allowed(first, size, rule.first) and is_allowed(second, size, rule.second) {
-        return true
-      }
+  claim every second in 0..size {
+    every first in 0..second {
+      if is_allowed(first, size, rule.first) and is_allowed(second, size, rule.second) { result }
     }
+  }
+
+  var has_first = false
+  for index in 0..size {
+    // It remembers whether any earlier syllable could begin the rhyme.
+    invariant has_first == any first in 0..index { is_allowed(first, size, rule.first) }
+
+    if has_first and is_allowed(index, size, rule.second) { return true }
+    if is_allowed(index, size, rule.first) { has_first = true }
   }
 
   false

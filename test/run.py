@@ -143,6 +143,14 @@ def try_costliest(rule_set):
     assert refusal["field"] == "stanza.lines[31][0]" and '"ꜳ"' in refusal["message"], refusal
 
 
+def try_most_meters():
+    """Each rhyme has room only in the longest line, so every shorter one is tried first."""
+    rhyme = {"kinds": ["full"], "first": [-1, *range(31, 14, -1)], "second": [32]}
+    line = {"syllables": {"min": 0, "max": 32}, "rhyme": rhyme}
+    meters = [{"name": str(i), "odd_lines": line, "even_lines": line} for i in range(200)]
+    call("POST", "/rule-sets", {"title": "t", "sounds": {"vowels": ["a"]}, "meters": meters}, 201)
+
+
 def try_empty_join_code():
     """A scene can't test this, since it drops a variable that's empty."""
     ended = subprocess.run([os.environ["PROGRAM"]], env={**os.environ, "JOIN_CODE": ""},
@@ -159,6 +167,7 @@ try:
     verdicts = [try_example(rule_set), try_most_readings(rule_set)]
     try_scanning(rule_set)
     try_costliest(rule_set)
+    try_most_meters()
 
     # The verdicts are really on the disk.
     server.kill()
