@@ -5,50 +5,31 @@ import random { Rng }
 import unicode
 import server/scenarios { Reply, TestClient, checkpoint }
 import ./composer { pick }
-import ./main
 import ./rules { Rules }
-import ./samples { example }
-import ./scenes { sign_up, submission_of }
+import ./samples { either, example, in_a_and_b, verdict_on }
+import ./scenes { with_editor }
 import ./stanza { Piece, Stanza, Variant }
-import ./state { Revision, State }
-import ./verdict { Submission, Verdict }
-
-fn either(in_a: Str, in_b: Str) -> Piece {
-  :variants([
-    Variant { text: in_a, manuscripts: ["A"] },
-    Variant { text: in_b, manuscripts: ["B"] },
-  ])
-}
 
 // A has "stáli" in the place where B has `in_b`.
 fn couplet(in_b: Str, second_line: Str = "stafnkvígs á veg jafnan") -> Stanza {
-  Stanza {
-    manuscripts: ["A", "B"],
-    lines: [[:shared("Þél høggr stórt fyr"), either("stáli", in_b)], [:shared(second_line)]],
-  }
-}
-
-fn submit(client: TestClient, rule_set: Str, stanza: Stanza) -> Reply {
-  client.post("/verdicts", submission_of(rule_set, json.encode(stanza)))
+  in_a_and_b([[:shared("Þél høggr stórt fyr"), either("stáli", in_b)], [:shared(second_line)]])
 }
 
 test "a stanza is refused for a letter that the scholar hasn't listed" with scenarios {
-  scenarios.run(main.main, () => {
-    ann = sign_up("ann")
-    id = ann.post("/rule-sets", json.encode(example())).text_at("id")
+  with_editor(example(), ann => {
     since = checkpoint()
-    refused = submit(ann, id, couplet("stꜳli"))
+    refused = ann.submit(couplet("stꜳli"))
     expect refused.status() == 400 and refused.text_at("error") == "invalid"
     expect refused.text_at("field") == "stanza.lines[0][1]"
     expect refused.text_at("message").contains("ꜳ")
-    expect ann.get("/verdicts").int_at("items.size") == 0
+    expect ann.verdict_count() == 0
     expect since.places_reached("ꜳ").is_empty()
 
     var revised = example()
     revised.sounds.vowels.push("ꜳ")
     revised.sounds.equivalents.push(["á", "ꜳ"])
-    published = ann.put("/rule-sets/{id}", json.encode(revised))
-    judged = submit(ann, id, couplet("stꜳli"))
+    published = ann.client.put("/rule-sets/{ann.rule_set}", json.encode(revised))
+    judged = ann.submit(couplet("stꜳli"))
     for i in 0..2 {
       expect judged.int_at("verdict.ranking.{i}.rank") == 1
       expect judged.int_at("verdict.ranking.{i}.reading.breaches.size") == 0
@@ -58,16 +39,10 @@ test "a stanza is refused for a letter that the scholar hasn't listed" with scen
 
     consonants = json.encode("b d ð f g h j k l m n p r s t v x z þ".words().list())
     expect published.json_at("rules.sounds.consonants") == consonants
-    expect ann.get("/rule-sets/{id}").json_at("rules.sounds.consonants") == consonants
+    expect ann.client.get("/rule-sets/{ann.rule_set}").json_at("rules.sounds.consonants")
+      == consonants
     expect judged.json_at("verdict.sounds.consonants") == consonants
   })
-}
-
-fn verdict_on(stanza: Stanza, rules: Rules) -> Verdict {
-  var stored = State {}
-  stored.revisions.put(("r", 1), Revision { ..samples.revision_by("ann"), rules })
-  published = stored.revision("r") else panic("it was just stored")
-  verdict.judge(Submission { rule_set: "r", meter: "dróttkvætt", stanza }, published)
 }
 
 // The field of a refusal, and the letters that it quotes.
@@ -130,7 +105,7 @@ test "a consonant matches in either case, however its accents are encoded" {
 }
 
 test "rules that list no consonants take any other letter for one, and any sign for silent" {
-  var rules = samples.earlier_example()
+  var rules = samples.basic_example()
   rules.sounds.consonants.clear()
   expect ranks(couplet("stꜳli"), rules)
     == ["1 A", "2 B syllable_count stressed_position unstressed_position rhyme"]
@@ -138,9 +113,7 @@ test "rules that list no consonants take any other letter for one, and any sign 
 }
 
 test "a mark of lost text is refused, and nothing is saved" with scenarios {
-  scenarios.run(main.main, () => {
-    ann = sign_up("ann")
-    id = ann.post("/rule-sets", json.encode(example())).text_at("id")
+  with_editor(example(), ann => {
     cases: List<(Text, Text)> = [
       ("st[.]li", "[.]"),
       ("st[. . .]li", ". . ."),
@@ -154,13 +127,13 @@ test "a mark of lost text is refused, and nothing is saved" with scenarios {
     ]
 
     for (in_b, quoted) in cases {
-      refused = submit(ann, id, couplet(in_b))
+      refused = ann.submit(couplet(in_b))
       expect refused.status() == 400 and refused.text_at("error") == "invalid"
       expect refused.text_at("field") == "stanza.lines[0][1]"
       expect refused.text_at("message").contains("\"{quoted}\"")
     }
 
-    expect ann.get("/verdicts").int_at("items.size") == 0
+    expect ann.verdict_count() == 0
   })
 }
 
@@ -340,19 +313,17 @@ fn random_stanza(edit rng: Rng) -> (Stanza, List<(Text, Text)>) {
   }
 
   lines[1].push(:shared("l"))  // Every manuscript needs a letter in the pair.
-  (Stanza { manuscripts: ["A", "B"], lines }, planted)
+  (in_a_and_b(lines), planted)
 }
 
 test "a stanza is refused for its first unknown letter or sign, and for nothing else"
     with scenarios {
   set_time_limit(120s)
-  scenarios.run(main.main, () => {
-    ann = sign_up("ann")
-    id = ann.post("/rule-sets", json.encode(example())).text_at("id")
+  with_editor(example(), ann => {
     var rng = random.new(3), saved = 0
     for _ in 0..400 {
       (stanza, planted) = random_stanza(edit rng)
-      reply = submit(ann, id, stanza)
+      reply = ann.submit(stanza)
       if planted.first() is some((field, letters)) {
         expect reply.status() == 400 and reply.text_at("error") == "invalid"
         expect reply.text_at("field") == field
@@ -363,6 +334,6 @@ test "a stanza is refused for its first unknown letter or sign, and for nothing 
       }
     }
 
-    expect 100 < saved < 200 and ann.get("/verdicts?limit=200").int_at("items.size") == saved
+    expect 100 < saved < 200 and ann.verdict_count() == saved
   })
 }

@@ -8,7 +8,7 @@ import ./ranking
 import ./readings { Reading }
 import ./rules { Name, Range, Rules }
 import ./samples { example, pointed }
-import ./scenes { sign_up, submission_of }
+import ./scenes { sign_up, with_editor }
 import ./stanza { Stanza }
 
 // A slash parts the lines.
@@ -121,7 +121,7 @@ test "rules that say nothing of these count every syllable, and cut no word" {
     ("spyr nú hjálm fyr hilmis / hjarar egg duga seggir", "2 syllable_count"),
   )
 
-  expect faults(fit_of(verse, samples.earlier_example())) == expected
+  expect faults(fit_of(verse, samples.basic_example())) == expected
 }
 
 test "a line may have six syllables that could go uncounted, and no more" {
@@ -145,22 +145,19 @@ test "each line is limited by its own pattern, and uncounted syllables are among
 }
 
 test "a stanza with too many freedoms is refused by its line, and isn't saved" with scenarios {
-  scenarios.run(main.main, () => {
-    ann = sign_up("ann")
-    id = ann.post("/rule-sets", json.encode(example())).text_at("id")
+  with_editor(example(), ann => {
     stanza = Stanza {
       manuscripts: ["A"],
       lines: [[:shared("duga ".repeat(7))], [:shared("stafnkvígs á veg jafnan")]],
     }
 
-    body = submission_of(id, json.encode(stanza))
-    refused = ann.post("/verdicts", body)
+    refused = ann.submit(stanza)
     expect refused.status() == 422 and refused.text_at("error") == "too_large"
     expect refused.text_at("field") == "stanza.lines[0]"
     expect refused.text_at("message").contains("line 1 ")
-    expect ann.get("/verdicts").int_at("items.size") == 0
+    expect ann.verdict_count() == 0
 
-    judged = ann.post("/verdicts", body.replace("dróttkvætt", "kviðuháttr"))
+    judged = ann.submit(stanza, meter: "kviðuháttr")
     expect judged.json_at("verdict.ranking.0.reading.lines.0.syllables.0")
       == `{"stressed":true,"long":false,"scanned":"counted",`
         + `"span":{"line":1,"start":0,"end":3,"letters":"dug"}}`

@@ -1,44 +1,19 @@
 // A manuscript may omit a line, but isn't ranked on a pair of lines that it lacks.
-import json
 import random { Rng }
 import server/scenarios { Reply, TestClient, checkpoint }
 import ./composer { pick }
-import ./main
 import ./rules { Name, Rules }
-import ./samples
-import ./scenes { sign_up }
+import ./samples { either, in_a_and_b }
+import ./scenes { mixed, with_editor }
 import ./stanza { Piece, Stanza, Variant }
-import ./verdict { Submission }
 
 with scenarios
-
-type Editor { client: TestClient, rule_set: Name }
-
-fn with_editor(rules: Rules, scene: fn(Editor)) {
-  scenarios.run(main.main, () => {
-    client = sign_up("ann")
-    rule_set = Name(client.post("/rule-sets", json.encode(rules)).text_at("id"))
-    scene(Editor { client, rule_set })
-  })
-}
-
-fn Editor.submit(self, stanza: Stanza, mix_manuscripts: Bool = false) -> Reply {
-  submission = Submission { rule_set: @rule_set, meter: "dróttkvætt", stanza, mix_manuscripts }
-  @client.post("/verdicts", json.encode(submission))
-}
-
-fn either(in_a: Str, in_b: Str) -> Piece {
-  :variants([
-    Variant { text: in_a, manuscripts: ["A"] },
-    Variant { text: in_b, manuscripts: ["B"] },
-  ])
-}
 
 // A's first two lines are faultless, and B's have five breaches. Each of the rest is one place.
 fn storm(rest: [Piece]) -> Stanza {
   first = either("Þél høggr stórt fyr stáli", "Þél høggr hart fyr stalaði")
   places: List<Piece> = [first, :shared("stafnkvígs á veg jafnan")]
-  Stanza { manuscripts: ["A", "B"], lines: (places + rest).map(place => [place]) }
+  in_a_and_b((places + rest).map(place => [place]))
 }
 
 const third = "út með éla meitli"
@@ -68,7 +43,7 @@ test "a manuscript that quotes half a stanza is compared on that half alone" {
       expect_lacks(ann.submit(storm([either(gap, third), either(gap, fourth)])), "A", 2)
     }
 
-    expect ann.client.get("/verdicts").int_at("items.size") == 0
+    expect ann.verdict_count() == 0
     expect scores(ann.submit(storm([]))) == [`1 ["A"] 0`, `2 ["B"] 5`]
   })
 }
@@ -77,7 +52,7 @@ test "one omitted line of a pair is ranked, and so is a mixture that lacks both"
   with_editor(samples.example(), ann => {
     stanza = storm([either(third, ""), either("", fourth)])
     expect scores(ann.submit(stanza)) == [`1 ["A"] 6`, `2 ["B"] 11`]
-    expect scores(ann.submit(stanza, mix_manuscripts: true)).size == 8
+    expect scores(ann.submit(stanza, [mixed])).size == 8
   })
 }
 
@@ -121,14 +96,15 @@ test "a stanza is refused for the first pair that a manuscript lacks, and for no
 
       if lacking.first() is some((source, odd)) {
         // The longer stanzas also have too many mixtures, but being malformed comes first.
-        expect_lacks(ann.submit(stanza, mix_manuscripts: rng.below(2) == 0), source, odd)
+        options: List<Text> = if rng.below(2) == 0 { [mixed] } else { [] }
+        expect_lacks(ann.submit(stanza, options), source, odd)
       } else {
         expect ann.submit(stanza).status() == 201
         saved += 1
       }
     }
 
-    expect 80 < saved < 200 and ann.client.get("/verdicts?limit=200").int_at("items.size") == saved
+    expect 80 < saved < 200 and ann.verdict_count() == saved
     expect sources.all(source => since.places_reached(source).is_empty())
   })
 }

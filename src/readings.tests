@@ -1,6 +1,5 @@
 import json
-import ./samples
-import ./stanza { Variant }
+import ./samples { either }
 
 fn first_lines(found: [Reading]) -> List<Text> {
   found.map(reading => "{reading.manuscripts.join(" ")}: {reading.lines[0]}")
@@ -28,13 +27,6 @@ test "manuscripts share a reading only if their spelling is the same" {
 test "mixtures follow the manuscripts, and each text comes once" {
   expect first_lines(with_mixtures(samples.couplet()))[4..]
     == [": Thél høggr hart fyr stáli", ": høggr stórt fyr stáli"]
-}
-
-fn either(in_a: Str, in_b: Str) -> Piece {
-  :variants([
-    Variant { text: in_a, manuscripts: ["A"] },
-    Variant { text: in_b, manuscripts: ["B"] },
-  ])
 }
 
 test "choices that spell the same line are one reading" {

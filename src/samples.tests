@@ -1,11 +1,12 @@
 // A scholar's rules and some helpers, for the tests to share.
 import json
 import ./phonology { Phonology }
-import ./rules { AlliterationRule, LinePattern, Meter, Range, RhymeRule, Rules, Sounds }
+import ./rules { AlliterationRule, LinePattern, Meter, Name, Range, RhymeRule, Rules, Sounds }
 import ./scansion { Scansion }
 import ./spelling { Line, Span }
-import ./stanza { Stanza }
-import ./state { Revision }
+import ./stanza { Piece, Stanza, Variant }
+import ./state { Revision, State }
+import ./verdict { Submission, Verdict }
 
 pub fn norse() -> Sounds {
   Sounds {
@@ -37,19 +38,34 @@ const example_json: [u8] = embed "../examples/rules.json"
 
 pub fn example() -> Rules { json.decode<Rules>(example_json) }
 
-// The example without length, compounds, resolution and elision, or the words that came with them.
-pub fn earlier_example() -> Rules {
-  var earlier = example()
-  earlier.sounds = Sounds { ..earlier.sounds, long_sounds: [], compounds: [], elidable_words: [] }
-  earlier.sounds.unstressed_words.retain(word => word is not "ek" | "em" | "eru" | "es" | "fyrir")
-  edit meter = earlier.meters[0]
+// The example without length, compounds, resolution and elision, or the words that only those need.
+pub fn basic_example() -> Rules {
+  var basic = example()
+  basic.sounds = Sounds { ..basic.sounds, long_sounds: [], compounds: [], elidable_words: [] }
+  basic.sounds.unstressed_words.retain(word => word is not "ek" | "em" | "eru" | "es" | "fyrir")
+  edit meter = basic.meters[0]
   meter.odd_lines = LinePattern { ..meter.odd_lines, long: [], resolution: [], elision: false }
   meter.even_lines = LinePattern { ..meter.even_lines, long: [], resolution: [], elision: false }
-  earlier
+  basic
 }
 
 pub fn revision_by(owner: Str) -> Revision {
   Revision { owner, scholar: owner, published_at: Moment.epoch(), rules: rules() }
+}
+
+// Judges a stanza by those rules without a server, so they needn't pass the checks of publishing.
+pub fn verdict_on(
+  stanza: Stanza,
+  by: Rules,
+  meter: Name = "dróttkvætt",
+  mix_manuscripts: Bool = false,
+  best_mixtures: Int? = none,
+) -> Verdict {
+  var stored = State {}
+  stored.revisions.put(("r", 1), Revision { ..revision_by("ann"), rules: by })
+  published = stored.revision("r") else panic("it was just stored")
+  submission = Submission { rule_set: "r", meter, stanza, mix_manuscripts, best_mixtures }
+  verdict.judge(submission, published)
 }
 
 pub fn scan(text: Str, number: Int = 1) -> Scansion {
@@ -59,6 +75,16 @@ pub fn scan(text: Str, number: Int = 1) -> Scansion {
 // Writes each span as its line, its start and its letters, as in "1:4 st".
 pub fn pointed(spans: [Span]) -> Text {
   spans.map(span => "{span.line}:{span.start} {span.letters}").join(", ")
+}
+
+pub fn in_a_and_b(lines: [List<Piece>]) -> Stanza { Stanza { manuscripts: ["A", "B"], lines } }
+
+// A place where the manuscripts A and B differ.
+pub fn either(in_a: Str, in_b: Str) -> Piece {
+  :variants([
+    Variant { text: in_a, manuscripts: ["A"] },
+    Variant { text: in_b, manuscripts: ["B"] },
+  ])
 }
 
 // Two lines by Egill Skallagrímsson, with invented variants. A and C fit the meter, B loses a prop,

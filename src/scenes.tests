@@ -1,9 +1,11 @@
 // What the tests of the routes share. They run the real server on a simulated network, disk and
 // clock.
 import json
-import server/scenarios { TestClient, anonymous, as_user }
+import server/scenarios { Reply, TestClient, anonymous, as_user }
+import ./main
 import ./rules { Name, Rules }
 import ./samples
+import ./stanza { Stanza }
 import ./verdict { Submission }
 
 pub fn sign_up(name: Str) -> TestClient { enter("/join", name) }
@@ -35,3 +37,31 @@ pub fn submission(rule_set: Str, revision: Int? = none, title: Str = "A storm") 
 pub fn submission_of(rule_set: Str, stanza_json: Str) -> Text {
   submission(rule_set).replace(samples.couplet_json, stanza_json)
 }
+
+// A member who has published some rules, and submits stanzas under them.
+pub data Editor { client: TestClient, rule_set: Name }
+
+pub fn with_editor(rules: Rules, scene: fn(Editor)) {
+  scenarios.run(main.main, () => {
+    client = sign_up("ann")
+    rule_set = Name(client.post("/rule-sets", json.encode(rules)).text_at("id"))
+    scene(Editor { client, rule_set })
+  })
+}
+
+// Each option is a further field of the body, as JSON, so it can have a value that isn't allowed.
+pub fn Editor.submit(
+  self,
+  stanza: Stanza,
+  options: [Text] = [],
+  meter: Str = "dróttkvætt",
+) -> Reply {
+  body = json.object().put("rule_set", @rule_set).put("meter", meter).put("stanza", stanza).finish()
+  @client.post("/verdicts", "\{" + options.map(option => "{option},").join("") + body[1..])
+}
+
+pub const mixed = `"mix_manuscripts":true`
+
+pub fn best(count: Str) -> Text { `"best_mixtures":` + count }
+
+pub fn Editor.verdict_count(self) -> Int { @client.get("/verdicts?limit=200").int_at("items.size") }

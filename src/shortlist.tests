@@ -1,52 +1,19 @@
 // A researcher may ask for only the best mixtures.
-import json
 import server/scenarios { Reply, TestClient, kill, start }
-import ./main
-import ./samples
-import ./scenes { sign_up }
+import ./samples { either, example, in_a_and_b }
+import ./scenes { best, mixed, with_editor }
 import ./stanza { Piece, Stanza, Variant }
 
 with scenarios
 
-fn either(in_a: Str, in_b: Str) -> Piece {
-  :variants([
-    Variant { text: in_a, manuscripts: ["A"] },
-    Variant { text: in_b, manuscripts: ["B"] },
-  ])
-}
-
 // Its eight readings have 0 to 7 breaches. A's is at rank 2, and B's is at rank 7.
-fn storm() -> List<List<Piece>> {
-  [
+fn storm() -> Stanza {
+  in_a_and_b([
     [:shared("Þél høggr stórt fyr"), either("stáli", "stalaði")],
     [:shared("stafnkvígs á veg"), either("breiðan", "jafnan")],
     [:shared("út með éla meitli")],
     [:shared("andærr jǫtunn"), either("vandar", "viðar")],
-  ]
-}
-
-type Editor { client: TestClient, rule_set: Text }
-
-fn with_editor(scene: fn(Editor)) {
-  scenarios.run(main.main, () => {
-    client = sign_up("ann")
-    rule_set = client.post("/rule-sets", json.encode(samples.example())).text_at("id")
-    scene(Editor { client, rule_set })
-  })
-}
-
-const mixed = `"mix_manuscripts":true`
-
-fn best(count: Str) -> Text { `"best_mixtures":` + count }
-
-// Each option is a field of the body, as JSON.
-fn Editor.submit(self, lines: List<List<Piece>>, options: [Text]) -> Reply {
-  body = json.object()
-    .put("rule_set", @rule_set)
-    .put("meter", "dróttkvætt")
-    .put("stanza", Stanza { manuscripts: ["A", "B"], lines })
-    .finish()
-  @client.post("/verdicts", "\{" + options.map(option => "{option},").join("") + body[1..])
+  ])
 }
 
 fn ranks(reply: Reply) -> List<Int> {
@@ -57,7 +24,7 @@ fn ranks(reply: Reply) -> List<Int> {
 fn left_out(reply: Reply) -> Int { reply.int_at("verdict.mixtures_left_out") }
 
 test "without best_mixtures, nothing is left out" {
-  with_editor(ann => {
+  with_editor(example(), ann => {
     full = ann.submit(storm(), [mixed])
     expect ranks(full) == [1, 2, 3, 4, 5, 6, 7, 8] and left_out(full) == 0
     for i, names in ["[]", `["A"]`, "[]", "[]", "[]", "[]", `["B"]`, "[]"] {
@@ -72,7 +39,7 @@ test "without best_mixtures, nothing is left out" {
 }
 
 test "the manuscripts and the best mixtures are listed exactly as in the full ranking" {
-  with_editor(ann => {
+  with_editor(example(), ann => {
     full = ann.submit(storm(), [mixed])
     cases: List<(Int, List<Int>, Int)> = [
       (1, [1, 2, 7], 5),
@@ -94,10 +61,10 @@ test "the manuscripts and the best mixtures are listed exactly as in the full ra
 }
 
 test "mixtures that fit equally well are listed or left out together" {
-  with_editor(ann => {
+  with_editor(example(), ann => {
     // A second spelling gives every reading a twin.
-    var lines = storm()
-    lines[2] = [either("út", "Út"), :shared("með éla meitli")]
+    var stanza = storm()
+    stanza.lines[2] = [either("út", "Út"), :shared("með éla meitli")]
     cases: List<(Int, List<Int>)> = [
       (1, [1, 1, 3, 13]),
       (2, [1, 1, 3, 13]),
@@ -106,22 +73,23 @@ test "mixtures that fit equally well are listed or left out together" {
     ]
 
     for (count, listed) in cases {
-      reply = ann.submit(lines, [mixed, best("{count}")])
+      reply = ann.submit(stanza, [mixed, best("{count}")])
       expect ranks(reply) == listed and left_out(reply) == 16 - listed.size
     }
   })
 }
 
 test "a stanza with no mixture lists its manuscripts" {
-  with_editor(ann => {
-    reply = ann.submit([storm()[0], [:shared("stafnkvígs á veg jafnan")]], [mixed, best("1")])
+  with_editor(example(), ann => {
+    stanza = in_a_and_b([storm().lines[0], [:shared("stafnkvígs á veg jafnan")]])
+    reply = ann.submit(stanza, [mixed, best("1")])
     expect ranks(reply) == [1, 2] and left_out(reply) == 0
     expect reply.json_at("verdict.ranking.0.reading.manuscripts") == `["A"]`
   })
 }
 
 test "a shortened verdict is saved as it was returned" {
-  with_editor(ann => {
+  with_editor(example(), ann => {
     reply = ann.submit(storm(), [mixed, best("1")])
     path = "/verdicts/{reply.text_at("id")}"
     expect ann.client.get(path).body == reply.body
@@ -133,7 +101,7 @@ test "a shortened verdict is saved as it was returned" {
 }
 
 test "best_mixtures has to be a whole number from 1 up, and needs mix_manuscripts" {
-  with_editor(ann => {
+  with_editor(example(), ann => {
     wrong: List<List<Text>> = [
       [mixed, best("0")],
       [mixed, best("-1")],
@@ -154,14 +122,14 @@ test "best_mixtures has to be a whole number from 1 up, and needs mix_manuscript
       expect refused.text_at("field") == "best_mixtures"
     }
 
-    expect ann.client.get("/verdicts").int_at("items.size") == 0
+    expect ann.verdict_count() == 0
   })
 }
 
 test "mixtures that wouldn't be listed still count toward their limit" {
-  with_editor(ann => {
-    lines: List<List<Piece>> = [5, 6].map(places => List.filled(places, either("á", "í")))
-    refused = ann.submit(lines, [mixed, best("1")])
-    expect refused.status() == 422 and refused.body == ann.submit(lines, [mixed]).body
+  with_editor(example(), ann => {
+    stanza = in_a_and_b([5, 6].map(places => List.filled(places, either("á", "í"))))
+    refused = ann.submit(stanza, [mixed, best("1")])
+    expect refused.status() == 422 and refused.body == ann.submit(stanza, [mixed]).body
   })
 }

@@ -10,8 +10,6 @@ import ./readings { Reading }
 import ./rules { AlliterationRule, Count, Range, RhymeRule, Sounds, Spelling }
 import ./samples
 import ./scenes { publish, sign_up }
-import ./state { Revision, State }
-import ./verdict { Submission }
 
 // Returns the field that's refused once the sample rules have been changed.
 fn refused_field(change: fn(edit Rules)) -> Text {
@@ -103,11 +101,7 @@ test "a rule that no line has room for isn't published" with scenarios {
 
 test "a revision that was published with such a rule is still applied" {
   rules = json.decode<Rules>(example_with(`"prop_positions":[]`, `"prop_positions":[5]`))
-  var stored = State {}
-  stored.revisions.put(("r", 1), Revision { ..samples.revision_by("ann"), rules })
-  published = stored.revision("r") else panic("it was just stored")
-  submission = Submission { rule_set: "r", meter: "dróttkvætt", stanza: samples.couplet() }
-  expect verdict.judge(submission, published).ranking.map(it => it.rank) == [1, 1, 1, 4]
+  expect samples.verdict_on(samples.couplet(), rules).ranking.map(it => it.rank) == [1, 1, 1, 4]
 }
 
 fn random_positions(edit rng: Rng, most: Int) -> List<Position> {

@@ -1,20 +1,7 @@
 import random { Rng }
 import ./composer { pick }
-import ./samples
+import ./samples { verdict_on }
 import ./stanza { Piece, Variant }
-import ./state { State }
-
-fn verdict_on(
-  stanza: Stanza,
-  meter: Name = "dróttkvætt",
-  mix_manuscripts: Bool = false,
-  best_mixtures: Int? = none,
-) -> Verdict {
-  var stored = State {}
-  stored.revisions.put(("r", 1), samples.revision_by("ann"))
-  published = stored.revision("r") else panic("it was just stored")
-  judge(Submission { rule_set: "r", meter, stanza, mix_manuscripts, best_mixtures }, published)
-}
 
 fn summary(ranked: Ranked) -> Text {
   manuscripts: List<Text> = ranked.reading.manuscripts.map(name => "{name}")
@@ -23,19 +10,23 @@ fn summary(ranked: Ranked) -> Text {
 }
 
 test "readings are ranked, and each names the rules that it breaks" {
-  verdict = verdict_on(samples.couplet())
+  verdict = verdict_on(samples.couplet(), samples.rules())
   expect verdict.ranking.map(it => summary(it))
     == ["1 A", "1 C", "3 B alliteration", "4 D syllable_count rhyme alliteration"]
   expect verdict.stanza == samples.couplet() and verdict.meter == samples.drottkvaett()
 }
 
 test "the meter has to be in the rule set" {
-  expect verdict_on(samples.couplet(), "DRO\u{301}TTKVÆTT").meter.name == "dróttkvætt"
-  expect verdict_on(samples.couplet(), "hrynhent") fails error.Error { status: 400, .. }
+  expect verdict_on(samples.couplet(), samples.rules(), "DRO\u{301}TTKVÆTT").meter.name
+    == "dróttkvætt"
+  expect verdict_on(samples.couplet(), samples.rules(), "hrynhent") fails error.Error {
+    status: 400,
+    ..,
+  }
 }
 
 test "mixtures are ranked beside the manuscripts, and credited to none" {
-  verdict = verdict_on(samples.couplet(), mix_manuscripts: true)
+  verdict = verdict_on(samples.couplet(), samples.rules(), mix_manuscripts: true)
   expect verdict.ranking.map(it => summary(it)) == [
     "1 A",
     "1 C",
@@ -110,7 +101,8 @@ test "any well-formed stanza is accepted, and each of its readings is ranked onc
       _ = expected.get_or_insert(copied(places, line_count, at => number / 3.pow(at) % 3), [])
     }
 
-    ranked = verdict_on(stanza_of(places, line_count), mix_manuscripts: mixes).ranking
+    ranked =
+      verdict_on(stanza_of(places, line_count), samples.rules(), mix_manuscripts: mixes).ranking
     expect ranked.size == expected.size
     expect Map.of(ranked, it => (it.reading.lines.map(line => line.text), it.reading.manuscripts))
       == expected
@@ -121,7 +113,7 @@ test "a mixture is left out exactly when as many as were asked for fit better" {
   var rng = random.new(3), shortened = 0, stretched_by_a_tie = 0
   for _ in 0..300 {
     (stanza, wanted) = (stanza_of(random_places(edit rng, 2), 2), 1 + rng.below(6))
-    full = verdict_on(stanza, mix_manuscripts: true)
+    full = verdict_on(stanza, samples.rules(), mix_manuscripts: true)
     mixtures = full.ranking.map(it => it.reading).filter(fit => fit.manuscripts.is_empty())
     var expected = Verdict { ..full, ranking: [], mixtures_left_out: 0 }
     for it in full.ranking {
@@ -133,7 +125,8 @@ test "a mixture is left out exactly when as many as were asked for fit better" {
       }
     }
 
-    expect verdict_on(stanza, mix_manuscripts: true, best_mixtures: wanted) == expected
+    expect verdict_on(stanza, samples.rules(), mix_manuscripts: true, best_mixtures: wanted)
+      == expected
     shortened += Int(expected.mixtures_left_out > 0)
     stretched_by_a_tie += Int(mixtures.size - expected.mixtures_left_out > wanted)
   }
