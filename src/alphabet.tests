@@ -6,8 +6,8 @@ import unicode
 import server/scenarios { Reply, TestClient, checkpoint }
 import ./composer { pick }
 import ./rules { Rules }
-import ./samples { either, example, in_a_and_b, verdict_on }
-import ./scenes { with_editor }
+import ./samples { either, example, in_a_and_b, standings, verdict_on }
+import ./scenes { ranking_in, with_editor }
 import ./stanza { Piece, Stanza, Variant }
 
 // A has "stáli" in the place where B has `in_b`.
@@ -30,11 +30,7 @@ test "a stanza is refused for a letter that the scholar hasn't listed" with scen
     revised.sounds.equivalents.push(["á", "ꜳ"])
     published = ann.client.put("/rule-sets/{ann.rule_set}", json.encode(revised))
     judged = ann.submit(couplet("stꜳli"))
-    for i in 0..2 {
-      expect judged.int_at("verdict.ranking.{i}.rank") == 1
-      expect judged.int_at("verdict.ranking.{i}.reading.breaches.size") == 0
-    }
-
+    expect standings(ranking_in(judged)) == ["1 A ()", "1 B ()"]
     expect judged.text_at("verdict.ranking.1.reading.lines.0.text") == "Þél høggr stórt fyr stꜳli"
 
     consonants = json.encode("b d ð f g h j k l m n p r s t v x z þ".words().list())
@@ -53,13 +49,6 @@ fn refusal(stanza: Stanza, rules: Rules = example()) -> Text {
   }
 
   "none"
-}
-
-fn ranks(stanza: Stanza, rules: Rules = example()) -> List<Text> {
-  verdict_on(stanza, rules).ranking.map(it => {
-    broken = it.reading.breaches.map(breach => " {breach.rule.name}").join("")
-    "{it.rank} {it.reading.manuscripts[0]}{broken}"
-  })
 }
 
 test "the refusal is for the first piece, and quotes its first letter or sign as it was sent" {
@@ -86,7 +75,8 @@ test "the refusal is for the first piece, and quotes its first letter or sign as
 
 test "case, an editor's marks and an equivalent that isn't among the consonants cost nothing" {
   second_line = each("stafnkvígs á veg jafnan", "stafncvígs á veg jafnan.")
-  expect ranks(couplet("“ST[A\u{301}]LI*,”", second_line)) == ["1 A", "1 B"]
+  verdict = verdict_on(couplet("“ST[A\u{301}]LI*,”", second_line), example())
+  expect standings(verdict.ranking) == ["1 A ()", "1 B ()"]
 }
 
 test "a letter that's only listed inside a longer spelling is only known there" {
@@ -107,9 +97,9 @@ test "a consonant matches in either case, however its accents are encoded" {
 test "rules that list no consonants take any other letter for one, and any sign for silent" {
   var rules = samples.basic_example()
   rules.sounds.consonants.clear()
-  expect ranks(couplet("stꜳli"), rules)
-    == ["1 A", "2 B syllable_count stressed_position unstressed_position rhyme"]
-  expect ranks(couplet("⁊ stá…0li.."), rules) == ["1 A", "1 B"]
+  expect standings(verdict_on(couplet("stꜳli"), rules).ranking)
+    == ["1 A ()", "2 B (1 syllable_count, 1 stressed_position, 1 unstressed_position, 1 rhyme)"]
+  expect standings(verdict_on(couplet("⁊ stá…0li.."), rules).ranking) == ["1 A ()", "1 B ()"]
 }
 
 test "a mark of lost text is refused, and nothing is saved" with scenarios {
@@ -137,21 +127,22 @@ test "a mark of lost text is refused, and nothing is saved" with scenarios {
   })
 }
 
-// Each reading's rank, and its number of breaches.
-fn scores(stanza: Stanza, rules: Rules = example()) -> List<(Int, Int)> {
-  verdict_on(stanza, rules).ranking.map(it => (it.rank, it.reading.breaches.size))
-}
-
 test "brackets around a letter or an accent mark no loss, and what's in them is verse" {
   in_b = each("st[á]li", "st[á][l]i", "[(stáli)]", "[stáli?]", ".stáli.", "sta[\u{301}]li")
-  expect scores(couplet(in_b)) == [(1, 0), (1, 0)]
-  expect scores(couplet("stáli [sic]")) == [(1, 0), (2, 5)]
+  expect standings(verdict_on(couplet(in_b), example()).ranking) == ["1 A ()", "1 B ()"]
+  expect standings(verdict_on(couplet("stáli [sic]"), example()).ranking) == [
+    "1 A ()",
+    "2 B (1 syllable_count, 1 stressed_position, 1 unstressed_position, 1 long_position, 1 rhyme)",
+  ]
 }
 
 test "rules that list no consonants refuse no mark of lost text" {
   var rules = example()
   rules.sounds.consonants.clear()
-  expect scores(couplet("st[---]li"), rules) == [(1, 0), (2, 6)]
+  expect standings(verdict_on(couplet("st[---]li"), rules).ranking) == [
+    "1 A ()",
+    "2 B (1 syllable_count, 1 stressed_position, 1 unstressed_position, 1 long_position, 1 rhyme, 2 alliteration)",
+  ]
 }
 
 fn codes_with(properties: Str) -> Set<Int> {

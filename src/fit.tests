@@ -1,5 +1,5 @@
 import error
-import ./samples { drottkvaett, norse, pointed }
+import ./samples { drottkvaett, faults, norse, pointed }
 
 // Egill Skallagrímsson's stanza about a storm at sea.
 const storm: List<Text> = [
@@ -17,8 +17,6 @@ fn fit_of(lines: [Text], meter: Meter = drottkvaett()) -> Fit {
   Judge(norse(), meter).fit(Reading { lines, manuscripts: ["M"] })
 }
 
-fn faults(fit: Fit) -> List<Text> { fit.breaches.map(it => "{it.line} {it.rule.name}") }
-
 test "a classical stanza fits dróttkvætt" {
   fit = fit_of(storm)
   expect faults(fit).is_empty()
@@ -33,7 +31,7 @@ test "a classical stanza fits dróttkvætt" {
 }
 
 test "odd and even lines each have their own pattern" {
-  expect faults(fit_of([storm[1], storm[0]])) == ["1 rhyme", "2 rhyme", "2 alliteration"]
+  expect faults(fit_of([storm[1], storm[0]])) == "1 rhyme, 2 rhyme, 2 alliteration"
 }
 
 test "a rule that the meter doesn't have can't be broken" {
@@ -45,7 +43,7 @@ test "a rule that the meter doesn't have can't be broken" {
 test "lost lines break every rule" {
   each_line = ["syllable_count", "stressed_position", "unstressed_position", "rhyme"]
   expected = each_line.map(it => "1 {it}") + each_line.map(it => "2 {it}") + ["2 alliteration"]
-  expect faults(fit_of(["", ""])) == expected
+  expect faults(fit_of(["", ""])) == expected.join(", ")
 }
 
 test "a line has at most 32 syllables" {

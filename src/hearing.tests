@@ -4,10 +4,10 @@ import json
 import server/scenarios
 import ./fit { Fit, Judge }
 import ./main
-import ./ranking
+import ./ranking { Ranked }
 import ./readings { Reading }
 import ./rules { Name, Range, Rules }
-import ./samples { example, pointed }
+import ./samples { example, faults, pointed, standings }
 import ./scenes { sign_up, with_editor }
 import ./stanza { Stanza }
 
@@ -15,10 +15,6 @@ import ./stanza { Stanza }
 fn fit_of(verse: Str, rules: Rules = example()) -> Fit {
   lines: List<Text> = verse.split('/').map(line => "{line.trim()}")
   Judge(rules.sounds, rules.meters[0]).fit(Reading { lines, manuscripts: [] })
-}
-
-fn faults(fit: Fit) -> Text {
-  fit.breaches.map(it => "{it.line} {it.rule.name}").join(", ")
 }
 
 // Writes each syllable as it's spelled, with a + before a resolved one and a - before an elided
@@ -31,14 +27,14 @@ fn scanned(fit: Fit) -> Text {
 }
 
 // Ranks the readings that have each of the words in place of the verse's %.
-fn ranks(verse: Str, words: [Name]) -> List<Text> {
+fn rank_words(verse: Str, words: [Name]) -> List<Ranked> {
   fits = words.map(word => Fit { ..fit_of(verse.replace("%", word)), manuscripts: [word] })
-  ranking.rank(fits).map(it => "{it.rank} {it.reading.manuscripts[0]} ({faults(it.reading)})")
+  ranking.rank(fits)
 }
 
 test "a cadence needs a long syllable, and isn't resolved" {
   verse = "Þél høggr stórt fyr % / stafnkvígs á veg jafnan"
-  expect ranks(verse, ["stáli", "stalli", "stali", "stalaði"]) == [
+  expect standings(rank_words(verse, ["stáli", "stalli", "stali", "stalaði"])) == [
     "1 stáli ()",
     "1 stalli ()",
     "3 stali (1 long_position)",
@@ -52,7 +48,7 @@ test "a cadence needs a long syllable, and isn't resolved" {
 
 test "a line may use several freedoms, and the earlier of two resolutions is shown" {
   verse = "Klofinn spyr ek hjálm fyrir hilmis / % egg duga seggir"
-  expect ranks(verse, ["hjarar", "hjǫrs"]) == ["1 hjarar ()", "1 hjǫrs ()"]
+  expect standings(rank_words(verse, ["hjarar", "hjǫrs"])) == ["1 hjarar ()", "1 hjǫrs ()"]
   expect scanned(fit_of(verse.replace("%", "hjǫrs"))).ends_with("/ hjǫrs egg dug a segg ir")
 
   fit = fit_of(verse.replace("%", "hjarar"))
@@ -88,7 +84,8 @@ test "neither two syllables in a row nor a line's first are elided" {
 test "a listed compound keeps its rhyme and its spelling" {
   verse = "en % selju / sverfr eirar vanr þeiri"
   words: List<Name> = ["svalbúinn", "Sval[b]úinn", "svalbúin"]
-  expect ranks(verse, words) == ["1 svalbúinn ()", "1 Sval[b]úinn ()", "3 svalbúin (1 rhyme)"]
+  expect standings(rank_words(verse, words))
+    == ["1 svalbúinn ()", "1 Sval[b]úinn ()", "3 svalbúin (1 rhyme)"]
   for word in words {
     expect fit_of(verse.replace("%", word)).lines[0].text == "en {word} selju"
   }

@@ -3,8 +3,8 @@ import random { Rng }
 import server/scenarios { Reply, TestClient, checkpoint }
 import ./composer { pick }
 import ./rules { Name, Rules }
-import ./samples { either, in_a_and_b }
-import ./scenes { mixed, with_editor }
+import ./samples { either, in_a_and_b, standings }
+import ./scenes { mixed, ranking_in, with_editor }
 import ./stanza { Piece, Stanza, Variant }
 
 with scenarios
@@ -16,16 +16,15 @@ fn storm(rest: [Piece]) -> Stanza {
   in_a_and_b((places + rest).map(place => [place]))
 }
 
+const faults_in_b =
+  "1 syllable_count, 1 stressed_position, 1 long_position, 1 rhyme, 2 alliteration"
+
 const third = "út með éla meitli"
 const fourth = "andærr jǫtunn vandar"
 
-// Each reading's rank, manuscripts and number of breaches.
-fn scores(reply: Reply) -> List<Text> {
-  List.filled_by(reply.int_at("verdict.ranking.size"), i => {
-    ["rank", "reading.manuscripts", "reading.breaches.size"]
-      .map(field => reply.json_at("verdict.ranking.{i}.{field}"))
-      .join(" ")
-  })
+fn faults_in_empty(line: Int) -> Text {
+  rules = ["syllable_count", "stressed_position", "unstressed_position", "long_position", "rhyme"]
+  rules.map(rule => "{line} {rule}").join(", ")
 }
 
 fn expect_lacks(reply: Reply, manuscript: Str, line: Int) {
@@ -44,15 +43,18 @@ test "a manuscript that quotes half a stanza is compared on that half alone" {
     }
 
     expect ann.verdict_count() == 0
-    expect scores(ann.submit(storm([]))) == [`1 ["A"] 0`, `2 ["B"] 5`]
+    expect standings(ranking_in(ann.submit(storm([])))) == ["1 A ()", "2 B ({faults_in_b})"]
   })
 }
 
 test "one omitted line of a pair is ranked, and so is a mixture that lacks both" {
   with_editor(samples.example(), ann => {
     stanza = storm([either(third, ""), either("", fourth)])
-    expect scores(ann.submit(stanza)) == [`1 ["A"] 6`, `2 ["B"] 11`]
-    expect scores(ann.submit(stanza, [mixed])).size == 8
+    expect standings(ranking_in(ann.submit(stanza))) == [
+      "1 A ({faults_in_empty(4)}, 4 alliteration)",
+      "2 B ({faults_in_b}, {faults_in_empty(3)}, 4 alliteration)",
+    ]
+    expect ranking_in(ann.submit(stanza, [mixed])).size == 8
   })
 }
 

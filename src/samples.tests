@@ -1,6 +1,8 @@
 // A scholar's rules and some helpers, for the tests to share.
 import json
+import ./fit { Fit }
 import ./phonology { Phonology }
+import ./ranking { Ranked }
 import ./rules { AlliterationRule, LinePattern, Meter, Name, Range, RhymeRule, Rules, Sounds }
 import ./scansion { Scansion }
 import ./spelling { Line, Span }
@@ -75,6 +77,19 @@ pub fn scan(text: Str, number: Int = 1) -> Scansion {
 // Writes each span as its line, its start and its letters, as in "1:4 st".
 pub fn pointed(spans: [Span]) -> Text {
   spans.map(span => "{span.line}:{span.start} {span.letters}").join(", ")
+}
+
+// Writes each breach as its line and its rule, as in "1 rhyme, 2 alliteration".
+pub fn faults(fit: Fit) -> Text {
+  fit.breaches.map(it => "{it.line} {it.rule.name}").join(", ")
+}
+
+// Writes each reading as its rank, its manuscripts and its faults, as in "3 B (2 alliteration)".
+pub fn standings(listed: [Ranked]) -> List<Text> {
+  listed.map(it => {
+    manuscripts = it.reading.manuscripts.map(name => "{name} ").join("")
+    "{it.rank} {manuscripts}({faults(it.reading)})"
+  })
 }
 
 pub fn in_a_and_b(lines: [List<Piece>]) -> Stanza { Stanza { manuscripts: ["A", "B"], lines } }

@@ -3,6 +3,7 @@
 import json
 import server/scenarios { Reply, TestClient, anonymous, as_user }
 import ./main
+import ./ranking { Ranked }
 import ./rules { Name, Rules }
 import ./samples
 import ./stanza { Stanza }
@@ -65,3 +66,7 @@ pub const mixed = `"mix_manuscripts":true`
 pub fn best(count: Str) -> Text { `"best_mixtures":` + count }
 
 pub fn Editor.verdict_count(self) -> Int { @client.get("/verdicts?limit=200").int_at("items.size") }
+
+pub fn ranking_in(reply: Reply) -> List<Ranked> {
+  json.decode<List<Ranked>>(reply.json_at("verdict.ranking"))
+}

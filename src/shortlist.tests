@@ -1,7 +1,7 @@
 // A researcher may ask for only the best mixtures.
 import server/scenarios { Reply, TestClient, kill, start }
 import ./samples { either, example, in_a_and_b }
-import ./scenes { best, mixed, with_editor }
+import ./scenes { best, mixed, ranking_in, with_editor }
 import ./stanza { Piece, Stanza, Variant }
 
 with scenarios
@@ -16,24 +16,21 @@ fn storm() -> Stanza {
   ])
 }
 
-fn ranks(reply: Reply) -> List<Int> {
-  count = reply.int_at("verdict.ranking.size")
-  List.filled_by(count, i => reply.int_at("verdict.ranking.{i}.rank"))
-}
+fn rank_numbers(reply: Reply) -> List<Int> { ranking_in(reply).map(it => it.rank) }
 
 fn left_out(reply: Reply) -> Int { reply.int_at("verdict.mixtures_left_out") }
 
 test "without best_mixtures, nothing is left out" {
   with_editor(example(), ann => {
     full = ann.submit(storm(), [mixed])
-    expect ranks(full) == [1, 2, 3, 4, 5, 6, 7, 8] and left_out(full) == 0
+    expect rank_numbers(full) == [1, 2, 3, 4, 5, 6, 7, 8] and left_out(full) == 0
     for i, names in ["[]", `["A"]`, "[]", "[]", "[]", "[]", `["B"]`, "[]"] {
       expect full.json_at("verdict.ranking.{i}.reading.manuscripts") == names
       expect full.int_at("verdict.ranking.{i}.reading.breaches.size") == i
     }
 
     unmixed = ann.submit(storm(), [])
-    expect ranks(unmixed) == [1, 2] and left_out(unmixed) == 0
+    expect rank_numbers(unmixed) == [1, 2] and left_out(unmixed) == 0
     expect unmixed.json_at("verdict.ranking.0.reading.manuscripts") == `["A"]`
   })
 }
@@ -45,14 +42,14 @@ test "the manuscripts and the best mixtures are listed exactly as in the full ra
       (1, [1, 2, 7], 5),
       (2, [1, 2, 3, 7], 4),
       (5, [1, 2, 3, 4, 5, 6, 7], 1),
-      (6, ranks(full), 0),
-      (5000, ranks(full), 0),
-      (Int.max_value(), ranks(full), 0),
+      (6, rank_numbers(full), 0),
+      (5000, rank_numbers(full), 0),
+      (Int.max_value(), rank_numbers(full), 0),
     ]
 
     for (count, listed, unlisted) in cases {
       reply = ann.submit(storm(), [mixed, best("{count}")])
-      expect ranks(reply) == listed and left_out(reply) == unlisted
+      expect rank_numbers(reply) == listed and left_out(reply) == unlisted
       for i, rank in listed {
         expect reply.json_at("verdict.ranking.{i}") == full.json_at("verdict.ranking.{rank - 1}")
       }
@@ -74,7 +71,7 @@ test "mixtures that fit equally well are listed or left out together" {
 
     for (count, listed) in cases {
       reply = ann.submit(stanza, [mixed, best("{count}")])
-      expect ranks(reply) == listed and left_out(reply) == 16 - listed.size
+      expect rank_numbers(reply) == listed and left_out(reply) == 16 - listed.size
     }
   })
 }
@@ -83,7 +80,7 @@ test "a stanza with no mixture lists its manuscripts" {
   with_editor(example(), ann => {
     stanza = in_a_and_b([storm().lines[0], [:shared("stafnkvígs á veg jafnan")]])
     reply = ann.submit(stanza, [mixed, best("1")])
-    expect ranks(reply) == [1, 2] and left_out(reply) == 0
+    expect rank_numbers(reply) == [1, 2] and left_out(reply) == 0
     expect reply.json_at("verdict.ranking.0.reading.manuscripts") == `["A"]`
   })
 }

@@ -1,18 +1,16 @@
 import random { Rng }
 import ./composer { pick }
-import ./samples { verdict_on }
+import ./samples { standings, verdict_on }
 import ./stanza { Piece, Variant }
-
-fn summary(ranked: Ranked) -> Text {
-  manuscripts: List<Text> = ranked.reading.manuscripts.map(name => "{name}")
-  broken: List<Text> = ranked.reading.breaches.map(breach => breach.rule.name)
-  "{ranked.rank} {(manuscripts + broken).join(" ")}"
-}
 
 test "readings are ranked, and each names the rules that it breaks" {
   verdict = verdict_on(samples.couplet(), samples.rules())
-  expect verdict.ranking.map(it => summary(it))
-    == ["1 A", "1 C", "3 B alliteration", "4 D syllable_count rhyme alliteration"]
+  expect standings(verdict.ranking) == [
+    "1 A ()",
+    "1 C ()",
+    "3 B (2 alliteration)",
+    "4 D (1 syllable_count, 1 rhyme, 2 alliteration)",
+  ]
   expect verdict.stanza == samples.couplet() and verdict.meter == samples.drottkvaett()
 }
 
@@ -27,13 +25,13 @@ test "the meter has to be in the rule set" {
 
 test "mixtures are ranked beside the manuscripts, and credited to none" {
   verdict = verdict_on(samples.couplet(), samples.rules(), mix_manuscripts: true)
-  expect verdict.ranking.map(it => summary(it)) == [
-    "1 A",
-    "1 C",
-    "3 B alliteration",
-    "3 alliteration",
-    "5 syllable_count rhyme",
-    "6 D syllable_count rhyme alliteration",
+  expect standings(verdict.ranking) == [
+    "1 A ()",
+    "1 C ()",
+    "3 B (2 alliteration)",
+    "3 (2 alliteration)",
+    "5 (1 syllable_count, 1 rhyme)",
+    "6 D (1 syllable_count, 1 rhyme, 2 alliteration)",
   ]
 }
 
