@@ -1,40 +1,15 @@
 #!/usr/bin/env python3
 """Fills two members' quotas in turn. The second mustn't be able to tell that the first has."""
-import json
-import os
-import pathlib
-import subprocess
-import urllib.error
-import urllib.request
+from service import (either, example, expect, expect_json, join, publish, receive, running, send,
+                     submission)
 
-RULES = pathlib.Path(__file__).resolve().parent.parent / "examples" / "rules.json"
 QUOTA = 128 << 20
-opener = urllib.request.build_opener(urllib.request.ProxyHandler({}))
 
 
-def call(method, path, body=None, **headers):
-    headers = {name.replace("_", "-"): value for name, value in headers.items()}
-    headers["content-type"] = "application/json"
-    data = body and json.dumps(body).encode()
-    request = urllib.request.Request(os.environ["URL"] + path, data, headers, method=method)
-    try:
-        reply = opener.open(request, timeout=60)
-    except urllib.error.HTTPError as refusal:
-        reply = refusal
-    return reply.status, reply.read()
-
-
-def join(name):
-    _, text = call("POST", "/join", {"name": name, "password": "a long password"})
-    return "Bearer " + json.loads(text)["token"]
-
-
-def submission(rule_set, places):
+def submit(token, rule_set, places, key=None):
     """Its verdict takes about 28 KB with no places, and each place nearly doubles that."""
-    either = [{"text": "b", "manuscripts": ["A"]}, {"text": "d", "manuscripts": ["B"]}]
-    lines = [["út"] + [either] * places] + [["†" * 399 + "b"]] * 3
-    stanza = {"manuscripts": ["A", "B"], "lines": lines}
-    return {"rule_set": rule_set, "meter": "dróttkvætt", "stanza": stanza, "mix_manuscripts": True}
+    lines = [["út"] + [either("b", "d")] * places] + [["†" * 399 + "b"]] * 3
+    return send(token, "POST", "/verdicts", submission(rule_set, lines), key)
 
 
 def fill(token, rule_set):
@@ -42,8 +17,7 @@ def fill(token, rule_set):
     outcomes, sizes = [], []
 
     def save(places):
-        status, text = call("POST", "/verdicts", submission(rule_set, places),
-                            authorization=token, idempotency_key=f"key-{len(outcomes)}")
+        status, text = receive(submit(token, rule_set, places, f"key-{len(outcomes)}"))
         if status == 201:
             sizes.append(len(text.partition(b'"verdict":')[2]) - len("}"))
         else:
@@ -59,21 +33,15 @@ def fill(token, rule_set):
     return outcomes
 
 
-server = subprocess.Popen([os.environ["PROGRAM"]], stdout=subprocess.PIPE)
-try:
-    assert server.stdout.readline(), "the server didn't start"
+with running():
     ann, bo = join("ann"), join("bo")
-    rules = json.loads(RULES.read_text(encoding="utf-8"))
-    rule_set = json.loads(call("POST", "/rule-sets", rules, authorization=ann)[1])["id"]
+    rule_set = publish(ann, example("rules.json"))
     alone = fill(ann, rule_set)
     print(alone)
     assert fill(bo, rule_set) == alone
 
     # Deleting a verdict makes room for its owner, and for nobody else.
-    oldest = json.loads(call("GET", "/verdicts", authorization=ann)[1])["items"][-1]["id"]
-    assert call("DELETE", "/verdicts/" + oldest, authorization=ann)[0] == 204
-    for token, expected in [(bo, 409), (ann, 201)]:
-        status, _ = call("POST", "/verdicts", submission(rule_set, 0), authorization=token)
-        assert status == expected, status
-finally:
-    server.kill()
+    oldest = expect_json(200, send(ann, "GET", "/verdicts"))["items"][-1]["id"]
+    expect(204, send(ann, "DELETE", "/verdicts/" + oldest))
+    expect(409, submit(bo, rule_set, 0))
+    expect(201, submit(ann, rule_set, 0))

@@ -2,54 +2,26 @@
 """Runs the built server on the README's example and on the largest requests that it allows."""
 import json
 import os
-import pathlib
 import subprocess
 import time
-import urllib.error
-import urllib.request
 
-EXAMPLES = pathlib.Path(__file__).resolve().parent.parent / "examples"
-opener = urllib.request.build_opener(urllib.request.ProxyHandler({}))
-headers = {"content-type": "application/json"}
+from service import either, example, expect, expect_json, join, running, send, submission
 
 
-def start():
-    server = subprocess.Popen([os.environ["PROGRAM"]], stdout=subprocess.PIPE)
-    assert server.stdout.readline(), "the server didn't start"
-    return server
-
-
-def call(method, path, body=None, expect=200):
-    data = body and json.dumps(body, ensure_ascii=False, separators=(",", ":")).encode()
-    request = urllib.request.Request(os.environ["URL"] + path, data, headers, method=method)
+def post(path, body, status=201):
+    """Prints how large the reply is and how long it took."""
     began = time.monotonic()
-    try:
-        reply = opener.open(request, timeout=60)
-    except urllib.error.HTTPError as refusal:
-        reply = refusal
-    text = reply.read()
-    print(f"{method} {path}: {len(data or '')} bytes in, {len(text)} out,",
-          f"{time.monotonic() - began:.2f} s")
-    assert reply.status == expect, (reply.status, text[:300])
-    return text and json.loads(text)
+    text = expect(status, send(ann, "POST", path, body))
+    print(f"POST {path}: {len(text)} bytes, {time.monotonic() - began:.2f} s")
+    return json.loads(text)
 
 
-def example(name):
-    return json.loads((EXAMPLES / name).read_text(encoding="utf-8"))
-
-
-def submit(rule_set, lines, manuscripts="AB", mix=True, expect=201, **options):
-    stanza = {"manuscripts": list(manuscripts), "lines": lines}
-    body = {"rule_set": rule_set, "meter": "dróttkvætt", "stanza": stanza, "mix_manuscripts": mix}
-    return call("POST", "/verdicts", {**body, **options}, expect)
-
-
-def either(in_a, in_b):
-    return [{"text": in_a, "manuscripts": ["A"]}, {"text": in_b, "manuscripts": ["B"]}]
+def submit(rule_set, lines, status=201, **options):
+    return post("/verdicts", submission(rule_set, lines, **options), status)
 
 
 def try_example(rule_set):
-    saved = call("POST", "/verdicts", {**example("stanza.json"), "rule_set": rule_set}, 201)
+    saved = post("/verdicts", {**example("stanza.json"), "rule_set": rule_set})
     ranking = [
         (it["rank"], it["reading"]["manuscripts"], [b["rule"] for b in it["reading"]["breaches"]])
         for it in saved["verdict"]["ranking"]
@@ -80,7 +52,7 @@ def try_most_readings(rule_set):
     names = [str(i) for i in range(100)]
     place = [{"text": "Þél" + "l" * int(name), "manuscripts": [name]} for name in names]
     lines = [[place, "høggr stórt fyr stáli"]] + [["út með éla meitli"]] * 31
-    assert len(submit(rule_set, lines, names, mix=False)["verdict"]["ranking"]) == 100
+    assert len(submit(rule_set, lines, manuscripts=names, mix=False)["verdict"]["ranking"]) == 100
     return saved
 
 
@@ -100,7 +72,7 @@ def try_scanning(rule_set):
     lines = [[freest] + [either("b", "d")] * 5] * 2
     assert len(submit(rule_set, lines)["verdict"]["ranking"]) == 1024
     for options in {}, {"best_mixtures": 1}:
-        refusal = submit(rule_set, lines + [[freest]] * 30, expect=422, **options)
+        refusal = submit(rule_set, lines + [[freest]] * 30, status=422, **options)
         assert "16 MiB" in refusal["message"]
 
     # A dictionary of compounds fills the request, and so does a single one.
@@ -108,7 +80,7 @@ def try_scanning(rule_set):
     parts = [onset + vowel + "l" for onset in "bdfghjklmnprstvz" for vowel in "aeiou"]
     for compounds in [f"{a}-{b}" for a in parts for b in parts], ["a-" * 31_000 + "a", "zul-zul"]:
         rules["sounds"]["compounds"] = compounds
-        large = call("POST", "/rule-sets", rules, 201)["id"]
+        large = post("/rule-sets", rules)["id"]
         saved = submit(large, [["zulzul"] + [either("b", "d")] * 10, ["a" * 32]])
         syllables = saved["verdict"]["ranking"][0]["reading"]["lines"][0]["syllables"]
         assert [it["span"]["letters"] for it in syllables] == ["zul", "zul"], syllables
@@ -119,13 +91,13 @@ def try_costliest(rule_set):
 
     # Every syllable rhymes with every other.
     lines = [places] + [["bat " * 32]] * 31
-    assert submit(rule_set, lines, expect=422)["error"] == "too_large"
+    assert submit(rule_set, lines, status=422)["error"] == "too_large"
 
     # Each line has as many pieces as it can, and mixes in as many ways as a whole stanza may.
     crowded = places + [""] * 380
     assert len(submit(rule_set, [crowded, ["út"]])["verdict"]["ranking"]) == 1024
     began = time.monotonic()
-    assert submit(rule_set, [crowded] * 32, expect=422)["error"] == "too_large"
+    assert submit(rule_set, [crowded] * 32, status=422)["error"] == "too_large"
     assert time.monotonic() - began < 5, "the mixtures were made before they were counted"
 
     # The longest lines are matched against the longest spellings, in the largest rule set.
@@ -133,13 +105,13 @@ def try_costliest(rule_set):
     rules["sounds"]["equivalents"].append(["ð" * 39 + "d", "d"])
     rules["sounds"]["clusters"].append("ð" * 39 + "b")
     rules["sounds"]["unstressed_words"] += [f"{i:012b}".translate({48: "a", 49: "t"}) for i in range(4096)]
-    large = call("POST", "/rule-sets", rules, 201)["id"]
+    large = post("/rule-sets", rules)["id"]
     lines = [places] + [["ð" * 399 + "a"]] * 31
-    assert submit(large, lines, expect=422)["error"] == "too_large"
+    assert submit(large, lines, status=422)["error"] == "too_large"
 
     # Only the last letter of a full request is unknown.
     lines = [[either("ð" * 400, "†" * 399 + "b")]] * 30 + [["ð" * 400], ["ð" * 399 + "ꜳ"]]
-    refusal = submit(large, lines, mix=False, expect=400)
+    refusal = submit(large, lines, mix=False, status=400)
     assert refusal["field"] == "stanza.lines[31][0]" and '"ꜳ"' in refusal["message"], refusal
 
 
@@ -148,7 +120,7 @@ def try_most_meters():
     rhyme = {"kinds": ["full"], "first": [-1, *range(31, 14, -1)], "second": [32]}
     line = {"syllables": {"min": 0, "max": 32}, "rhyme": rhyme}
     meters = [{"name": str(i), "odd_lines": line, "even_lines": line} for i in range(200)]
-    call("POST", "/rule-sets", {"title": "t", "sounds": {"vowels": ["a"]}, "meters": meters}, 201)
+    post("/rule-sets", {"title": "t", "sounds": {"vowels": ["a"]}, "meters": meters})
 
 
 def try_empty_join_code():
@@ -159,24 +131,18 @@ def try_empty_join_code():
 
 
 try_empty_join_code()
-server = start()
-try:
-    token = call("POST", "/join", {"name": "ann", "password": "a long password"})["token"]
-    headers["authorization"] = "Bearer " + token
-    rule_set = call("POST", "/rule-sets", example("rules.json"), 201)["id"]
+with running():
+    ann = join("ann")
+    rule_set = post("/rule-sets", example("rules.json"))["id"]
     verdicts = [try_example(rule_set), try_most_readings(rule_set)]
     try_scanning(rule_set)
     try_costliest(rule_set)
     try_most_meters()
 
-    # The verdicts are really on the disk.
-    server.kill()
-    server.wait()
-    server = start()
+# That server was killed, so these verdicts are really on the disk.
+with running() as server:
     for saved in verdicts:
-        assert call("GET", "/verdicts/" + saved["id"]) == saved
+        assert expect_json(200, send(ann, "GET", "/verdicts/" + saved["id"])) == saved
 
     server.terminate()
     assert server.wait(20) == 0, "the server didn't stop cleanly"
-finally:
-    server.kill()

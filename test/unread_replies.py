@@ -2,15 +2,11 @@
 """Has Ann ask a small server for large replies and read none. Bo has to be served as before."""
 import contextlib
 import http.client
-import json
-import os
-import pathlib
 import select
-import subprocess
 import tempfile
 import time
 
-RULES = pathlib.Path(__file__).resolve().parent.parent / "examples" / "rules.json"
+from service import either, example, expect, expect_json, join, publish, running, send, submission
 
 # Each x/y is a place where A has x and B has y, so there are 1,024 readings.
 STORM = [
@@ -24,38 +20,13 @@ STORM = [
 LARGEST = STORM + ["út með éla meitli", "andærr jǫtunn vandar"] * 4
 
 
-def send(token, method, path, body=None, key=None):
-    headers = {"content-type": "application/json"}
-    if token:
-        headers["authorization"] = "Bearer " + token
-    if key:
-        headers["idempotency-key"] = key
-    connection = http.client.HTTPConnection("127.0.0.1", int(os.environ["PORT"]), timeout=60)
-    connection.request(method, path, body and json.dumps(body).encode(), headers)
-    return connection
-
-
-def expect(status, connection):
-    with contextlib.closing(connection):
-        reply = connection.getresponse()
-        text = reply.read()
-    assert reply.status == status, (reply.status, text[:300])
-    return text
-
-
-def join(name):
-    login = {"name": name, "password": "a long password"}
-    return json.loads(expect(200, send(None, "POST", "/join", login)))["token"]
-
-
 def verdict_paths(token):
-    items = json.loads(expect(200, send(token, "GET", "/verdicts")))["items"]
+    items = expect_json(200, send(token, "GET", "/verdicts"))["items"]
     return ["/verdicts/" + it["id"] for it in items]
 
 
 def piece(word):
-    variants = [{"text": text, "manuscripts": [name]} for text, name in zip(word.split("/"), "AB")]
-    return variants if "/" in word else word
+    return either(*word.split("/")) if "/" in word else word
 
 
 class Scene:
@@ -63,11 +34,9 @@ class Scene:
 
     def __init__(self, lines):
         self.ann, self.bo = join("ann"), join("bo")
-        rules = json.loads(RULES.read_text(encoding="utf-8"))
-        rule_set = json.loads(expect(201, send(self.bo, "POST", "/rule-sets", rules)))["id"]
+        rule_set = publish(self.bo, example("rules.json"))
         pieces = [[piece(word) for word in line.split()] for line in lines]
-        self.submission = {"rule_set": rule_set, "meter": "dróttkvætt", "mix_manuscripts": True,
-                           "stanza": {"manuscripts": ["A", "B"], "lines": pieces}}
+        self.submission = submission(rule_set, pieces)
         self.hers = expect(201, self.repeat())
         self.his = expect(201, self.submit(self.bo))
 
@@ -86,15 +55,8 @@ class Scene:
 
 @contextlib.contextmanager
 def new_scene(lines):
-    with tempfile.TemporaryDirectory(dir=".") as data:
-        environment = {**os.environ, "STET_MEMORY": "512M", "DATA": data}
-        server = subprocess.Popen([os.environ["PROGRAM"]], stdout=subprocess.PIPE, env=environment)
-        try:
-            assert server.stdout.readline(), "the server didn't start"
-            yield Scene(lines)
-        finally:
-            server.kill()
-            server.wait()
+    with tempfile.TemporaryDirectory(dir=".") as data, running(STET_MEMORY="512M", DATA=data):
+        yield Scene(lines)
 
 
 def try_forty_repeats():
