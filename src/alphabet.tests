@@ -7,7 +7,7 @@ import server/scenarios { Reply, TestClient, checkpoint }
 import ./composer { pick }
 import ./rules { Rules }
 import ./samples { either, example, in_a_and_b, standings, verdict_on }
-import ./scenes { ranking_in, with_editor }
+import ./scenes { expect_refusal, ranking_in, with_editor }
 import ./stanza { Piece, Stanza, Variant }
 
 // A has "stáli" in the place where B has `in_b`.
@@ -19,8 +19,7 @@ test "a stanza is refused for a letter that the scholar hasn't listed" with scen
   with_editor(example(), ann => {
     since = checkpoint()
     refused = ann.submit(couplet("stꜳli"))
-    expect refused.status() == 400 and refused.text_at("error") == "invalid"
-    expect refused.text_at("field") == "stanza.lines[0][1]"
+    expect_refusal(refused, 400, "invalid", "stanza.lines[0][1]")
     expect refused.text_at("message").contains("ꜳ")
     expect ann.verdict_count() == 0
     expect since.places_reached("ꜳ").is_empty()
@@ -114,12 +113,14 @@ test "a mark of lost text is refused, and nothing is saved" with scenarios {
       ("st[ ]li", "[ ]"),
       ("st<>li", "<>"),
       ("[---] stáli", "[---]"),
+      ("stáli [-)", "[-)"),
+      ("stáli [⁊]", "⁊"),
+      ("stáli [a[]", "[]"),
     ]
 
     for (in_b, quoted) in cases {
       refused = ann.submit(couplet(in_b))
-      expect refused.status() == 400 and refused.text_at("error") == "invalid"
-      expect refused.text_at("field") == "stanza.lines[0][1]"
+      expect_refusal(refused, 400, "invalid", "stanza.lines[0][1]")
       expect refused.text_at("message").contains("\"{quoted}\"")
     }
 
@@ -134,6 +135,14 @@ test "brackets around a letter or an accent mark no loss, and what's in them is 
     "1 A ()",
     "2 B (1 syllable_count, 1 stressed_position, 1 unstressed_position, 1 long_position, 1 rhyme)",
   ]
+}
+
+test "a quotation mark, parted full stops and brackets in two pieces mark no loss" {
+  var split = couplet("stáli [")
+  split.lines[0].push(either("", "]"))
+  for stanza in [couplet("stáli „)"), couplet("stáli .,."), split] {
+    expect standings(verdict_on(stanza, example()).ranking) == ["1 A ()", "1 B ()"]
+  }
 }
 
 test "rules that list no consonants refuse no mark of lost text" {
@@ -316,8 +325,7 @@ test "a stanza is refused for its first unknown letter or sign, and for nothing 
       (stanza, planted) = random_stanza(edit rng)
       reply = ann.submit(stanza)
       if planted.first() is some((field, letters)) {
-        expect reply.status() == 400 and reply.text_at("error") == "invalid"
-        expect reply.text_at("field") == field
+        expect_refusal(reply, 400, "invalid", field)
         expect reply.text_at("message").contains("\"{letters}\"")
       } else {
         expect reply.status() == 201

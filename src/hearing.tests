@@ -8,7 +8,7 @@ import ./ranking { Ranked }
 import ./readings { Reading }
 import ./rules { Name, Range, Rules }
 import ./samples { example, faults, pointed, standings }
-import ./scenes { sign_up, with_editor }
+import ./scenes { expect_refusal, sign_up, with_editor }
 import ./stanza { Stanza }
 
 // A slash parts the lines.
@@ -149,8 +149,7 @@ test "a stanza with too many freedoms is refused by its line, and isn't saved" w
     }
 
     refused = ann.submit(stanza)
-    expect refused.status() == 422 and refused.text_at("error") == "too_large"
-    expect refused.text_at("field") == "stanza.lines[0]"
+    expect_refusal(refused, 422, "too_large", "stanza.lines[0]")
     expect refused.text_at("message").contains("line 1 ")
     expect ann.verdict_count() == 0
 
@@ -174,8 +173,7 @@ test "a wrong long sound, elidable word, compound or resolution is refused when 
       ("[1,2,3,4]", "[7]", "meters[0].odd_lines.resolution"),
     ] {
       refused = ann.post("/rule-sets", json.encode(example()).replace(right, wrong))
-      expect refused.status() == 400 and refused.text_at("error") == "invalid"
-      expect refused.text_at("field") == field
+      expect_refusal(refused, 400, "invalid", field)
     }
   })
 }

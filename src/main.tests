@@ -6,7 +6,9 @@ import server/request_search
 import server/scenarios { Reply, TestClient, anonymous, as_user, day, kill, start, wait }
 import server/two_worlds
 import ./samples
-import ./scenes { log_in, publish, rules_titled, sign_up, submission, submission_of }
+import ./scenes {
+  expect_refusal, log_in, publish, rules_titled, sign_up, submission, submission_of,
+}
 import ./ticks { Ticks }
 
 fn with_server(scenario: fn()) { scenarios.run(main, scenario) }
@@ -128,6 +130,30 @@ test "a researcher lists their verdicts, newest first, and deletes them" with sc
     expect ann.get("/verdicts/{ids[1]}").status() == 404
       and ann.delete("/verdicts/{ids[1]}").status() == 404
     expect ann.get("/verdicts").int_at("items.size") == 1
+  })
+}
+
+test "a list comes in pages of 1 to 200 items" with scenarios {
+  with_server(() => {
+    ann = sign_up("ann")
+    rule_set = publish(ann)
+    for title in ["one", "two", "three"] {
+      expect ann.post("/verdicts", submission(rule_set, title: title)).status() == 201
+    }
+
+    first = ann.get("/verdicts?limit=2")
+    expect first.int_at("items.size") == 2
+    expect first.text_at("items.0.title") == "three" and first.text_at("items.1.title") == "two"
+    rest = ann.get("/verdicts?limit=2&from={first.text_at("next")}")
+    expect rest.int_at("items.size") == 1 and rest.text_at("items.0.title") == "one"
+    expect rest.json_at("next") == "null"
+
+    for path in ["/verdicts", "/rule-sets"] {
+      expect ann.get("{path}?limit=200").status() == 200
+      for limit in [0, 201] {
+        expect_refusal(ann.get("{path}?limit={limit}"), 400, "bad_request", "limit")
+      }
+    }
   })
 }
 

@@ -4,7 +4,7 @@ import server/scenarios { Reply, TestClient, checkpoint }
 import ./composer { pick }
 import ./rules { Name, Rules }
 import ./samples { either, in_a_and_b, standings }
-import ./scenes { mixed, ranking_in, with_editor }
+import ./scenes { expect_refusal, mixed, ranking_in, with_editor }
 import ./stanza { Piece, Stanza, Variant }
 
 with scenarios
@@ -28,8 +28,7 @@ fn faults_in_empty(line: Int) -> Text {
 }
 
 fn expect_lacks(reply: Reply, manuscript: Str, line: Int) {
-  expect reply.status() == 400 and reply.text_at("error") == "invalid"
-  expect reply.text_at("field") == "stanza.lines[{line}]"
+  expect_refusal(reply, 400, "invalid", "stanza.lines[{line}]")
   expect reply.text_at("message").contains("\"{manuscript}\"")
   expect reply.text_at("message").contains("submit the shared lines on their own")
 }
@@ -55,6 +54,24 @@ test "one omitted line of a pair is ranked, and so is a mixture that lacks both"
       "2 B ({faults_in_b}, {faults_in_empty(3)}, 4 alliteration)",
     ]
     expect ranking_in(ann.submit(stanza, [mixed])).size == 8
+  })
+}
+
+test "the manuscript's name is quoted as it was sent, and isn't logged" {
+  with_editor(samples.example(), ann => {
+    name: Name = `Wormianus "W"`
+    place: Piece = :variants([
+      Variant { text: "", manuscripts: [name] },
+      Variant { text: "út", manuscripts: ["B"] },
+    ])
+
+    since = checkpoint()
+    refused = ann.submit(Stanza { manuscripts: [name, "B"], lines: [[place], [place]] })
+    expect_refusal(refused, 400, "invalid", "stanza.lines[0]")
+    expect refused.text_at("message")
+      == "stanza.lines[0]: begins a pair of lines that a manuscript lacks, so submit the shared lines on their own. "
+        + `It's missing from: "Wormianus "W""`
+    expect since.places_reached("Wormianus").is_empty()
   })
 }
 

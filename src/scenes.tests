@@ -70,3 +70,9 @@ pub fn Editor.verdict_count(self) -> Int { @client.get("/verdicts?limit=200").in
 pub fn ranking_in(reply: Reply) -> List<Ranked> {
   json.decode<List<Ranked>>(reply.json_at("verdict.ranking"))
 }
+
+// The field is empty if the refusal has to name none.
+pub fn expect_refusal(reply: Reply, status: Int, code: Str, field: Str) {
+  expect reply.status() == status and reply.text_at("error") == code
+  expect if field == "" { not reply.contains(`"field"`) } else { reply.text_at("field") == field }
+}

@@ -1,7 +1,7 @@
 // A researcher may ask for only the best mixtures.
 import server/scenarios { Reply, TestClient, kill, start }
 import ./samples { either, example, in_a_and_b }
-import ./scenes { best, mixed, ranking_in, with_editor }
+import ./scenes { best, expect_refusal, mixed, ranking_in, with_editor }
 import ./stanza { Piece, Stanza, Variant }
 
 with scenarios
@@ -108,15 +108,13 @@ test "best_mixtures has to be a whole number from 1 up, and needs mix_manuscript
 
     for options in wrong {
       refused = ann.submit(storm(), options)
-      expect refused.status() == 400 and refused.text_at("error") == "invalid"
-      expect refused.text_at("field") == "best_mixtures"
+      expect_refusal(refused, 400, "invalid", "best_mixtures")
     }
 
     // A value of the wrong type is refused as it is in any other field.
     for value in ["1.5", "true"] {
       refused = ann.submit(storm(), [mixed, best(value)])
-      expect refused.status() == 400 and refused.text_at("error") == "bad_request"
-      expect refused.text_at("field") == "best_mixtures"
+      expect_refusal(refused, 400, "bad_request", "best_mixtures")
     }
 
     expect ann.verdict_count() == 0

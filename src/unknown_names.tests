@@ -1,15 +1,12 @@
 // A request that names something that its route doesn't take is refused.
 import json
-import server/scenarios { BodyType, Reply, served_routes, stored_rows }
+import server/scenarios { BodyType, Reply, anonymous, served_routes, stored_rows }
 import ./main
-import ./scenes { log_in, publish, rules_titled, sign_up, submission }
+import ./scenes { expect_refusal, log_in, publish, rules_titled, sign_up, submission }
 
 with scenarios
 
-fn expect_unknown(reply: Reply, name: Str) {
-  expect reply.status() == 400 and reply.text_at("error") == "unknown_name"
-  expect if name == "" { not reply.contains(`"field"`) } else { reply.text_at("field") == name }
-}
+fn expect_unknown(reply: Reply, name: Str) { expect_refusal(reply, 400, "unknown_name", name) }
 
 test "trying to delete or replace one revision changes none" {
   scenarios.run(main.main, () => {
@@ -41,6 +38,18 @@ test "a parameter that's misspelled, or is another route's, is refused" {
 
     expect ann.get("/rule-sets/{id}?revision=1").status() == 200
     expect ann.get("/rule-sets?scholar=ann&limit=1").status() == 200
+  })
+}
+
+test "a stranger is refused before the query is looked at, and an id is looked up after it" {
+  scenarios.run(main.main, () => {
+    expect anonymous().get("/verdicts?x=1").status() == 401
+    expect anonymous().get("/healthz?x=1").status() == 200
+
+    ann = sign_up("ann")
+    expect_unknown(ann.get("/verdicts/none?x=1"), "x")
+    expect ann.get("/verdicts/none").status() == 404
+    expect ann.post("/logout", "").status() == 204 and ann.get("/verdicts").status() == 401
   })
 }
 

@@ -9,7 +9,7 @@ import ./main
 import ./readings { Reading }
 import ./rules { AlliterationRule, Count, Range, RhymeRule, Sounds, Spelling }
 import ./samples
-import ./scenes { publish, sign_up }
+import ./scenes { expect_refusal, publish, sign_up }
 
 // Returns the field that's refused once the sample rules have been changed.
 fn refused_field(change: fn(edit Rules)) -> Text {
@@ -89,13 +89,31 @@ test "a rule that no line has room for isn't published" with scenarios {
     routes: List<(Text, Text, Int)> = [("POST", "/rule-sets", 201), ("PUT", path, 200)]
     for (method, address, success) in routes {
       refused = ann.call(method, address, body)
-      expect refused.status() == 400 and refused.text_at("error") == "invalid"
-      expect refused.text_at("field") == "meters[0].{field}"
+      expect_refusal(refused, 400, "invalid", "meters[0].{field}")
 
       status = ann.call(method, address, json.encode(longer)).status()
       expect status == if fits_seven { success } else { 400 }
       expect ann.call(method, address, two_props).status() == success
     }
+  })
+}
+
+test "a slip in any meter is named before a lack of room" with scenarios {
+  scenarios.run(main.main, () => {
+    ann = sign_up("ann")
+    var rules = samples.example()
+    rules.meters[0].odd_lines.stressed = [6]
+    rules.meters[1].odd_lines.stressed = [1, 1]
+    refused = ann.post("/rule-sets", json.encode(rules))
+    expect_refusal(refused, 400, "invalid", "meters[1].odd_lines.stressed")
+
+    rules.meters.truncate(1)
+    expect ann.post("/rule-sets", json.encode(rules)).text_at("message")
+      == "meters[0].odd_lines.unstressed: doesn't fit beside the stressed positions, in any line that's allowed"
+
+    rules.meters[0].odd_lines.stressed = [-1]
+    expect ann.post("/rule-sets", json.encode(rules)).text_at("message")
+      == "meters[0].odd_lines.unstressed: has a position that is also stressed"
   })
 }
 

@@ -1,6 +1,8 @@
 import random { Rng }
+import server/scenarios
 import ./composer { pick }
-import ./samples { standings, verdict_on }
+import ./samples { either, in_a_and_b, standings, verdict_on }
+import ./scenes { best, expect_refusal, mixed, with_editor }
 import ./stanza { Piece, Variant }
 
 test "readings are ranked, and each names the rules that it breaks" {
@@ -33,6 +35,35 @@ test "mixtures are ranked beside the manuscripts, and credited to none" {
     "5 (1 syllable_count, 1 rhyme)",
     "6 D (1 syllable_count, 1 rhyme, 2 alliteration)",
   ]
+}
+
+test "a stanza with several faults is refused for each in turn, as they're mended" with scenarios {
+  with_editor(samples.example(), ann => {
+    var stanza = in_a_and_b([
+      [:shared("duga ".repeat(7))],
+      [:shared("bú ".repeat(33))],
+      [:shared("stꜳli")],
+      List.filled(11, either("b", "d")),
+      [either("", "út")],
+      [either("", "út")],
+    ])
+
+    expect_refusal(
+      ann.submit(stanza, [mixed, best("0")], "hrynhent"),
+      400,
+      "invalid",
+      "best_mixtures",
+    )
+    expect_refusal(ann.submit(stanza, [mixed], "hrynhent"), 400, "invalid", "meter")
+    expect_refusal(ann.submit(stanza, [mixed]), 400, "invalid", "stanza.lines[4]")
+    stanza.lines.truncate(4)
+    expect_refusal(ann.submit(stanza, [mixed]), 422, "too_large", "")
+    expect_refusal(ann.submit(stanza), 400, "invalid", "stanza.lines[2][0]")
+    stanza.lines.truncate(2)
+    expect_refusal(ann.submit(stanza), 400, "invalid", "stanza.lines[1]")
+    stanza.lines[1] = [:shared("stafnkvígs á veg jafnan")]
+    expect_refusal(ann.submit(stanza), 422, "too_large", "stanza.lines[0]")
+  })
 }
 
 // What the manuscripts A, B and C have in one place of a line. There are few texts, so that
