@@ -1,13 +1,13 @@
 import ./phonology { Phonology }
 import ./rules { Range, Sounds }
-import ./samples { norse, pointed, scan }
+import ./samples { norse, pointed, hear }
 import ./spelling { Line }
 
 fn matches(odd: Str, even: Str, sounds: Sounds = norse()) -> List<Text> {
-  heard = Phonology(sounds)
+  phonology = Phonology(sounds)
   find(
-    Scansion(Line { number: 1, text: odd }, heard),
-    Scansion(Line { number: 2, text: even }, heard),
+    HeardLine(Line { number: 1, text: odd }, phonology),
+    HeardLine(Line { number: 2, text: even }, phonology),
   ).map(it => pointed(it.spans))
 }
 
@@ -35,7 +35,7 @@ fn two_props() -> AlliterationRule {
 }
 
 fn fault(odd: Str, even: Str, rule: AlliterationRule = two_props()) -> Text {
-  broken = breach(scan(odd, 1), scan(even, 2), rule) else return "none"
+  broken = breach(hear(odd, 1), hear(even, 2), rule) else return "none"
   pointed(broken.spans)
 }
 

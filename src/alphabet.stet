@@ -17,8 +17,8 @@ pub spec fn is_all_known(stanza: Stanza, phonology: Phonology) -> Bool {
 
 pub fn validate(stanza: Stanza, sounds: Sounds) {
   claim if sounds.consonants.is_empty() { succeeds }
-  claim if not sounds.consonants.is_empty() and Phonology(sounds) returns heard {
-    succeeds == is_all_known(stanza, heard)
+  claim if not sounds.consonants.is_empty() and Phonology(sounds) returns known {
+    succeeds == is_all_known(stanza, known)
   }
 
   if sounds.consonants.is_empty() { return }

@@ -63,9 +63,11 @@ fn hyphenations(word: Str) -> List<Text> {
   found
 }
 
-fn sounds_of_parts(hyphenated: Str, heard: Phonology) -> List<List<Text>> {
+fn sounds_of_parts(hyphenated: Str, phonology: Phonology) -> List<List<Text>> {
   hyphenated.split('-').map(part => {
-    heard.syllables(part).flat_map(it => it.onset + [it.vowel] + it.coda).map(sound => sound.name)
+    phonology.syllables(part)
+      .flat_map(it => it.onset + [it.vowel] + it.coda)
+      .map(sound => sound.name)
   })
 }
 
@@ -75,14 +77,14 @@ fn random_entry(edit rng: Rng) -> Text {
 }
 
 test "a word is heard as the first of its hyphenations that sounds like an entry" {
-  heard = Phonology(ambiguous())
+  phonology = Phonology(ambiguous())
   var rng = random.new(4), cut = 0
   for _ in 0..1_000 {
     entries = List.filled_by(40, _ => random_entry(edit rng))
     word = random_entry(edit rng).replace("-", "")
-    ways = hyphenations(word).map(way => (way, sounds_of_parts(way, heard)))
+    ways = hyphenations(word).map(way => (way, sounds_of_parts(way, phonology)))
     matches = entries
-      .map(entry => sounds_of_parts(entry, heard))
+      .map(entry => sounds_of_parts(entry, phonology))
       .flat_map(wanted => ways.filter(way => way.1 == wanted).map(way => way.0))
     expect divided(word, entries, ambiguous())
       == divided(matches.first() else word, [], ambiguous())

@@ -13,7 +13,7 @@ import ./phonology { Phonology }
 import ./readings { Reading }
 import ./rhyme { Rhyme }
 import ./rules { max_syllables, LinePattern, Meter, Name, Sounds }
-import ./scansion { Scanned, Scansion }
+import ./heard_line { Scanned, HeardLine }
 import ./spelling { Line, Span }
 
 pub data SyllableFound is Json { stressed: Bool, long: Bool, scanned: Scanned, span: Span }
@@ -57,15 +57,15 @@ pub fn Judge.fit(self, reading: Reading) -> Fit {
   // It reports each rule that the scansion shown breaks, and no other.
   claim if succeeds {
     faults_of(result.breaches)
-      == metrics.faults(@scan(reading.lines), result.marks(), @meter, @sounds)
+      == metrics.faults(@hear(reading.lines), result.marks(), @meter, @sounds)
   }
 
   // That scansion is allowed, and no other that's allowed has fewer breaches.
   claim if succeeds {
-    metrics.is_best_throughout(@scan(reading.lines), result.marks(), @meter, @sounds)
+    metrics.is_best_throughout(@hear(reading.lines), result.marks(), @meter, @sounds)
   }
 
-  lines = @scan(reading.lines)
+  lines = @hear(reading.lines)
   for line in lines { @refuse_too_free(line) }
 
   var fit = Fit { manuscripts: reading.manuscripts }
@@ -95,37 +95,37 @@ pub proof fn more_freedom_never_hurts(reading: Reading, strict: Judge, freer: Ju
   }
 
   if strict.fit(reading) returns before and freer.fit(reading) returns after {
-    lines = strict.scan(reading.lines)
+    lines = strict.hear(reading.lines)
     freer_stanza(lines, before.marks(), after.marks(), strict.meter, freer.meter, strict.sounds)
   }
 }
 
-fn Judge.scan(self, texts: [Text]) -> List<Scansion> {
+fn Judge.hear(self, texts: [Text]) -> List<HeardLine> {
   claim if succeeds {
     result.size == texts.size and every i in 0..texts.size {
-      result[i] == Scansion(Line { number: i + 1, text: texts[i] }, @phonology)
+      result[i] == HeardLine(Line { number: i + 1, text: texts[i] }, @phonology)
     }
   }
 
-  var lines = List<Scansion>()
+  var lines = List<HeardLine>()
   for at, text in texts {
-    scanned = Scansion(Line { number: at + 1, text }, @phonology)
+    line = HeardLine(Line { number: at + 1, text }, @phonology)
 
     // A line's rhymes grow with the square of its length.
-    if scanned.syllables.size > max_syllables {
+    if line.syllables.size > max_syllables {
       fail invalid.field("stanza.lines[{at}]", "can't have over 32 syllables")
     }
 
-    lines.push(scanned)
+    lines.push(line)
   }
 
   lines
 }
 
-fn Judge.refuse_too_free(self, scanned: Scansion) {
-  number = scanned.line.number
+fn Judge.refuse_too_free(self, line: HeardLine) {
+  number = line.written.number
   pattern = if number % 2 == 1 { @meter.odd_lines } else { @meter.even_lines }
-  if freedoms.free(scanned, pattern).count(it => it) > freedoms.max_free {
+  if freedoms.free(line, pattern).count(it => it) > freedoms.max_free {
     refusal = error.new(
       422,
       "line {number} has over {freedoms.max_free} syllables that could be resolved or elided",
@@ -135,9 +135,9 @@ fn Judge.refuse_too_free(self, scanned: Scansion) {
   }
 }
 
-fn Judge.add_couplet(self, edit fit: Fit, odd: Scansion, even: Scansion) {
+fn Judge.add_couplet(self, edit fit: Fit, odd: HeardLine, even: HeardLine) {
   claim fit.manuscripts == old fit.manuscripts
-    and fit.texts() == (old fit).texts() + [odd.line.text, even.line.text]
+    and fit.texts() == (old fit).texts() + [odd.written.text, even.written.text]
   spec at = (old fit).lines.size
   claim fit.lines.size == at + 2 and fit.marks()[..at] == (old fit).marks()
   claim metrics.is_best_hearing(odd, fit.marks()[at], even, fit.marks()[at + 1], @meter, @sounds)
@@ -155,19 +155,19 @@ fn Judge.add_couplet(self, edit fit: Fit, odd: Scansion, even: Scansion) {
   }
 }
 
-fn Fit.add_line(edit self, whole: Scansion, heard: Hearing) {
-  require heard.marks.size == whole.syllables.size
-  claim @manuscripts == old @manuscripts and @texts() == (old self).texts() + [whole.line.text]
+fn Fit.add_line(edit self, line: HeardLine, heard: Hearing) {
+  require heard.marks.size == line.syllables.size
+  claim @manuscripts == old @manuscripts and @texts() == (old self).texts() + [line.written.text]
   claim faults_of(@breaches) == faults_of(old @breaches) + faults_of(heard.breaches)
   claim @marks() == (old self).marks() + [heard.marks]
 
-  syllables = List.filled_by(whole.syllables.size, i => SyllableFound {
-    stressed: whole.syllables[i].is_stressed,
-    long: whole.is_long_under(heard.marks, i),
+  syllables = List.filled_by(line.syllables.size, i => SyllableFound {
+    stressed: line.syllables[i].is_stressed,
+    long: line.is_long_under(heard.marks, i),
     scanned: heard.marks[i],
-    span: whole.span_of(whole.syllables[i]),
+    span: line.span_of(line.syllables[i]),
   })
 
   @breaches.extend(heard.breaches)
-  @lines.push(LineFound { text: whole.line.text, syllables, rhymes: heard.rhymes })
+  @lines.push(LineFound { text: line.written.text, syllables, rhymes: heard.rhymes })
 }

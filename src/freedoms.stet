@@ -4,27 +4,27 @@ part proofs/freedoms
 import ./combining { combinations }
 import ./metrics
 import ./rules { LinePattern, Sounds }
-import ./scansion { Scanned, Scansion }
+import ./heard_line { Scanned, HeardLine }
 
 // The most syllables in a line that may go uncounted. Each one doubles the ways to scan it.
 pub const max_free = 6
 
 // Says of each syllable whether the pattern could leave it uncounted, positions and adjacency
 // aside.
-pub fn free(line: Scansion, pattern: LinePattern) -> List<Bool> {
+pub fn free(line: HeardLine, pattern: LinePattern) -> List<Bool> {
   List.filled_by(line.syllables.size, index => is_free(line, index, pattern))
 }
 
-fn is_free(line: Scansion, index: Int, pattern: LinePattern) -> Bool {
+fn is_free(line: HeardLine, index: Int, pattern: LinePattern) -> Bool {
   (is_resolvable(line, index) and not pattern.resolution.is_empty())
     or can_elide(line, index, pattern)
 }
 
-fn is_resolvable(line: Scansion, index: Int) -> Bool {
+fn is_resolvable(line: HeardLine, index: Int) -> Bool {
   index > 0 and line.syllables[index].is_second_in_word and not line.long[index - 1]
 }
 
-fn can_elide(line: Scansion, index: Int, pattern: LinePattern) -> Bool {
+fn can_elide(line: HeardLine, index: Int, pattern: LinePattern) -> Bool {
   index > 0 and line.syllables[index].is_elidable and pattern.elision
 }
 
@@ -38,7 +38,7 @@ pub spec fn stands_for(marks: [Scanned], other: [Scanned]) -> Bool {
 }
 
 pub proof fn resolving_fits_no_worse(
-  line: Scansion,
+  line: HeardLine,
   marks: [Scanned],
   other: [Scanned],
   pattern: LinePattern,
@@ -61,7 +61,7 @@ pub proof fn resolving_fits_no_worse(
 // A syllable that could be either resolved or elided there is only listed as resolved. That's
 // preferred, and can't fit worse, since all it adds is length. So there are at most 64, and
 // not 729.
-pub fn choices(line: Scansion, pattern: LinePattern) -> List<List<Scanned>> {
+pub fn choices(line: HeardLine, pattern: LinePattern) -> List<List<Scanned>> {
   claim every marks in result { metrics.allows(pattern, line, marks) }
   claim every other: List<Scanned> {
     if metrics.allows(pattern, line, other) {
@@ -82,7 +82,7 @@ fn counts_or_not(may_go: Bool) -> List<Bool> {
 }
 
 // `counts` says of each syllable whether it's counted. Returns none if that isn't allowed.
-fn marked(line: Scansion, counts: [Bool], pattern: LinePattern) -> List<Scanned>? {
+fn marked(line: HeardLine, counts: [Bool], pattern: LinePattern) -> List<Scanned>? {
   require counts.size == line.syllables.size
   claim if result is some(marks) { metrics.allows(pattern, line, marks) }
   claim every other: List<Scanned> {
@@ -97,7 +97,7 @@ fn marked(line: Scansion, counts: [Bool], pattern: LinePattern) -> List<Scanned>
   marks
 }
 
-fn mark(line: Scansion, counts: [Bool], index: Size, pattern: LinePattern) -> Scanned? {
+fn mark(line: HeardLine, counts: [Bool], index: Size, pattern: LinePattern) -> Scanned? {
   if counts[index] { return :counted }
   if index == 0 or not counts[index - 1] { return none }
 

@@ -3,9 +3,9 @@ import ./rules { Position, Range, Sounds }
 import ./samples
 import ./spelling { Line }
 
-fn heard(text: Str) -> Scansion {
+fn hear(text: Str) -> HeardLine {
   sounds = Sounds { ..samples.norse(), long_sounds: ["ý"], elidable_words: ["ok"] }
-  Scansion(Line { number: 1, text }, Phonology(sounds))
+  HeardLine(Line { number: 1, text }, Phonology(sounds))
 }
 
 fn allowing(resolution: [Position], elision: Bool) -> LinePattern {
@@ -14,7 +14,7 @@ fn allowing(resolution: [Position], elision: Bool) -> LinePattern {
 
 // Writes each scansion with r for a resolved syllable, c for a counted one and e for an elided one.
 fn ways(text: Str, resolution: [Position] = [], elision: Bool = false) -> List<Text> {
-  choices(heard(text), allowing(resolution, elision))
+  choices(hear(text), allowing(resolution, elision))
     .map(marks => marks.map(it => it.name.first_bytes(1)).join(""))
     .sorted()
 }
@@ -57,7 +57,7 @@ test "a syllable that could go either way is resolved where it may be" {
 }
 
 test "a syllable is free whatever its position and its neighbours" {
-  line = heard("ok duga ok hjarar")
+  line = hear("ok duga ok hjarar")
   expect free(line, allowing([6], true)) == [false, false, true, true, false, true]
   expect free(line, allowing([], true)) == [false, false, true, true, false, false]
   expect free(line, allowing([6], false)) == [false, false, true, false, false, true]

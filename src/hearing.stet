@@ -8,17 +8,17 @@ import ./metrics
 import ./rhyme { Rhyme }
 import ./rhythm
 import ./rules { AlliterationRule, LinePattern, Meter, Sounds }
-import ./scansion { Scanned, Scansion, Stave }
+import ./heard_line { Scanned, HeardLine, Stave }
 
 // One way to scan a line, and what's found in its counted syllables.
 pub data Hearing {
   marks: List<Scanned>,
-  counted: Scansion,
+  counted: HeardLine,
   rhymes: List<Rhyme>,
   breaches: List<Breach>,
 }
 
-fn Hearing.new(line: Scansion, marks: [Scanned], pattern: LinePattern, sounds: Sounds) -> Hearing {
+fn Hearing.new(line: HeardLine, marks: [Scanned], pattern: LinePattern, sounds: Sounds) -> Hearing {
   require marks.size == line.syllables.size
   claim result.marks == marks and result.counted == metrics.under(line, marks)
   claim faults_of(result.breaches) == metrics.faults_in_line(result.counted, pattern, sounds)
@@ -34,13 +34,13 @@ fn Hearing.new(line: Scansion, marks: [Scanned], pattern: LinePattern, sounds: S
 }
 
 // Whether it's an allowed scansion of the line, with exactly that scansion's breaches.
-pub spec fn Hearing.is_of(self, line: Scansion, pattern: LinePattern, sounds: Sounds) -> Bool {
+pub spec fn Hearing.is_of(self, line: HeardLine, pattern: LinePattern, sounds: Sounds) -> Bool {
   metrics.allows(pattern, line, @marks)
     and @counted == metrics.under(line, @marks)
     and faults_of(@breaches) == metrics.faults_in_line(@counted, pattern, sounds)
 }
 
-pub fn best(odd: Scansion, even: Scansion, meter: Meter, sounds: Sounds) -> (Hearing, Hearing) {
+pub fn best(odd: HeardLine, even: HeardLine, meter: Meter, sounds: Sounds) -> (Hearing, Hearing) {
   claim result.0.is_of(odd, meter.odd_lines, sounds)
     and result.1.is_of(even, meter.even_lines, sounds)
   claim metrics.is_best_hearing(odd, result.0.marks, even, result.1.marks, meter, sounds)
@@ -135,7 +135,7 @@ fn alliterating_pairs(
   pairs
 }
 
-fn best_first(line: Scansion, pattern: LinePattern, sounds: Sounds) -> List<Hearing> {
+fn best_first(line: HeardLine, pattern: LinePattern, sounds: Sounds) -> List<Hearing> {
   claim every it in result { it.is_of(line, pattern, sounds) }
   claim is_best_first(result)
   claim stand_for_all(result, line, pattern, sounds)

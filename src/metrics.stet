@@ -5,36 +5,38 @@ import ./phonology { Sound, Syllable }
 import ./rules {
   AlliterationRule, LinePattern, Meter, Position, RhymeConsonants, RhymeKind, RhymeRule, Sounds,
 }
-import ./scansion { Scanned, Scansion, Stave }
+import ./heard_line { Scanned, HeardLine, Stave }
 
 // A position counts from 1 at the start of the line, or from -1 at its end.
-pub spec fn stands_at(line: Scansion, index: Int, position: Int) -> Bool {
+pub spec fn stands_at(line: HeardLine, index: Int, position: Int) -> Bool {
   0 <= index < line.syllables.size
     and (position == index + 1 or position == index - line.syllables.size)
 }
 
-pub spec fn is_placed(line: Scansion, index: Int, positions: [Position]) -> Bool {
+pub spec fn is_placed(line: HeardLine, index: Int, positions: [Position]) -> Bool {
   positions.is_empty() or any position in positions { stands_at(line, index, position) }
 }
 
-pub spec fn has_syllable(line: Scansion, position: Int, is_stressed: Bool) -> Bool {
+pub spec fn has_syllable(line: HeardLine, position: Int, is_stressed: Bool) -> Bool {
   any index, syllable in line.syllables {
     stands_at(line, index, position) and syllable.is_stressed == is_stressed
   }
 }
 
-pub spec fn has_long_syllable(line: Scansion, position: Int) -> Bool {
+pub spec fn has_long_syllable(line: HeardLine, position: Int) -> Bool {
   any index, is_long in line.long { stands_at(line, index, position) and is_long }
 }
 
-pub spec fn fault(line: Scansion, rule: Rule) -> Fault { Fault { line: line.line.number, rule } }
+pub spec fn fault(line: HeardLine, rule: Rule) -> Fault {
+  Fault { line: line.written.number, rule }
+}
 
-pub spec fn unless(is_kept: Bool, line: Scansion, rule: Rule) -> List<Fault> {
+pub spec fn unless(is_kept: Bool, line: HeardLine, rule: Rule) -> List<Fault> {
   if is_kept { [] } else { [fault(line, rule)] }
 }
 
 // A rule of stress or length is listed once for each position that breaks it.
-pub spec fn faults_in_rhythm(line: Scansion, pattern: LinePattern) -> List<Fault> {
+pub spec fn faults_in_rhythm(line: HeardLine, pattern: LinePattern) -> List<Fault> {
   has_count = pattern.syllables.min <= line.syllables.size <= pattern.syllables.max
   not_stressed = pattern.stressed.filter(position => not has_syllable(line, position, true))
   not_unstressed = pattern.unstressed.filter(position => not has_syllable(line, position, false))
@@ -60,7 +62,7 @@ pub spec fn consonants_agree(a: [Sound], b: [Sound], wanted: RhymeConsonants) ->
 }
 
 // The kind of rhyme from the syllable at one index to a later one, if they rhyme.
-pub spec fn rhyme_between(line: Scansion, first: Int, second: Int, sounds: Sounds) -> RhymeKind? {
+pub spec fn rhyme_between(line: HeardLine, first: Int, second: Int, sounds: Sounds) -> RhymeKind? {
   if not 0 <= first < second < line.syllables.size { return none }
   (a, b) = (line.syllables[first], line.syllables[second])
   if sounds.rhyme_needs_stress and not (a.is_stressed and b.is_stressed) { return none }
@@ -68,7 +70,7 @@ pub spec fn rhyme_between(line: Scansion, first: Int, second: Int, sounds: Sound
   if a.vowel.name == b.vowel.name { :full } else { :half }
 }
 
-pub spec fn has_rhyme(line: Scansion, rule: RhymeRule, sounds: Sounds) -> Bool {
+pub spec fn has_rhyme(line: HeardLine, rule: RhymeRule, sounds: Sounds) -> Bool {
   any first in 0..line.syllables.size {
     any second in 0..line.syllables.size {
       rhyme_between(line, first, second, sounds) is some(kind)
@@ -79,33 +81,33 @@ pub spec fn has_rhyme(line: Scansion, rule: RhymeRule, sounds: Sounds) -> Bool {
   }
 }
 
-pub spec fn prop_count(odd: Scansion, head: Stave, rule: AlliterationRule) -> Int {
+pub spec fn prop_count(odd: HeardLine, head: Stave, rule: AlliterationRule) -> Int {
   odd.staves.count(
     prop => is_placed(odd, prop.index, rule.prop_positions) and prop.initial == head.initial
   )
 }
 
-pub spec fn has_head_like(even: Scansion, head: Stave, rule: AlliterationRule) -> Bool {
+pub spec fn has_head_like(even: HeardLine, head: Stave, rule: AlliterationRule) -> Bool {
   any it in even.staves {
     it.initial == head.initial and is_placed(even, it.index, rule.head_positions)
   }
 }
 
-pub spec fn has_alliteration(odd: Scansion, even: Scansion, rule: AlliterationRule) -> Bool {
+pub spec fn has_alliteration(odd: HeardLine, even: HeardLine, rule: AlliterationRule) -> Bool {
   any head in even.staves {
     is_placed(even, head.index, rule.head_positions)
       and rule.props.min <= prop_count(odd, head, rule) <= rule.props.max
   }
 }
 
-pub spec fn faults_in_line(line: Scansion, pattern: LinePattern, sounds: Sounds) -> List<Fault> {
+pub spec fn faults_in_line(line: HeardLine, pattern: LinePattern, sounds: Sounds) -> List<Fault> {
   keeps_rhyme = if pattern.rhyme is some(rule) { has_rhyme(line, rule, sounds) } else { true }
   faults_in_rhythm(line, pattern) + unless(keeps_rhyme, line, :rhyme)
 }
 
 pub spec fn faults_in_couplet(
-  odd: Scansion,
-  even: Scansion,
+  odd: HeardLine,
+  even: HeardLine,
   meter: Meter,
   sounds: Sounds,
 ) -> List<Fault> {
@@ -126,18 +128,18 @@ pub spec fn is_counted(marks: [Scanned], index: Int) -> Bool {
   0 <= index < marks.size and marks[index] is :counted
 }
 
-pub spec fn is_long(line: Scansion, marks: [Scanned], index: Int) -> Bool {
+pub spec fn is_long(line: HeardLine, marks: [Scanned], index: Int) -> Bool {
   line.long.get(index) is some(true) or marks.get(index + 1) is some(:resolved)
 }
 
-pub spec fn counted_indexes(line: Scansion, marks: [Scanned]) -> List<Int> {
+pub spec fn counted_indexes(line: HeardLine, marks: [Scanned]) -> List<Int> {
   range_list(0, line.syllables.size).filter(i => is_counted(marks, i))
 }
 
 // What the rules see of a line whose syllables are marked so.
-pub spec fn under(line: Scansion, marks: [Scanned]) -> Scansion {
-  Scansion {
-    line: line.line,
+pub spec fn under(line: HeardLine, marks: [Scanned]) -> HeardLine {
+  HeardLine {
+    written: line.written,
     syllables: counted_indexes(line, marks).map(i => line.syllables[i]),
     long: counted_indexes(line, marks).map(i => is_long(line, marks, i)),
     staves: line.staves
@@ -149,7 +151,7 @@ pub spec fn under(line: Scansion, marks: [Scanned]) -> Scansion {
 // An uncounted syllable always follows a counted one, so it's never a line's first.
 pub spec fn allows_mark(
   pattern: LinePattern,
-  line: Scansion,
+  line: HeardLine,
   marks: [Scanned],
   index: Int,
 ) -> Bool {
@@ -168,15 +170,15 @@ pub spec fn allows_mark(
     }
 }
 
-pub spec fn allows(pattern: LinePattern, line: Scansion, marks: [Scanned]) -> Bool {
+pub spec fn allows(pattern: LinePattern, line: HeardLine, marks: [Scanned]) -> Bool {
   marks.size == line.syllables.size
     and every index in 0..marks.size { allows_mark(pattern, line, marks, index) }
 }
 
 pub spec fn faults_under(
-  odd: Scansion,
+  odd: HeardLine,
   odd_marks: [Scanned],
-  even: Scansion,
+  even: HeardLine,
   even_marks: [Scanned],
   meter: Meter,
   sounds: Sounds,
@@ -186,9 +188,9 @@ pub spec fn faults_under(
 
 // Whether the meter allows both lines' marks, and no others that give them fewer breaches.
 pub spec fn is_best_hearing(
-  odd: Scansion,
+  odd: HeardLine,
   odd_marks: [Scanned],
-  even: Scansion,
+  even: HeardLine,
   even_marks: [Scanned],
   meter: Meter,
   sounds: Sounds,
@@ -207,7 +209,7 @@ pub spec fn is_best_hearing(
 
 // The faults of as many pairs of lines as have marks.
 pub spec fn faults(
-  lines: [Scansion],
+  lines: [HeardLine],
   marks: [List<Scanned>],
   meter: Meter,
   sounds: Sounds,
@@ -219,7 +221,7 @@ pub spec fn faults(
 }
 
 pub spec fn is_best_throughout(
-  lines: [Scansion],
+  lines: [HeardLine],
   marks: [List<Scanned>],
   meter: Meter,
   sounds: Sounds,
@@ -246,8 +248,8 @@ pub spec fn is_freer_meter(freer: Meter, meter: Meter) -> Bool {
 // A manuscript gains nothing by losing a line: one with no syllables breaks at least as many of a
 // pattern's rules as any other does, unless the pattern allows a line to be empty.
 pub proof fn a_lost_line_fits_worst(
-  lost: Scansion,
-  other: Scansion,
+  lost: HeardLine,
+  other: HeardLine,
   pattern: LinePattern,
   sounds: Sounds,
 ) {
@@ -257,7 +259,11 @@ pub proof fn a_lost_line_fits_worst(
 }
 
 // Nor does it gain in alliteration, which takes both lines. src/usable.stet requires a prop.
-pub proof fn a_lost_line_never_alliterates(odd: Scansion, even: Scansion, rule: AlliterationRule) {
+pub proof fn a_lost_line_never_alliterates(
+  odd: HeardLine,
+  even: HeardLine,
+  rule: AlliterationRule,
+) {
   require odd.staves.is_empty() or even.staves.is_empty(), rule.props.min > 0
   claim not has_alliteration(odd, even, rule)
 }

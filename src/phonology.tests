@@ -37,8 +37,10 @@ test "equivalent spellings are one sound" {
 }
 
 fn lengths(line: Str, long_sounds: [Text]) -> Text {
-  heard = Phonology(Sounds { ..norse(), long_sounds })
-  heard.syllables(line).map(it => if heard.is_long(it) { "long" } else { "short" }).join(" ")
+  phonology = Phonology(Sounds { ..norse(), long_sounds })
+  phonology.syllables(line)
+    .map(it => if phonology.is_long(it) { "long" } else { "short" })
+    .join(" ")
 }
 
 test "a syllable is long by two consonants, or by a listed sound from its vowel on" {

@@ -1,7 +1,7 @@
-import ./samples { norse, pointed, scan }
+import ./samples { norse, pointed, hear }
 
 fn rhymes(line: Str, sounds: Sounds = norse()) -> List<Text> {
-  find(scan(line), sounds).map(it => "{it.kind.name} {it.first}-{it.second} at {pointed(it.spans)}")
+  find(hear(line), sounds).map(it => "{it.kind.name} {it.first}-{it.second} at {pointed(it.spans)}")
 }
 
 test "a rhyme is full or half by its vowels, and points to the letters that agree" {
@@ -37,8 +37,8 @@ test "an unstressed syllable rhymes only if the scholar allows it" {
 }
 
 fn fault(line: Str, rule: RhymeRule) -> Text {
-  scanned = scan(line)
-  broken = breach(scanned, find(scanned, norse()), rule, norse()) else return "none"
+  heard = hear(line)
+  broken = breach(heard, find(heard, norse()), rule, norse()) else return "none"
   pointed(broken.spans)
 }
 

@@ -1,7 +1,7 @@
-import ./samples { drottkvaett, pointed, scan }
+import ./samples { drottkvaett, pointed, hear }
 
 fn faults(line: Str, pattern: LinePattern = drottkvaett().odd_lines) -> List<Text> {
-  breaches(scan(line), pattern).map(it => "{it.rule.name} at {pointed(it.spans)}")
+  breaches(hear(line), pattern).map(it => "{it.rule.name} at {pointed(it.spans)}")
 }
 
 test "a regular line breaks nothing" { expect faults("Þél høggr stórt fyr stáli").is_empty() }
@@ -9,7 +9,7 @@ test "a regular line breaks nothing" { expect faults("Þél høggr stórt fyr st
 test "a wrong count points to the whole line" {
   expect faults("Þél stórt fyr stáli") == ["syllable_count at 1:0 Þél stórt fyr stáli"]
   [breach] =
-    breaches(scan("Þél høggr stóran fyr stáli"), drottkvaett().odd_lines) else panic("one breach")
+    breaches(hear("Þél høggr stóran fyr stáli"), drottkvaett().odd_lines) else panic("one breach")
   expect breach.message == "The line has 7 syllables, and needs 6."
 }
 
@@ -36,6 +36,6 @@ test "a position that lacks a long syllable is listed after the stresses, and po
     == ["unstressed_position at 1:25 bú", "long_position at 1:20 stal"]
   expect faults("stórt", pattern).last_items(2)
     == ["long_position at 1:0 stórt", "long_position at 1:0 stórt"]
-  expect breaches(scan("Þél høggr stórt fyr stali"), pattern).map(it => it.message)
+  expect breaches(hear("Þél høggr stórt fyr stali"), pattern).map(it => it.message)
     == ["Position -2 needs a long syllable."]
 }

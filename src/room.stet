@@ -7,7 +7,7 @@ import ./metrics
 import ./rules {
   max_syllables, AlliterationRule, Count, LinePattern, Meter, Position, Range, RhymeRule, Sounds,
 }
-import ./scansion { Scansion }
+import ./heard_line { HeardLine }
 
 pub fn validate(meter: Meter, path: Str) {
   claim every odd: Count, even: Count {
@@ -102,8 +102,8 @@ fn fits_props(rule: AlliterationRule, size: Count) -> Bool {
 
 // A meter isn't refused if any pair of lines keeps it, however a scholar hears them.
 pub proof fn a_kept_meter_passes(
-  odd: Scansion,
-  even: Scansion,
+  odd: HeardLine,
+  even: HeardLine,
   meter: Meter,
   sounds: Sounds,
   path: Str,

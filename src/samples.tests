@@ -4,7 +4,7 @@ import ./fit { Fit }
 import ./phonology { Phonology }
 import ./ranking { Ranked }
 import ./rules { AlliterationRule, LinePattern, Meter, Name, Range, RhymeRule, Rules, Sounds }
-import ./scansion { Scansion }
+import ./heard_line { HeardLine }
 import ./spelling { Line, Span }
 import ./stanza { Piece, Stanza, Variant }
 import ./state { Revision, State }
@@ -70,8 +70,8 @@ pub fn verdict_on(
   verdict.judge(submission, published)
 }
 
-pub fn scan(text: Str, number: Int = 1) -> Scansion {
-  Scansion(Line { number, text }, Phonology(norse()))
+pub fn hear(text: Str, number: Int = 1) -> HeardLine {
+  HeardLine(Line { number, text }, Phonology(norse()))
 }
 
 // Writes each span as its line, its start and its letters, as in "1:4 st".

@@ -1,7 +1,7 @@
 part of fit
 
 proof fn freer_line(
-  line: Scansion,
+  line: HeardLine,
   marks: [Scanned],
   pattern: LinePattern,
   freer: LinePattern,
@@ -14,7 +14,7 @@ proof fn freer_line(
 }
 
 proof fn freer_stanza(
-  lines: [Scansion],
+  lines: [HeardLine],
   before: [List<Scanned>],
   after: [List<Scanned>],
   meter: Meter,

@@ -7,7 +7,7 @@ proof fn counts_alike(marks: [Scanned], other: [Scanned], end: Int) {
   if end > 0 { counts_alike(marks, other, end - 1) }
 }
 
-proof fn resolving_only_adds_length(line: Scansion, marks: [Scanned], other: [Scanned]) {
+proof fn resolving_only_adds_length(line: HeardLine, marks: [Scanned], other: [Scanned]) {
   require stands_for(marks, other)
   claim is_longer(metrics.under(line, marks), metrics.under(line, other))
 
@@ -25,14 +25,14 @@ proof fn resolving_only_adds_length(line: Scansion, marks: [Scanned], other: [Sc
   prove metrics.under(line, marks).staves == metrics.under(line, other).staves
 }
 
-spec fn is_longer(a: Scansion, b: Scansion) -> Bool {
+spec fn is_longer(a: HeardLine, b: HeardLine) -> Bool {
   a.syllables == b.syllables
     and a.staves == b.staves
     and a.long.size == b.long.size
     and every i in 0..a.long.size { a.long[i] or not b.long[i] }
 }
 
-proof fn length_breaks_nothing(a: Scansion, b: Scansion, pattern: LinePattern, sounds: Sounds) {
+proof fn length_breaks_nothing(a: HeardLine, b: HeardLine, pattern: LinePattern, sounds: Sounds) {
   require is_longer(a, b)
   claim metrics.faults_in_line(a, pattern, sounds).size
     <= metrics.faults_in_line(b, pattern, sounds).size

@@ -1,6 +1,11 @@
 part of hearing
 
-spec fn Hearing.is_as_good_as(self, other: Scansion, pattern: LinePattern, sounds: Sounds) -> Bool {
+spec fn Hearing.is_as_good_as(
+  self,
+  other: HeardLine,
+  pattern: LinePattern,
+  sounds: Sounds,
+) -> Bool {
   @counted.syllables == other.syllables
     and @counted.staves == other.staves
     and @breaches.size <= metrics.faults_in_line(other, pattern, sounds).size
@@ -17,7 +22,7 @@ spec fn breaches_in(odd: Hearing, even: Hearing, rule: AlliterationRule?) -> Int
   odd.breaches.size + even.breaches.size + Int(is_broken)
 }
 
-spec fn has_initials_of(staves: [Stave], line: Scansion) -> Bool {
+spec fn has_initials_of(staves: [Stave], line: HeardLine) -> Bool {
   every head in line.staves {
     any stave in staves { stave.initial == head.initial }
   }
@@ -26,8 +31,8 @@ spec fn has_initials_of(staves: [Stave], line: Scansion) -> Bool {
 proof fn as_good_together(
   a: Hearing,
   b: Hearing,
-  odd: Scansion,
-  even: Scansion,
+  odd: HeardLine,
+  even: HeardLine,
   meter: Meter,
   sounds: Sounds,
 ) {
@@ -39,7 +44,7 @@ proof fn as_good_together(
 
 spec fn stand_for_all(
   hearings: [Hearing],
-  line: Scansion,
+  line: HeardLine,
   pattern: LinePattern,
   sounds: Sounds,
 ) -> Bool {
@@ -53,10 +58,10 @@ spec fn stand_for_all(
 }
 
 proof fn best_of_these_is_best(
-  odd: Scansion,
+  odd: HeardLine,
   odds: [Hearing],
   first: Hearing,
-  even: Scansion,
+  even: HeardLine,
   evens: [Hearing],
   second: Hearing,
   meter: Meter,
@@ -94,7 +99,7 @@ proof fn best_of_these_is_best(
 
 proof fn choices_stand_for_all(
   hearings: [Hearing],
-  line: Scansion,
+  line: HeardLine,
   pattern: LinePattern,
   sounds: Sounds,
 ) {

@@ -2,7 +2,7 @@
 part of room
 
 // Whether each stave belongs to a different one of the line's syllables.
-spec fn has_own_staves(line: Scansion) -> Bool {
+spec fn has_own_staves(line: HeardLine) -> Bool {
   line.staves.all_distinct(stave => stave.index)
     and every stave in line.staves { stave.index < line.syllables.size }
 }
@@ -13,12 +13,12 @@ spec fn fits_line(pattern: LinePattern, size: Count) -> Bool {
     and if pattern.rhyme is some(rule) { fits_rhyme(rule, size) } else { true }
 }
 
-proof fn a_kept_pattern_fits(line: Scansion, pattern: LinePattern, sounds: Sounds) {
+proof fn a_kept_pattern_fits(line: HeardLine, pattern: LinePattern, sounds: Sounds) {
   require metrics.faults_in_line(line, pattern, sounds).is_empty()
   claim line.syllables.size <= max_syllables and fits_line(pattern, Count(line.syllables.size))
 }
 
-proof fn props_have_room(odd: Scansion, even: Scansion, rule: AlliterationRule) {
+proof fn props_have_room(odd: HeardLine, even: HeardLine, rule: AlliterationRule) {
   require has_own_staves(odd)
   require odd.syllables.size <= max_syllables, metrics.has_alliteration(odd, even, rule)
   claim fits_props(rule, Count(odd.syllables.size))

@@ -1,4 +1,4 @@
-// A line divided into syllables, which a meter's positions refer to.
+// A line as the scholar's definitions hear it: the syllables that a meter's positions refer to.
 import ./metrics
 import ./phonology { Initial, Phonology, Syllable }
 import ./rules { Position }
@@ -12,15 +12,16 @@ pub type Scanned = resolved | counted | elided
 pub data Stave { index: Size, initial: Initial, span: Span }
 
 // `long` says of each syllable whether it's long.
-pub data Scansion {
-  line: Line,
+pub data HeardLine {
+  written: Line,
   syllables: List<Frozen<Syllable>>,
   long: List<Bool>,
   staves: List<Stave>,
 }
 
-pub fn Scansion.new(take line: Line, phonology: Phonology) -> Scansion {
-  claim result.line == old line and result.syllables == phonology.syllables(result.line.text)
+pub fn HeardLine.new(take written: Line, phonology: Phonology) -> HeardLine {
+  claim result.written == old written
+    and result.syllables == phonology.syllables(result.written.text)
   claim result.long == result.syllables.map(it => phonology.is_long(it))
 
   // Each stressed syllable has one stave, with that syllable's initial, and no other has any.
@@ -31,25 +32,25 @@ pub fn Scansion.new(take line: Line, phonology: Phonology) -> Scansion {
       and stave.initial == phonology.initial(result.syllables[stave.index]).0
   }
 
-  syllables = phonology.syllables(line.text)
+  syllables = phonology.syllables(written.text)
   var staves = List<Stave>()
   for index, syllable in syllables {
     if not syllable.is_stressed { continue }
     (initial, end) = phonology.initial(syllable)
-    staves.push(Stave { index, initial, span: line.span(syllable.start(), end) })
+    staves.push(Stave { index, initial, span: written.span(syllable.start(), end) })
   }
 
   long = syllables.map(it => phonology.is_long(it))
-  Scansion { line, syllables, long, staves }
+  HeardLine { written, syllables, long, staves }
 }
 
 // Returns the line as a meter sees it, given a mark for each syllable. That has only the counted
 // ones, and one that has absorbed the next is long.
-pub fn Scansion.under(self, marks: [Scanned]) -> Scansion {
+pub fn HeardLine.under(self, marks: [Scanned]) -> HeardLine {
   require marks.size == @syllables.size
   claim result == metrics.under(self, marks)
 
-  var counted = Scansion { line: @line, syllables: [], long: [], staves: [] }
+  var counted = HeardLine { written: @written, syllables: [], long: [], staves: [] }
   for i, mark in marks {
     if mark is not :counted { continue }
     counted.syllables.push(@syllables[i])
@@ -64,32 +65,32 @@ pub fn Scansion.under(self, marks: [Scanned]) -> Scansion {
   counted
 }
 
-pub fn Scansion.is_long_under(self, marks: [Scanned], index: Int) -> Bool {
+pub fn HeardLine.is_long_under(self, marks: [Scanned], index: Int) -> Bool {
   claim result == metrics.is_long(self, marks, index)
 
   @long[index] or marks.get(index + 1) is some(:resolved)
 }
 
 // Returns the index of the syllable at a position, or none if the line is too short to have it.
-pub fn Scansion.index_of(self, position: Position) -> Size? {
+pub fn HeardLine.index_of(self, position: Position) -> Size? {
   index = if position > 0 { position - 1 } else { @syllables.size + position }
   if 0 <= index < @syllables.size { index } else { none }
 }
 
 // An empty list of positions allows any syllable.
-pub fn Scansion.is_at(self, index: Int, positions: [Position]) -> Bool {
+pub fn HeardLine.is_at(self, index: Int, positions: [Position]) -> Bool {
   claim result == metrics.is_placed(self, index, positions)
 
   positions.is_empty() or positions.any(position => @index_of(position) is some(at) and at == index)
 }
 
-pub fn Scansion.whole(self) -> Span { @line.span(0, @line.text.size) }
+pub fn HeardLine.whole(self) -> Span { @written.span(0, @written.text.size) }
 
-pub fn Scansion.span_of(self, syllable: Syllable) -> Span {
-  @line.span(syllable.start(), syllable.end())
+pub fn HeardLine.span_of(self, syllable: Syllable) -> Span {
+  @written.span(syllable.start(), syllable.end())
 }
 
 // A finding that has no syllable to point to is about the whole line.
-pub fn Scansion.or_whole(self, take spans: List<Span>) -> List<Span> {
+pub fn HeardLine.or_whole(self, take spans: List<Span>) -> List<Span> {
   if spans.is_empty() { [@whole()] } else { spans }
 }
