@@ -146,7 +146,7 @@ The proofs are about how a stanza is judged, and who may do what. These jobs aro
 - **Breaches.** A verdict lists exactly the rules that the scansion shown breaks, each with its line. [src/metrics.stet](src/metrics.stet) says what it means to keep each rule. The syllables, rhymes and alliterations that are listed beside the breaches are only tested, except for how each syllable is scanned.
 - **Lost lines.** A line with no syllables breaks at least as many of its pattern's rules as any other line would, unless the pattern allows an empty line. It never keeps a rule of alliteration that needs a prop.
 - **Half stanzas.** No manuscript is ranked on a pair of lines in which it has no letter, and no other stanza is refused on that ground. What counts as a letter is only tested, as are the pair and the manuscript that a refusal names.
-- **Best hearing.** The scansion shown is one that the meter allows, and no allowed scansion gives a pair of lines fewer breaches. The choice among equally good scansions is only tested, as is the limit of six syllables that could go uncounted.
+- **Best scansion.** The scansion shown is one that the meter allows, and no allowed scansion gives a pair of lines fewer breaches. The choice among equally good scansions is only tested, as is the limit of six syllables that could go uncounted.
 - **More freedom.** If a meter gains positions of `resolution` or turns on `elision`, a reading that still gets a verdict has no more breaches than before. That listing more elidable words never hurts is only tested.
 - **Room for the rules.** The three checks never refuse a meter that some pair of lines could keep, given that one syllable supplies one prop at most. That they refuse what they should is only tested.
 - **Syllables.** A word is divided into one syllable for each vowel. If it has a vowel, its syllables keep all of its sounds in order, and only the first can be stressed.

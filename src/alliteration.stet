@@ -1,9 +1,9 @@
 // Alliteration, which binds an odd line to the even line after it.
 import json { Json }
 import ./breach { Breach }
+import ./heard_line { HeardLine, Stave }
 import ./metrics
 import ./rules { AlliterationRule, Position }
-import ./heard_line { HeardLine, Stave }
 import ./spelling { Span }
 
 // The stressed syllables of a pair of lines that begin with one sound.

@@ -4,16 +4,17 @@ part proofs/fit
 import error
 import json { Json }
 import ./alliteration { Alliteration }
+import ./best_scansion { LineFit }
 import ./breach { Breach, faults_of }
 import ./freedoms
-import ./hearing { Hearing }
+import ./heard_line { HeardLine }
 import ./invalid
 import ./metrics
 import ./phonology { Phonology }
 import ./readings { Reading }
 import ./rhyme { Rhyme }
 import ./rules { max_syllables, LinePattern, Meter, Name, Sounds }
-import ./heard_line { Scanned, HeardLine }
+import ./scansion { Scanned, Scansion }
 import ./spelling { Line, Span }
 
 pub data SyllableFound is Json { stressed: Bool, long: Bool, scanned: Scanned, span: Span }
@@ -29,8 +30,8 @@ pub data Fit is Json {
 
 pub spec fn Fit.texts(self) -> List<Text> { @lines.map(line => line.text) }
 
-pub spec fn LineFound.marks(self) -> List<Scanned> { @syllables.map(it => it.scanned) }
-pub spec fn Fit.marks(self) -> List<List<Scanned>> { @lines.map(line => line.marks()) }
+pub spec fn LineFound.scansion(self) -> Scansion { @syllables.map(it => it.scanned) }
+pub spec fn Fit.scansions(self) -> List<Scansion> { @lines.map(line => line.scansion()) }
 
 // Whether it shows exactly that reading's text and manuscripts.
 pub spec fn Fit.is_about(self, reading: Reading) -> Bool {
@@ -57,12 +58,12 @@ pub fn Judge.fit(self, reading: Reading) -> Fit {
   // It reports each rule that the scansion shown breaks, and no other.
   claim if succeeds {
     faults_of(result.breaches)
-      == metrics.faults(@hear(reading.lines), result.marks(), @meter, @sounds)
+      == metrics.faults(@hear(reading.lines), result.scansions(), @meter, @sounds)
   }
 
   // That scansion is allowed, and no other that's allowed has fewer breaches.
   claim if succeeds {
-    metrics.is_best_throughout(@hear(reading.lines), result.marks(), @meter, @sounds)
+    metrics.is_best_throughout(@hear(reading.lines), result.scansions(), @meter, @sounds)
   }
 
   lines = @hear(reading.lines)
@@ -70,10 +71,10 @@ pub fn Judge.fit(self, reading: Reading) -> Fit {
 
   var fit = Fit { manuscripts: reading.manuscripts }
   for pair in 0..lines.size / 2 {
-    // Each pair of lines is heard by itself, so the claims hold of the pairs that are done.
+    // Each pair of lines is scanned by itself, so the claims hold of the pairs that are done.
     invariant fit.lines.size == 2 * pair
-    invariant faults_of(fit.breaches) == metrics.faults(lines, fit.marks(), @meter, @sounds)
-    invariant metrics.is_best_throughout(lines, fit.marks(), @meter, @sounds)
+    invariant faults_of(fit.breaches) == metrics.faults(lines, fit.scansions(), @meter, @sounds)
+    invariant metrics.is_best_throughout(lines, fit.scansions(), @meter, @sounds)
     invariant fit.manuscripts == reading.manuscripts and fit.texts() == reading.lines[..2 * pair]
 
     @add_couplet(edit fit, lines[2 * pair], lines[2 * pair + 1])
@@ -96,7 +97,14 @@ pub proof fn more_freedom_never_hurts(reading: Reading, strict: Judge, freer: Ju
 
   if strict.fit(reading) returns before and freer.fit(reading) returns after {
     lines = strict.hear(reading.lines)
-    freer_stanza(lines, before.marks(), after.marks(), strict.meter, freer.meter, strict.sounds)
+    freer_stanza(
+      lines,
+      before.scansions(),
+      after.scansions(),
+      strict.meter,
+      freer.meter,
+      strict.sounds,
+    )
   }
 }
 
@@ -139,13 +147,14 @@ fn Judge.add_couplet(self, edit fit: Fit, odd: HeardLine, even: HeardLine) {
   claim fit.manuscripts == old fit.manuscripts
     and fit.texts() == (old fit).texts() + [odd.written.text, even.written.text]
   spec at = (old fit).lines.size
-  claim fit.lines.size == at + 2 and fit.marks()[..at] == (old fit).marks()
-  claim metrics.is_best_hearing(odd, fit.marks()[at], even, fit.marks()[at + 1], @meter, @sounds)
-  claim faults_of(fit.breaches)
-    == faults_of(old fit.breaches)
-      + metrics.faults_under(odd, fit.marks()[at], even, fit.marks()[at + 1], @meter, @sounds)
+  claim fit.lines.size == at + 2 and fit.scansions()[..at] == (old fit).scansions()
+  claim fit.scansions()[at..] is [a, b]
+    and metrics.are_best_scansions(odd, a, even, b, @meter, @sounds)
+  claim fit.scansions()[at..] is [a, b]
+    and faults_of(fit.breaches)
+      == faults_of(old fit.breaches) + metrics.faults_under(odd, a, even, b, @meter, @sounds)
 
-  (first, second) = hearing.best(odd, even, @meter, @sounds)
+  (first, second) = best_scansion.find(odd, even, @meter, @sounds)
   fit.add_line(odd, first)
   fit.add_line(even, second)
   fit.alliterations.append(alliteration.find(first.counted, second.counted))
@@ -155,19 +164,19 @@ fn Judge.add_couplet(self, edit fit: Fit, odd: HeardLine, even: HeardLine) {
   }
 }
 
-fn Fit.add_line(edit self, line: HeardLine, heard: Hearing) {
-  require heard.marks.size == line.syllables.size
+fn Fit.add_line(edit self, line: HeardLine, best: LineFit) {
+  require best.scansion.size == line.syllables.size
   claim @manuscripts == old @manuscripts and @texts() == (old self).texts() + [line.written.text]
-  claim faults_of(@breaches) == faults_of(old @breaches) + faults_of(heard.breaches)
-  claim @marks() == (old self).marks() + [heard.marks]
+  claim faults_of(@breaches) == faults_of(old @breaches) + faults_of(best.breaches)
+  claim @scansions() == (old self).scansions() + [best.scansion]
 
   syllables = List.filled_by(line.syllables.size, i => SyllableFound {
     stressed: line.syllables[i].is_stressed,
-    long: line.is_long_under(heard.marks, i),
-    scanned: heard.marks[i],
+    long: line.is_long_under(best.scansion, i),
+    scanned: best.scansion[i],
     span: line.span_of(line.syllables[i]),
   })
 
-  @breaches.extend(heard.breaches)
-  @lines.push(LineFound { text: line.written.text, syllables, rhymes: heard.rhymes })
+  @breaches.extend(best.breaches)
+  @lines.push(LineFound { text: line.written.text, syllables, rhymes: best.rhymes })
 }

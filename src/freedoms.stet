@@ -2,9 +2,10 @@
 part proofs/freedoms
 
 import ./combining { combinations }
+import ./heard_line { HeardLine }
 import ./metrics
 import ./rules { LinePattern, Sounds }
-import ./heard_line { Scanned, HeardLine }
+import ./scansion { Scanned, Scansion }
 
 // The most syllables in a line that may go uncounted. Each one doubles the ways to scan it.
 pub const max_free = 6
@@ -28,31 +29,31 @@ fn can_elide(line: HeardLine, index: Int, pattern: LinePattern) -> Bool {
   index > 0 and line.syllables[index].is_elidable and pattern.elision
 }
 
-pub spec fn counts_of(marks: [Scanned]) -> List<Bool> { marks.map(it => it is :counted) }
+pub spec fn counts_of(scansion: Scansion) -> List<Bool> { scansion.map(it => it is :counted) }
 
 // Whether two scansions are the same, except that the first may resolve what the other elides.
-pub spec fn stands_for(marks: [Scanned], other: [Scanned]) -> Bool {
-  marks.size == other.size and every i in 0..marks.size {
-    marks[i] == other[i] or (marks[i] is :resolved and other[i] is :elided)
+pub spec fn stands_for(scansion: Scansion, other: Scansion) -> Bool {
+  scansion.size == other.size and every i in 0..scansion.size {
+    scansion[i] == other[i] or (scansion[i] is :resolved and other[i] is :elided)
   }
 }
 
 pub proof fn resolving_fits_no_worse(
   line: HeardLine,
-  marks: [Scanned],
-  other: [Scanned],
+  scansion: Scansion,
+  other: Scansion,
   pattern: LinePattern,
   sounds: Sounds,
 ) {
-  require stands_for(marks, other)
+  require stands_for(scansion, other)
 
-  spec a = metrics.under(line, marks)
+  spec a = metrics.under(line, scansion)
   spec b = metrics.under(line, other)
   claim a.syllables == b.syllables and a.staves == b.staves
   claim metrics.faults_in_line(a, pattern, sounds).size
     <= metrics.faults_in_line(b, pattern, sounds).size
 
-  resolving_only_adds_length(line, marks, other)
+  resolving_only_adds_length(line, scansion, other)
   length_breaks_nothing(a, b, pattern, sounds)
 }
 
@@ -61,20 +62,20 @@ pub proof fn resolving_fits_no_worse(
 // A syllable that could be either resolved or elided there is only listed as resolved. That's
 // preferred, and can't fit worse, since all it adds is length. So there are at most 64, and
 // not 729.
-pub fn choices(line: HeardLine, pattern: LinePattern) -> List<List<Scanned>> {
-  claim every marks in result { metrics.allows(pattern, line, marks) }
-  claim every other: List<Scanned> {
+pub fn choices(line: HeardLine, pattern: LinePattern) -> List<Scansion> {
+  claim every scansion in result { metrics.allows(pattern, line, scansion) }
+  claim every other: Scansion {
     if metrics.allows(pattern, line, other) {
-      any marks in result { stands_for(marks, other) }
+      any scansion in result { stands_for(scansion, other) }
     }
   }
 
   options: List<List<Bool>> = free(line, pattern).map(it => counts_or_not(it))
-  prove every other: List<Scanned> {
+  prove every other: Scansion {
     if metrics.allows(pattern, line, other) { combining.is_combination(counts_of(other), options) }
   }
 
-  combinations(options).filter_map(counts => marked(line, counts, pattern))
+  combinations(options).filter_map(counts => scansion_counting(line, counts, pattern))
 }
 
 fn counts_or_not(may_go: Bool) -> List<Bool> {
@@ -82,22 +83,22 @@ fn counts_or_not(may_go: Bool) -> List<Bool> {
 }
 
 // `counts` says of each syllable whether it's counted. Returns none if that isn't allowed.
-fn marked(line: HeardLine, counts: [Bool], pattern: LinePattern) -> List<Scanned>? {
+fn scansion_counting(line: HeardLine, counts: [Bool], pattern: LinePattern) -> Scansion? {
   require counts.size == line.syllables.size
-  claim if result is some(marks) { metrics.allows(pattern, line, marks) }
-  claim every other: List<Scanned> {
+  claim if result is some(scansion) { metrics.allows(pattern, line, scansion) }
+  claim every other: Scansion {
     if metrics.allows(pattern, line, other) and counts_of(other) == counts {
-      result is some(marks) and stands_for(marks, other)
+      result is some(scansion) and stands_for(scansion, other)
     }
   }
 
-  var marks = List<Scanned>()
-  for index in 0..counts.size { marks.push(try mark(line, counts, index, pattern)) }
+  var scansion = Scansion()
+  for index in 0..counts.size { scansion.push(try scanned_at(line, counts, index, pattern)) }
 
-  marks
+  scansion
 }
 
-fn mark(line: HeardLine, counts: [Bool], index: Size, pattern: LinePattern) -> Scanned? {
+fn scanned_at(line: HeardLine, counts: [Bool], index: Size, pattern: LinePattern) -> Scanned? {
   if counts[index] { return :counted }
   if index == 0 or not counts[index - 1] { return none }
 

@@ -15,7 +15,7 @@ fn allowing(resolution: [Position], elision: Bool) -> LinePattern {
 // Writes each scansion with r for a resolved syllable, c for a counted one and e for an elided one.
 fn ways(text: Str, resolution: [Position] = [], elision: Bool = false) -> List<Text> {
   choices(hear(text), allowing(resolution, elision))
-    .map(marks => marks.map(it => it.name.first_bytes(1)).join(""))
+    .map(scansion => scansion.map(it => it.name.first_bytes(1)).join(""))
     .sorted()
 }
 

@@ -2,11 +2,8 @@
 import ./metrics
 import ./phonology { Initial, Phonology, Syllable }
 import ./rules { Position }
+import ./scansion { Scanned, Scansion }
 import ./spelling { Line, Span }
-
-// What a scansion does with a syllable. Where two scansions fit equally, an earlier case is
-// preferred.
-pub type Scanned = resolved | counted | elided
 
 // The beginning of a stressed syllable, which is what can alliterate.
 pub data Stave { index: Size, initial: Initial, span: Span }
@@ -44,31 +41,32 @@ pub fn HeardLine.new(take written: Line, phonology: Phonology) -> HeardLine {
   HeardLine { written, syllables, long, staves }
 }
 
-// Returns the line as a meter sees it, given a mark for each syllable. That has only the counted
-// ones, and one that has absorbed the next is long.
-pub fn HeardLine.under(self, marks: [Scanned]) -> HeardLine {
-  require marks.size == @syllables.size
-  claim result == metrics.under(self, marks)
+// Returns the line as a meter sees it, under a scansion. That has only the counted syllables, and
+// one that has absorbed the next is long.
+pub fn HeardLine.under(self, scansion: Scansion) -> HeardLine {
+  require scansion.size == @syllables.size
+  claim result == metrics.under(self, scansion)
 
   var counted = HeardLine { written: @written, syllables: [], long: [], staves: [] }
-  for i, mark in marks {
-    if mark is not :counted { continue }
+  for i, scanned in scansion {
+    if scanned is not :counted { continue }
     counted.syllables.push(@syllables[i])
-    counted.long.push(@is_long_under(marks, i))
+    counted.long.push(@is_long_under(scansion, i))
   }
 
   for stave in @staves {
-    if marks[stave.index] is not :counted { continue }
-    counted.staves.push(Stave { ..stave, index: marks[..stave.index].count(it => it is :counted) })
+    if scansion[stave.index] is not :counted { continue }
+    index = scansion[..stave.index].count(it => it is :counted)
+    counted.staves.push(Stave { ..stave, index })
   }
 
   counted
 }
 
-pub fn HeardLine.is_long_under(self, marks: [Scanned], index: Int) -> Bool {
-  claim result == metrics.is_long(self, marks, index)
+pub fn HeardLine.is_long_under(self, scansion: Scansion, index: Int) -> Bool {
+  claim result == metrics.is_long(self, scansion, index)
 
-  @long[index] or marks.get(index + 1) is some(:resolved)
+  @long[index] or scansion.get(index + 1) is some(:resolved)
 }
 
 // Returns the index of the syllable at a position, or none if the line is too short to have it.

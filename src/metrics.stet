@@ -1,11 +1,12 @@
 // What it means to keep each of a meter's rules, as README.md and NOTES.md define them. None of
 // this runs. The judge is proved to agree with it, so it mustn't call the judge's own helpers.
 import ./breach { Fault, Rule }
+import ./heard_line { HeardLine, Stave }
 import ./phonology { Sound, Syllable }
 import ./rules {
   AlliterationRule, LinePattern, Meter, Position, RhymeConsonants, RhymeKind, RhymeRule, Sounds,
 }
-import ./heard_line { Scanned, HeardLine, Stave }
+import ./scansion { Scanned, Scansion }
 
 // A position counts from 1 at the start of the line, or from -1 at its end.
 pub spec fn stands_at(line: HeardLine, index: Int, position: Int) -> Bool {
@@ -122,114 +123,121 @@ pub spec fn faults_in_couplet(
     + unless(alliterates, even, :alliteration)
 }
 
-pub spec fn counted_in(marks: [Scanned]) -> Int { marks.count(mark => mark is :counted) }
+pub spec fn counted_in(run: [Scanned]) -> Int { run.count(it => it is :counted) }
 
-pub spec fn is_counted(marks: [Scanned], index: Int) -> Bool {
-  0 <= index < marks.size and marks[index] is :counted
+pub spec fn is_counted(scansion: Scansion, index: Int) -> Bool {
+  0 <= index < scansion.size and scansion[index] is :counted
 }
 
-pub spec fn is_long(line: HeardLine, marks: [Scanned], index: Int) -> Bool {
-  line.long.get(index) is some(true) or marks.get(index + 1) is some(:resolved)
+pub spec fn is_long(line: HeardLine, scansion: Scansion, index: Int) -> Bool {
+  line.long.get(index) is some(true) or scansion.get(index + 1) is some(:resolved)
 }
 
-pub spec fn counted_indexes(line: HeardLine, marks: [Scanned]) -> List<Int> {
-  range_list(0, line.syllables.size).filter(i => is_counted(marks, i))
+pub spec fn counted_indexes(line: HeardLine, scansion: Scansion) -> List<Int> {
+  range_list(0, line.syllables.size).filter(i => is_counted(scansion, i))
 }
 
-// What the rules see of a line whose syllables are marked so.
-pub spec fn under(line: HeardLine, marks: [Scanned]) -> HeardLine {
+// What the rules see of a line under a scansion.
+pub spec fn under(line: HeardLine, scansion: Scansion) -> HeardLine {
   HeardLine {
     written: line.written,
-    syllables: counted_indexes(line, marks).map(i => line.syllables[i]),
-    long: counted_indexes(line, marks).map(i => is_long(line, marks, i)),
+    syllables: counted_indexes(line, scansion).map(i => line.syllables[i]),
+    long: counted_indexes(line, scansion).map(i => is_long(line, scansion, i)),
     staves: line.staves
-      .filter(stave => is_counted(marks, stave.index))
-      .map(stave => Stave { ..stave, index: Size(counted_in(marks[..stave.index])) }),
+      .filter(stave => is_counted(scansion, stave.index))
+      .map(stave => Stave { ..stave, index: Size(counted_in(scansion[..stave.index])) }),
   }
 }
 
 // An uncounted syllable always follows a counted one, so it's never a line's first.
-pub spec fn allows_mark(
+pub spec fn allows_at(
   pattern: LinePattern,
   line: HeardLine,
-  marks: [Scanned],
+  scansion: Scansion,
   index: Int,
 ) -> Bool {
-  if is_counted(marks, index) { return true }
-  if index >= min(marks.size, line.syllables.size) or not is_counted(marks, index - 1) {
+  if is_counted(scansion, index) { return true }
+  if index >= min(scansion.size, line.syllables.size) or not is_counted(scansion, index - 1) {
     return false
   }
 
-  if marks[index] is :elided { return pattern.elision and line.syllables[index].is_elidable }
+  if scansion[index] is :elided { return pattern.elision and line.syllables[index].is_elidable }
 
-  absorber = counted_in(marks[..index - 1])
+  absorber = counted_in(scansion[..index - 1])
   line.syllables[index].is_second_in_word
     and line.long.get(index - 1) is some(false)
     and any position in pattern.resolution {
-      position == absorber + 1 or position == absorber - counted_in(marks)
+      position == absorber + 1 or position == absorber - counted_in(scansion)
     }
 }
 
-pub spec fn allows(pattern: LinePattern, line: HeardLine, marks: [Scanned]) -> Bool {
-  marks.size == line.syllables.size
-    and every index in 0..marks.size { allows_mark(pattern, line, marks, index) }
+pub spec fn allows(pattern: LinePattern, line: HeardLine, scansion: Scansion) -> Bool {
+  scansion.size == line.syllables.size
+    and every index in 0..scansion.size { allows_at(pattern, line, scansion, index) }
 }
 
 pub spec fn faults_under(
   odd: HeardLine,
-  odd_marks: [Scanned],
+  odd_scansion: Scansion,
   even: HeardLine,
-  even_marks: [Scanned],
+  even_scansion: Scansion,
   meter: Meter,
   sounds: Sounds,
 ) -> List<Fault> {
-  faults_in_couplet(under(odd, odd_marks), under(even, even_marks), meter, sounds)
+  faults_in_couplet(under(odd, odd_scansion), under(even, even_scansion), meter, sounds)
 }
 
-// Whether the meter allows both lines' marks, and no others that give them fewer breaches.
-pub spec fn is_best_hearing(
+// Whether the meter allows both lines' scansions, and no others that give them fewer breaches.
+pub spec fn are_best_scansions(
   odd: HeardLine,
-  odd_marks: [Scanned],
+  odd_scansion: Scansion,
   even: HeardLine,
-  even_marks: [Scanned],
+  even_scansion: Scansion,
   meter: Meter,
   sounds: Sounds,
 ) -> Bool {
-  allows(meter.odd_lines, odd, odd_marks)
-    and allows(meter.even_lines, even, even_marks)
-    and every first: List<Scanned> {
-      every second: List<Scanned> {
+  allows(meter.odd_lines, odd, odd_scansion)
+    and allows(meter.even_lines, even, even_scansion)
+    and every first: Scansion {
+      every second: Scansion {
         if allows(meter.odd_lines, odd, first) and allows(meter.even_lines, even, second) {
-          faults_under(odd, odd_marks, even, even_marks, meter, sounds).size
+          faults_under(odd, odd_scansion, even, even_scansion, meter, sounds).size
             <= faults_under(odd, first, even, second, meter, sounds).size
         }
       }
     }
 }
 
-// The faults of as many pairs of lines as have marks.
+// The faults of as many pairs of lines as have scansions.
 pub spec fn faults(
   lines: [HeardLine],
-  marks: [List<Scanned>],
+  scansions: [Scansion],
   meter: Meter,
   sounds: Sounds,
 ) -> List<Fault> {
-  if not 2 <= marks.size <= lines.size { return [] }
-  at = marks.size - 2
-  faults(lines, marks[..at], meter, sounds)
-    + faults_under(lines[at], marks[at], lines[at + 1], marks[at + 1], meter, sounds)
+  if not 2 <= scansions.size <= lines.size { return [] }
+  at = scansions.size - 2
+  faults(lines, scansions[..at], meter, sounds)
+    + faults_under(lines[at], scansions[at], lines[at + 1], scansions[at + 1], meter, sounds)
 }
 
 pub spec fn is_best_throughout(
   lines: [HeardLine],
-  marks: [List<Scanned>],
+  scansions: [Scansion],
   meter: Meter,
   sounds: Sounds,
 ) -> Bool {
-  if not 2 <= marks.size <= lines.size { return marks.is_empty() }
-  at = marks.size - 2
-  is_best_throughout(lines, marks[..at], meter, sounds)
-    and is_best_hearing(lines[at], marks[at], lines[at + 1], marks[at + 1], meter, sounds)
+  if not 2 <= scansions.size <= lines.size { return scansions.is_empty() }
+  at = scansions.size - 2
+  is_best_throughout(lines, scansions[..at], meter, sounds)
+    and are_best_scansions(
+      lines[at],
+      scansions[at],
+      lines[at + 1],
+      scansions[at + 1],
+      meter,
+      sounds,
+    )
 }
 
 // Whether two patterns are the same, except that the first may allow more resolution or elision.

@@ -210,7 +210,7 @@ fn may_elide(verse: Verse, index: Int, sounds: Sounds) -> Bool {
 }
 
 // A scansion has a digit for each syllable, which is its index here.
-const mark_names: List<Text> = ["resolved", "counted", "elided"]
+const scanned_names: List<Text> = ["resolved", "counted", "elided"]
 
 fn counted(verse: Verse, scansion: Str) -> Verse {
   var beats = List<Beat>()
@@ -235,9 +235,9 @@ fn scansions(verse: Verse, pattern: LinePattern, sounds: Sounds) -> List<Text> {
   }
 
   found.filter(scansion => {
-    heard = counted(verse, scansion)
-    in_position = pattern.resolution.flat_map(position => beats_at(heard, [position]))
-    heard.beats.all(beat => not beat.has_absorbed or in_position.has(beat))
+    seen = counted(verse, scansion)
+    in_position = pattern.resolution.flat_map(position => beats_at(seen, [position]))
+    seen.beats.all(beat => not beat.has_absorbed or in_position.has(beat))
   })
 }
 
@@ -262,21 +262,21 @@ fn shown(spans: [Span]) -> Text {
 fn expect_findings(fit: Fit, verses: [Verse], meter: Meter, sounds: Sounds) {
   expect fit.lines.map(line => line.text) == verses.map(verse => verse.text)
   best = verses.chunks(2).list().flat_map(pair => best_scansions(pair[0], pair[1], meter, sounds))
-  heard = List.filled_by(verses.size, i => counted(verses[i], best[i]))
+  seen = List.filled_by(verses.size, i => counted(verses[i], best[i]))
   for i, verse in verses {
     expect fit.lines[i].syllables.size == verse.beats.size
     for at, it in fit.lines[i].syllables {
       beat = verse.beats[at]
       expect (it.stressed, shown([it.span])) == (beat.is_stressed, syllable(verse, beat))
-      expect it.scanned.name == mark_names[best[i][at] - '0']
+      expect it.scanned.name == scanned_names[best[i][at] - '0']
       expect it.long == (is_long(beat, sounds) or best[i][at..].starts_with("10"))
     }
 
     expect fit.lines[i].rhymes.map(it => "{it.kind.name} {it.first} {it.second} {shown(it.spans)}")
-      == rhymes_in(heard[i], RhymeRule { kinds: [:full, :half] }, sounds)
+      == rhymes_in(seen[i], RhymeRule { kinds: [:full, :half] }, sounds)
   }
 
-  couplets = heard.chunks(2).list()
+  couplets = seen.chunks(2).list()
   expect fit.alliterations.map(it => shown(it.spans))
     == couplets.flat_map(pair => alliterations(pair[0], pair[1], sounds))
   expect fit.breaches.map(it => "{it.line} {it.rule.name} {shown(it.spans)}")

@@ -1,10 +1,10 @@
 // Internal rhyme (hending), which is between two syllables of one line.
 import json { Json }
 import ./breach { Breach }
+import ./heard_line { HeardLine }
 import ./metrics
 import ./phonology { Sound, Syllable }
 import ./rules { RhymeConsonants, RhymeKind, RhymeRule, Sounds }
-import ./heard_line { HeardLine }
 import ./spelling { Span }
 
 // `first` and `second` are positions, from 1. Each span is a vowel and the consonants that agree.

@@ -1,8 +1,8 @@
 // The rules about a line's syllables: how many there are, and which are stressed or long.
 import ./breach { Breach, Rule, faults_of }
+import ./heard_line { HeardLine }
 import ./metrics
 import ./rules { LinePattern, Position, Range }
-import ./heard_line { HeardLine }
 
 pub fn breaches(line: HeardLine, pattern: LinePattern) -> List<Breach> {
   claim faults_of(result) == metrics.faults_in_rhythm(line, pattern)

@@ -2,12 +2,12 @@
 // is looked at by itself, so a meter that passes may still contradict itself.
 part proofs/room
 
+import ./heard_line { HeardLine }
 import ./invalid
 import ./metrics
 import ./rules {
   max_syllables, AlliterationRule, Count, LinePattern, Meter, Position, Range, RhymeRule, Sounds,
 }
-import ./heard_line { HeardLine }
 
 pub fn validate(meter: Meter, path: Str) {
   claim every odd: Count, even: Count {

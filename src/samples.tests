@@ -1,10 +1,10 @@
 // A scholar's rules and some helpers, for the tests to share.
 import json
 import ./fit { Fit }
+import ./heard_line { HeardLine }
 import ./phonology { Phonology }
 import ./ranking { Ranked }
 import ./rules { AlliterationRule, LinePattern, Meter, Name, Range, RhymeRule, Rules, Sounds }
-import ./heard_line { HeardLine }
 import ./spelling { Line, Span }
 import ./stanza { Piece, Stanza, Variant }
 import ./state { Revision, State }

@@ -2,21 +2,21 @@ part of fit
 
 proof fn freer_line(
   line: HeardLine,
-  marks: [Scanned],
+  scansion: Scansion,
   pattern: LinePattern,
   freer: LinePattern,
   sounds: Sounds,
 ) {
-  require metrics.is_freer(freer, pattern), metrics.allows(pattern, line, marks)
-  claim metrics.allows(freer, line, marks)
-  claim metrics.faults_in_line(metrics.under(line, marks), freer, sounds)
-    == metrics.faults_in_line(metrics.under(line, marks), pattern, sounds)
+  require metrics.is_freer(freer, pattern), metrics.allows(pattern, line, scansion)
+  claim metrics.allows(freer, line, scansion)
+  claim metrics.faults_in_line(metrics.under(line, scansion), freer, sounds)
+    == metrics.faults_in_line(metrics.under(line, scansion), pattern, sounds)
 }
 
 proof fn freer_stanza(
   lines: [HeardLine],
-  before: [List<Scanned>],
-  after: [List<Scanned>],
+  before: [Scansion],
+  after: [Scansion],
   meter: Meter,
   freer: Meter,
   sounds: Sounds,

@@ -1,28 +1,31 @@
 part of freedoms
 
-proof fn counts_alike(marks: [Scanned], other: [Scanned], end: Int) {
-  require stands_for(marks, other), 0 <= end <= marks.size
-  claim metrics.counted_in(marks[..end]) == metrics.counted_in(other[..end])
+proof fn counts_alike(scansion: Scansion, other: Scansion, end: Int) {
+  require stands_for(scansion, other), 0 <= end <= scansion.size
+  claim metrics.counted_in(scansion[..end]) == metrics.counted_in(other[..end])
 
-  if end > 0 { counts_alike(marks, other, end - 1) }
+  if end > 0 { counts_alike(scansion, other, end - 1) }
 }
 
-proof fn resolving_only_adds_length(line: HeardLine, marks: [Scanned], other: [Scanned]) {
-  require stands_for(marks, other)
-  claim is_longer(metrics.under(line, marks), metrics.under(line, other))
+proof fn resolving_only_adds_length(line: HeardLine, scansion: Scansion, other: Scansion) {
+  require stands_for(scansion, other)
+  claim is_longer(metrics.under(line, scansion), metrics.under(line, other))
 
-  prove every i: Int { metrics.is_counted(marks, i) == metrics.is_counted(other, i) }
-  prove metrics.counted_indexes(line, marks) == metrics.counted_indexes(line, other)
-  prove every end in 0..marks.size {
-    metrics.counted_in(marks[..end]) == metrics.counted_in(other[..end])
-  } by {
-    counts_alike(marks, other, end)
+  prove every i: Int {
+    metrics.is_counted(scansion, i) == metrics.is_counted(other, i)
   }
 
-  prove line.staves.filter(stave => metrics.is_counted(marks, stave.index))
+  prove metrics.counted_indexes(line, scansion) == metrics.counted_indexes(line, other)
+  prove every end in 0..scansion.size {
+    metrics.counted_in(scansion[..end]) == metrics.counted_in(other[..end])
+  } by {
+    counts_alike(scansion, other, end)
+  }
+
+  prove line.staves.filter(stave => metrics.is_counted(scansion, stave.index))
     == line.staves.filter(stave => metrics.is_counted(other, stave.index))
-  prove metrics.under(line, marks).syllables == metrics.under(line, other).syllables
-  prove metrics.under(line, marks).staves == metrics.under(line, other).staves
+  prove metrics.under(line, scansion).syllables == metrics.under(line, other).syllables
+  prove metrics.under(line, scansion).staves == metrics.under(line, other).staves
 }
 
 spec fn is_longer(a: HeardLine, b: HeardLine) -> Bool {

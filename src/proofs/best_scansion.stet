@@ -1,6 +1,6 @@
-part of hearing
+part of best_scansion
 
-spec fn Hearing.is_as_good_as(
+spec fn LineFit.is_as_good_as(
   self,
   other: HeardLine,
   pattern: LinePattern,
@@ -11,13 +11,13 @@ spec fn Hearing.is_as_good_as(
     and @breaches.size <= metrics.faults_in_line(other, pattern, sounds).size
 }
 
-spec fn is_best_first(hearings: [Hearing]) -> Bool {
-  every j in 0..hearings.size {
-    every i in 0..j { hearings[i].breaches.size <= hearings[j].breaches.size }
+spec fn is_best_first(fits: [LineFit]) -> Bool {
+  every j in 0..fits.size {
+    every i in 0..j { fits[i].breaches.size <= fits[j].breaches.size }
   }
 }
 
-spec fn breaches_in(odd: Hearing, even: Hearing, rule: AlliterationRule?) -> Int {
+spec fn breaches_in(odd: LineFit, even: LineFit, rule: AlliterationRule?) -> Int {
   is_broken = rule is some(it) and not metrics.has_alliteration(odd.counted, even.counted, it)
   odd.breaches.size + even.breaches.size + Int(is_broken)
 }
@@ -29,8 +29,8 @@ spec fn has_initials_of(staves: [Stave], line: HeardLine) -> Bool {
 }
 
 proof fn as_good_together(
-  a: Hearing,
-  b: Hearing,
+  a: LineFit,
+  b: LineFit,
   odd: HeardLine,
   even: HeardLine,
   meter: Meter,
@@ -43,14 +43,14 @@ proof fn as_good_together(
 }
 
 spec fn stand_for_all(
-  hearings: [Hearing],
+  fits: [LineFit],
   line: HeardLine,
   pattern: LinePattern,
   sounds: Sounds,
 ) -> Bool {
-  every other: List<Scanned> {
+  every other: Scansion {
     if metrics.allows(pattern, line, other) {
-      any it in hearings {
+      any it in fits {
         it.is_as_good_as(metrics.under(line, other), pattern, sounds)
       }
     }
@@ -59,11 +59,11 @@ spec fn stand_for_all(
 
 proof fn best_of_these_is_best(
   odd: HeardLine,
-  odds: [Hearing],
-  first: Hearing,
+  odds: [LineFit],
+  first: LineFit,
   even: HeardLine,
-  evens: [Hearing],
-  second: Hearing,
+  evens: [LineFit],
+  second: LineFit,
   meter: Meter,
   sounds: Sounds,
 ) {
@@ -76,12 +76,13 @@ proof fn best_of_these_is_best(
     }
   }
 
-  claim metrics.is_best_hearing(odd, first.marks, even, second.marks, meter, sounds)
+  claim metrics.are_best_scansions(odd, first.scansion, even, second.scansion, meter, sounds)
 
   fewest = breaches_in(first, second, meter.alliteration)
-  prove fewest == metrics.faults_under(odd, first.marks, even, second.marks, meter, sounds).size
-  prove every x: List<Scanned> {
-    every y: List<Scanned> {
+  prove fewest
+    == metrics.faults_under(odd, first.scansion, even, second.scansion, meter, sounds).size
+  prove every x: Scansion {
+    every y: Scansion {
       if metrics.allows(meter.odd_lines, odd, x) and metrics.allows(meter.even_lines, even, y) {
         fewest <= metrics.faults_under(odd, x, even, y, meter, sounds).size
       }
@@ -98,35 +99,35 @@ proof fn best_of_these_is_best(
 }
 
 proof fn choices_stand_for_all(
-  hearings: [Hearing],
+  fits: [LineFit],
   line: HeardLine,
   pattern: LinePattern,
   sounds: Sounds,
 ) {
-  require every it in hearings { it.is_of(line, pattern, sounds) }
-  require every other: List<Scanned> {
+  require every it in fits { it.is_of(line, pattern, sounds) }
+  require every other: Scansion {
     if metrics.allows(pattern, line, other) {
-      any it in hearings { freedoms.stands_for(it.marks, other) }
+      any it in fits { freedoms.stands_for(it.scansion, other) }
     }
   }
 
-  claim stand_for_all(hearings, line, pattern, sounds)
+  claim stand_for_all(fits, line, pattern, sounds)
 
-  prove every other: List<Scanned> {
+  prove every other: Scansion {
     if metrics.allows(pattern, line, other) {
-      any it in hearings {
+      any it in fits {
         it.is_as_good_as(metrics.under(line, other), pattern, sounds)
       }
     }
   } by {
-    if hearings.first_where(it => freedoms.stands_for(it.marks, other)) is some(found) {
-      freedoms.resolving_fits_no_worse(line, found.marks, other, pattern, sounds)
+    if fits.first_where(it => freedoms.stands_for(it.scansion, other)) is some(found) {
+      freedoms.resolving_fits_no_worse(line, found.scansion, other, pattern, sounds)
       prove found.is_as_good_as(metrics.under(line, other), pattern, sounds)
     }
   }
 }
 
-spec fn alliterate_on(odd: Hearing, even: Hearing, stave: Stave, rule: AlliterationRule) -> Bool {
+spec fn alliterate_on(odd: LineFit, even: LineFit, stave: Stave, rule: AlliterationRule) -> Bool {
   metrics.has_head_like(even.counted, stave, rule)
     and rule.props.min <= metrics.prop_count(odd.counted, stave, rule) <= rule.props.max
 }

@@ -1,49 +1,55 @@
-// Gives a pair of lines its best hearing, among the scansions that the meter allows.
-part proofs/hearing
+// Finds the best scansions of a pair of lines, among those that the meter allows.
+part proofs/best_scansion
 
 import ./alliteration
 import ./breach { Breach, faults_of }
 import ./freedoms
+import ./heard_line { HeardLine, Stave }
 import ./metrics
 import ./rhyme { Rhyme }
 import ./rhythm
 import ./rules { AlliterationRule, LinePattern, Meter, Sounds }
-import ./heard_line { Scanned, HeardLine, Stave }
+import ./scansion { Scanned, Scansion }
 
-// One way to scan a line, and what's found in its counted syllables.
-pub data Hearing {
-  marks: List<Scanned>,
+// One scansion of a line, and what's found in its counted syllables.
+pub data LineFit {
+  scansion: Scansion,
   counted: HeardLine,
   rhymes: List<Rhyme>,
   breaches: List<Breach>,
 }
 
-fn Hearing.new(line: HeardLine, marks: [Scanned], pattern: LinePattern, sounds: Sounds) -> Hearing {
-  require marks.size == line.syllables.size
-  claim result.marks == marks and result.counted == metrics.under(line, marks)
+fn LineFit.new(
+  line: HeardLine,
+  scansion: Scansion,
+  pattern: LinePattern,
+  sounds: Sounds,
+) -> LineFit {
+  require scansion.size == line.syllables.size
+  claim result.scansion == scansion and result.counted == metrics.under(line, scansion)
   claim faults_of(result.breaches) == metrics.faults_in_line(result.counted, pattern, sounds)
 
-  counted = line.under(marks)
+  counted = line.under(scansion)
   rhymes = rhyme.find(counted, sounds)
   var breaches = rhythm.breaches(counted, pattern)
   if pattern.rhyme is some(rule) and rhyme.breach(counted, rhymes, rule, sounds) is some(breach) {
     breaches.push(breach)
   }
 
-  Hearing { marks, counted, rhymes, breaches }
+  LineFit { scansion, counted, rhymes, breaches }
 }
 
 // Whether it's an allowed scansion of the line, with exactly that scansion's breaches.
-pub spec fn Hearing.is_of(self, line: HeardLine, pattern: LinePattern, sounds: Sounds) -> Bool {
-  metrics.allows(pattern, line, @marks)
-    and @counted == metrics.under(line, @marks)
+pub spec fn LineFit.is_of(self, line: HeardLine, pattern: LinePattern, sounds: Sounds) -> Bool {
+  metrics.allows(pattern, line, @scansion)
+    and @counted == metrics.under(line, @scansion)
     and faults_of(@breaches) == metrics.faults_in_line(@counted, pattern, sounds)
 }
 
-pub fn best(odd: HeardLine, even: HeardLine, meter: Meter, sounds: Sounds) -> (Hearing, Hearing) {
+pub fn find(odd: HeardLine, even: HeardLine, meter: Meter, sounds: Sounds) -> (LineFit, LineFit) {
   claim result.0.is_of(odd, meter.odd_lines, sounds)
     and result.1.is_of(even, meter.even_lines, sounds)
-  claim metrics.is_best_hearing(odd, result.0.marks, even, result.1.marks, meter, sounds)
+  claim metrics.are_best_scansions(odd, result.0.scansion, even, result.1.scansion, meter, sounds)
 
   odds = best_first(odd, meter.odd_lines, sounds)
   evens = best_first(even, meter.even_lines, sounds)
@@ -62,8 +68,8 @@ pub fn best(odd: HeardLine, even: HeardLine, meter: Meter, sounds: Sounds) -> (H
 }
 
 fn best_pair(
-  odds: [Hearing],
-  evens: [Hearing],
+  odds: [LineFit],
+  evens: [LineFit],
   staves: [Stave],
   wanted: AlliterationRule?,
 ) -> Pair {
@@ -82,18 +88,18 @@ fn best_pair(
   // best. If those two alliterate after all, they're already listed with one breach fewer.
   var pairs = alliterating_pairs(odds, evens, staves, rule)
   pairs.push(Pair { ..apart, breaches: apart.breaches + 1 })
-  pairs.sort_by(it => preference(odds[it.odd].marks + evens[it.even].marks))
+  pairs.sort_by(it => preference(odds[it.odd].scansion + evens[it.even].scansion))
   pairs.sort_by(it => it.breaches)
   pairs[0]
 }
 
-// A hearing of each line, by its index, and how many breaches they have together.
+// A fit of each line, by its index, and how many breaches they have together.
 data Pair { odd: Int, even: Int, breaches: Int }
 
 // For each sound that could be the head stave, returns the best pair that alliterates on it.
 fn alliterating_pairs(
-  odds: [Hearing],
-  evens: [Hearing],
+  odds: [LineFit],
+  evens: [LineFit],
   staves: [Stave],
   rule: AlliterationRule,
 ) -> List<Pair> {
@@ -135,19 +141,20 @@ fn alliterating_pairs(
   pairs
 }
 
-fn best_first(line: HeardLine, pattern: LinePattern, sounds: Sounds) -> List<Hearing> {
+fn best_first(line: HeardLine, pattern: LinePattern, sounds: Sounds) -> List<LineFit> {
   claim every it in result { it.is_of(line, pattern, sounds) }
   claim is_best_first(result)
   claim stand_for_all(result, line, pattern, sounds)
 
-  var hearings = freedoms.choices(line, pattern).map(marks => Hearing(line, marks, pattern, sounds))
-  proof choices_stand_for_all(hearings, line, pattern, sounds)
-  hearings.sort_by(it => preference(it.marks))
-  hearings.sort_by(it => it.breaches.size)
-  hearings
+  var fits =
+    freedoms.choices(line, pattern).map(scansion => LineFit(line, scansion, pattern, sounds))
+  proof choices_stand_for_all(fits, line, pattern, sounds)
+  fits.sort_by(it => preference(it.scansion))
+  fits.sort_by(it => it.breaches.size)
+  fits
 }
 
 // Orders scansions that have equally many breaches.
-fn preference(marks: [Scanned]) -> (Int, List<Int>) {
-  (marks.count(mark => mark is not :counted), marks.map(mark => Int(mark)))
+fn preference(scansion: Scansion) -> (Int, List<Int>) {
+  (scansion.count(it => it is not :counted), scansion.map(it => Int(it)))
 }

@@ -1,4 +1,4 @@
-// Verses as the example's rules hear them, with length, compounds, resolution and elision.
+// Verses as the example's rules scan them, with length, compounds, resolution and elision.
 import error
 import json
 import server/scenarios
@@ -19,7 +19,7 @@ fn fit_of(verse: Str, rules: Rules = example()) -> Fit {
 
 // Writes each syllable as it's spelled, with a + before a resolved one and a - before an elided
 // one.
-fn scanned(fit: Fit) -> Text {
+fn scansion_of(fit: Fit) -> Text {
   signs = ["+", "", "-"]
   fit.lines
     .map(line => line.syllables.map(it => "{signs[Int(it.scanned)]}{it.span.letters}").join(" "))
@@ -42,17 +42,17 @@ test "a cadence needs a long syllable, and isn't resolved" {
   ]
 
   expect pointed(fit_of(verse.replace("%", "stali")).breaches[0].spans) == "1:20 stal"
-  expect scanned(fit_of(verse.replace("%", "stalaði")))
+  expect scansion_of(fit_of(verse.replace("%", "stalaði")))
     .starts_with("Þél høggr stórt fyr stal að i /")
 }
 
 test "a line may use several freedoms, and the earlier of two resolutions is shown" {
   verse = "Klofinn spyr ek hjálm fyrir hilmis / % egg duga seggir"
   expect standings(rank_words(verse, ["hjarar", "hjǫrs"])) == ["1 hjarar ()", "1 hjǫrs ()"]
-  expect scanned(fit_of(verse.replace("%", "hjǫrs"))).ends_with("/ hjǫrs egg dug a segg ir")
+  expect scansion_of(fit_of(verse.replace("%", "hjǫrs"))).ends_with("/ hjǫrs egg dug a segg ir")
 
   fit = fit_of(verse.replace("%", "hjarar"))
-  expect scanned(fit) == "Klof +inn spyr -ek hjálm fyr +ir hilm is / hjar +ar egg dug a segg ir"
+  expect scansion_of(fit) == "Klof +inn spyr -ek hjálm fyr +ir hilm is / hjar +ar egg dug a segg ir"
   expect fit.lines[1].syllables.map(it => it.long) == [true, false, true, false, false, true, false]
   expect fit.lines[1].rhymes
       .filter(it => it.kind is :full)
@@ -72,13 +72,13 @@ test "a syllable is elided only if that helps, and as late as it can be" {
     ),
   )
 
-  expect scanned(fit_of(verse)) == expected and faults(fit_of(verse)) == ""
+  expect scansion_of(fit_of(verse)) == expected and faults(fit_of(verse)) == ""
 }
 
 test "neither two syllables in a row nor a line's first are elided" {
   fit = fit_of("týni ek nú trauðla rúnum / ek tíð mér bók ok smíðir")
   expect faults(fit) == "1 syllable_count, 2 syllable_count, 2 alliteration"
-  expect scanned(fit) == "týn i ek nú trauðl a rún um / ek tíð mér bók ok smíð ir"
+  expect scansion_of(fit) == "týn i ek nú trauðl a rún um / ek tíð mér bók ok smíð ir"
 }
 
 test "a listed compound keeps its rhyme and its spelling" {
@@ -107,8 +107,8 @@ test "the even line can decide how the odd one is scanned" {
 
   rules = Rules { ..example(), meters: [meter] }
   (kept, broken) = (fit_of("hjarar egg / ǫld", rules), fit_of("hjarar egg / gramr", rules))
-  expect scanned(kept) == "hjar +ar egg / ǫld" and faults(kept) == ""
-  expect scanned(broken) == "hjar ar egg / gramr" and faults(broken) == "2 alliteration"
+  expect scansion_of(kept) == "hjar +ar egg / ǫld" and faults(kept) == ""
+  expect scansion_of(broken) == "hjar ar egg / gramr" and faults(broken) == "2 alliteration"
 }
 
 test "rules that say nothing of these count every syllable, and cut no word" {
@@ -123,7 +123,7 @@ test "rules that say nothing of these count every syllable, and cut no word" {
 
 test "a line may have six syllables that could go uncounted, and no more" {
   fit = fit_of("{"duga ".repeat(6)}/ stafnkvígs á veg jafnan")
-  expect scanned(fit).starts_with("{"dug a ".repeat(6)}/")
+  expect scansion_of(fit).starts_with("{"dug a ".repeat(6)}/")
   expect faults(fit) == "1 syllable_count, 1 long_position, 2 alliteration"
 
   // The first "ek" can't be elided, and an "a" that could go either way counts once.
