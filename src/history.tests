@@ -6,7 +6,7 @@ import ./main
 import ./rules { Count, Range, Rules }
 import ./samples
 import ./scenes { sign_up, submission }
-import ./verdict { Citation }
+import ./state { Citation }
 
 type Member = ann | bo
 type Number = Int where 1 <= it <= 3

@@ -1,11 +1,10 @@
 // The stored data, and the rules that it follows. Rows are kept in memory, and each change is
 // synced to a log on disk before its response is sent.
-import json
+import json { Json }
 import server/private_rows { Private }
 import server/saved_state { Tx }
 import server/store
 import ./rules { Rules }
-import ./verdict { Citation }
 
 const max_revisions = 1_000
 const max_rules_bytes = 8 << 20  // Short spellings take up to 15 times as much memory as JSON.
@@ -30,6 +29,18 @@ pub type Published {
   pub readonly id: Text,
   pub readonly number: Int,
   pub readonly revision: Revision,
+}
+
+// How a verdict names the revision that produced it.
+pub data Citation is Json { id: Text, revision: Int, scholar: Text, title: Text }
+
+pub fn Citation.of(published: Published) -> Citation {
+  Citation {
+    id: published.id,
+    revision: published.number,
+    scholar: published.revision.scholar,
+    title: published.revision.rules.title,
+  }
 }
 
 // `document` is the verdict's JSON, so that no later version of the program changes what it says.

@@ -11,7 +11,7 @@ import ./readings { Reading }
 import ./rules { Meter, Name, Sounds }
 import ./shortlist { MixtureCount }
 import ./stanza { Stanza }
-import ./state { Published }
+import ./state { Citation, Published }
 
 // An eight-line reading takes about 7 KB of JSON.
 const max_findings_bytes = 16 << 20
@@ -50,17 +50,6 @@ fn Submission.wanted_mixtures(self) -> MixtureCount? {
   }
 
   MixtureCount(count)
-}
-
-pub data Citation is Json { id: Text, revision: Int, scholar: Text, title: Text }
-
-pub fn Citation.of(published: Published) -> Citation {
-  Citation {
-    id: published.id,
-    revision: published.number,
-    scholar: published.revision.scholar,
-    title: published.revision.rules.title,
-  }
 }
 
 // It has a copy of the rules that it applied, so it can be checked after they've been withdrawn.

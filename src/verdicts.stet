@@ -10,8 +10,8 @@ import ./access { Viewer }
 import ./invalid
 import ./paging { Page, PageSize }
 import ./receipts { Written }
-import ./state { database, SavedVerdict, State }
-import ./verdict { Citation, Submission }
+import ./state { database, Citation, SavedVerdict, State }
+import ./verdict { Submission }
 
 const chunk_size = 16 << 10
 
