@@ -1,8 +1,18 @@
 // Orders readings by how many rules they break, and by nothing else.
 import json { Json }
 import ./fit { Fit }
+import ./readings { Reading }
 
 pub data Ranked is Json { rank: Int, reading: Fit }
+
+pub fn Ranked.is_mixture(self) -> Bool {
+  // Claims call this too, so it's proved against a definition that the code doesn't share.
+  claim every reading: Reading {
+    if @reading.is_about(reading) { result == reading.is_mixture() }
+  }
+
+  @reading.manuscripts.is_empty()
+}
 
 // A reading's rank is one more than the number that fit better, so ranks go 1, 1, 3. Readings that
 // are tied stay in the order they came in.

@@ -11,6 +11,9 @@ const max_mixtures = 1_024
 // One text of the whole stanza, and the manuscripts that have exactly that text.
 pub data Reading { lines: List<Text>, manuscripts: List<Name> }
 
+// A mixture is made of the manuscripts' variants, but is no manuscript's text.
+pub spec fn Reading.is_mixture(self) -> Bool { @manuscripts.is_empty() }
+
 // Whether each pair of lines has a letter in at least one of them.
 pub spec fn has_every_pair(lines: [Text]) -> Bool {
   every pair in 0..lines.size / 2 { has_pair(lines, pair) }
@@ -24,7 +27,7 @@ spec fn has_pair(lines: [Text], pair: Int) -> Bool {
 pub fn of_manuscripts(stanza: Stanza) -> List<Reading> {
   claim if succeeds {
     every reading in result {
-      not reading.manuscripts.is_empty() and every manuscript in reading.manuscripts {
+      not reading.is_mixture() and every manuscript in reading.manuscripts {
         stanza.manuscripts.has(manuscript) and reading.lines == lines_in(stanza, manuscript)
       }
     }
@@ -90,7 +93,7 @@ pub fn with_mixtures(stanza: Stanza) -> List<Reading> {
   claim if succeeds {
     every reading in result {
       of_manuscripts(stanza).has(reading)
-        or (reading.manuscripts.is_empty() and is_mixture(reading.lines, stanza))
+        or (reading.is_mixture() and is_made_from(reading.lines, stanza))
     }
   }
 
@@ -101,7 +104,7 @@ pub fn with_mixtures(stanza: Stanza) -> List<Reading> {
   // No mixture is left out, and no text comes twice.
   claim if succeeds {
     every lines: List<Text> {
-      if is_mixture(lines, stanza) {
+      if is_made_from(lines, stanza) {
         any reading in result { reading.lines == lines }
       }
     }
@@ -125,7 +128,7 @@ pub fn with_mixtures(stanza: Stanza) -> List<Reading> {
 }
 
 // Whether the lines are made by taking one of the given texts in each place.
-pub spec fn is_mixture(lines: [Text], stanza: Stanza) -> Bool {
+pub spec fn is_made_from(lines: [Text], stanza: Stanza) -> Bool {
   lines.size == stanza.lines.size
     and every i in 0..lines.size { is_mixed_line(lines[i], stanza.lines[i]) }
 }
@@ -139,9 +142,9 @@ spec fn is_offered(texts: [Text], line: [Piece]) -> Bool {
 }
 
 fn mixtures(stanza: Stanza) -> List<List<Text>> {
-  claim every lines in result { is_mixture(lines, stanza) }
+  claim every lines in result { is_made_from(lines, stanza) }
   claim every lines: List<Text> {
-    if is_mixture(lines, stanza) { result.has(lines) }
+    if is_made_from(lines, stanza) { result.has(lines) }
   }
 
   combinations(stanza.lines.map(line => mixed_lines(line)))

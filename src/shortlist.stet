@@ -18,7 +18,7 @@ pub fn of(take full: List<Ranked>, best: MixtureCount?) -> List<Ranked> {
   // Whatever is left out is behind every mixture that's kept.
   claim every ranked in old full {
     result.has(ranked) or every kept in result {
-      not kept.reading.manuscripts.is_empty() or kept.rank < ranked.rank
+      if kept.is_mixture() { kept.rank < ranked.rank }
     }
   }
 
@@ -26,37 +26,32 @@ pub fn of(take full: List<Ranked>, best: MixtureCount?) -> List<Ranked> {
   claim result == old full or (best is some(count) and mixtures_in(result) >= count)
 
   wanted = best else return full
-  ranks = full.filter_map(it => if it.reading.manuscripts.is_empty() { it.rank } else { none })
+  ranks = full.filter_map(it => if it.is_mixture() { it.rank } else { none })
   worst_rank = ranks.get(wanted - 1) else return full
 
   // The ranks are in order, so fewer than `wanted` are ahead of exactly those up to `worst_rank`.
   proof mixtures_stay_in_order(full)
-  prove every it in full {
-    is_wanted(it, full, best) == (not it.reading.manuscripts.is_empty() or it.rank <= worst_rank)
-  } by {
+  prove every it in full { is_wanted(it, full, best) == survives_cut(it, worst_rank) } by {
     counts_by_rank(full, it.rank)
     count_below(ranks, wanted - 1, it.rank)
   }
 
-  proof filter_same(
-    full,
-    it => is_wanted(it, full, best),
-    it => not it.reading.manuscripts.is_empty() or it.rank <= worst_rank,
-  )
+  proof filter_same(full, it => is_wanted(it, full, best), it => survives_cut(it, worst_rank))
   proof counts_by_rank(full, worst_rank)
   proof count_below(ranks, wanted - 1, worst_rank + 1)
 
-  full.retain(it => not it.reading.manuscripts.is_empty() or it.rank <= worst_rank)
+  full.retain(it => survives_cut(it, worst_rank))
   full
+}
+
+fn survives_cut(ranked: Ranked, worst_rank: Int) -> Bool {
+  not ranked.is_mixture() or ranked.rank <= worst_rank
 }
 
 // A mixture is wanted unless as many mixtures as were asked for are ahead of it.
 pub spec fn is_wanted(ranked: Ranked, full: [Ranked], best: Int?) -> Bool {
   count = best else return true
-  not ranked.reading.manuscripts.is_empty()
-    or full.count(it => it.reading.manuscripts.is_empty() and it.rank < ranked.rank) < count
+  not ranked.is_mixture() or full.count(it => it.is_mixture() and it.rank < ranked.rank) < count
 }
 
-pub spec fn mixtures_in(listed: [Ranked]) -> Int {
-  listed.count(it => it.reading.manuscripts.is_empty())
-}
+pub spec fn mixtures_in(listed: [Ranked]) -> Int { listed.count(it => it.is_mixture()) }

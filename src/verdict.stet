@@ -32,7 +32,7 @@ fn Submission.readings(self) -> List<Reading> {
   claim if succeeds and not @mix_manuscripts { result == readings.of_manuscripts(@stanza) }
   claim if succeeds {
     every reading in result {
-      reading.manuscripts.is_empty() or readings.has_every_pair(reading.lines)
+      reading.is_mixture() or readings.has_every_pair(reading.lines)
     }
   }
 
@@ -98,7 +98,7 @@ pub fn judge(submission: Submission, published: Published) -> Verdict {
   // No manuscript is ranked on a pair of lines that it lacks.
   claim if succeeds {
     every ranked in result.ranking {
-      ranked.reading.manuscripts.is_empty() or any reading in submission.readings() {
+      ranked.is_mixture() or any reading in submission.readings() {
         ranked.reading.is_about(reading) and readings.has_every_pair(reading.lines)
       }
     }
@@ -114,7 +114,7 @@ pub fn judge(submission: Submission, published: Published) -> Verdict {
   // Only a mixture can be left out, and only if just the best were asked for.
   claim if succeeds {
     every reading in submission.readings() {
-      if submission.best_mixtures is none or not reading.manuscripts.is_empty() {
+      if submission.best_mixtures is none or not reading.is_mixture() {
         any ranked in result.ranking { ranked.reading.is_about(reading) }
       }
     }
@@ -123,7 +123,7 @@ pub fn judge(submission: Submission, published: Published) -> Verdict {
   // If all of the mixtures were asked for, every one is ranked. No text is ever ranked twice.
   claim if succeeds and submission.mix_manuscripts and submission.best_mixtures is none {
     every lines: List<Text> {
-      if readings.is_mixture(lines, submission.stanza) {
+      if readings.is_made_from(lines, submission.stanza) {
         any ranked in result.ranking { ranked.reading.texts() == lines }
       }
     }
@@ -153,8 +153,7 @@ pub fn judge(submission: Submission, published: Published) -> Verdict {
   claim if succeeds {
     every ranked in rank_all(submission.readings(), Judge(result.sounds, result.meter)) {
       result.ranking.has(ranked) or every listed in result.ranking {
-        not listed.reading.manuscripts.is_empty()
-          or listed.reading.breaches.size < ranked.reading.breaches.size
+        not listed.is_mixture() or listed.reading.breaches.size < ranked.reading.breaches.size
       }
     }
   }

@@ -2,7 +2,7 @@
 part of shortlist
 
 spec fn mixture_ranks(full: [Ranked]) -> List<Int> {
-  full.filter_map(it => if it.reading.manuscripts.is_empty() { it.rank } else { none })
+  full.filter_map(it => if it.is_mixture() { it.rank } else { none })
 }
 
 proof fn mixtures_stay_in_order(full: [Ranked]) {
@@ -14,9 +14,9 @@ proof fn mixtures_stay_in_order(full: [Ranked]) {
 }
 
 proof fn counts_by_rank(full: [Ranked], rank: Int) {
-  claim full.count(it => it.reading.manuscripts.is_empty() and it.rank < rank)
+  claim full.count(it => it.is_mixture() and it.rank < rank)
     == mixture_ranks(full).count(other => other < rank)
-  claim mixtures_in(full.filter(it => not it.reading.manuscripts.is_empty() or it.rank <= rank))
+  claim mixtures_in(full.filter(it => survives_cut(it, rank)))
     == mixture_ranks(full).count(other => other < rank + 1)
 
   if not full.is_empty() { counts_by_rank(full[..full.size - 1], rank) }
