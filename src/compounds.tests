@@ -1,5 +1,6 @@
 import random { Rng }
 import ./composer { pick }
+import ./legible
 import ./phonology { Phonology }
 import ./rules { Sounds }
 import ./samples { norse }
@@ -37,8 +38,9 @@ test "a cut may fall inside a spelling, but not inside a letter" {
 
 test "a letter that a cut takes out of its spelling is unknown, as it is beside a hyphen" {
   sounds = Sounds { vowels: ["a", "u"], consonants: ["k", "v"], equivalents: [["kv", "qu"]] }
-  expect Phonology(sounds).first_unknown("aqua") is none
-  expect Phonology(Sounds { ..sounds, compounds: ["aq-ua"] }).first_unknown("aqua") == "q"
+  expect legible.first_illegible("aqua", Phonology(sounds)) is none
+  expect legible.first_illegible("aqua", Phonology(Sounds { ..sounds, compounds: ["aq-ua"] }))
+    == "q"
 }
 
 // These make many words that can be cut in several ways.

@@ -183,15 +183,14 @@ fn Phonology.sounds_of(self, letters: [Letter]) -> List<Sound> {
   sounds
 }
 
-// Returns the first letter or sign that the scholar hasn't listed, as it's spelled in the text.
-pub fn Phonology.first_unknown(self, text: Str) -> Text? {
-  var unknown = @words(text)
-    .flat_map(letters => @sounds_of(letters))
-    .filter(sound => not @lists(sound))
-    .map(sound => (sound.start, sound.end))
-  if spelling.first_unknown_sign(text) is some(sign) { unknown.push(sign) }
-  (start, end) = try unknown.min()
-  text[start..end]
+// Returns the byte offsets of the first letter that the scholar hasn't listed.
+pub fn Phonology.first_unknown_letter(self, text: Str) -> (Size, Size)? {
+  for letters in @words(text) {
+    sounds = @sounds_of(letters)
+    if sounds.first_where(sound => not @lists(sound)) is some(it) { return (it.start, it.end) }
+  }
+
+  none
 }
 
 fn Phonology.lists(self, sound: Sound) -> Bool {

@@ -37,48 +37,39 @@ fn is_editors_mark(c: Char) -> Bool {
   }
 }
 
-// Unicode classes a few quotation marks with the brackets.
-fn is_opening_bracket(c: Char) -> Bool {
-  c == '<' or (unicode.category(c) is :open_punctuation and c is not '‚' | '„' | '⹂' | '\u{301d}')
+// A character with any accents that follow it, between two byte offsets.
+pub data Grapheme { first: Char, start: Size, end: Size }
+
+pub fn graphemes(line: Str) -> List<Grapheme> {
+  var found = List<Grapheme>(), start = 0
+  found.reserve(line.size)
+  for grapheme in unicode.graphemes(line) {
+    (first, _) = grapheme.bytes.decode_char(0) else panic("a grapheme is never empty")
+    found.push(Grapheme { first, start, end: start + grapheme.size })
+    start += grapheme.size
+  }
+
+  found
 }
 
-fn is_closing_bracket(c: Char) -> Bool {
-  c == '>' or (unicode.category(c) is :close_punctuation and c is not '\u{301e}' | '\u{301f}')
-}
-
-fn is_unseen(c: Char) -> Bool {
-  c.is_space() or unicode.category(c) is :control or unicode.is_default_ignorable(c)
+pub fn Grapheme.has_letter_or_accent(self, line: Str) -> Bool {
+  role_of(@first) is :letter or line[@start..@end].chars.any(c => is_accent(c))
 }
 
 // Returns the byte offsets of the first sign that `words` would pass over, though it may stand for
-// some sounds. That includes an accent that has no letter, and the marks of lost text: full stops
-// in a row, and brackets with no letter or accent in them.
-pub fn first_unknown_sign(line: Str) -> (Size, Size)? {
-  var start = 0, is_in_word = false
-  var empty_from: Size? = none  // The last opening bracket, until a letter or an accent follows it.
-  for grapheme in unicode.graphemes(line) {
-    end = start + grapheme.size
-    (first, _) = grapheme.bytes.decode_char(0) else panic("a grapheme is never empty")
-    if first == '.' {
-      (stops, _) = unicode.split_prefix_where(line[start..], c => c == '.' or is_unseen(c))
-      if stops.find_last('.') is some(last) and last > 0 { return (start, start + last + 1) }
-    }
-
-    role = role_of(first)
-    if empty_from is some(opened) and is_closing_bracket(first) { return (opened, end) }
-    if is_opening_bracket(first) { empty_from = start }
-    if role is :letter or grapheme.chars.any(c => is_accent(c)) { empty_from = none }
-
+// some sounds. That includes an accent that has no letter.
+pub fn first_unknown_sign(line: Str, all: [Grapheme]) -> (Size, Size)? {
+  var is_in_word = false
+  for it in all {
+    role = role_of(it.first)
     if role is not :silent { is_in_word = role is :letter }
-    if role is not :letter {
-      (_, sign) = unicode.split_prefix_where(grapheme, c => {
-        role_of(c) is :word_break or is_editors_mark(c) or (is_in_word and is_accent(c))
-      })
+    if role is :letter { continue }
 
-      if not sign.is_empty() { return (end - sign.size, end) }
-    }
+    (_, sign) = unicode.split_prefix_where(line[it.start..it.end], c => {
+      role_of(c) is :word_break or is_editors_mark(c) or (is_in_word and is_accent(c))
+    })
 
-    start = end
+    if not sign.is_empty() { return (it.end - sign.size, it.end) }
   }
 
   none

@@ -4,9 +4,9 @@ part guarantees
 import error
 import json { Json }
 import unicode
-import ./alphabet
 import ./fit { Fit, Judge }
 import ./invalid
+import ./legible
 import ./phonology { Phonology }
 import ./ranking { Ranked }
 import ./readings { Reading }
@@ -51,7 +51,7 @@ pub fn judge(submission: Submission, published: Published) -> Verdict {
   }
 
   claim if succeeds and not result.sounds.consonants.is_empty() {
-    alphabet.is_all_known(submission.stanza, Phonology(result.sounds))
+    legible.is_legible(submission.stanza, Phonology(result.sounds))
   }
 
   claim if succeeds {
@@ -74,7 +74,7 @@ pub fn judge(submission: Submission, published: Published) -> Verdict {
   given = published.revision.rules
   meter = given.meter(submission.meter) else fail invalid.field("meter", "isn't in that rule set")
   candidates = submission.readings()
-  alphabet.validate(submission.stanza, given.sounds)
+  legible.validate(submission.stanza, given.sounds)
   ranked = rank_all(candidates, Judge(given.sounds, meter))
   listed = shortlist.of(ranked, wanted)
   mixtures_left_out = candidates.size - listed.size

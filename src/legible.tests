@@ -1,4 +1,5 @@
-// A stanza is judged only if the scholar's rules know all of its letters and signs.
+// A stanza is judged only if the scholar's rules know all of its letters and signs, and none of its
+// text is marked as lost.
 import error
 import json
 import random { Rng }
