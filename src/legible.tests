@@ -41,11 +41,11 @@ test "a stanza is refused for a letter that the scholar hasn't listed" with scen
   })
 }
 
-// The field of a refusal, and the letters that it quotes.
+// The field of a refusal, and what it quotes.
 fn refusal(stanza: Stanza, rules: Rules = example()) -> Text {
   _ = verdict_on(stanza, rules) catch e {
-    (_, values) = e.sentence() else panic("it quotes nothing")
-    return "{error.field_of(e)} {values[0].1}"
+    quotation = invalid.quotation_in(e) else panic("it quotes nothing")
+    return "{error.field_of(e)} {quotation}"
   }
 
   "none"
