@@ -1,14 +1,12 @@
 // Verses as the example's rules scan them, with length, compounds, resolution and elision.
 import error
-import json
 import server/scenarios
 import ./fit { Fit, Judge }
-import ./main
 import ./ranking { Ranked }
 import ./readings { Reading }
 import ./rules { Name, Range, Rules }
 import ./samples { example, faults, pointed, standings }
-import ./scenes { expect_refusal, sign_up, with_editor }
+import ./scenes { expect_refusal, with_editor }
 import ./stanza { Stanza }
 
 // A slash parts the lines.
@@ -157,23 +155,5 @@ test "a stanza with too many freedoms is refused by its line, and isn't saved" w
     expect judged.json_at("verdict.ranking.0.reading.lines.0.syllables.0")
       == `{"stressed":true,"long":false,"scanned":"counted",`
         + `"span":{"line":1,"start":0,"end":3,"letters":"dug"}}`
-  })
-}
-
-test "a wrong long sound, elidable word, compound or resolution is refused when it's published"
-    with scenarios {
-  scenarios.run(main.main, () => {
-    ann = sign_up("ann")
-    for (right, wrong, field) in [
-      (`"long_sounds":["á","é"`, `"long_sounds":["á","st"`, "sounds.long_sounds[1]"),
-      (`["at","ek","er","es"]`, `["ek","fyrir"]`, "sounds.elidable_words[1]"),
-      (`["at","ek","er","es"]`, `["ek","mér"]`, "sounds.elidable_words[1]"),
-      ("sval-búinn", "svalbúinn", "sounds.compounds[0]"),
-      ("sval-búinn", "sv-albúinn", "sounds.compounds[0]"),
-      ("[1,2,3,4]", "[7]", "meters[0].odd_lines.resolution"),
-    ] {
-      refused = ann.post("/rule-sets", json.encode(example()).replace(right, wrong))
-      expect_refusal(refused, 400, "invalid", field)
-    }
   })
 }

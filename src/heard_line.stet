@@ -69,17 +69,14 @@ pub fn HeardLine.is_long_under(self, scansion: Scansion, index: Int) -> Bool {
   @long[index] or scansion.get(index + 1) is some(:resolved)
 }
 
-// Returns the index of the syllable at a position, or none if the line is too short to have it.
 pub fn HeardLine.index_of(self, position: Position) -> Size? {
-  index = if position > 0 { position - 1 } else { @syllables.size + position }
-  if 0 <= index < @syllables.size { index } else { none }
+  rules.index_of(position, @syllables.size)
 }
 
-// An empty list of positions allows any syllable.
 pub fn HeardLine.is_at(self, index: Int, positions: [Position]) -> Bool {
   claim result == metrics.is_placed(self, index, positions)
 
-  positions.is_empty() or positions.any(position => @index_of(position) is some(at) and at == index)
+  rules.is_at(index, @syllables.size, positions)
 }
 
 pub fn HeardLine.whole(self) -> Span { @written.span(0, @written.text.size) }

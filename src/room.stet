@@ -1,52 +1,33 @@
-// Refuses a meter whose lines have no room for its stresses, its rhymes or its props. Each of those
-// is looked at by itself, so a meter that passes may still contradict itself.
+// Says whether a meter's lines have room for its stresses, its rhymes and its props. Each of those
+// is looked at by itself, so a meter that has room for each may still contradict itself.
 part proofs/room
 
 import ./heard_line { HeardLine }
-import ./invalid
 import ./metrics
 import ./rules {
   max_syllables, AlliterationRule, Count, LinePattern, Meter, Position, Range, RhymeRule, Sounds,
 }
 
-pub fn validate(meter: Meter, path: Str) {
-  claim every odd: Count, even: Count {
-    if fits_line(meter.odd_lines, odd) and fits_line(meter.even_lines, even) {
-      succeeds or (meter.alliteration is some(wanted) and not fits_props(wanted, odd))
-    }
+pub fn for_stresses(pattern: LinePattern) -> Bool {
+  claim every size: Count {
+    if fits_line(pattern, size) { result }
   }
 
-  validate_line(meter.odd_lines, "{path}.odd_lines")
-  validate_line(meter.even_lines, "{path}.even_lines")
-
-  rule = meter.alliteration else return
-  if not sizes(meter.odd_lines.syllables).any(size => fits_props(rule, size)) {
-    fail invalid.field(
-      "{path}.alliteration.prop_positions",
-      "has too few syllables for the props, in any line that's allowed",
-    )
-  }
+  sizes(pattern.syllables).any(size => fits_stresses(pattern, size))
 }
 
-fn validate_line(pattern: LinePattern, path: Str) {
+pub fn for_rhyme(pattern: LinePattern) -> Bool {
   claim every size: Count {
-    if fits_line(pattern, size) { succeeds }
+    if fits_line(pattern, size) { result }
   }
 
-  allowed = sizes(pattern.syllables)
-  if not allowed.any(size => fits_stresses(pattern, size)) {
-    fail invalid.field(
-      "{path}.unstressed",
-      "doesn't fit beside the stressed positions, in any line that's allowed",
-    )
-  }
+  rule = pattern.rhyme else return true
+  sizes(pattern.syllables).any(size => fits_rhyme(rule, size))
+}
 
-  if pattern.rhyme is some(rule) and not allowed.any(size => fits_rhyme(rule, size)) {
-    fail invalid.field(
-      "{path}.rhyme",
-      "has no first position before a second one, in any line that's allowed",
-    )
-  }
+pub fn for_props(meter: Meter) -> Bool {
+  rule = meter.alliteration else return true
+  sizes(meter.odd_lines.syllables).any(size => fits_props(rule, size))
 }
 
 fn sizes(syllables: Range) -> List<Count> {
@@ -55,41 +36,29 @@ fn sizes(syllables: Range) -> List<Count> {
   List.filled_by(syllables.max - syllables.min + 1, i => Count(syllables.min + i))
 }
 
-// Whether a position names the syllable at `index`, in a line of `size` syllables.
-fn is_listed(index: Size, size: Count, positions: [Position]) -> Bool {
-  positions.any(position => position == index + 1 or position == index - size)
-}
-
-// In a rhyme or in alliteration, an empty list of positions allows any.
-fn is_allowed(index: Size, size: Count, positions: [Position]) -> Bool {
-  positions.is_empty() or is_listed(index, size, positions)
-}
-
 fn fits_stresses(pattern: LinePattern, size: Count) -> Bool {
-  for index in 0..size {
-    if is_listed(index, size, pattern.stressed) and is_listed(index, size, pattern.unstressed) {
-      return false
-    }
+  for position in pattern.stressed {
+    index = rules.index_of(position, size) else return false
+    if pattern.unstressed.any(other => rules.index_of(other, size) == index) { return false }
   }
 
-  pattern.stressed.all(position => position.abs() <= size)
-    and pattern.unstressed.all(position => position.abs() <= size)
+  pattern.unstressed.all(position => rules.index_of(position, size) is not none)
 }
 
 fn fits_rhyme(rule: RhymeRule, size: Count) -> Bool {
   claim every second in 0..size {
     every first in 0..second {
-      if is_allowed(first, size, rule.first) and is_allowed(second, size, rule.second) { result }
+      if rules.is_at(first, size, rule.first) and rules.is_at(second, size, rule.second) { result }
     }
   }
 
   var has_first = false
   for index in 0..size {
     // It remembers whether any earlier syllable could begin the rhyme.
-    invariant has_first == any first in 0..index { is_allowed(first, size, rule.first) }
+    invariant has_first == any first in 0..index { rules.is_at(first, size, rule.first) }
 
-    if has_first and is_allowed(index, size, rule.second) { return true }
-    if is_allowed(index, size, rule.first) { has_first = true }
+    if has_first and rules.is_at(index, size, rule.second) { return true }
+    if rules.is_at(index, size, rule.first) { has_first = true }
   }
 
   false
@@ -97,19 +66,15 @@ fn fits_rhyme(rule: RhymeRule, size: Count) -> Bool {
 
 fn fits_props(rule: AlliterationRule, size: Count) -> Bool {
   indexes: List<Size> = List.filled_by(size, index => index)
-  indexes.count(index => is_allowed(index, size, rule.prop_positions)) >= rule.props.min
+  indexes.count(index => rules.is_at(index, size, rule.prop_positions)) >= rule.props.min
 }
 
-// A meter isn't refused if any pair of lines keeps it, however a scholar hears them.
-pub proof fn a_kept_meter_passes(
-  odd: HeardLine,
-  even: HeardLine,
-  meter: Meter,
-  sounds: Sounds,
-  path: Str,
-) {
+// A meter has room if any pair of lines keeps it, however a scholar hears them.
+pub proof fn a_kept_meter_has_room(odd: HeardLine, even: HeardLine, meter: Meter, sounds: Sounds) {
   require has_own_staves(odd), metrics.faults_in_couplet(odd, even, meter, sounds).is_empty()
-  claim not (validate(meter, path) fails)
+  claim for_stresses(meter.odd_lines) and for_rhyme(meter.odd_lines)
+  claim for_stresses(meter.even_lines) and for_rhyme(meter.even_lines)
+  claim for_props(meter)
 
   a_kept_pattern_fits(odd, meter.odd_lines, sounds)
   a_kept_pattern_fits(even, meter.even_lines, sounds)

@@ -43,6 +43,20 @@ pub type Position = Int
   where -max_syllables <= it <= max_syllables and it != 0,
     "must be 1 to 32, or -1 to -32 to count from the end"
 
+// Returns the index of the syllable at a position, or none if a line of `size` syllables is too
+// short to have it.
+pub fn index_of(position: Position, size: Size) -> Size? {
+  index = if position > 0 { position - 1 } else { size + position }
+  if 0 <= index < size { index } else { none }
+}
+
+// Whether the positions allow the syllable at `index`, in a line of `size` syllables. An empty list
+// allows any.
+pub fn is_at(index: Int, size: Size, positions: [Position]) -> Bool {
+  positions.is_empty()
+    or positions.any(position => index_of(position, size) is some(at) and at == index)
+}
+
 // A full rhyme (aðalhending) has the same vowel, and a half rhyme (skothending) has different ones.
 pub type RhymeKind = full | half
 

@@ -201,6 +201,24 @@ test "a long sound is one sound, and a length mark doesn't make the short one lo
   expect refused_field(it => it.sounds.long_sounds = ["ei", "th", "X"]) == "none"
 }
 
+test "a wrong long sound, elidable word, compound or resolution is refused when it's published"
+    with scenarios {
+  scenarios.run(main.main, () => {
+    ann = sign_up("ann")
+    for (right, wrong, field) in [
+      (`"long_sounds":["á","é"`, `"long_sounds":["á","st"`, "sounds.long_sounds[1]"),
+      (`["at","ek","er","es"]`, `["ek","fyrir"]`, "sounds.elidable_words[1]"),
+      (`["at","ek","er","es"]`, `["ek","mér"]`, "sounds.elidable_words[1]"),
+      ("sval-búinn", "svalbúinn", "sounds.compounds[0]"),
+      ("sval-búinn", "sv-albúinn", "sounds.compounds[0]"),
+      ("[1,2,3,4]", "[7]", "meters[0].odd_lines.resolution"),
+    ] {
+      refused = ann.post("/rule-sets", json.encode(samples.example()).replace(right, wrong))
+      expect_refusal(refused, 400, "invalid", field)
+    }
+  })
+}
+
 // The vowel that a scholar's published rules hear in a syllable.
 fn heard(sounds: Sounds, syllable: Str) -> Text {
   Phonology(sounds).syllables(syllable)[0].vowel.name

@@ -2,7 +2,7 @@
 part of room
 
 // Whether each stave belongs to a different one of the line's syllables.
-spec fn has_own_staves(line: HeardLine) -> Bool {
+pub spec fn has_own_staves(line: HeardLine) -> Bool {
   line.staves.all_distinct(stave => stave.index)
     and every stave in line.staves { stave.index < line.syllables.size }
 }
