@@ -76,7 +76,7 @@ fn main() {
         invalid.respond,
         add_routes,
         store: database.upkeep(),
-        order: StrictQueries {},
+        order: StrictQueries { routes: rule_sets.query_routes + verdicts.query_routes },
       )
     })
   }

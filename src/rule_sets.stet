@@ -7,7 +7,7 @@ import ./paging { Page, PageSize }
 import ./receipts
 import ./rules { Rules }
 import ./state { database, Revision }
-import ./unknown_names { NoFields }
+import ./unknown_names { NoFields, QueryRoute, query_route }
 import ./usable
 
 pub fn add_routes(edit router: http.Router<Text>) {
@@ -17,6 +17,11 @@ pub fn add_routes(edit router: http.Router<Text>) {
   router.write("PUT /rule-sets/:id", revise)
   router.write("DELETE /rule-sets/:id", withdraw)
 }
+
+pub const query_routes: List<QueryRoute> = [
+  query_route<ListQuery>("/rule-sets"),
+  query_route<RevisionQuery>("/rule-sets/:id"),
+]
 
 data RevisionResponse is Json {
   id: Text,
@@ -44,15 +49,15 @@ fn Receipt.with_rules(self, rules: Rules) -> RevisionResponse {
 }
 
 data Summary is Json { id: Text, revision: Int, scholar: Text, title: Text }
-data Search is http.Query { scholar: Text? = none, from: Text = "", limit: PageSize = 50 }
+data ListQuery is http.Query { scholar: Text? = none, from: Text = "", limit: PageSize = 50 }
 
-fn list(_: SignedIn<Text>, request: Request, search: Search) -> Page<Summary> {
+fn list(_: SignedIn<Text>, request: Request, query: ListQuery) -> Page<Summary> {
   // A name is matched as it is at sign-in, whatever its case and however its accents are encoded.
-  scholar = search.scholar.map(typed => database.members().by_name(typed)?.name else typed)
+  scholar = query.scholar.map(typed => database.members().by_name(typed)?.name else typed)
   database.read(request, state => {
     var rows = state.revisions.all_by(it => it.first)
     if scholar is some(name) { rows = rows.under(name) }
-    page = rows.page(search.from, search.limit, ((id, _), _) => {
+    page = rows.page(query.from, query.limit, ((id, _), _) => {
       latest = state.revision(id) else panic("a rule set's revisions have no gaps")
       Summary {
         id,
@@ -66,10 +71,10 @@ fn list(_: SignedIn<Text>, request: Request, search: Search) -> Page<Summary> {
   })
 }
 
-data Wanted is http.Query { revision: Int? = none }
+data RevisionQuery is http.Query { revision: Int? = none }
 
-fn show(_: SignedIn<Text>, id: Str, wanted: Wanted) -> RevisionResponse {
-  found = error.found(database.state().revision(id, wanted.revision))
+fn show(_: SignedIn<Text>, id: Str, query: RevisionQuery) -> RevisionResponse {
+  found = error.found(database.state().revision(id, query.revision))
   Receipt(id, found.number, found.revision).with_rules(found.revision.rules)
 }
 

@@ -1,19 +1,21 @@
 // Refuses what the server library would ignore: a query parameter that a route doesn't take, and
 // the body of a route that takes none. Whoever sent one meant something else by their request.
 import error
+import format
 import json { Json }
 import url
 import server/http { Request }
 
-table parameters_of(method: Str, pattern: Str) -> List<Text> {
-  "GET" or "HEAD" | "/rule-sets"     => ["scholar", "from", "limit"]
-  "GET" or "HEAD" | "/rule-sets/:id" => ["revision"]
-  "GET" or "HEAD" | "/verdicts"      => ["from", "limit"]
-  _               | _                => []
+// A GET route that takes query parameters. No other route takes any.
+pub data QueryRoute { pattern: Text, parameters: List<Text> }
+
+// The parameters are the fields of the record that the route's handler reads its query into.
+pub fn query_route<Fields: http.Query>(pattern: Str) -> QueryRoute {
+  QueryRoute { pattern, parameters: format.names_of<Fields, http.InQuery>().map(name => "{name}") }
 }
 
 // The usual order of refusals, with a check of the query before any handler runs.
-pub data StrictQueries {}
+pub data StrictQueries { routes: List<QueryRoute> }
 
 pub StrictQueries is http.Order<Text> {
   fn answer(self, edit arrived: http.Arrived<Text>, steps: http.OrderSteps<Text>) -> http.Response {
@@ -21,11 +23,17 @@ pub StrictQueries is http.Order<Text> {
     route = arrived.require_route()
     arrived.require_caller()
     if arrived.request().target().cut('?') is (_, some(query)) {
-      refuse_others(query, parameters_of(route.method, arrived.pattern(route)))
+      refuse_others(query, @parameters_of(route.method, arrived.pattern(route)))
     }
 
     arrived.run(steps, route)
   }
+}
+
+fn StrictQueries.parameters_of(self, method: Str, pattern: Str) -> [Text] {
+  if method is not "GET" | "HEAD" { return [] }
+  route = @routes.first_where(it => it.pattern == pattern) else return []
+  route.parameters
 }
 
 pub data NoFields is Json {}

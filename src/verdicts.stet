@@ -11,6 +11,7 @@ import ./invalid
 import ./paging { Page, PageSize }
 import ./receipts { Written }
 import ./state { database, Citation, SavedVerdict, State }
+import ./unknown_names { QueryRoute, query_route }
 import ./verdict { Submission }
 
 const chunk_size = 16 << 10
@@ -21,6 +22,8 @@ pub fn add_routes(edit router: http.Router<Text>) {
   router.with(http.Options { cpu: 10s }, group => group.write_stream("POST /verdicts", submit))
   router.write("DELETE /verdicts/:id", delete)
 }
+
+pub const query_routes: List<QueryRoute> = [query_route<ListQuery>("/verdicts")]
 
 type Outcome = judged(title: Text?, rule_set: Citation, document: Text) | refused(error.Error)
 
@@ -120,13 +123,13 @@ pub fn shown(state: State, viewer: Viewer, id: Str, start: Size) -> Excerpt {
 }
 
 data Summary is Json { id: Text, title: Text?, created_at: Moment, rule_set: Citation }
-data Wanted is http.Query { from: Text = "", limit: PageSize = 50 }
+data ListQuery is http.Query { from: Text = "", limit: PageSize = 50 }
 
-fn list(caller: SignedIn<Text>, request: Request, wanted: Wanted) -> Page<Summary> {
+fn list(caller: SignedIn<Text>, request: Request, query: ListQuery) -> Page<Summary> {
   database.read(request, state => {
     viewer = access.viewer_for(caller)
     rows = state.verdicts.all().under(caller.id).reversed()
-    page = rows.page(wanted.from, wanted.limit, ((_, id), stored) => {
+    page = rows.page(query.from, query.limit, ((_, id), stored) => {
       saved = access.read_verdict(viewer, stored) else panic("a verdict is stored under its owner")
       Summary { id, title: saved.title, created_at: saved.created_at, rule_set: saved.rule_set }
     })
