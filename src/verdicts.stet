@@ -56,7 +56,7 @@ data Receipt is Json { id: Text }
 fn submit(caller: SignedIn<Text>, edit out: Stream, request: Request, body: Later<Submission>) {
   // Like a write that isn't a stream, this has 30 s, and goes on if the client hangs up.
   written = tasks.uncanceled(30s, () => judge_and_save(caller, request, body))
-  (head, viewer) = (written.reply(http.json(201, "")), access.viewer_for(caller))
+  (head, viewer) = (written.reply(json_head(201)), access.viewer_for(caller))
   send(edit out, head, viewer, written.receipt.id) catch error.Error { status: 404, .. } {
     fail error.conflict("that verdict was saved, and has been deleted", code: "already_done")
   }
@@ -85,28 +85,37 @@ fn judge_and_save(
 }
 
 fn show(caller: SignedIn<Text>, edit out: Stream, id: Str) {
-  send(edit out, http.json(200, ""), access.viewer_for(caller), id)
+  send(edit out, json_head(200), access.viewer_for(caller), id)
 }
+
+// A reply's status and headers. Its body is empty, since `send` supplies that.
+fn json_head(status: u16) -> Response { http.json(status, "") }
 
 // A client may leave many replies unread, and no quota counts those. So a verdict is sent from the
 // store a chunk at a time, and a reply that waits holds neither a copy of it nor the state.
 fn send(edit out: Stream, take head: Response, viewer: Viewer, id: Str) {
   Excerpt { heading, document_size, .. } = shown(database.state(), viewer, id, 0)
-  opening = json.encode(heading).trim_suffix("}") + `,"verdict":`
+  (opening, closing) = heading.envelope()
   out.send_with(head, to => {
-    to.set_length(opening.size + document_size + 1)
+    to.set_length(opening.size + document_size + closing.size)
     to.add(opening)
     for start in 0..document_size by chunk_size {
       excerpt = shown(database.state(), viewer, id, start)
       to.add(excerpt.chunk)
     }
 
-    to.add("}")
+    to.add(closing)
   })
 }
 
 pub data Heading is Json { id: Text, title: Text?, created_at: Moment }
 pub data Excerpt { heading: Heading, document_size: Size, chunk: List<u8> }
+
+// Returns the JSON that goes before a saved verdict, and after it. A reply is the heading's object
+// with `verdict` as one more field, so the heading's closing brace moves to the end.
+fn Heading.envelope(self) -> (Text, Text) {
+  (json.encode(self).trim_suffix("}") + `,"verdict":`, "}")
+}
 
 // The chunk has the bytes of the verdict's JSON from `start`.
 pub fn shown(state: State, viewer: Viewer, id: Str, start: Size) -> Excerpt {
