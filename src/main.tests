@@ -1,15 +1,12 @@
 // These tests run the real server on a simulated network, disk and clock.
-import net
 import tasks
 import server/access_test { Customer }
 import server/request_search
 import server/scenarios { Reply, TestClient, anonymous, as_user, day, kill, start, wait }
-import server/two_worlds
 import ./samples
 import ./scenes {
-  expect_refusal, log_in, publish, rules_titled, sign_up, submission, submission_of,
+  expect_refusal, log_in, publish, rules_titled, sign_up, submission, submission_of, with_key,
 }
-import ./ticks { Ticks }
 
 fn with_server(scenario: fn()) { scenarios.run(main, scenario) }
 
@@ -255,88 +252,6 @@ test "the longest name fits in what's kept for a retry" with scenarios {
     login = `{"name":"NAME","password":"a long password"}`.replace("NAME", `\"`.repeat(64))
     client = with_key(as_user("ann").with_login(anonymous().post("/join", login)))
     expect publish(client) == publish(client)
-  })
-}
-
-// Each saved byte brings the store's next housekeeping nearer, which Bo may notice (see NOTES.md).
-// `Ticks` sets that aside, and replies are still compared byte for byte.
-test "nobody else can tell that Ann has a verdict" with scenarios {
-  set_time_limit(5m)
-  two_worlds.run(with_ticking_server, worlds => {
-    (ann, bo) = (sign_up("ann"), sign_up("bo"))
-    body = submission(publish(bo))
-    expect bo.post("/verdicts", body).status() == 201
-    _ = worlds.secretly(owner: ann, outsiders: [bo, anonymous()], () => ann.post("/verdicts", body))
-  })
-}
-
-fn with_ticking_server(scenario: fn()) {
-  // allow(unused-provider): `Ticks` finds the next tick by the scene's own clock.
-  scenarios.run(() => with Clock, Random, net.Net = Ticks {} { main() }, scenario)
-}
-
-// Both worlds save as many bytes, so here not even a millisecond may differ.
-test "nobody else can tell whether Ann or Eve has a verdict" with scenarios {
-  set_time_limit(5m)
-  two_worlds.run(with_server, worlds => {
-    (ann, bo, eve) = (sign_up("ann"), sign_up("bo"), sign_up("eve"))
-    body = submission(publish(bo))
-    expect bo.post("/verdicts", body).status() == 201
-    _ = worlds.secretly_either(
-      owner: ann,
-      outsiders: [bo, anonymous()],
-      () => ann.post("/verdicts", body),
-      () => eve.post("/verdicts", body),
-    )
-  })
-}
-
-const least_rules = `{"title":"t","sounds":{"vowels":["a"]},"meters":[{"name":"dróttkvætt",`
-  + `"odd_lines":{"syllables":{"min":0,"max":9}},"even_lines":{"syllables":{"min":0,"max":9}}}]}`
-
-const least_stanza = `{"manuscripts":["A","B"],"lines":[["a"],["a"]]}`
-
-// Its rows are small, so that the outsiders' writes don't reach that housekeeping.
-// test/quota.py tries the same with a full quota.
-test "nobody can tell that Ann has a verdict by submitting their own, even under her key"
-    with scenarios {
-  set_time_limit(5m)
-  two_worlds.run(with_server, worlds => {
-    (ann, bo, cy) = (sign_up("ann"), sign_up("bo"), sign_up("cy"))
-    body = submission_of(bo.post("/rule-sets", least_rules).text_at("id"), least_stanza)
-    for client in [bo, cy] { expect client.post("/verdicts", body).status() == 201 }
-    _ = worlds.secretly(
-      owner: ann,
-      outsiders: [bo, cy, anonymous()],
-      () => with_key(ann).post("/verdicts", body),
-    )
-
-    // Bo sends Ann's very request, and Cy sends another under the same key.
-    other = body.replace("A storm", "A calm")
-    for (client, first, second) in [(bo, body, other), (cy, other, body)] {
-      statuses =
-        [first, first, second].map(sent => with_key(client).post("/verdicts", sent).status())
-      expect statuses == [201, 201, 409]
-    }
-
-    expect with_key(anonymous()).post("/verdicts", body).status() == 401
-  })
-}
-
-fn with_key(client: TestClient) -> TestClient { client.with_header("idempotency-key", "one-key") }
-
-test "nobody else can tell which of two stanzas Ann submitted" with scenarios {
-  set_time_limit(5m)
-  two_worlds.run(with_server, worlds => {
-    (ann, bo) = (sign_up("ann"), sign_up("bo"))
-    body = submission(publish(bo))
-    expect bo.post("/verdicts", body).status() == 201
-    _ = worlds.secretly_either(
-      owner: ann,
-      outsiders: [bo, anonymous()],
-      () => ann.post("/verdicts", body),
-      () => ann.post("/verdicts", body.replace("jafnan", "jafnar")),
-    )
   })
 }
 

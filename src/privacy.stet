@@ -1,6 +1,6 @@
 // Proves that the reply to showing or deleting a verdict doesn't depend on anyone else's verdicts.
 // Nothing calls this code. The list and the quota walk rows or read an index, which a proof can't
-// compare, so main.tests and test/quota.py test those.
+// compare, so privacy.tests and test/quota.py test those.
 import error
 import server/private_rows { Private }
 import ./access { Viewer }

@@ -76,3 +76,7 @@ pub fn expect_refusal(reply: Reply, status: Int, code: Str, field: Str) {
   expect reply.status() == status and reply.text_at("error") == code
   expect if field == "" { not reply.contains(`"field"`) } else { reply.text_at("field") == field }
 }
+
+pub fn with_key(client: TestClient) -> TestClient {
+  client.with_header("idempotency-key", "one-key")
+}
