@@ -9,7 +9,7 @@ import ./metrics
 import ./rhyme { Rhyme }
 import ./rhythm
 import ./rules { AlliterationRule, LinePattern, Meter, Sounds }
-import ./scansion { Scanned, Scansion }
+import ./scansion { Scansion }
 
 // One scansion of a line, and what's found in its counted syllables.
 pub data LineFit {

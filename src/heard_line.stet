@@ -2,7 +2,7 @@
 import ./metrics
 import ./phonology { Initial, Phonology, Syllable }
 import ./rules { Position }
-import ./scansion { Scanned, Scansion }
+import ./scansion { Scansion }
 import ./spelling { Line, Span }
 
 // The beginning of a stressed syllable, which is what can alliterate.

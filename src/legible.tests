@@ -4,12 +4,12 @@ import error
 import json
 import random { Rng }
 import unicode
-import server/scenarios { Reply, TestClient, checkpoint }
+import server/scenarios { checkpoint }
 import ./composer { pick }
 import ./rules { Rules }
 import ./samples { either, example, in_a_and_b, standings, verdict_on }
 import ./scenes { expect_refusal, ranking_in, with_editor }
-import ./stanza { Piece, Stanza, Variant }
+import ./stanza { Piece, Stanza }
 
 // A has "stáli" in the place where B has `in_b`.
 fn couplet(in_b: Str, second_line: Str = "stafnkvígs á veg jafnan") -> Stanza {

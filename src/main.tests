@@ -4,9 +4,7 @@ import server/access_test { Customer }
 import server/request_search
 import server/scenarios { Reply, TestClient, anonymous, as_user, day, kill, start, wait }
 import ./samples
-import ./scenes {
-  expect_refusal, log_in, publish, rules_titled, sign_up, submission, submission_of, with_key,
-}
+import ./scenes { expect_refusal, log_in, publish, rules_titled, sign_up, submission, with_key }
 
 fn with_server(scenario: fn()) { scenarios.run(main, scenario) }
 

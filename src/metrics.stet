@@ -2,7 +2,7 @@
 // this runs. The judge is proved to agree with it, so it mustn't call the judge's own helpers.
 import ./breach { Fault, Rule }
 import ./heard_line { HeardLine, Stave }
-import ./phonology { Sound, Syllable }
+import ./phonology { Sound }
 import ./rules {
   AlliterationRule, LinePattern, Meter, Position, RhymeConsonants, RhymeKind, RhymeRule, Sounds,
 }

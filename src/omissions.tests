@@ -1,8 +1,8 @@
 // A manuscript may omit a line, but isn't ranked on a pair of lines that it lacks.
 import random { Rng }
-import server/scenarios { Reply, TestClient, checkpoint }
+import server/scenarios { Reply, checkpoint }
 import ./composer { pick }
-import ./rules { Name, Rules }
+import ./rules { Name }
 import ./samples { either, in_a_and_b, standings }
 import ./scenes { expect_refusal, mixed, ranking_in, with_editor }
 import ./stanza { Piece, Stanza, Variant }

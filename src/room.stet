@@ -5,7 +5,7 @@ part proofs/room
 import ./heard_line { HeardLine }
 import ./metrics
 import ./rules {
-  max_syllables, AlliterationRule, Count, LinePattern, Meter, Position, Range, RhymeRule, Sounds,
+  max_syllables, AlliterationRule, Count, LinePattern, Meter, Range, RhymeRule, Sounds,
 }
 
 pub fn for_stresses(pattern: LinePattern) -> Bool {

@@ -1,7 +1,7 @@
 // The routes for scholars' rule sets. Any member may read one, and only its scholar may change it.
 import error
 import json { Json }
-import server/http { Created, Reply, Request, Response, SignedIn }
+import server/http { Created, Request, Response, SignedIn }
 import server/verbs { Verbs }
 import ./paging { Page, PageSize }
 import ./receipts

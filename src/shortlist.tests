@@ -1,8 +1,8 @@
 // A researcher may ask for only the best mixtures.
-import server/scenarios { Reply, TestClient, kill, start }
+import server/scenarios { Reply, kill, start }
 import ./samples { either, example, in_a_and_b }
 import ./scenes { best, expect_refusal, mixed, ranking_in, with_editor }
-import ./stanza { Piece, Stanza, Variant }
+import ./stanza { Stanza }
 
 with scenarios
 
