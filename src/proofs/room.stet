@@ -31,5 +31,11 @@ proof fn props_have_room(odd: HeardLine, even: HeardLine, rule: AlliterationRule
     range_list(0, odd.syllables.size)[stave.index] == stave.index
   }
 
+  // The code counts the same places. Without this step, the proof needs a long search.
+  prove every index in 0..odd.syllables.size {
+    rules.is_at(index, odd.syllables.size, rule.prop_positions)
+      == metrics.is_placed(odd, index, rule.prop_positions)
+  }
+
   pigeonhole(placed, stave => Int(stave.index), places)
 }
