@@ -74,6 +74,8 @@ Such a revision refuses two marks of lost text in the same way, if they're withi
 
 **Without `consonants`, a reading can lose its rank with no warning.** An unlisted vowel is heard as a consonant, so stꜳli has one syllable, and a sign such as ⁊ or … is silent. The breaches that follow are no evidence against the manuscript. To be safe from that, publish a revision that lists them.
 
+**A diphthong that isn't listed is heard as two syllables, even where the consonants are listed.** The sample rules know ø and y but not øy, so `støyli` has three syllables, and its reading can lose its rank with no warning. List every diphthong that your manuscripts use.
+
 Equivalents don't reach inside longer spellings, so list each one. With ø and ö equivalent and only øy among the vowels, öy is two syllables: add öy to the `vowels`, and the group øy, öy to the `equivalents`. A group is one sound, so if kv and qu are one, neither alliterates with k.
 
 **An equivalent also changes length and rhyme.** With a and á as one, stali begins with a long syllable, as stáli does. With x and ks as one, bak no longer rhymes with vaksa.

@@ -94,6 +94,13 @@ test "a consonant matches in either case, however its accents are encoded" {
   expect refusal(couplet(each("staṅi", "sta[N]\u{307}i")), rules) == "none"
 }
 
+test "a diphthong that isn't listed is two syllables, and isn't refused" {
+  ranking = verdict_on(couplet("støyli"), example()).ranking
+  expect ranking[1].rank == 2
+  expect ranking[1].reading.lines[0].syllables.last_items(3).map(it => it.span.letters)
+    == ["stø", "yl", "i"]
+}
+
 test "rules that list no consonants take any other letter for one, and any sign for silent" {
   var rules = samples.basic_example()
   rules.sounds.consonants.clear()
