@@ -1,26 +1,37 @@
 # Skaldic Verse Meter Check
 
-An HTTP service that tests Old Norse stanzas against scholars' stored metrical rules. It divides each manuscript's reading into syllables, finds its alliteration and internal rhymes, names the rules that it breaks, and ranks the readings by how many they break.
+This HTTP service helps an editor of Old Norse poetry choose between manuscripts. A scholar publishes a *rule set*, which defines the sounds of the language and what each meter requires. A researcher submits a stanza with the words in which its manuscripts differ, and each manuscript's text of that stanza is a *reading*.
+
+The service divides each reading into syllables, and finds its alliteration and internal rhymes. It answers with a *verdict*, which names each *breach* of a rule, points to the letters involved, and ranks the readings by how many breaches they have.
 
 ## Run it
+Build the server and start it:
 
     stet build
     tmp/main
 
-It listens on 127.0.0.1:8080 and keeps its data in data/. `HOST`, `PORT` and `DATA` change those. In another shell, join, publish a rule set, and submit a stanza:
+It listens on 127.0.0.1:8080 and keeps its data in data/. `HOST`, `PORT` and `DATA` change those. In another shell in the same folder, join, publish the sample rules, and submit the sample stanza. These commands need curl and Python 3.
 
     field() { python3 -c "import json, sys; print(json.load(sys.stdin)['$1'])"; }
     token=$(curl -s 127.0.0.1:8080/join --json '{"name": "ann", "password": "a long password"}' | field token)
     api() { curl -s -H "Authorization: Bearer $token" "127.0.0.1:8080$@"; }
     id=$(api /rule-sets --json @examples/rules.json | field id)
-    sed "s/RULE_SET/$id/" examples/stanza.json | api /verdicts --json @-
+    sed "s/RULE_SET/$id/" examples/stanza.json | api /verdicts --json @- | python3 examples/ranking.py
 
-Manuscripts A and C tie at rank 1. B is at rank 3, with this breach:
+That prints each reading's rank, its manuscripts and the rules that it breaks:
+
+    1  A  breaks no rule
+    1  C  breaks no rule
+    3  B  breaks alliteration in line 2
+
+The verdict itself says much more. This is B's breach in full:
 
     {"rule": "alliteration", "line": 2,
      "message": "The head stave has 1 prop in line 1, and needs 2.",
      "spans": [{"line": 1, "start": 19, "end": 21, "letters": "st"},
                {"line": 2, "start": 0, "end": 2, "letters": "st"}]}
+
+To run the example again, use `/login` in place of `/join`, since the name is now taken.
 
 **Set `JOIN_CODE` before the service faces the public.** Without it anyone may join, and six new accounts can fill a 1 GB server. With it, `POST /join` needs a `code` that is exactly that, or gets 403 `not_invited`. Make it long and random, since wrong guesses aren't limited. Members log in without it, so it can be changed at any restart. An empty one stops the server from starting.
 
@@ -121,7 +132,7 @@ Each pair of lines is judged by the two scansions that together give it the fewe
 Resolving duga would fit as well, but hjarar comes first. So hjar is long and dug is short, and the rhyme of egg and segg has `first` 2 and `second` 5.
 
 ### A stanza and its verdict
-[examples/stanza.json](examples/stanza.json) names a `rule_set` and a `meter`, and may name a `revision`. Each line is a list of pieces, which are joined by spaces. A piece is text that all of the manuscripts share, or a list of variants that gives each manuscript exactly one text, which is `""` for an omission. With `"mix_manuscripts": true`, every other combination of the variants is ranked too, with no `manuscripts`.
+[examples/stanza.json](examples/stanza.json) names a `rule_set` and a `meter`, and may name a `revision`. Each line is a list of pieces, which are joined by spaces. A piece is text that all of the manuscripts share, or a list of variants that gives each manuscript exactly one text, which is `""` for an omission. With `"mix_manuscripts": true`, every other combination of the variants is ranked too. Such a reading is a *mixture*, and has no `manuscripts`.
 
 **Give a transposition as one place,** with `høggr stórt` and `stórt høggr` as its variants. If each word is a place of its own, a mixture may double one and drop the other, and may even rank first.
 
@@ -140,41 +151,40 @@ Listed readings keep the ranks and the order of the full ranking, so ranks may s
 A request may have 64 KiB. A stanza has up to 100 manuscripts and an even number of lines up to 32, each of up to 32 syllables in every reading, counted or not, and 400 characters with its longest variants and a space between each two pieces. Over 1,024 mixtures or 16 MiB of findings get 422, and never a partial ranking. So does a line with over six syllables that its pattern could leave uncounted, positions and adjacency aside, and the `field` names it. These limits count every reading, even one that `best_mixtures` would leave out. A member may keep 1,000 revisions with 8 MiB of rules between them, and 128 MiB of verdicts, and then gets 409. Each member's stanzas are judged one at a time, and one that has waited 20 seconds gets 429. One that takes over 10 seconds of CPU gets 500 and isn't saved. The known ways to get there take very long `compounds`, of which one can be enough, and words of hundreds of letters in thousands of the readings' lines.
 
 ## What's checked
-The proofs are about how a stanza is judged, and who may do what. These jobs around them are only tested:
-- **Hearing the letters:** finding a line's words and sounds, cutting compounds, and gathering the words' syllables. So is telling which words are unstressed, which syllables are long or elidable, and what they alliterate by. The proofs take all of that as given.
-- **Handling the request:** that a valid stanza gets a verdict, that the stanza and its options are judged as they were sent, and that the verdict is saved and sent back unchanged.
+`stet prove --thorough` checks the proofs, which cover every input. `stet test --thorough --scripts` runs the tests, which cover the inputs that they try.
 
-**Proved**
-- **Breaches.** A verdict lists exactly the rules that the scansion shown breaks, each with its line. [src/metrics.stet](src/metrics.stet) says what it means to keep each rule. The syllables, rhymes and alliterations that are listed beside the breaches are only tested, except for how each syllable is scanned.
-- **Lost lines.** A line with no syllables breaks at least as many of its pattern's rules as any other line would, unless the pattern allows an empty line. It never keeps a rule of alliteration that needs a prop.
-- **Half stanzas.** No manuscript is ranked on a pair of lines in which it has no letter, and no other stanza is refused on that ground. What counts as a letter is only tested, as are the pair and the manuscript that a refusal names.
-- **Best scansion.** The scansion shown is one that the meter allows, and no allowed scansion gives a pair of lines fewer breaches. The choice among equally good scansions is only tested, as is the limit of six syllables that could go uncounted.
-- **More freedom.** If a meter gains positions of `resolution` or turns on `elision`, a reading that still gets a verdict has no more breaches than before. That listing more elidable words never hurts is only tested.
-- **Room for the rules.** The three checks never refuse a meter that some pair of lines could keep, given that one syllable supplies one prop at most. That they refuse what they should is only tested.
-- **Syllables.** A word is divided into one syllable for each vowel. If it has a vowel, its syllables keep all of its sounds in order, and only the first can be stressed.
-- **Unknown letters.** If the rules list consonants, every piece and variant is searched for unknown letters and signs and for marks of lost text, and the stanza is refused if one is found. No other stanza is refused on that ground. That the search finds the right ones is only tested.
-- **Words.** Every manuscript's reading is in the verdict, and is made of the texts that the researcher gave for that manuscript, place by place. They're kept byte for byte, with one space between them, so no word is added, lost or respelled. A mixture is made in the same way from texts that some manuscript has in each place, and is credited to no manuscript.
-- **Ranking.** If mixtures are asked for without `best_mixtures`, every one is listed. No text is ranked twice. One reading is ahead of another exactly when it has fewer breaches, so equal fits tie.
-- **Best mixtures.** If you ask for three, a mixture is left out exactly when three or more mixtures fit better, and likewise for any number. So it fits worse than every listed mixture. The listed readings keep their order, ranks and findings from the full ranking, and `mixtures_left_out` counts the rest.
-- **Citation.** A verdict's cited id, revision, scholar and title are those of one stored revision. Its findings come from that revision's definitions and the meter that was asked for, which are the ones that it shows. That the latest revision is the default, and that the list of verdicts cites the same one, are only tested.
-- **Spelling.** A verdict has an exact copy of the stanza that was judged. A span's letters are exactly the code points from its `start` to its `end` in the line that it was taken from. That they're the right letters to point to is only tested.
-- **Joining.** Only `POST /join` signs anyone up with a password, and only after that request has passed the check of the join code. That this check uses `JOIN_CODE`, and passes nothing but that exact code, is only tested.
-- **Ownership.** No route edits a saved revision or verdict, or adds or removes another member's. This rule and the next trust sign-in and the store.
-- **Privacy.** A saved verdict can only be opened for its owner. Nor may anyone else learn that it exists, but only part of that is proved: the step that looks up or removes a member's verdict gives the same answer whatever other members have saved. That the rest of each route gives nothing away is only tested.
+### Proved
+The proofs about judging take two jobs as given: reading the request, and hearing its letters. Those are only tested.
 
-**Checked at every write:** the quotas, that a rule set grows only by its owner's next revision and is removed whole, and that a stanza is judged by the rule set and any revision that it names.
+| Rule | What's proved |
+|-|-|
+| Words | Every manuscript's reading is in the verdict, and is that manuscript's texts, byte for byte, joined by spaces. A mixture uses only attested texts, and is credited to no manuscript. |
+| Spelling | A verdict has an exact copy of the stanza. A span's letters are those between its `start` and `end` in the line that it was taken from. |
+| Syllables | Given its sounds, a word is divided into one syllable for each vowel. Its syllables, if it has any, keep all of its sounds in order, and only the first can be stressed. |
+| Breaches | A verdict lists exactly the rules that the scansion shown breaks, each with its line. [src/metrics.stet](src/metrics.stet) defines the rules. |
+| Best scansion | The meter allows the scansion shown, and no other that it allows gives a pair of lines fewer breaches. |
+| More freedom | Allowing more `resolution` or turning on `elision` never adds to the breaches of a reading that still gets a verdict. |
+| Lost lines | Unless its pattern allows an empty line, a line with no syllables has at least as many breaches of that pattern as any other. It never keeps a rule of alliteration that needs a prop. |
+| Half stanzas | No manuscript is ranked on a pair of lines in which it has no letter, and no other stanza is refused on that ground. |
+| Illegible text | If the rules list consonants, every piece and variant is searched for unknown letters, unknown signs and marks of lost text. A stanza is refused on that ground exactly when the search finds one. |
+| Ranking | One reading is ahead of another exactly when it has fewer breaches, and no text is ranked twice. If all mixtures are asked for, all are listed. |
+| Best mixtures | A mixture is left out exactly when as many mixtures as you asked for fit better, and `mixtures_left_out` counts it. The other readings keep their order, ranks and findings. |
+| Citation | A verdict's citation, definitions and findings come from one stored revision, and from the meter that was asked for. |
+| Room | The three checks for room pass any meter that some pair of lines could keep, given that a syllable supplies one prop at most. |
+| Joining | Only `POST /join` signs anyone up with a password, and only after the check of the join code. |
+| Ownership | No route edits a saved revision or verdict, or adds or removes another member's. |
+| Privacy | A verdict can only be opened for its owner. The step that looks one up or removes it gives the same answer whatever others have saved. |
 
-**Only tested**
-- Every syllable, stress, length, scansion, rhyme, alliteration and breach, with the letters that it points to, against a plain model on 5,000 random meters and stanzas of 2 to 32 lines, and on 4,000 pairs of lines that are rich in freedoms. The model tries every pair of scansions. Breaches' messages are only tested on examples.
-- That the three checks refuse a rule of stress, rhyme or props that no line keeps, against every short line on 2,000 random rules.
-- Where a compound is cut, against every hyphenation of 1,000 random words.
-- Which letters and signs are unknown, on about 15,000 characters in five surroundings, and what's refused and quoted, on 400 random stanzas. Which marks show lost text, on every run of five kinds of character.
-- That 300 random well-formed stanzas are accepted, and get the readings that a plain enumeration gives. On 300 more, `best_mixtures` changes nothing else in the verdict.
-- That the limits on mixtures and on findings count the readings that are left out.
-- That saved verdicts keep their citations and contents through generated histories of revisions, withdrawals and crashes, and through concurrent revisions, disk faults and retries. Each saved write in a history is retried at its end.
-- That a closed account's name stays taken, in 16 forms of names, after restarts, and while others try to take it during crashes and disk faults.
-- That every route refuses the query parameters that it doesn't take and saves nothing, and that withdrawing refuses a body's fields.
-- That the join code stays out of the log, the replies and the saved data.
-- That a member can't crowd out another on a 512 MB server, by slow stanzas, large rule sets, saving and deleting verdicts, or leaving large replies unread. Several members together can, since one account's quotas can hold about 600 MB.
-- That no route tells anyone else that a verdict exists. An ordinary stanza's verdict is compared with none, and with another member's. That includes the list, and other tests submit under another member's idempotency key or while their quota is full. It leaves out how long a reply takes, a shift of under 10 ms in a write's time, and the server's running out of memory or disk (see NOTES.md).
-- Reading and writing JSON, refusing bad input, and the largest requests.
+The last two trust the library's sign-in and store.
+
+### Checked at every write
+A write is refused if it would pass a quota, if a rule set would grow by anything but its owner's next revision, or if only part of one would be removed. Each stanza is checked to be judged by the rule set and revision that it names.
+
+### Only tested
+- **Hearing the letters,** in [src/phonology.stet](src/phonology.stet). That means finding a line's words and sounds, cutting compounds, gathering the words' syllables, and telling what's unstressed, long or elidable and what it alliterates by.
+- **The rest of the findings.** These are the syllables, rhymes and alliterations that are listed, the letters that each finding points to, the choice among equally good scansions, and that more elidable words never hurt. They're compared with a plain model on 9,000 random stanzas. Breaches' messages are tested on examples.
+- **What's refused.** Tests cover what counts as a letter, what the search for illegible text finds, what a refusal names, and that the checks for room refuse what they should. They also cover the limits, bad input and unknown query parameters.
+- **Handling a request.** A valid stanza gets a verdict, is judged as it was sent, and by default gets the latest revision. The verdict is saved, listed and sent back unchanged, also through revisions, crashes, disk faults and retries.
+- **Accounts.** Only the exact `JOIN_CODE` passes the check, and it's never logged, saved or sent back. A closed account's name stays taken.
+- **The rest of privacy.** No route tells anyone else that a verdict exists. The tests leave out how long a reply takes, a shift of under 10 ms in a write's time, and the server's running out of memory or disk.
+- **Crowding.** One member can't crowd out another on a 512 MB server. Several together can, since one account's quotas can hold about 600 MB.

@@ -3,9 +3,11 @@
 import json
 import os
 import subprocess
+import sys
 import time
 
-from service import either, example, expect, expect_json, join, running, send, submission
+from service import (EXAMPLES, either, example, expect, expect_json, join, running, send,
+                     submission)
 
 
 def post(path, body, status=201):
@@ -22,11 +24,13 @@ def submit(rule_set, lines, status=201, **options):
 
 def try_example(rule_set):
     saved = post("/verdicts", {**example("stanza.json"), "rule_set": rule_set})
-    ranking = [
-        (it["rank"], it["reading"]["manuscripts"], [b["rule"] for b in it["reading"]["breaches"]])
-        for it in saved["verdict"]["ranking"]
-    ]
-    assert ranking == [(1, ["A"], []), (1, ["C"], []), (3, ["B"], ["alliteration"])], ranking
+    printed = subprocess.run([sys.executable, EXAMPLES / "ranking.py"], input=json.dumps(saved),
+                             capture_output=True, text=True, check=True).stdout
+    assert printed.splitlines() == [
+        "1  A  breaks no rule",
+        "1  C  breaks no rule",
+        "3  B  breaks alliteration in line 2",
+    ], printed
     return saved
 
 
