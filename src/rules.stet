@@ -53,8 +53,10 @@ pub fn index_of(position: Position, size: Size) -> Size? {
 // Whether the positions allow the syllable at `index`, in a line of `size` syllables. An empty list
 // allows any.
 pub fn is_at(index: Int, size: Size, positions: [Position]) -> Bool {
+  // This is `index_of` in reverse. Calling that for each position is slower.
   positions.is_empty()
-    or positions.any(position => index_of(position, size) is some(at) and at == index)
+    or (0 <= index < size
+      and positions.any(position => position == index + 1 or position == index - size))
 }
 
 // A full rhyme (aðalhending) has the same vowel, and a half rhyme (skothending) has different ones.
