@@ -36,7 +36,6 @@ pub fn of(take full: List<Ranked>, best: MixtureCount?) -> List<Ranked> {
     count_below(ranks, wanted - 1, it.rank)
   }
 
-  proof filter_same(full, it => is_wanted(it, full, best), it => survives_cut(it, worst_rank))
   proof counts_by_rank(full, worst_rank)
   proof count_below(ranks, wanted - 1, worst_rank + 1)
 
